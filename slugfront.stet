@@ -1,0 +1,3 @@
+// Tracks liquid slugs along a pipeline that runs over hills.
+
+pub module

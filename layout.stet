@@ -1,0 +1,27 @@
+// A pipe's dimensions, and the conversions between a length of it and the liquid that fills it.
+
+import ./units { Diameter, PipeLength, SegmentLength }
+
+pub data Layout {
+  length_mm: PipeLength,
+  diameter_mm: Diameter,
+  // The terrain is sampled this far apart, so a shorter hill or dip may be missed.
+  segment_mm: SegmentLength = 10_000,
+}
+
+// Returns the bore's cross-section, to the nearest square millimetre.
+pub fn Layout.area_mm2(self) -> Int {
+  // 3,141,592,654 / 4,000,000,000 stands for pi / 4.
+  (@diameter_mm * @diameter_mm * 3_141_592_654 + 2_000_000_000) / 4_000_000_000
+}
+
+// Returns how much liquid fills the whole pipe.
+pub fn Layout.capacity_ml(self) -> Int { @volume_of(@length_mm) }
+
+// Returns the whole millilitres that fit in a length of the pipe.
+internal fn Layout.volume_of(self, length_mm: Int) -> Int { @area_mm2() * length_mm / 1000 }
+
+// Returns the shortest length of the pipe that has room for a volume.
+internal fn Layout.length_of(self, volume_ml: Int) -> Int {
+  (volume_ml * 1000).ceil_div(@area_mm2())
+}

@@ -1,0 +1,54 @@
+// Reads the shape of the terrain from a caller's elevation lookup, one segment at a time.
+//
+// The lookup is only asked about the ends of segments, so never about a place outside the pipe.
+
+import ./layout { Layout }
+import ./units { Elevation, million }
+
+// A stretch of pipe that's taken to be straight.
+internal data Segment { start_mm: Int, end_mm: Int, rise_mm: Int }
+
+internal fn Segment.is_climb(self) -> Bool { @rise_mm > 0 }
+
+internal fn Segment.middle_mm(self) -> Int { (@start_mm + @end_mm) / 2 }
+
+// Returns the sine of the segment's angle in millionths, which is its rise in millimetres per
+// kilometre of pipe.
+internal fn Segment.inclination(self) -> Int { @rise_mm * million / (@end_mm - @start_mm) }
+
+// Returns the segment that has this position. Only the pipe's last segment can be a short one.
+internal fn segment_at(
+  layout: Layout,
+  at_mm: Int,
+  elevation: readonly fn(Int) -> Elevation,
+) -> Segment {
+  require 0 <= at_mm < layout.length_mm
+
+  start_mm = at_mm - at_mm % layout.segment_mm
+  end_mm = min(start_mm + layout.segment_mm, layout.length_mm)
+  Segment { start_mm, end_mm, rise_mm: elevation(end_mm) - elevation(start_mm) }
+}
+
+// Returns where loose liquid at this position comes to rest, which is always a segment's start. It
+// runs back down a climb or on down a descent, and stops at a dip, on the level or at the pipe's
+// end.
+internal fn resting_place(
+  layout: Layout,
+  at_mm: Int,
+  elevation: readonly fn(Int) -> Elevation,
+) -> Int {
+  require 0 <= at_mm < layout.length_mm
+
+  var segment = segment_at(layout, at_mm, elevation)
+  while segment.is_climb() and segment.start_mm > 0 {
+    behind = segment_at(layout, segment.start_mm - 1, elevation)
+    if not behind.is_climb() { break }
+    segment = behind
+  }
+
+  while segment.rise_mm < 0 and segment.end_mm < layout.length_mm {
+    segment = segment_at(layout, segment.end_mm, elevation)
+  }
+
+  segment.start_mm
+}

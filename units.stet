@@ -1,0 +1,18 @@
+// The quantities that the package counts in. All are whole numbers, so that totals are exact.
+//
+// The upper limits are far beyond any real pipeline. They keep the arithmetic within 64 bits.
+
+// Holdups and inclinations are in millionths.
+internal const million = 1_000_000
+
+// Millimetres of pipe, up to 10,000 km.
+pub type PipeLength = Int where 1 <= it <= 10_000_000_000
+
+// The bore in millimetres, up to 10 m.
+pub type Diameter = Int where 1 <= it <= 10_000
+
+// Millimetres of pipe between two samples of the terrain, up to 10 km.
+pub type SegmentLength = Int where 1 <= it <= 10_000_000
+
+// Millimetres above any fixed level.
+pub type Elevation = Int where -1_000_000_000_000 <= it <= 1_000_000_000_000

@@ -3,7 +3,7 @@
 // The lookup is only asked about the ends of segments, so never about a place outside the pipe.
 
 import ./layout { Layout }
-import ./units { Elevation, million }
+import ./units { Elevation, Inclination, million }
 
 // A stretch of pipe that's taken to be straight.
 internal data Segment { start_mm: Int, end_mm: Int, rise_mm: Int }
@@ -12,9 +12,7 @@ internal fn Segment.is_climb(self) -> Bool { @rise_mm > 0 }
 
 internal fn Segment.middle_mm(self) -> Int { (@start_mm + @end_mm) / 2 }
 
-// Returns the sine of the segment's angle in millionths, which is its rise in millimetres per
-// kilometre of pipe.
-internal fn Segment.inclination(self) -> Int { @rise_mm * million / (@end_mm - @start_mm) }
+internal fn Segment.inclination(self) -> Inclination { @rise_mm * million / (@end_mm - @start_mm) }
 
 // Returns the segment that has this position. Only the pipe's last segment can be a short one.
 internal fn segment_at(

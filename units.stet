@@ -16,3 +16,13 @@ pub type SegmentLength = Int where 1 <= it <= 10_000_000
 
 // Millimetres above any fixed level.
 pub type Elevation = Int where -1_000_000_000_000 <= it <= 1_000_000_000_000
+
+// Millimetres of rise per kilometre of pipe, which is the sine of the angle in millionths. It's
+// positive on a climb.
+pub type Inclination = Int
+
+// The share of the bore that liquid takes up, in millionths.
+pub type Holdup = Int where 0 <= it <= million
+
+// Millimetres per second toward the outlet, up to 1 km/s.
+pub type GasVelocity = Int where 0 <= it <= 1_000_000

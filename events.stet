@@ -10,3 +10,17 @@ pub type Fate = in_pipe | merged(Merge)
 
 // The slug behind met the tail of the one ahead. The merged slug keeps the id of the one ahead.
 pub data Merge { ahead: SlugId, behind: SlugId, ahead_ml: Int, behind_ml: Int, merged_ml: Int }
+
+// A slug's front reached the outlet, and all of the slug was delivered. The time is on the pipe's
+// clock, which starts at 0.
+pub data Arrival { id: SlugId, volume_ml: Int, time_ms: Int }
+
+// What happened during one step. Each list is in the order of its events.
+pub data Report {
+  // The ids that the step's new slugs were given.
+  entered: List<SlugId> = [],
+  merges: List<Merge> = [],
+  arrivals: List<Arrival> = [],
+}
+
+pub fn Report.delivered_ml(self) -> Int { @arrivals.sum(arrival => arrival.volume_ml) }

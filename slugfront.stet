@@ -1,3 +1,76 @@
 // Tracks liquid slugs along a pipeline that runs over hills.
+//
+// Make a Pipe, and call its `step` for each time step of a simulation.
 
 pub module
+
+import idmap { IdMap }
+import ./events
+import ./flow as flows
+import ./layout as layouts
+import ./line { Line }
+import ./slug as slugs
+import ./units
+
+pub type Milliseconds = units.Milliseconds
+
+pub type SegmentLength = units.SegmentLength
+
+pub type Diameter = units.Diameter
+
+pub type PipeLength = units.PipeLength
+
+pub type Layout = layouts.Layout
+pub type Flow = flows.Flow
+pub type Inflow = flows.Inflow
+pub type Refusal = flows.Refusal
+pub type Slug = slugs.Slug
+pub type SlugId = events.SlugId
+pub type Fate = events.Fate
+pub type Merge = events.Merge
+pub type Arrival = events.Arrival
+pub type Report = events.Report
+pub type Elevation = units.Elevation
+pub type GasVelocity = units.GasVelocity
+pub type Holdup = units.Holdup
+pub type Inclination = units.Inclination
+
+pub type Pipe { line: Line, fates: IdMap<Fate> }
+
+// Returns a dry pipe, with its clock at 0.
+pub fn Pipe.new(layout: Layout) -> Pipe { Pipe { line: Line { layout }, fates: IdMap.new() } }
+
+pub fn Pipe.layout(self) -> Layout { @line.layout }
+
+// Returns the sum of the steps' durations.
+pub fn Pipe.time_ms(self) -> Int { @line.time_ms }
+
+// Returns the slugs in order, from the inlet to the outlet.
+pub fn Pipe.slugs(self) -> [Slug] { @line.slugs }
+
+// Returns all the liquid in the pipe.
+pub fn Pipe.held_ml(self) -> Int { @line.held_ml() }
+
+// Lets in the flow's liquid, moves the slugs for its duration, and reports what happened to them.
+// A step that's refused changes nothing.
+//
+// The lookups are only asked about positions from 0 to the pipe's length.
+pub fn Pipe.step(
+  edit self,
+  flow: Flow,
+  elevation: readonly fn(at_mm: Int) -> Elevation,
+  holdup: readonly fn(at_mm: Int, gas: GasVelocity, inclination: Inclination) -> Holdup,
+) -> Report fails Refusal {
+  flow.check(@line)
+
+  var report = Report {}
+  for inflow in flow.new_slugs {
+    id = @fates.add(:in_pipe)
+    report.entered.push(id)
+    @line.add_slug(id, inflow.at_mm, inflow.volume_ml)
+  }
+
+  end_ms = @line.time_ms + flow.duration_ms
+  @line.run_until(end_ms, flow.gas_mm_per_s, elevation, holdup, edit report)
+  report
+}

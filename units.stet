@@ -26,3 +26,5 @@ pub type Holdup = Int where 0 <= it <= million
 
 // Millimetres per second toward the outlet, up to 1 km/s.
 pub type GasVelocity = Int where 0 <= it <= 1_000_000
+
+pub type Milliseconds = Int where it >= 0

@@ -1,0 +1,40 @@
+// What a caller gives to a step, and why a step may be refused.
+
+import ./line { Line }
+import ./units { GasVelocity, Milliseconds }
+
+// Liquid that enters the pipe, at the inlet unless `at_mm` says otherwise.
+pub data Inflow { volume_ml: Int, at_mm: Int = 0 }
+
+// The conditions of one step. Its liquid enters as it begins.
+pub data Flow {
+  duration_ms: Milliseconds,
+  gas_mm_per_s: GasVelocity,
+  // Each becomes a slug with its tail at `at_mm`.
+  new_slugs: List<Inflow> = [],
+}
+
+pub type Refusal = outside_pipe(Inflow) | bad_volume(Inflow) | overfull | clock_overflow
+
+Refusal is Shown {
+  fn text(self) -> Text {
+    match self {
+      :outside_pipe(inflow) => "liquid can't enter at {inflow.at_mm} mm, which isn't in the pipe"
+      :bad_volume(inflow) => "{inflow.volume_ml} ml is too little to enter at {inflow.at_mm} mm"
+      :overfull => "the pipe has no room for the liquid that enters"
+      :clock_overflow => "the step would run the pipe's clock past its last millisecond"
+    }
+  }
+}
+
+internal fn Flow.check(self, line: Line) fails Refusal {
+  if @duration_ms > Int.max_value() - line.time_ms { fail :clock_overflow }
+
+  var room_ml = line.layout.capacity_ml() - line.held_ml()
+  for inflow in @new_slugs {
+    if not 0 <= inflow.at_mm < line.layout.length_mm { fail :outside_pipe(inflow) }
+    if inflow.volume_ml < 1 { fail :bad_volume(inflow) }
+    if inflow.volume_ml > room_ml { fail :overfull }
+    room_ml -= inflow.volume_ml
+  }
+}

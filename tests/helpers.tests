@@ -1,0 +1,20 @@
+import slugfront { Elevation, Flow, GasVelocity, Holdup, Inclination, Inflow, Layout }
+
+pub const kilometre = Layout { length_mm: 1_000_000, diameter_mm: 300 }
+
+// The liquid that fills a metre of that pipe.
+pub const metre_ml = 70_686
+
+pub fn level(_at_mm: Int) -> Elevation { 0 }
+
+pub fn no_holdup(_at_mm: Int, _gas: GasVelocity, _inclination: Inclination) -> Holdup { 0 }
+
+// Returns the liquid that fills `length_m` of that pipe, from `at_m` on.
+pub fn metres(length_m: Int, at_m: Int = 0) -> Inflow {
+  Inflow { volume_ml: length_m * metre_ml, at_mm: at_m * 1000 }
+}
+
+// Returns a step in which the gas goes a metre each second.
+pub fn seconds(count: Int, take new_slugs: List<Inflow> = []) -> Flow {
+  Flow { duration_ms: count * 1000, gas_mm_per_s: 1000, new_slugs }
+}

@@ -21,6 +21,8 @@ pub data Report {
   entered: List<SlugId> = [],
   merges: List<Merge> = [],
   arrivals: List<Arrival> = [],
+  // The slugs that lost all their liquid on a climb. It's now in the pool at the foot.
+  drained: List<SlugId> = [],
 }
 
 pub fn Report.delivered_ml(self) -> Int { @arrivals.sum(arrival => arrival.volume_ml) }

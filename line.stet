@@ -4,13 +4,19 @@
 import ./events { Arrival, Report, SlugId }
 import ./layout { Layout }
 import ./merging { merge_touching }
+import ./pools { Pools }
 import ./slug { Slug }
 import ./units { Elevation, GasVelocity, Holdup, Inclination, Milliseconds }
 
 // The slugs are listed from the inlet to the outlet.
-internal data Line { layout: Layout, time_ms: Milliseconds = 0, slugs: List<Slug> = [] }
+internal data Line {
+  layout: Layout,
+  time_ms: Milliseconds = 0,
+  slugs: List<Slug> = [],
+  pools: Pools = Pools.new(),
+}
 
-internal fn Line.held_ml(self) -> Int { @slugs.sum(slug => slug.volume_ml) }
+internal fn Line.held_ml(self) -> Int { @slugs.sum(slug => slug.volume_ml) + @pools.held_ml() }
 
 // A new slug goes behind any that has its tail at the same place, so that the older id survives.
 internal fn Line.add_slug(edit self, id: SlugId, tail_mm: Int, volume_ml: Int) {
@@ -51,16 +57,22 @@ fn Line.advance(
   holdup: readonly fn(Int, GasVelocity, Inclination) -> Holdup,
 ) {
   leader = @slugs.size - 1
-  duration_ms = @slugs[leader].advance(most_ms, gas, @layout, elevation, holdup)
+  duration_ms = @slugs[leader].advance(most_ms, gas, @layout, edit @pools, elevation, holdup)
   for at in reverse 0..leader {
-    _ = @slugs[at].advance(duration_ms, gas, @layout, elevation, holdup)
+    _ = @slugs[at].advance(duration_ms, gas, @layout, edit @pools, elevation, holdup)
   }
 
   @time_ms += duration_ms
 }
 
-// Merges the slugs that have met, and then delivers any that has reached the outlet.
+// Drops the slugs that have drained, merges those that have met, and then delivers any that has
+// reached the outlet.
 fn Line.settle(edit self, edit report: Report) {
+  for slug in @slugs {
+    if slug.has_drained() { report.drained.push(slug.id) }
+  }
+
+  @slugs.retain(slug => not slug.has_drained())
   @slugs = merge_touching(@slugs, @layout, edit report.merges)
   while @slugs.last() is some(slug) and slug.has_arrived(@layout) {
     report.arrivals.push(Arrival { id: slug.id, volume_ml: slug.volume_ml, time_ms: @time_ms })

@@ -2,7 +2,8 @@
 
 import ./events { SlugId }
 import ./layout { Layout }
-import ./terrain { segment_at }
+import ./pools { Pools }
+import ./terrain { Segment, resting_place, segment_at }
 import ./units { Elevation, GasVelocity, Holdup, Inclination, million }
 
 // Motion is worked out in billionths of a millimetre, in which a millisecond's travel is exact.
@@ -16,7 +17,12 @@ pub type Slug {
   pub readonly volume_ml: Int,
   // Travel that hasn't made a whole millimetre yet. Without it, short steps would lose distance.
   creep: Int where 0 <= it < billion = 0,
+  // The latest climb that the tail was on. It saves searching for the foot again at every step.
+  climb: Climb? = none,
 }
+
+// The pipe is known to rise all the way from `foot_mm` to `reached_mm`.
+data Climb { foot_mm: Int, reached_mm: Int }
 
 internal fn Slug.new(id: SlugId, tail_mm: Int, volume_ml: Int, layout: Layout) -> Slug {
   Slug { id, tail_mm, front_mm: tail_mm + layout.length_of(volume_ml), volume_ml }
@@ -32,7 +38,10 @@ internal fn Slug.merged_into(self, ahead: Slug, layout: Layout) -> Slug {
 
 internal fn Slug.has_arrived(self, layout: Layout) -> Bool { @front_mm >= layout.length_mm }
 
-// Moves the slug for `duration_ms`, or until it arrives, and returns how long that took.
+internal fn Slug.has_drained(self) -> Bool { @volume_ml == 0 }
+
+// Moves the slug for `duration_ms`, or until it has arrived or drained, and returns how long that
+// took. On the way it scoops up the pools that it reaches, and loses liquid on climbs.
 //
 // It goes in legs, each of which ends on the millisecond in which something may change, so the
 // result is that of moving it one millisecond at a time.
@@ -41,15 +50,26 @@ internal fn Slug.advance(
   duration_ms: Int,
   gas: GasVelocity,
   layout: Layout,
+  edit pools: Pools,
   elevation: readonly fn(Int) -> Elevation,
   holdup: readonly fn(Int, GasVelocity, Inclination) -> Holdup,
 ) -> Int {
+  @scoop(@tail_mm, layout, edit pools)
+
   var left_ms = duration_ms
-  while left_ms > 0 and not @has_arrived(layout) {
+  while left_ms > 0 and not @has_arrived(layout) and not @has_drained() {
     segment = segment_at(layout, @tail_mm, elevation)
     held_up = holdup(segment.middle_mm(), gas, segment.inclination())
-    clear_mm = min(segment.end_mm - @tail_mm, layout.length_mm - @front_mm)
+    target_mm = pools.next_after(@front_mm) else layout.length_mm
+    clear_mm = min(segment.end_mm - @tail_mm, target_mm - @front_mm)
+    from_mm = @tail_mm
     left_ms -= @travel(speed_of(gas, held_up), clear_mm, left_ms)
+    if segment.is_climb() {
+      @shed(from_mm, segment, held_up, layout, edit pools, elevation)
+    }
+
+    // A pool at from_mm can only be what this slug has just left behind.
+    if not @has_drained() { @scoop(from_mm + 1, layout, edit pools) }
   }
 
   duration_ms - left_ms
@@ -69,6 +89,44 @@ fn Slug.travel(edit self, speed: Int, distance_mm: Int, most_ms: Int) -> Int {
   @tail_mm += travel / billion
   @front_mm += travel / billion
   time_ms
+}
+
+// Takes in every pool from `from_mm` to the front, which each of them pushes further on.
+fn Slug.scoop(edit self, from_mm: Int, layout: Layout, edit pools: Pools) {
+  while pools.take_first(from_mm, @front_mm) is some(volume_ml) {
+    @resize(@volume_ml + volume_ml, layout)
+  }
+}
+
+// Leaves behind the holdup's share of the pipe that the tail has climbed since `from_mm`. That
+// liquid runs back to the foot of the climb.
+fn Slug.shed(
+  edit self,
+  from_mm: Int,
+  segment: Segment,
+  held_up: Holdup,
+  layout: Layout,
+  edit pools: Pools,
+  elevation: readonly fn(Int) -> Elevation,
+) {
+  foot_mm = if @climb is some(climb) and segment.start_mm <= climb.reached_mm {
+    climb.foot_mm
+  } else {
+    resting_place(layout, segment.start_mm, elevation)
+  }
+
+  @climb = Climb { foot_mm, reached_mm: segment.end_mm }
+
+  // Both are measured from the segment's start, so that short steps don't each round down.
+  film_before_ml = film_ml(from_mm - segment.start_mm, held_up, layout)
+  film_after_ml = film_ml(@tail_mm - segment.start_mm, held_up, layout)
+  lost_ml = min(film_after_ml - film_before_ml, @volume_ml)
+  @resize(@volume_ml - lost_ml, layout)
+  pools.add(foot_mm, lost_ml)
+}
+
+fn film_ml(length_mm: Int, held_up: Holdup, layout: Layout) -> Int {
+  layout.volume_of(length_mm) * held_up / million
 }
 
 fn Slug.resize(edit self, volume_ml: Int, layout: Layout) {

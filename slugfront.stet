@@ -9,16 +9,9 @@ import ./events
 import ./flow as flows
 import ./layout as layouts
 import ./line { Line }
+import ./pools as pooled
 import ./slug as slugs
 import ./units
-
-pub type Milliseconds = units.Milliseconds
-
-pub type SegmentLength = units.SegmentLength
-
-pub type Diameter = units.Diameter
-
-pub type PipeLength = units.PipeLength
 
 pub type Layout = layouts.Layout
 pub type Flow = flows.Flow
@@ -26,10 +19,16 @@ pub type Inflow = flows.Inflow
 pub type Refusal = flows.Refusal
 pub type Slug = slugs.Slug
 pub type SlugId = events.SlugId
+pub type Pool = pooled.Pool
 pub type Fate = events.Fate
 pub type Merge = events.Merge
 pub type Arrival = events.Arrival
 pub type Report = events.Report
+
+pub type PipeLength = units.PipeLength
+pub type Diameter = units.Diameter
+pub type SegmentLength = units.SegmentLength
+pub type Milliseconds = units.Milliseconds
 pub type Elevation = units.Elevation
 pub type GasVelocity = units.GasVelocity
 pub type Holdup = units.Holdup
@@ -48,7 +47,10 @@ pub fn Pipe.time_ms(self) -> Int { @line.time_ms }
 // Returns the slugs in order, from the inlet to the outlet.
 pub fn Pipe.slugs(self) -> [Slug] { @line.slugs }
 
-// Returns all the liquid in the pipe.
+// Returns the pools in order, from the inlet to the outlet.
+pub fn Pipe.pools(self) -> [Pool] { @line.pools.list }
+
+// Returns all the liquid in the pipe, which is that of its slugs and its pools.
 pub fn Pipe.held_ml(self) -> Int { @line.held_ml() }
 
 // Lets in the flow's liquid, moves the slugs for its duration, and reports what happened to them.

@@ -7,6 +7,11 @@ pub const metre_ml = 70_686
 
 pub fn level(_at_mm: Int) -> Elevation { 0 }
 
+// Falls to a dip at 200 m, climbs to a crest at 400 m, and is level from there. Both slopes are 5%.
+pub fn one_hill(at_mm: Int) -> Elevation { (min(at_mm, 400_000) - 200_000).abs() / 20 }
+
+pub fn tenth_holdup(_at_mm: Int, _gas: GasVelocity, _inclination: Inclination) -> Holdup { 100_000 }
+
 pub fn no_holdup(_at_mm: Int, _gas: GasVelocity, _inclination: Inclination) -> Holdup { 0 }
 
 // Returns the liquid that fills `length_m` of that pipe, from `at_m` on.

@@ -1,5 +1,6 @@
 // What a caller gives to a step, and why a step may be refused.
 
+import ./layout { Layout }
 import ./line { Line }
 import ./units { GasVelocity, Milliseconds }
 
@@ -12,6 +13,8 @@ pub data Flow {
   gas_mm_per_s: GasVelocity,
   // Each becomes a slug with its tail at `at_mm`.
   new_slugs: List<Inflow> = [],
+  // Liquid that isn't in a slug, such as condensate. Each runs downhill from `at_mm` into a pool.
+  loose_liquid: List<Inflow> = [],
 }
 
 pub type Refusal = outside_pipe(Inflow) | bad_volume(Inflow) | overfull | clock_overflow
@@ -32,9 +35,18 @@ internal fn Flow.check(self, line: Line) fails Refusal {
 
   var room_ml = line.layout.capacity_ml() - line.held_ml()
   for inflow in @new_slugs {
-    if not 0 <= inflow.at_mm < line.layout.length_mm { fail :outside_pipe(inflow) }
-    if inflow.volume_ml < 1 { fail :bad_volume(inflow) }
-    if inflow.volume_ml > room_ml { fail :overfull }
+    inflow.check(1, room_ml, line.layout)
     room_ml -= inflow.volume_ml
   }
+
+  for inflow in @loose_liquid {
+    inflow.check(0, room_ml, line.layout)
+    room_ml -= inflow.volume_ml
+  }
+}
+
+fn Inflow.check(self, least_ml: Int, room_ml: Int, layout: Layout) fails Refusal {
+  if not 0 <= @at_mm < layout.length_mm { fail :outside_pipe(self) }
+  if @volume_ml < least_ml { fail :bad_volume(self) }
+  if @volume_ml > room_ml { fail :overfull }
 }

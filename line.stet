@@ -6,6 +6,7 @@ import ./layout { Layout }
 import ./merging { merge_touching }
 import ./pools { Pools }
 import ./slug { Slug }
+import ./terrain { resting_place }
 import ./units { Elevation, GasVelocity, Holdup, Inclination, Milliseconds }
 
 // The slugs are listed from the inlet to the outlet.
@@ -22,6 +23,15 @@ internal fn Line.held_ml(self) -> Int { @slugs.sum(slug => slug.volume_ml) + @po
 internal fn Line.add_slug(edit self, id: SlugId, tail_mm: Int, volume_ml: Int) {
   at = @slugs.partition_point(slug => slug.tail_mm < tail_mm)
   @slugs.insert(at, Slug.new(id, tail_mm, volume_ml, @layout))
+}
+
+internal fn Line.pour(
+  edit self,
+  at_mm: Int,
+  volume_ml: Int,
+  elevation: readonly fn(Int) -> Elevation,
+) {
+  @pools.add(resting_place(@layout, at_mm, elevation), volume_ml)
 }
 
 // Runs the clock on to `end_ms`.

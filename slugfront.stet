@@ -72,6 +72,8 @@ pub fn Pipe.step(
     @line.add_slug(id, inflow.at_mm, inflow.volume_ml)
   }
 
+  for inflow in flow.loose_liquid { @line.pour(inflow.at_mm, inflow.volume_ml, elevation) }
+
   end_ms = @line.time_ms + flow.duration_ms
   @line.run_until(end_ms, flow.gas_mm_per_s, elevation, holdup, edit report)
   report

@@ -19,6 +19,9 @@ pub fn metres(length_m: Int, at_m: Int = 0) -> Inflow {
   Inflow { volume_ml: length_m * metre_ml, at_mm: at_m * 1000 }
 }
 
+// Returns a step that takes no time, and lets in loose liquid.
+pub fn pouring(take loose_liquid: List<Inflow>) -> Flow { Flow { ..seconds(0), loose_liquid } }
+
 // Returns a step in which the gas goes a metre each second.
 pub fn seconds(count: Int, take new_slugs: List<Inflow> = []) -> Flow {
   Flow { duration_ms: count * 1000, gas_mm_per_s: 1000, new_slugs }

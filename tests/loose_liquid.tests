@@ -1,0 +1,42 @@
+import slugfront { Arrival, Flow, Inflow, Pipe, Pool }
+import ./helpers { kilometre, level, metre_ml, metres, no_holdup, one_hill, pouring, seconds }
+
+test "loose liquid runs to the dip from both sides, and stays where the pipe is level" {
+  var pipe = Pipe.new(kilometre)
+  _ = pipe.step(
+    pouring([metres(4, 705), metres(1), metres(2, 399), metres(0, 900)]),
+    one_hill,
+    no_holdup,
+  )
+  expect pipe.pools() == [
+    Pool { at_mm: 200_000, volume_ml: 3 * metre_ml },
+    Pool { at_mm: 700_000, volume_ml: 4 * metre_ml },
+  ]
+
+  expect pipe.held_ml() == 7 * metre_ml
+}
+
+test "a pool can push a front into the next pool, and that one to the outlet" {
+  var pipe = Pipe.new(kilometre)
+  _ = pipe.step(pouring([metres(50, 900), metres(60, 940)]), level, no_holdup)
+  report = pipe.step(seconds(5000, [metres(7)]), level, no_holdup)
+  expect report.arrivals
+    == [Arrival { id: report.entered[0], volume_ml: 117 * metre_ml, time_ms: 893_000 }]
+}
+
+test "a slug that grows in a dip can reach the one ahead" {
+  var pipe = Pipe.new(kilometre)
+  _ = pipe.step(pouring([metres(30)]), one_hill, no_holdup)
+  report = pipe.step(seconds(20, [metres(10, 210), metres(10, 180)]), one_hill, no_holdup)
+  expect report.merges.map(merge => (merge.behind_ml, merge.ahead_ml))
+    == [(40 * metre_ml, 10 * metre_ml)]
+}
+
+test "loose liquid is refused outside the pipe, below nothing or without room" {
+  var pipe = Pipe.new(kilometre)
+  expect pipe.step(pouring([metres(1, each(-1, 1000))]), level, no_holdup) fails :outside_pipe(_)
+  expect pipe.step(pouring([Inflow { volume_ml: -1 }]), level, no_holdup) fails :bad_volume(_)
+  both = Flow { ..seconds(1, [metres(600)]), loose_liquid: [metres(401)] }
+  expect pipe.step(both, level, no_holdup) fails :overfull
+  expect pipe.held_ml() == 0
+}

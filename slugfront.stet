@@ -4,8 +4,8 @@
 
 pub module
 
-import idmap { IdMap }
 import ./events
+import ./fates { Fates }
 import ./flow as flows
 import ./layout as layouts
 import ./line { Line }
@@ -34,10 +34,10 @@ pub type GasVelocity = units.GasVelocity
 pub type Holdup = units.Holdup
 pub type Inclination = units.Inclination
 
-pub type Pipe { line: Line, fates: IdMap<Fate> }
+pub type Pipe { line: Line, fates: Fates }
 
 // Returns a dry pipe, with its clock at 0.
-pub fn Pipe.new(layout: Layout) -> Pipe { Pipe { line: Line { layout }, fates: IdMap.new() } }
+pub fn Pipe.new(layout: Layout) -> Pipe { Pipe { line: Line { layout }, fates: Fates.new() } }
 
 pub fn Pipe.layout(self) -> Layout { @line.layout }
 
@@ -67,7 +67,7 @@ pub fn Pipe.step(
 
   var report = Report {}
   for inflow in flow.new_slugs {
-    id = @fates.add(:in_pipe)
+    id = @fates.new_id()
     report.entered.push(id)
     @line.add_slug(id, inflow.at_mm, inflow.volume_ml)
   }
@@ -76,5 +76,18 @@ pub fn Pipe.step(
 
   end_ms = @line.time_ms + flow.duration_ms
   @line.run_until(end_ms, flow.gas_mm_per_s, elevation, holdup, edit report)
+  @fates.record(report)
   report
 }
+
+// Returns what has become of a slug, or none if it has been forgotten. An id only has a meaning in
+// the pipe that gave it out.
+pub fn Pipe.fate(self, id: SlugId) -> Fate? { @fates.get(id) }
+
+// Returns the id that a slug goes by after all its merges, which is its own if it never ran into
+// another. That slug may have arrived or drained since.
+pub fn Pipe.survivor_of(self, id: SlugId) -> SlugId? { @fates.survivor_of(id) }
+
+// Forgets the slugs that have arrived or drained, and those that had merged into them. A pipe
+// otherwise remembers every slug, so call this now and then in a run that has no end.
+pub fn Pipe.forget_finished(edit self) { @fates.forget_finished() }

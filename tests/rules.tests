@@ -1,0 +1,113 @@
+// Checks the rules in NOTES.md after every step of generated runs.
+
+import slugfront { Flow, Inflow, Layout, Pipe, Report, SlugId }
+import ./worlds { Step, World }
+
+fn entering_ml(flow: Flow) -> Int {
+  (flow.new_slugs + flow.loose_liquid).sum(inflow => inflow.volume_ml)
+}
+
+fn expect_rules(before: Pipe, flow: Flow, report: Report, after: Pipe) {
+  held_ml = after.slugs().sum(slug => slug.volume_ml) + after.pools().sum(pool => pool.volume_ml)
+  expect after.held_ml() == held_ml
+  expect entering_ml(flow) - report.delivered_ml() == held_ml - before.held_ml()
+  expect report.merges.all(merge => merge.merged_ml == merge.ahead_ml + merge.behind_ml)
+
+  var free_from_mm = 0
+  for slug in after.slugs() {
+    expect free_from_mm <= slug.tail_mm < slug.front_mm < after.layout().length_mm
+    free_from_mm = slug.front_mm + 1
+  }
+
+  times = report.arrivals.map(arrival => arrival.time_ms)
+  expect after.time_ms() == before.time_ms() + flow.duration_ms
+  expect ([before.time_ms()] + times + [after.time_ms()]).is_sorted()
+  expect after.pools().all(pool => 0 <= pool.at_mm < after.layout().length_mm)
+
+  expect_every_slug_accounted_for(before, report, after)
+}
+
+fn expect_every_slug_accounted_for(before: Pipe, report: Report, after: Pipe) {
+  started = before.slugs().map(slug => slug.id) + report.entered
+  remaining = after.slugs().map(slug => slug.id)
+  absorbed = report.merges.map(merge => merge.behind)
+  finished = report.arrivals.map(arrival => arrival.id) + report.drained
+  expect numbers(started) == numbers(remaining + absorbed + finished)
+
+  expect remaining.all(id => after.fate(id) == :in_pipe)
+  expect report.merges.all(merge => after.fate(merge.behind) == :merged(merge))
+  expect report.arrivals.all(arrival => after.fate(arrival.id) == :arrived(arrival))
+  expect report.drained.all(id => after.fate(id) == :drained)
+  expect started.all(id => after.survivor_of(id) is some(last) and (remaining + finished).has(last))
+}
+
+fn numbers(ids: [SlugId]) -> List<u64> { ids.map(id => id.number()).sorted() }
+
+test "the rules hold after every step" (world: World, steps: List<(Step, Bool)>) {
+  var pipe = Pipe.new(world.layout())
+  for (step, should_forget) in steps {
+    if should_forget { pipe.forget_finished() }
+    before = copy pipe
+    flow = world.flow(step)
+    fits = pipe.held_ml() + entering_ml(flow) <= world.layout().capacity_ml()
+    report = pipe.step(
+      flow,
+      at_mm => world.elevation(at_mm),
+      (at_mm, gas, inclination) => { world.holdup(at_mm, gas, inclination) },
+    ) catch refusal {
+      expect refusal == :overfull and not fits
+      expect pipe.slugs() == before.slugs() and pipe.pools() == before.pools()
+      expect pipe.time_ms() == before.time_ms()
+      continue
+    }
+
+    expect fits
+    expect_rules(before, flow, report, pipe)
+  }
+}
+
+test "where the pipe never climbs, no slug thins" (world: World, steps: List<Step>) {
+  var pipe = Pipe.new(world.layout())
+  for step in steps {
+    flow = world.flow(step)
+    pooled_ml = pipe.pools().sum(pool => pool.volume_ml) + flow.loose_liquid.sum(it => it.volume_ml)
+    report = pipe.step(
+      flow,
+      at_mm => -(at_mm / 300),
+      (at_mm, gas, inclination) => { world.holdup(at_mm, gas, inclination) },
+    ) catch :overfull {
+      continue
+    }
+
+    expect report.drained.is_empty() and pipe.pools().sum(pool => pool.volume_ml) <= pooled_ml
+  }
+}
+
+test "the largest pipe, the steepest terrain and the fastest gas don't overflow" {
+  layout = Layout {
+    length_mm: 10_000_000_000,
+    diameter_mm: each(1, 10_000),
+    segment_mm: 10_000_000,
+  }
+
+  third_ml = layout.capacity_ml() / 3
+  flow = Flow {
+    duration_ms: Int.max_value(),
+    gas_mm_per_s: each(1, 1_000_000),
+    new_slugs: [
+      Inflow { volume_ml: third_ml },
+      Inflow { volume_ml: third_ml, at_mm: 4_000_000_000 },
+    ],
+    loose_liquid: [Inflow { volume_ml: third_ml, at_mm: 9_999_999_999 }],
+  }
+
+  held_up = each(0, 900_000)
+  var pipe = Pipe.new(layout)
+  report = pipe.step(flow, sawtooth, (_, _, _) => held_up)
+  expect_rules(Pipe.new(layout), flow, report, pipe)
+  expect pipe.slugs().is_empty()
+}
+
+fn sawtooth(at_mm: Int) -> Int {
+  if at_mm / 10_000_000 % 2 == 0 { -1_000_000_000_000 } else { 1_000_000_000_000 }
+}

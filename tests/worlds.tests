@@ -1,0 +1,54 @@
+// Small generated pipelines, in which slugs meet, drain and arrive within a second or two.
+
+import slugfront { Elevation, Flow, GasVelocity, Holdup, Inclination, Inflow, Layout }
+
+// The terrain has a height for each 250 mm, and the holdup is picked from `holdups`.
+pub data World {
+  length_mm: Int where 500 <= it <= 2000,
+  diameter_mm: Int where 10 <= it <= 200,
+  segment_mm: Int where 1 <= it <= 300,
+  heights: [i8; 10],
+  holdups: [Percent; 5],
+}
+
+pub type Percent = Int where 0 <= it <= 100
+
+pub fn World.layout(self) -> Layout {
+  Layout { length_mm: @length_mm, diameter_mm: @diameter_mm, segment_mm: @segment_mm }
+}
+
+pub fn World.elevation(self, at_mm: Int) -> Elevation {
+  expect 0 <= at_mm <= @length_mm
+  past_mm = at_mm % 250
+  (Int(@heights[at_mm / 250]) * (250 - past_mm) + Int(@heights[at_mm / 250 + 1]) * past_mm) / 250
+}
+
+// It depends on every argument, so that a wrong one shows.
+pub fn World.holdup(self, at_mm: Int, gas: GasVelocity, inclination: Inclination) -> Holdup {
+  expect 0 <= at_mm <= @length_mm
+  @holdups[(at_mm / 100 + gas + inclination / 1000).floor_mod(5)] * 10_000
+}
+
+// Liquid whose place and size are given as shares of the pipe.
+pub data Dose { is_slug: Bool, at: Percent, size: Int where 1 <= it <= 15 }
+
+pub data Step {
+  duration_ms: Int where 0 <= it <= 200,
+  gas_mm_per_s: Int where 0 <= it <= 12_000,
+  doses: List<Dose> where it.size <= 4,
+}
+
+// Returns the step's flow, which may have more liquid than the pipe has room for.
+pub fn World.flow(self, step: Step) -> Flow {
+  var flow = Flow { duration_ms: step.duration_ms, gas_mm_per_s: step.gas_mm_per_s }
+  for dose in step.doses {
+    inflow = Inflow {
+      volume_ml: (@layout().capacity_ml() * dose.size).ceil_div(100),
+      at_mm: (@length_mm - 1) * dose.at / 100,
+    }
+
+    if dose.is_slug { flow.new_slugs.push(inflow) } else { flow.loose_liquid.push(inflow) }
+  }
+
+  flow
+}

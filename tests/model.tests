@@ -1,0 +1,213 @@
+// Compares the package with a plain model, which follows README.md one millisecond at a time and
+// shares no code with the package.
+
+import math { pi }
+import slugfront { Flow, Pipe, SlugId }
+import ./worlds { Step, World }
+
+// Slugs are numbered in the order that they enter. The tail is in billionths of a millimetre.
+data Plug { number: Int, fine_tail: Int, volume_ml: Int }
+
+fn Plug.tail_mm(self) -> Int { @fine_tail / 1_000_000_000 }
+
+// What a caller can see, with slugs' numbers in place of their ids.
+data Seen {
+  slugs: List<(Int, Int, Int, Int)> = [],
+  pools: List<(Int, Int)> = [],
+  merges: List<(Int, Int, Int)> = [],
+  arrivals: List<(Int, Int, Int)> = [],
+  drained: List<Int> = [],
+}
+
+type Model {
+  world: World,
+  time_ms: Int = 0,
+  entered: Int = 0,
+  plugs: List<Plug> = [],
+  pools: Map<Int, Int> = Map(),
+  seen: Seen = Seen {},
+}
+
+fn Model.area_mm2(self) -> Int {
+  (pi * F64(@world.diameter_mm).powi(2) / 4.0).round().to_int() else panic("the bore is small")
+}
+
+fn Model.front_mm(self, plug: Plug) -> Int {
+  plug.tail_mm() + (plug.volume_ml * 1000 + @area_mm2() - 1) / @area_mm2()
+}
+
+fn Model.is_out(self, plug: Plug) -> Bool { @front_mm(plug) >= @world.length_mm }
+
+fn Model.segment_start(self, at_mm: Int) -> Int { at_mm / @world.segment_mm * @world.segment_mm }
+
+fn Model.segment_end(self, start: Int) -> Int { min(start + @world.segment_mm, @world.length_mm) }
+
+fn Model.rise(self, start: Int) -> Int {
+  @world.elevation(@segment_end(start)) - @world.elevation(start)
+}
+
+fn Model.pour(edit self, at_mm: Int, volume_ml: Int) {
+  var start = @segment_start(at_mm)
+  if @rise(start) > 0 {
+    while start > 0 and @rise(start - @world.segment_mm) > 0 { start -= @world.segment_mm }
+  } else {
+    while @rise(start) < 0 and @segment_end(start) < @world.length_mm { start += @world.segment_mm }
+  }
+
+  if volume_ml > 0 { @pools.get_or_insert(start, 0) += volume_ml }
+}
+
+fn Model.scoop(edit self, at: Int, from_mm: Int) {
+  for place in @pools.keys().sorted() {
+    if from_mm <= place <= @front_mm(@plugs[at]) {
+      @plugs[at].volume_ml += @pools.swap_remove(place) else panic("it was just listed")
+    }
+  }
+}
+
+fn Model.move_for_a_millisecond(edit self, at: Int, gas: Int) {
+  from_mm = @plugs[at].tail_mm()
+  start = @segment_start(from_mm)
+  end = @segment_end(start)
+  holdup = @world.holdup((start + end) / 2, gas, @rise(start) * 1_000_000 / (end - start))
+  @plugs[at].fine_tail += gas * (1_000_000 - holdup)
+
+  if @rise(start) > 0 {
+    [before, after] = [from_mm, @plugs[at].tail_mm()].map(tail_mm => {
+      (tail_mm - start) * @area_mm2() / 1000 * holdup / 1_000_000
+    }) else panic("two places were mapped")
+
+    lost_ml = min(after - before, @plugs[at].volume_ml)
+    @plugs[at].volume_ml -= lost_ml
+    @pour(start, lost_ml)
+  }
+
+  if @plugs[at].volume_ml > 0 { @scoop(at, from_mm + 1) }
+}
+
+fn Model.tick(edit self, gas: Int) {
+  // If the leader reaches the outlet just by scooping, it arrives before any time passes.
+  leader = @plugs.size - 1
+  @scoop(leader, @plugs[leader].tail_mm())
+  takes_time = not @is_out(@plugs[leader])
+
+  for at in reverse 0..@plugs.size {
+    @scoop(at, @plugs[at].tail_mm())
+    if takes_time and not @is_out(@plugs[at]) { @move_for_a_millisecond(at, gas) }
+  }
+
+  if takes_time { @time_ms += 1 }
+}
+
+fn Model.first_contact(self) -> Int? {
+  for at in 1..@plugs.size {
+    if @front_mm(@plugs[at - 1]) >= @plugs[at].tail_mm() { return at - 1 }
+  }
+
+  none
+}
+
+fn Model.settle(edit self) {
+  @seen.drained.extend(@plugs.filter(plug => plug.volume_ml == 0).map(plug => plug.number))
+  @plugs.retain(plug => plug.volume_ml > 0)
+
+  while @first_contact() is some(at) {
+    ahead = @plugs.remove(at + 1)
+    @plugs[at].volume_ml += ahead.volume_ml
+    @seen.merges.push((@plugs[at].number, ahead.number, @plugs[at].volume_ml))
+    @plugs[at].number = ahead.number
+  }
+
+  for _, plug in reverse copy @plugs {
+    if @is_out(plug) {
+      @seen.arrivals.push((plug.number, plug.volume_ml, @time_ms))
+      @plugs.retain(other => other.number != plug.number)
+    }
+  }
+}
+
+fn Model.step(edit self, flow: Flow) {
+  for inflow in flow.new_slugs {
+    plug = Plug {
+      number: @entered,
+      fine_tail: inflow.at_mm * 1_000_000_000,
+      volume_ml: inflow.volume_ml,
+    }
+
+    @plugs.insert(@plugs.count(other => other.tail_mm() < inflow.at_mm), plug)
+    @entered += 1
+  }
+
+  for inflow in flow.loose_liquid { @pour(inflow.at_mm, inflow.volume_ml) }
+  @settle()
+
+  end_ms = @time_ms + flow.duration_ms
+  while @time_ms < end_ms and not @plugs.is_empty() {
+    @tick(flow.gas_mm_per_s)
+    @settle()
+  }
+
+  @time_ms = end_ms
+  @seen.slugs = @plugs.map(plug => (plug.number, plug.tail_mm(), @front_mm(plug), plug.volume_ml))
+  @seen.pools = @pools.map((at_mm, volume_ml) => (at_mm, volume_ml)).sorted()
+}
+
+// The real pipe, watched in the model's terms.
+type Watched { world: World, pipe: Pipe, numbers: Map<SlugId, Int> = Map(), seen: Seen = Seen {} }
+
+fn Watched.step(edit self, flow: Flow) {
+  report = @pipe.step(
+    flow,
+    at_mm => @world.elevation(at_mm),
+    (at_mm, gas, inclination) => { @world.holdup(at_mm, gas, inclination) },
+  )
+
+  for id in report.entered { @numbers.put(id, @numbers.size) }
+  for merge in report.merges {
+    @seen.merges.push((@number(merge.behind), @number(merge.ahead), merge.merged_ml))
+  }
+
+  for arrival in report.arrivals {
+    @seen.arrivals.push((@number(arrival.id), arrival.volume_ml, arrival.time_ms))
+  }
+
+  for id in report.drained { @seen.drained.push(@number(id)) }
+  @seen.slugs =
+    @pipe.slugs().map(slug => (@number(slug.id), slug.tail_mm, slug.front_mm, slug.volume_ml))
+  @seen.pools = @pipe.pools().map(pool => (pool.at_mm, pool.volume_ml))
+}
+
+fn Watched.number(self, id: SlugId) -> Int {
+  @numbers.get(id) else panic("every slug is reported as it enters")
+}
+
+test "in steps of a millisecond, any slugs do what the model's do" (
+  world: World,
+  steps: List<Step>,
+) {
+  var model = Model { world }, real = Watched { world, pipe: Pipe.new(world.layout()) }
+  for step in steps {
+    flow = world.flow(step)
+    real.step(Flow { ..flow, duration_ms: 0 }) catch :overfull { continue }
+    for _ in 0..step.duration_ms {
+      real.step(Flow { duration_ms: 1, gas_mm_per_s: step.gas_mm_per_s })
+    }
+
+    model.step(flow)
+    expect real.seen == model.seen
+  }
+}
+
+test "in steps of any length, one slug at a time does what the model's does" (
+  world: World,
+  steps: List<Step>,
+) {
+  var model = Model { world }, real = Watched { world, pipe: Pipe.new(world.layout()) }
+  for step in steps {
+    var flow = world.flow(step)
+    flow.new_slugs.truncate(1 - model.plugs.size)
+    real.step(flow) catch :overfull { continue }
+    model.step(flow)
+    expect real.seen == model.seen
+  }
+}

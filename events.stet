@@ -25,4 +25,10 @@ pub data Report {
   drained: List<SlugId> = [],
 }
 
-pub fn Report.delivered_ml(self) -> Int { @arrivals.sum(arrival => arrival.volume_ml) }
+pub fn Report.delivered_ml(self) -> Int {
+  claim result == @total_ml()
+
+  @arrivals.sum(arrival => arrival.volume_ml)
+}
+
+internal spec fn Report.total_ml(self) -> Int { @arrivals.sum(arrival => arrival.volume_ml) }

@@ -1,7 +1,6 @@
 // What a caller gives to a step, and why a step may be refused.
 
 import ./layout { Layout }
-import ./line { Line }
 import ./units { GasVelocity, Milliseconds }
 
 // Liquid that enters the pipe, at the inlet unless `at_mm` says otherwise.
@@ -17,6 +16,11 @@ pub data Flow {
   loose_liquid: List<Inflow> = [],
 }
 
+// Returns all the liquid that enters in the step.
+pub spec fn Flow.entering_ml(self) -> Int { inflow_ml(@new_slugs) + inflow_ml(@loose_liquid) }
+
+internal spec fn inflow_ml(inflows: [Inflow]) -> Int { inflows.sum(inflow => inflow.volume_ml) }
+
 pub type Refusal = outside_pipe(Inflow) | bad_volume(Inflow) | overfull | clock_overflow
 
 Refusal is Shown {
@@ -30,17 +34,17 @@ Refusal is Shown {
   }
 }
 
-internal fn Flow.check(self, line: Line) fails Refusal {
-  if @duration_ms > Int.max_value() - line.time_ms { fail :clock_overflow }
+internal fn Flow.check(self, layout: Layout, held_ml: Int, time_ms: Milliseconds) fails Refusal {
+  if @duration_ms > Int.max_value() - time_ms { fail :clock_overflow }
 
-  var room_ml = line.layout.capacity_ml() - line.held_ml()
+  var room_ml = layout.capacity_ml() - held_ml
   for inflow in @new_slugs {
-    inflow.check(1, room_ml, line.layout)
+    inflow.check(1, room_ml, layout)
     room_ml -= inflow.volume_ml
   }
 
   for inflow in @loose_liquid {
-    inflow.check(0, room_ml, line.layout)
+    inflow.check(0, room_ml, layout)
     room_ml -= inflow.volume_ml
   }
 }

@@ -11,6 +11,8 @@ pub data Layout {
 
 // Returns the bore's cross-section, to the nearest square millimetre.
 pub fn Layout.area_mm2(self) -> Int {
+  claim 1 <= result <= 78_539_816
+
   // 3,141,592,654 / 4,000,000,000 stands for pi / 4.
   (@diameter_mm * @diameter_mm * 3_141_592_654 + 2_000_000_000) / 4_000_000_000
 }
@@ -23,5 +25,7 @@ internal fn Layout.volume_of(self, length_mm: Int) -> Int { @area_mm2() * length
 
 // Returns the shortest length of the pipe that has room for a volume.
 internal fn Layout.length_of(self, volume_ml: Int) -> Int {
+  claim (result - 1) * @area_mm2() < volume_ml * 1000 <= result * @area_mm2()
+
   (volume_ml * 1000).ceil_div(@area_mm2())
 }

@@ -2,10 +2,11 @@
 // stick out of the pipe, until `settle` puts that right.
 
 import ./events { Arrival, Report, SlugId }
+import ./flow { Inflow, inflow_ml }
 import ./layout { Layout }
 import ./merging { merge_touching }
 import ./pools { Pools }
-import ./slug { Slug }
+import ./slug { Slug, total_ml }
 import ./terrain { resting_place }
 import ./units { Elevation, GasVelocity, Holdup, Inclination, Milliseconds }
 
@@ -17,21 +18,33 @@ internal data Line {
   pools: Pools = Pools.new(),
 }
 
-internal fn Line.held_ml(self) -> Int { @slugs.sum(slug => slug.volume_ml) + @pools.held_ml() }
+internal fn Line.held_ml(self) -> Int {
+  claim result == @total_ml()
 
-// A new slug goes behind any that has its tail at the same place, so that the older id survives.
-internal fn Line.add_slug(edit self, id: SlugId, tail_mm: Int, volume_ml: Int) {
-  at = @slugs.partition_point(slug => slug.tail_mm < tail_mm)
-  @slugs.insert(at, Slug.new(id, tail_mm, volume_ml, @layout))
+  @slugs.sum(slug => slug.volume_ml) + @pools.list.sum(pool => pool.volume_ml)
 }
 
-internal fn Line.pour(
-  edit self,
-  at_mm: Int,
-  volume_ml: Int,
-  elevation: readonly fn(Int) -> Elevation,
-) {
-  @pools.add(resting_place(@layout, at_mm, elevation), volume_ml)
+// A new slug goes behind any that has its tail at the same place, so that the older id survives.
+internal fn Line.add_slugs(edit self, inflows: [Inflow], ids: [SlugId]) {
+  require ids.size == inflows.size
+  claim @total_ml() == (old self).total_ml() + inflow_ml(inflows)
+
+  for done, inflow in inflows {
+    invariant @total_ml() == (old self).total_ml() + inflow_ml(inflows[..done])
+
+    at = @slugs.partition_point(slug => slug.tail_mm < inflow.at_mm)
+    @slugs.insert(at, Slug.new(ids[done], inflow.at_mm, inflow.volume_ml, @layout))
+  }
+}
+
+internal fn Line.pour(edit self, inflows: [Inflow], elevation: readonly fn(Int) -> Elevation) {
+  claim @total_ml() == (old self).total_ml() + inflow_ml(inflows)
+
+  for done, inflow in inflows {
+    invariant @total_ml() == (old self).total_ml() + inflow_ml(inflows[..done])
+
+    @pools.add(resting_place(@layout, inflow.at_mm, elevation), inflow.volume_ml)
+  }
 }
 
 // Runs the clock on to `end_ms`.
@@ -43,8 +56,12 @@ internal fn Line.run_until(
   holdup: readonly fn(Int, GasVelocity, Inclination) -> Holdup,
   edit report: Report,
 ) {
+  claim @total_ml() + report.total_ml() == (old self).total_ml() + (old report).total_ml()
+
   @settle(edit report)
   while @time_ms < end_ms and not @slugs.is_empty() {
+    invariant @total_ml() + report.total_ml() == (old self).total_ml() + (old report).total_ml()
+
     @advance(substep_ms(end_ms - @time_ms, gas, @layout), gas, elevation, holdup)
     @settle(edit report)
   }
@@ -66,9 +83,13 @@ fn Line.advance(
   elevation: readonly fn(Int) -> Elevation,
   holdup: readonly fn(Int, GasVelocity, Inclination) -> Holdup,
 ) {
+  claim @total_ml() == (old self).total_ml()
+
   leader = @slugs.size - 1
   duration_ms = @slugs[leader].advance(most_ms, gas, @layout, edit @pools, elevation, holdup)
   for at in reverse 0..leader {
+    invariant @total_ml() == (old self).total_ml()
+
     _ = @slugs[at].advance(duration_ms, gas, @layout, edit @pools, elevation, holdup)
   }
 
@@ -78,6 +99,8 @@ fn Line.advance(
 // Drops the slugs that have drained, merges those that have met, and then delivers any that has
 // reached the outlet.
 fn Line.settle(edit self, edit report: Report) {
+  claim @total_ml() + report.total_ml() == (old self).total_ml() + (old report).total_ml()
+
   for slug in @slugs {
     if slug.has_drained() { report.drained.push(slug.id) }
   }
@@ -85,7 +108,11 @@ fn Line.settle(edit self, edit report: Report) {
   @slugs.retain(slug => not slug.has_drained())
   @slugs = merge_touching(@slugs, @layout, edit report.merges)
   while @slugs.last() is some(slug) and slug.has_arrived(@layout) {
+    invariant @total_ml() + report.total_ml() == (old self).total_ml() + (old report).total_ml()
+
     report.arrivals.push(Arrival { id: slug.id, volume_ml: slug.volume_ml, time_ms: @time_ms })
     _ = @slugs.pop()
   }
 }
+
+internal spec fn Line.total_ml(self) -> Int { total_ml(@slugs) + @pools.total_ml() }

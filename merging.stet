@@ -2,11 +2,13 @@
 
 import ./events { Merge }
 import ./layout { Layout }
-import ./slug { Slug }
+import ./slug { Slug, total_ml }
 
 // Takes slugs that are listed from the inlet on, and returns them with a gap after each. One pass
 // is enough, since a merged slug only ever reaches further forward.
 internal fn merge_touching(slugs: [Slug], layout: Layout, edit merges: List<Merge>) -> List<Slug> {
+  claim total_ml(result) == total_ml(slugs)
+
   var apart = List<Slug>()
   apart.reserve(slugs.size)
   for ahead in slugs {

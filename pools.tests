@@ -17,7 +17,7 @@ test "a stretch gives up its pools one at a time, including those at its ends" {
   expect pools.take_first(10, 20) == 1
   expect pools.take_first(10, 20) == 2
   expect pools.take_first(10, 20) is none
-  expect pools.held_ml() == 3
+  expect pools.list == [Pool { at_mm: 30, volume_ml: 3 }]
 }
 
 test "the next pool is strictly further on" {

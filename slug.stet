@@ -31,6 +31,8 @@ internal fn Slug.new(id: SlugId, tail_mm: Int, volume_ml: Int, layout: Layout) -
 // Returns the slug that this one and the one ahead make together. It starts at this one's tail, so
 // liquid that would have overlapped pushes the front on.
 internal fn Slug.merged_into(self, ahead: Slug, layout: Layout) -> Slug {
+  claim result.volume_ml == @volume_ml + ahead.volume_ml
+
   var merged = Slug { ..self, id: ahead.id }
   merged.resize(@volume_ml + ahead.volume_ml, layout)
   merged
@@ -54,10 +56,14 @@ internal fn Slug.advance(
   elevation: readonly fn(Int) -> Elevation,
   holdup: readonly fn(Int, GasVelocity, Inclination) -> Holdup,
 ) -> Int {
+  claim @volume_ml + pools.total_ml() == old @volume_ml + (old pools).total_ml()
+
   @scoop(@tail_mm, layout, edit pools)
 
   var left_ms = duration_ms
   while left_ms > 0 and not @has_arrived(layout) and not @has_drained() {
+    invariant @volume_ml + pools.total_ml() == old @volume_ml + (old pools).total_ml()
+
     segment = segment_at(layout, @tail_mm, elevation)
     held_up = holdup(segment.middle_mm(), gas, segment.inclination())
     target_mm = pools.next_after(@front_mm) else layout.length_mm
@@ -93,7 +99,11 @@ fn Slug.travel(edit self, speed: Int, distance_mm: Int, most_ms: Int) -> Int {
 
 // Takes in every pool from `from_mm` to the front, which each of them pushes further on.
 fn Slug.scoop(edit self, from_mm: Int, layout: Layout, edit pools: Pools) {
+  claim @volume_ml + pools.total_ml() == old @volume_ml + (old pools).total_ml()
+
   while pools.take_first(from_mm, @front_mm) is some(volume_ml) {
+    invariant @volume_ml + pools.total_ml() == old @volume_ml + (old pools).total_ml()
+
     @resize(@volume_ml + volume_ml, layout)
   }
 }
@@ -109,6 +119,8 @@ fn Slug.shed(
   edit pools: Pools,
   elevation: readonly fn(Int) -> Elevation,
 ) {
+  claim @volume_ml + pools.total_ml() == old @volume_ml + (old pools).total_ml()
+
   foot_mm = if @climb is some(climb) and segment.start_mm <= climb.reached_mm {
     climb.foot_mm
   } else {
@@ -133,3 +145,5 @@ fn Slug.resize(edit self, volume_ml: Int, layout: Layout) {
   @volume_ml = volume_ml
   @front_mm = @tail_mm + layout.length_of(volume_ml)
 }
+
+internal spec fn total_ml(slugs: [Slug]) -> Int { slugs.sum(slug => slug.volume_ml) }

@@ -63,17 +63,17 @@ pub fn Pipe.step(
   elevation: readonly fn(at_mm: Int) -> Elevation,
   holdup: readonly fn(at_mm: Int, gas: GasVelocity, inclination: Inclination) -> Holdup,
 ) -> Report fails Refusal {
-  flow.check(@line)
-
-  var report = Report {}
-  for inflow in flow.new_slugs {
-    id = @fates.new_id()
-    report.entered.push(id)
-    @line.add_slug(id, inflow.at_mm, inflow.volume_ml)
+  claim if succeeds {
+    flow.entering_ml() - result.delivered_ml() == @held_ml() - (old self).held_ml()
   }
 
-  for inflow in flow.loose_liquid { @line.pour(inflow.at_mm, inflow.volume_ml, elevation) }
+  claim if fails { identical(self, old self) }
 
+  flow.check(@line.layout, @line.held_ml(), @line.time_ms)
+
+  var report = Report { entered: flow.new_slugs.map(_ => @fates.new_id()) }
+  @line.add_slugs(flow.new_slugs, report.entered)
+  @line.pour(flow.loose_liquid, elevation)
   end_ms = @line.time_ms + flow.duration_ms
   @line.run_until(end_ms, flow.gas_mm_per_s, elevation, holdup, edit report)
   @fates.record(report)

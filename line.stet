@@ -6,7 +6,7 @@ import ./flow { Inflow, inflow_ml }
 import ./layout { Layout }
 import ./merging { merge_touching }
 import ./pools { Pools }
-import ./slug { Slug, total_ml }
+import ./slug { Slug, are_apart, total_ml }
 import ./terrain { resting_place }
 import ./units { Elevation, GasVelocity, Holdup, Inclination, Milliseconds }
 
@@ -57,10 +57,12 @@ internal fn Line.run_until(
   edit report: Report,
 ) {
   claim @total_ml() + report.total_ml() == (old self).total_ml() + (old report).total_ml()
+  claim @is_settled()
 
   @settle(edit report)
   while @time_ms < end_ms and not @slugs.is_empty() {
     invariant @total_ml() + report.total_ml() == (old self).total_ml() + (old report).total_ml()
+    invariant @is_settled()
 
     @advance(substep_ms(end_ms - @time_ms, gas, @layout), gas, elevation, holdup)
     @settle(edit report)
@@ -100,6 +102,7 @@ fn Line.advance(
 // reached the outlet.
 fn Line.settle(edit self, edit report: Report) {
   claim @total_ml() + report.total_ml() == (old self).total_ml() + (old report).total_ml()
+  claim @is_settled()
 
   for slug in @slugs {
     if slug.has_drained() { report.drained.push(slug.id) }
@@ -116,3 +119,8 @@ fn Line.settle(edit self, edit report: Report) {
 }
 
 internal spec fn Line.total_ml(self) -> Int { total_ml(@slugs) + @pools.total_ml() }
+
+internal spec fn Line.is_settled(self) -> Bool {
+  are_apart(@slugs)
+    and every slug in @slugs { 0 <= slug.tail_mm < slug.front_mm < @layout.length_mm }
+}

@@ -20,11 +20,15 @@ pub type Slug {
   // The latest climb that the tail was on. It saves searching for the foot again at every step.
   climb: Climb? = none,
 }
+  claim 0 <= @tail_mm <= @front_mm and @volume_ml >= 0
+  claim (@tail_mm == @front_mm) == (@volume_ml == 0)
 
 // The pipe is known to rise all the way from `foot_mm` to `reached_mm`.
 data Climb { foot_mm: Int, reached_mm: Int }
 
 internal fn Slug.new(id: SlugId, tail_mm: Int, volume_ml: Int, layout: Layout) -> Slug {
+  require tail_mm >= 0 and volume_ml >= 0
+
   Slug { id, tail_mm, front_mm: tail_mm + layout.length_of(volume_ml), volume_ml }
 }
 
@@ -87,6 +91,8 @@ fn speed_of(gas: GasVelocity, held_up: Holdup) -> Int { gas * (million - held_up
 
 // Moves the slug until it has gone `distance_mm` or `most_ms` have passed, and returns the time.
 fn Slug.travel(edit self, speed: Int, distance_mm: Int, most_ms: Int) -> Int {
+  require speed >= 0 and distance_mm > 0 and most_ms >= 0
+
   if speed == 0 { return most_ms }
 
   time_ms = min(most_ms, (distance_mm * billion - @creep).ceil_div(speed))
@@ -142,8 +148,17 @@ fn film_ml(length_mm: Int, held_up: Holdup, layout: Layout) -> Int {
 }
 
 fn Slug.resize(edit self, volume_ml: Int, layout: Layout) {
+  require volume_ml >= 0
+
   @volume_ml = volume_ml
   @front_mm = @tail_mm + layout.length_of(volume_ml)
 }
 
 internal spec fn total_ml(slugs: [Slug]) -> Int { slugs.sum(slug => slug.volume_ml) }
+
+// The slugs are listed from the inlet on, and each ends before any later one begins.
+internal spec fn are_apart(slugs: [Slug]) -> Bool {
+  every ahead in 0..slugs.size {
+    every behind in 0..ahead { slugs[behind].front_mm < slugs[ahead].tail_mm }
+  }
+}

@@ -35,6 +35,7 @@ pub type Holdup = units.Holdup
 pub type Inclination = units.Inclination
 
 pub type Pipe { line: Line, fates: Fates }
+  claim @line.is_settled()
 
 // Returns a dry pipe, with its clock at 0.
 pub fn Pipe.new(layout: Layout) -> Pipe { Pipe { line: Line { layout }, fates: Fates.new() } }
@@ -45,13 +46,24 @@ pub fn Pipe.layout(self) -> Layout { @line.layout }
 pub fn Pipe.time_ms(self) -> Int { @line.time_ms }
 
 // Returns the slugs in order, from the inlet to the outlet.
-pub fn Pipe.slugs(self) -> [Slug] { @line.slugs }
+pub fn Pipe.slugs(self) -> [Slug] {
+  claim every slug in result { 0 <= slug.tail_mm < slug.front_mm < @layout().length_mm }
+  claim every ahead in 0..result.size {
+    every behind in 0..ahead { result[behind].front_mm < result[ahead].tail_mm }
+  }
+
+  @line.slugs
+}
 
 // Returns the pools in order, from the inlet to the outlet.
 pub fn Pipe.pools(self) -> [Pool] { @line.pools.list }
 
 // Returns all the liquid in the pipe, which is that of its slugs and its pools.
-pub fn Pipe.held_ml(self) -> Int { @line.held_ml() }
+pub fn Pipe.held_ml(self) -> Int {
+  claim result == @slugs().sum(slug => slug.volume_ml) + @pools().sum(pool => pool.volume_ml)
+
+  @line.held_ml()
+}
 
 // Lets in the flow's liquid, moves the slugs for its duration, and reports what happened to them.
 // A step that's refused changes nothing.
@@ -67,6 +79,7 @@ pub fn Pipe.step(
     flow.entering_ml() - result.delivered_ml() == @held_ml() - (old self).held_ml()
   }
 
+  claim @layout() == (old self).layout()
   claim if fails { identical(self, old self) }
 
   flow.check(@line.layout, @line.held_ml(), @line.time_ms)

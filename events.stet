@@ -32,3 +32,18 @@ pub fn Report.delivered_ml(self) -> Int {
 }
 
 internal spec fn Report.total_ml(self) -> Int { @arrivals.sum(arrival => arrival.volume_ml) }
+
+// How many times the report says that this slug merged into another, arrived or drained.
+internal spec fn Report.times_ended(self, id: SlugId) -> Int {
+  times_absorbed(@merges, id)
+    + @arrivals.count(arrival => arrival.id == id)
+    + @drained.count(each => each == id)
+}
+
+internal spec fn times_absorbed(merges: [Merge], id: SlugId) -> Int {
+  merges.count(merge => merge.behind == id)
+}
+
+internal spec fn all_add_up(merges: [Merge]) -> Bool {
+  every merge in merges { merge.merged_ml == merge.ahead_ml + merge.behind_ml }
+}

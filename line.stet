@@ -1,12 +1,12 @@
 // The liquid in a pipe, and how it changes with time. Between these calls slugs may overlap or
 // stick out of the pipe, until `settle` puts that right.
 
-import ./events { Arrival, Report, SlugId }
+import ./events { Arrival, Report, SlugId, all_add_up }
 import ./flow { Inflow, inflow_ml }
 import ./layout { Layout }
 import ./merging { merge_touching }
 import ./pools { Pools }
-import ./slug { Slug, are_apart, total_ml }
+import ./slug { Slug, are_apart, times_listed, total_ml }
 import ./terrain { resting_place }
 import ./units { Elevation, GasVelocity, Holdup, Inclination, Milliseconds }
 
@@ -28,9 +28,16 @@ internal fn Line.held_ml(self) -> Int {
 internal fn Line.add_slugs(edit self, inflows: [Inflow], ids: [SlugId]) {
   require ids.size == inflows.size
   claim @total_ml() == (old self).total_ml() + inflow_ml(inflows)
+  claim every id: SlugId {
+    times_listed(@slugs, id) == times_listed(old @slugs, id) + ids.count(each => each == id)
+  }
 
   for done, inflow in inflows {
     invariant @total_ml() == (old self).total_ml() + inflow_ml(inflows[..done])
+    invariant every id: SlugId {
+      times_listed(@slugs, id)
+        == times_listed(old @slugs, id) + ids[..done].count(each => each == id)
+    }
 
     at = @slugs.partition_point(slug => slug.tail_mm < inflow.at_mm)
     @slugs.insert(at, Slug.new(ids[done], inflow.at_mm, inflow.volume_ml, @layout))
@@ -58,11 +65,14 @@ internal fn Line.run_until(
 ) {
   claim @total_ml() + report.total_ml() == (old self).total_ml() + (old report).total_ml()
   claim @is_settled()
+  claim accounts_for(old @slugs, old report, @slugs, report)
+  claim if all_add_up(old report.merges) { all_add_up(report.merges) }
 
   @settle(edit report)
   while @time_ms < end_ms and not @slugs.is_empty() {
     invariant @total_ml() + report.total_ml() == (old self).total_ml() + (old report).total_ml()
     invariant @is_settled()
+    invariant accounts_for(old @slugs, old report, @slugs, report)
 
     @advance(substep_ms(end_ms - @time_ms, gas, @layout), gas, elevation, holdup)
     @settle(edit report)
@@ -86,11 +96,13 @@ fn Line.advance(
   holdup: readonly fn(Int, GasVelocity, Inclination) -> Holdup,
 ) {
   claim @total_ml() == (old self).total_ml()
+  claim every id: SlugId { times_listed(@slugs, id) == times_listed(old @slugs, id) }
 
   leader = @slugs.size - 1
   duration_ms = @slugs[leader].advance(most_ms, gas, @layout, edit @pools, elevation, holdup)
   for at in reverse 0..leader {
     invariant @total_ml() == (old self).total_ml()
+    invariant every id: SlugId { times_listed(@slugs, id) == times_listed(old @slugs, id) }
 
     _ = @slugs[at].advance(duration_ms, gas, @layout, edit @pools, elevation, holdup)
   }
@@ -98,20 +110,47 @@ fn Line.advance(
   @time_ms += duration_ms
 }
 
-// Drops the slugs that have drained, merges those that have met, and then delivers any that has
-// reached the outlet.
+// Merging comes before delivery, so slugs that meet at the outlet arrive as one.
 fn Line.settle(edit self, edit report: Report) {
   claim @total_ml() + report.total_ml() == (old self).total_ml() + (old report).total_ml()
   claim @is_settled()
+  claim accounts_for(old @slugs, old report, @slugs, report)
+  claim if all_add_up(old report.merges) { all_add_up(report.merges) }
 
-  for slug in @slugs {
-    if slug.has_drained() { report.drained.push(slug.id) }
+  drop_drained(edit @slugs, edit report.drained)
+  @slugs = merge_touching(@slugs, @layout, edit report.merges)
+  @deliver(edit report)
+}
+
+fn drop_drained(edit slugs: List<Slug>, edit drained: List<SlugId>) {
+  claim total_ml(slugs) == total_ml(old slugs) and slugs.all(slug => slug.volume_ml > 0)
+  claim every id: SlugId {
+    times_listed(slugs, id) + drained.count(each => each == id)
+      == times_listed(old slugs, id) + (old drained).count(each => each == id)
   }
 
-  @slugs.retain(slug => not slug.has_drained())
-  @slugs = merge_touching(@slugs, @layout, edit report.merges)
+  for done, slug in slugs {
+    invariant every id: SlugId {
+      times_listed(slugs[..done].filter(each => not each.has_drained()), id)
+          + drained.count(each => each == id)
+        == times_listed(slugs[..done], id) + (old drained).count(each => each == id)
+    }
+
+    if slug.has_drained() { drained.push(slug.id) }
+  }
+
+  slugs.retain(slug => not slug.has_drained())
+}
+
+fn Line.deliver(edit self, edit report: Report) {
+  proved require are_apart(@slugs) and @slugs.all(slug => slug.volume_ml > 0)
+  claim @total_ml() + report.total_ml() == (old self).total_ml() + (old report).total_ml()
+  claim @is_settled()
+  claim accounts_for(old @slugs, old report, @slugs, report)
+
   while @slugs.last() is some(slug) and slug.has_arrived(@layout) {
     invariant @total_ml() + report.total_ml() == (old self).total_ml() + (old report).total_ml()
+    invariant accounts_for(old @slugs, old report, @slugs, report)
 
     report.arrivals.push(Arrival { id: slug.id, volume_ml: slug.volume_ml, time_ms: @time_ms })
     _ = @slugs.pop()
@@ -123,4 +162,17 @@ internal spec fn Line.total_ml(self) -> Int { total_ml(@slugs) + @pools.total_ml
 internal spec fn Line.is_settled(self) -> Bool {
   are_apart(@slugs)
     and every slug in @slugs { 0 <= slug.tail_mm < slug.front_mm < @layout.length_mm }
+}
+
+// Each slug that has gone from the list has been added to the report, and no other has.
+spec fn accounts_for(
+  earlier: [Slug],
+  earlier_report: Report,
+  later: [Slug],
+  later_report: Report,
+) -> Bool {
+  every id: SlugId {
+    times_listed(earlier, id) + earlier_report.times_ended(id)
+      == times_listed(later, id) + later_report.times_ended(id)
+  }
 }

@@ -36,6 +36,7 @@ internal fn Slug.new(id: SlugId, tail_mm: Int, volume_ml: Int, layout: Layout) -
 // liquid that would have overlapped pushes the front on.
 internal fn Slug.merged_into(self, ahead: Slug, layout: Layout) -> Slug {
   claim result.volume_ml == @volume_ml + ahead.volume_ml
+  claim result.id == ahead.id
 
   var merged = Slug { ..self, id: ahead.id }
   merged.resize(@volume_ml + ahead.volume_ml, layout)
@@ -61,6 +62,7 @@ internal fn Slug.advance(
   holdup: readonly fn(Int, GasVelocity, Inclination) -> Holdup,
 ) -> Int {
   claim @volume_ml + pools.total_ml() == old @volume_ml + (old pools).total_ml()
+  claim @id == old @id
 
   @scoop(@tail_mm, layout, edit pools)
 
@@ -155,6 +157,10 @@ fn Slug.resize(edit self, volume_ml: Int, layout: Layout) {
 }
 
 internal spec fn total_ml(slugs: [Slug]) -> Int { slugs.sum(slug => slug.volume_ml) }
+
+internal spec fn times_listed(slugs: [Slug], id: SlugId) -> Int {
+  slugs.count(slug => slug.id == id)
+}
 
 // The slugs are listed from the inlet on, and each ends before any later one begins.
 internal spec fn are_apart(slugs: [Slug]) -> Bool {

@@ -79,6 +79,18 @@ pub fn Pipe.step(
     flow.entering_ml() - result.delivered_ml() == @held_ml() - (old self).held_ml()
   }
 
+  claim if succeeds {
+    every merge in result.merges { merge.merged_ml == merge.ahead_ml + merge.behind_ml }
+  }
+
+  // Each slug that was there or that entered is either still there, or is reported once as gone.
+  claim if succeeds {
+    result.entered.size == flow.new_slugs.size and every id: SlugId {
+      slugs.times_listed((old self).slugs(), id) + result.entered.count(each => each == id)
+        == slugs.times_listed(@slugs(), id) + result.times_ended(id)
+    }
+  }
+
   claim @layout() == (old self).layout()
   claim if fails { identical(self, old self) }
 

@@ -13,7 +13,7 @@ pub data Merge { ahead: SlugId, behind: SlugId, ahead_ml: Int, behind_ml: Int, m
 
 // A slug's front reached the outlet, and all of the slug was delivered. The time is on the pipe's
 // clock, which starts at 0.
-pub data Arrival { id: SlugId, volume_ml: Int, time_ms: Int }
+pub data Arrival { id: SlugId, volume_ml: Int where it > 0, time_ms: Int }
 
 // What happened during one step. Each list is in the order of its events.
 pub data Report {
@@ -46,4 +46,12 @@ internal spec fn times_absorbed(merges: [Merge], id: SlugId) -> Int {
 
 internal spec fn all_add_up(merges: [Merge]) -> Bool {
   every merge in merges { merge.merged_ml == merge.ahead_ml + merge.behind_ml }
+}
+
+// The arrivals are in order of time, and all within this period.
+internal spec fn are_timely(arrivals: [Arrival], from_ms: Int, to_ms: Int) -> Bool {
+  every later in 0..arrivals.size {
+    from_ms <= arrivals[later].time_ms <= to_ms
+      and every earlier in 0..later { arrivals[earlier].time_ms <= arrivals[later].time_ms }
+  }
 }

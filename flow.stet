@@ -35,15 +35,24 @@ Refusal is Shown {
 }
 
 internal fn Flow.check(self, layout: Layout, held_ml: Int, time_ms: Milliseconds) fails Refusal {
+  proved require held_ml <= layout.capacity_ml()
+  claim succeeds == @is_acceptable(layout, held_ml, time_ms)
+
   if @duration_ms > Int.max_value() - time_ms { fail :clock_overflow }
 
   var room_ml = layout.capacity_ml() - held_ml
-  for inflow in @new_slugs {
+  for done, inflow in @new_slugs {
+    invariant 0 <= room_ml == layout.capacity_ml() - held_ml - inflow_ml(@new_slugs[..done])
+
     inflow.check(1, room_ml, layout)
     room_ml -= inflow.volume_ml
   }
 
-  for inflow in @loose_liquid {
+  for done, inflow in @loose_liquid {
+    invariant 0
+      <= room_ml
+      == layout.capacity_ml() - held_ml - inflow_ml(@new_slugs) - inflow_ml(@loose_liquid[..done])
+
     inflow.check(0, room_ml, layout)
     room_ml -= inflow.volume_ml
   }
@@ -53,4 +62,17 @@ fn Inflow.check(self, least_ml: Int, room_ml: Int, layout: Layout) fails Refusal
   if not 0 <= @at_mm < layout.length_mm { fail :outside_pipe(self) }
   if @volume_ml < least_ml { fail :bad_volume(self) }
   if @volume_ml > room_ml { fail :overfull }
+}
+
+internal spec fn Flow.is_acceptable(self, layout: Layout, held_ml: Int, time_ms: Int) -> Bool {
+  are_inside(@new_slugs, layout)
+    and @new_slugs.all(inflow => inflow.volume_ml > 0)
+    and are_inside(@loose_liquid, layout)
+    and @loose_liquid.all(inflow => inflow.volume_ml >= 0)
+    and held_ml + @entering_ml() <= layout.capacity_ml()
+    and time_ms + @duration_ms <= Int.max_value()
+}
+
+internal spec fn are_inside(inflows: [Inflow], layout: Layout) -> Bool {
+  every inflow in inflows { 0 <= inflow.at_mm < layout.length_mm }
 }

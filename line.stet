@@ -1,7 +1,7 @@
 // The liquid in a pipe, and how it changes with time. Between these calls slugs may overlap or
 // stick out of the pipe, until `settle` puts that right.
 
-import ./events { Arrival, Report, SlugId, all_add_up }
+import ./events { Arrival, Report, SlugId, all_add_up, are_timely }
 import ./flow { Inflow, inflow_ml }
 import ./layout { Layout }
 import ./merging { merge_touching }
@@ -63,15 +63,19 @@ internal fn Line.run_until(
   holdup: readonly fn(Int, GasVelocity, Inclination) -> Holdup,
   edit report: Report,
 ) {
+  proved require end_ms >= @time_ms and report.arrivals.is_empty()
   claim @total_ml() + report.total_ml() == (old self).total_ml() + (old report).total_ml()
   claim @is_settled()
   claim accounts_for(old @slugs, old report, @slugs, report)
   claim if all_add_up(old report.merges) { all_add_up(report.merges) }
+  claim @time_ms == end_ms and are_timely(report.arrivals, old @time_ms, end_ms)
 
   @settle(edit report)
   while @time_ms < end_ms and not @slugs.is_empty() {
     invariant @total_ml() + report.total_ml() == (old self).total_ml() + (old report).total_ml()
     invariant @is_settled()
+    invariant old @time_ms <= @time_ms <= end_ms
+      and are_timely(report.arrivals, old @time_ms, @time_ms)
     invariant accounts_for(old @slugs, old report, @slugs, report)
 
     @advance(substep_ms(end_ms - @time_ms, gas, @layout), gas, elevation, holdup)
@@ -97,6 +101,7 @@ fn Line.advance(
 ) {
   claim @total_ml() == (old self).total_ml()
   claim every id: SlugId { times_listed(@slugs, id) == times_listed(old @slugs, id) }
+  claim old @time_ms <= @time_ms <= old @time_ms + most_ms
 
   leader = @slugs.size - 1
   duration_ms = @slugs[leader].advance(most_ms, gas, @layout, edit @pools, elevation, holdup)
@@ -116,6 +121,7 @@ fn Line.settle(edit self, edit report: Report) {
   claim @is_settled()
   claim accounts_for(old @slugs, old report, @slugs, report)
   claim if all_add_up(old report.merges) { all_add_up(report.merges) }
+  claim are_added_at(old report.arrivals, report.arrivals, @time_ms)
 
   drop_drained(edit @slugs, edit report.drained)
   @slugs = merge_touching(@slugs, @layout, edit report.merges)
@@ -147,10 +153,12 @@ fn Line.deliver(edit self, edit report: Report) {
   claim @total_ml() + report.total_ml() == (old self).total_ml() + (old report).total_ml()
   claim @is_settled()
   claim accounts_for(old @slugs, old report, @slugs, report)
+  claim are_added_at(old report.arrivals, report.arrivals, @time_ms)
 
   while @slugs.last() is some(slug) and slug.has_arrived(@layout) {
     invariant @total_ml() + report.total_ml() == (old self).total_ml() + (old report).total_ml()
     invariant accounts_for(old @slugs, old report, @slugs, report)
+    invariant are_added_at(old report.arrivals, report.arrivals, @time_ms)
 
     report.arrivals.push(Arrival { id: slug.id, volume_ml: slug.volume_ml, time_ms: @time_ms })
     _ = @slugs.pop()
@@ -174,5 +182,11 @@ spec fn accounts_for(
   every id: SlugId {
     times_listed(earlier, id) + earlier_report.times_ended(id)
       == times_listed(later, id) + later_report.times_ended(id)
+  }
+}
+
+spec fn are_added_at(earlier: [Arrival], later: [Arrival], time_ms: Int) -> Bool {
+  later.size >= earlier.size and every at, arrival in later {
+    arrival.time_ms == if at < earlier.size { earlier[at].time_ms } else { time_ms }
   }
 }

@@ -4,7 +4,7 @@ import ./events { SlugId }
 import ./layout { Layout }
 import ./pools { Pools }
 import ./terrain { Segment, resting_place, segment_at }
-import ./units { Elevation, GasVelocity, Holdup, Inclination, million }
+import ./units { Elevation, GasVelocity, Holdup, Inclination, Milliseconds, million }
 
 // Motion is worked out in billionths of a millimetre, in which a millisecond's travel is exact.
 const billion = 1_000_000_000
@@ -54,7 +54,7 @@ internal fn Slug.has_drained(self) -> Bool { @volume_ml == 0 }
 // result is that of moving it one millisecond at a time.
 internal fn Slug.advance(
   edit self,
-  duration_ms: Int,
+  duration_ms: Milliseconds,
   gas: GasVelocity,
   layout: Layout,
   edit pools: Pools,
@@ -63,6 +63,7 @@ internal fn Slug.advance(
 ) -> Int {
   claim @volume_ml + pools.total_ml() == old @volume_ml + (old pools).total_ml()
   claim @id == old @id
+  claim 0 <= result <= duration_ms
 
   @scoop(@tail_mm, layout, edit pools)
 

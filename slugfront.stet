@@ -36,6 +36,7 @@ pub type Inclination = units.Inclination
 
 pub type Pipe { line: Line, fates: Fates }
   claim @line.is_settled()
+  claim @line.total_ml() <= @line.layout.capacity_ml()
 
 // Returns a dry pipe, with its clock at 0.
 pub fn Pipe.new(layout: Layout) -> Pipe { Pipe { line: Line { layout }, fates: Fates.new() } }
@@ -75,6 +76,7 @@ pub fn Pipe.step(
   elevation: readonly fn(at_mm: Int) -> Elevation,
   holdup: readonly fn(at_mm: Int, gas: GasVelocity, inclination: Inclination) -> Holdup,
 ) -> Report fails Refusal {
+  claim succeeds == flow.is_acceptable(@layout(), (old self).held_ml(), (old self).time_ms())
   claim if succeeds {
     flow.entering_ml() - result.delivered_ml() == @held_ml() - (old self).held_ml()
   }
@@ -89,6 +91,11 @@ pub fn Pipe.step(
       slugs.times_listed((old self).slugs(), id) + result.entered.count(each => each == id)
         == slugs.times_listed(@slugs(), id) + result.times_ended(id)
     }
+  }
+
+  claim if succeeds {
+    @time_ms() == (old self).time_ms() + flow.duration_ms
+      and events.are_timely(result.arrivals, (old self).time_ms(), @time_ms())
   }
 
   claim @layout() == (old self).layout()

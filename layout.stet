@@ -11,14 +11,20 @@ pub data Layout {
 
 // Returns the bore's cross-section, to the nearest square millimetre.
 pub fn Layout.area_mm2(self) -> Int {
+  spec squared = @diameter_mm * @diameter_mm
   claim 1 <= result <= 78_539_816
+  claim 3_141_592 * squared - 2_000_000 <= 4_000_000 * result <= 3_141_593 * squared + 2_000_000
 
   // 3,141,592,654 / 4,000,000,000 stands for pi / 4.
   (@diameter_mm * @diameter_mm * 3_141_592_654 + 2_000_000_000) / 4_000_000_000
 }
 
 // Returns how much liquid fills the whole pipe.
-pub fn Layout.capacity_ml(self) -> Int { @volume_of(@length_mm) }
+pub fn Layout.capacity_ml(self) -> Int {
+  claim result * 1000 <= @area_mm2() * @length_mm < (result + 1) * 1000
+
+  @volume_of(@length_mm)
+}
 
 // Returns the whole millilitres that fit in a length of the pipe.
 internal fn Layout.volume_of(self, length_mm: Int) -> Int { @area_mm2() * length_mm / 1000 }

@@ -1,0 +1,26 @@
+// This file is only here for its proofs, and the package's users can't import it.
+//
+// A function that takes lookups is proved for those that it's given. The ones here ask a port, of
+// whose answers nothing is known, so the proofs cover whatever a caller's lookups may answer.
+
+import ./slugfront { Elevation, Flow, GasVelocity, Holdup, Inclination, Pipe, Report }
+
+pub port AnyTables {
+  elevation(at_mm: Int) readonly -> Elevation
+  holdup(at_mm: Int, gas: GasVelocity, inclination: Inclination) readonly -> Holdup
+}
+
+pub fn step_with_any_lookups(edit pipe: Pipe, flow: Flow) -> Report {
+  // What would hurt whoever sizes a catcher: liquid that's neither delivered nor still in the pipe,
+  // or more liquid than the pipe could ever have held.
+  claim if succeeds {
+    result.delivered_ml() + pipe.held_ml() == (old pipe).held_ml() + flow.entering_ml()
+  }
+
+  claim 0 <= pipe.held_ml() <= pipe.layout().capacity_ml()
+  claim if succeeds {
+    every arrival in result.arrivals { 0 < arrival.volume_ml <= pipe.layout().capacity_ml() }
+  }
+
+  pipe.step(flow, AnyTables.elevation, AnyTables.holdup)
+}

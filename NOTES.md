@@ -3,7 +3,7 @@
 ## Open questions about the spec
 
 - **When exactly do two slugs merge?** The spec says "when a tail overtakes the next slug's front", and also that slugs never overlap. A slug's tail can't pass the front of the one ahead without overlapping it first. So two slugs merge as soon as the tail of one meets the front of the one behind it, even if they only touch.
-- **Where does a slug's liquid go on a climb, and where does it come from in a dip?** The spec has slugs thin and grow, and yet conserves liquid. Here what a slug loses runs back to a pool at the foot of the climb, and a slug grows by scooping up the pools that it reaches. Pools count in the total held. A dry dip grows nothing.
+- **Where does a slug's liquid go on a climb, and where does it come from in a dip?** The spec has slugs thin and grow, and yet conserves liquid. Here a slug always fills the bore, so to thin is to lose volume and length. What it loses runs back to a pool at the foot of the climb, and a slug grows by scooping up the pools that it reaches. Pools count in the total held. A dry dip grows nothing.
 - **How fast does a slug go, and how much does it lose?** The spec gives no formula. README.md gives the ones that were chosen. They haven't been compared with a real line, so an engineer should look at them before sizing equipment.
 - **Should a full dip start a slug by itself?** The spec only speaks of tracking slugs, so it doesn't. A pool waits, however large, until a slug comes by.
 
@@ -16,3 +16,14 @@
 5. Slugs grow in dips and thin on climbs.
 6. A lookup can read the caller's tables, but can never change them.
 7. A step that's refused changes nothing.
+
+## Other rules
+
+- A merged slug starts at the tail of the one behind, so any overlap pushes its front forward. That can merge it with the next slug too.
+- A new slug that touches others merges with them at once, and one that reaches the outlet arrives at once.
+- A new slug counts as behind an older one whose tail is at the same place, so the older id survives.
+- Slugs that have met merge before any is delivered. A slug that reaches the outlet first is gone, so nothing can catch it while it would still be flowing out.
+- A pool lies at the start of a segment. Loose liquid on the level stays in its segment, and never leaves by either end of the pipe except in a slug.
+- Room for a step's liquid is judged as the step begins, before anything is delivered.
+- Gas never flows backward. Slugs stand still without gas, and where the holdup is 100%.
+- An id only has a meaning in the pipe that gave it out, and in later copies of that pipe.

@@ -1,3 +1,92 @@
 # slugfront
 
-A Stet package that tracks liquid slugs along a pipeline that runs over hills.
+A Stet package that tracks liquid slugs along a pipeline that runs over hills. Your simulation calls it at every time step, with a lookup for elevation and one for holdup. It moves the slugs, grows them in dips, thins them on climbs and merges those that meet. It tells you when each reaches the outlet, and how large it is.
+
+## Using it
+
+Add it with `stet add PATH_TO_THIS_FOLDER pipes/slugfront`.
+
+```stet
+import pipes/slugfront { Flow, GasVelocity, Holdup, Inclination, Inflow, Layout, Pipe }
+
+// A 2% slope down to a dip at 400 m, and up from there.
+fn elevation(at_mm: Int) -> Int { (at_mm - 400_000).abs() / 50 }
+
+// Holdup is in millionths: 2% on a climb, and 0.5% elsewhere.
+fn holdup(_at_mm: Int, _gas: GasVelocity, inclination: Inclination) -> Holdup {
+  if inclination > 0 { 20_000 } else { 5000 }
+}
+
+fn main() {
+  var pipe = Pipe.new(Layout { length_mm: 1_000_000, diameter_mm: 300 })
+  for second in 0..600 {
+    var flow = Flow { duration_ms: 1000, gas_mm_per_s: 3000 }
+    if second == 0 {
+      flow.new_slugs = [Inflow { volume_ml: 2_000_000 }]
+      flow.loose_liquid = [Inflow { volume_ml: 500_000, at_mm: 400_000 }]
+    }
+
+    for arrival in pipe.step(flow, elevation, holdup).arrivals {
+      Console.print("{arrival.volume_ml} ml at {arrival.time_ms} ms")
+    }
+  }
+
+  Console.print("{pipe.held_ml()} ml are still in the pipe")
+}
+```
+
+This prints:
+
+    1685471 ml at 329975 ms
+    814529 ml are still in the pipe
+
+demo/main.stet is a longer program, with a survey table and slugs that merge.
+
+| Call | What it does |
+|-|-|
+| `Pipe.new(layout)` | Makes a dry pipe, with its clock at 0. |
+| `step(flow, elevation, holdup)` | Lets the flow's liquid in, and then runs for its duration. Its report has the ids that `entered`, the `merges` with both ids, the `arrivals`, and the slugs that `drained` away on a climb. |
+| `slugs()`, `pools()` | List what's in the pipe, from the inlet to the outlet. |
+| `held_ml()`, `time_ms()` | Give the liquid in all slugs and pools, and the clock. |
+| `fate(id)` | Says whether a slug is in the pipe, or has merged, arrived or drained. |
+| `survivor_of(id)` | Follows a slug through all its merges, to the id that it goes by now. |
+| `forget_finished()` | Frees the ids of slugs whose liquid has arrived or drained. Until then, all are remembered. |
+
+A step fails with a `Refusal` if liquid would enter outside the pipe, if a volume is negative or a new slug is empty, if the pipe has no room for what enters, or if the clock would overflow. To set up a line that already holds liquid, take a step of 0 ms.
+
+Everything is a whole number: millimetres from the inlet, millilitres and milliseconds. Holdup is in millionths of the bore. Inclination is millimetres of rise per kilometre of pipe, and is positive on a climb. So that the arithmetic fits in 64 bits, a pipe can be up to 10,000 km long and 10 m wide, and gas can go at 0 to 1 km/s.
+
+## How slugs behave
+
+- **Terrain.** The pipe is cut into straight segments of `segment_mm`, which is 10 m unless you set it. Elevation is looked up at their ends, and holdup at their middles. A segment that rises at all is a climb.
+- **Size.** A slug fills the bore, so its front is as far beyond its tail as its volume needs.
+- **Speed.** Its tail moves at gas velocity × (1 − holdup), with the holdup of the segment that the tail is in.
+- **Climbs.** It loses holdup × the volume of pipe that its tail climbs. That liquid runs back to a pool at the foot of the climb. A slug that loses everything has drained.
+- **Dips.** It scoops up all of each pool that it reaches. Loose liquid that you let in runs downhill into a pool too.
+- **Merges.** When a slug's tail meets the front of the one behind, they become one slug, with the id of the one ahead.
+- **Arrival.** A slug is delivered whole, on the millisecond in which its front reaches the outlet.
+
+This is a simple model, and it hasn't been compared with measurements. NOTES.md lists the choices behind it.
+
+A step can be of any length. A slug on its own does exactly the same however the time is divided. Slugs are compared with each other at the end of each step, and at least once for each segment that the gas travels, so where they meet or share a pool, shorter steps or segments give a finer answer. Two days of a 500 km line with up to 1,700 slugs, in steps of a second, take about 25 seconds.
+
+## What's proved
+
+These hold whatever the lookups answer, for every call that returns:
+
+- The liquid that enters in a step, minus what's delivered, is the change in the total held. That total is the sum of the slugs and pools, and never exceeds the pipe's capacity.
+- After each step the slugs are in order, with a gap between each two, and all inside the pipe.
+- Merging two slugs gives one with exactly the sum of their volumes, and the volumes in each reported merge add up.
+- Each slug that leaves the list is reported once, as having merged into another, arrived or drained.
+- Arrivals are reported in order of time, and within their step.
+- A step is refused for just the reasons above, and then changes nothing.
+
+The compiler rejects a lookup that changes your tables.
+
+## What's only tested
+
+- Speeds, lengths, thinning and growth, each arrival's own volume and time, and which slugs merge, arrive or drain. They're compared on generated pipelines with a plain model that goes a millisecond at a time: exactly, for many slugs in steps of 1 ms, and for one slug in steps of any length. Many slugs in long steps are tested by examples, and against the proved rules.
+- `fate`, `survivor_of` and `forget_finished`.
+- That a step ends, doesn't overflow, and never asks a lookup about a place outside the pipe.
+
+A number outside its type's range, such as a holdup above 1,000,000 or a negative gas velocity, is caught at run time, and panics.

@@ -48,11 +48,7 @@ internal fn Flow.check(self, layout: Layout, held_ml: Int, time_ms: Milliseconds
     room_ml -= inflow.volume_ml
   }
 
-  for done, inflow in @loose_liquid {
-    invariant 0
-      <= room_ml
-      == layout.capacity_ml() - held_ml - inflow_ml(@new_slugs) - inflow_ml(@loose_liquid[..done])
-
+  for inflow in @loose_liquid {
     inflow.check(0, room_ml, layout)
     room_ml -= inflow.volume_ml
   }

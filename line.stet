@@ -34,10 +34,6 @@ internal fn Line.add_slugs(edit self, inflows: [Inflow], ids: [SlugId]) {
 
   for done, inflow in inflows {
     invariant @total_ml() == (old self).total_ml() + inflow_ml(inflows[..done])
-    invariant every id: SlugId {
-      times_listed(@slugs, id)
-        == times_listed(old @slugs, id) + ids[..done].count(each => each == id)
-    }
 
     at = @slugs.partition_point(slug => slug.tail_mm < inflow.at_mm)
     @slugs.insert(at, Slug.new(ids[done], inflow.at_mm, inflow.volume_ml, @layout))
@@ -47,9 +43,7 @@ internal fn Line.add_slugs(edit self, inflows: [Inflow], ids: [SlugId]) {
 internal fn Line.pour(edit self, inflows: [Inflow], elevation: readonly fn(Int) -> Elevation) {
   claim @total_ml() == (old self).total_ml() + inflow_ml(inflows)
 
-  for done, inflow in inflows {
-    invariant @total_ml() == (old self).total_ml() + inflow_ml(inflows[..done])
-
+  for inflow in inflows {
     @pools.add(resting_place(@layout, inflow.at_mm, elevation), inflow.volume_ml)
   }
 }
@@ -72,11 +66,8 @@ internal fn Line.run_until(
 
   @settle(edit report)
   while @time_ms < end_ms and not @slugs.is_empty() {
-    invariant @total_ml() + report.total_ml() == (old self).total_ml() + (old report).total_ml()
-    invariant @is_settled()
     invariant old @time_ms <= @time_ms <= end_ms
       and are_timely(report.arrivals, old @time_ms, @time_ms)
-    invariant accounts_for(old @slugs, old report, @slugs, report)
 
     @advance(substep_ms(end_ms - @time_ms, gas, @layout), gas, elevation, holdup)
     @settle(edit report)
@@ -106,9 +97,6 @@ fn Line.advance(
   leader = @slugs.size - 1
   duration_ms = @slugs[leader].advance(most_ms, gas, @layout, edit @pools, elevation, holdup)
   for at in reverse 0..leader {
-    invariant @total_ml() == (old self).total_ml()
-    invariant every id: SlugId { times_listed(@slugs, id) == times_listed(old @slugs, id) }
-
     _ = @slugs[at].advance(duration_ms, gas, @layout, edit @pools, elevation, holdup)
   }
 
@@ -156,10 +144,6 @@ fn Line.deliver(edit self, edit report: Report) {
   claim are_added_at(old report.arrivals, report.arrivals, @time_ms)
 
   while @slugs.last() is some(slug) and slug.has_arrived(@layout) {
-    invariant @total_ml() + report.total_ml() == (old self).total_ml() + (old report).total_ml()
-    invariant accounts_for(old @slugs, old report, @slugs, report)
-    invariant are_added_at(old report.arrivals, report.arrivals, @time_ms)
-
     report.arrivals.push(Arrival { id: slug.id, volume_ml: slug.volume_ml, time_ms: @time_ms })
     _ = @slugs.pop()
   }

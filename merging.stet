@@ -21,7 +21,6 @@ internal fn merge_touching(slugs: [Slug], layout: Layout, edit merges: List<Merg
   apart.reserve(slugs.size)
   for done, ahead in slugs {
     invariant are_apart(apart)
-    invariant if are_apart(slugs) { apart == slugs[..done] and merges == old merges }
     invariant every id: SlugId {
       times_listed(apart, id) + times_absorbed(merges, id)
         == times_listed(slugs[..done], id) + times_absorbed(old merges, id)

@@ -72,3 +72,19 @@ test "the holdup lookup is given the tail's segment, the gas's velocity and the 
 
   expect pipe.slugs().map(slug => slug.tail_mm) == [193_000, 302_000]
 }
+
+test "a slug that drains just short of a crest doesn't get the pool beyond it" {
+  var pipe = Pipe.new(Layout { length_mm: 1000, diameter_mm: 300, segment_mm: 10 })
+
+  // Its one millisecond would take it 30 mm, over the crest at 10 mm and the dip at 20 mm.
+  flow = Flow {
+    duration_ms: 1,
+    gas_mm_per_s: 60_000,
+    new_slugs: [Inflow { volume_ml: 300 }],
+    loose_liquid: [Inflow { volume_ml: 900, at_mm: 20 }],
+  }
+
+  report = pipe.step(flow, at_mm => if at_mm == 10 { 5 } else { 0 }, (_, _, _) => 500_000)
+  expect report.drained == report.entered
+  expect pipe.pools() == [Pool { at_mm: 0, volume_ml: 300 }, Pool { at_mm: 20, volume_ml: 900 }]
+}

@@ -22,6 +22,7 @@
 - A merged slug starts at the tail of the one behind, so any overlap pushes its front forward. That can merge it with the next slug too.
 - A new slug that touches others merges with them at once, and one that reaches the outlet arrives at once.
 - A new slug counts as behind an older one whose tail is at the same place, so the older id survives.
+- A step goes in rounds. Each lasts the most whole milliseconds in which the gas goes no further than a segment, but at least one, and ends early with the step, or when the leading slug arrives or drains. The slugs move one after another, the leader first, so the one ahead gets a pool that two reach in the same round. Merges and arrivals are found as the round ends.
 - Slugs that have met merge before any is delivered. A slug that reaches the outlet first is gone, so nothing can catch it while it would still be flowing out.
 - A pool lies at the start of a segment. Loose liquid on the level stays in its segment, and never leaves by either end of the pipe except in a slug.
 - Room for a step's liquid is judged as the step begins, before anything is delivered.

@@ -75,14 +75,21 @@ internal fn Slug.advance(
     held_up = holdup(segment.middle_mm(), gas, segment.inclination())
     target_mm = pools.next_after(@front_mm) else layout.length_mm
     clear_mm = min(segment.end_mm - @tail_mm, target_mm - @front_mm)
-    from_mm = @tail_mm
-    left_ms -= @travel(speed_of(gas, held_up), clear_mm, left_ms)
+    speed = speed_of(gas, held_up)
+    start = self
+    leg_ms = @travel(speed, clear_mm, left_ms)
     if segment.is_climb() {
-      @shed(from_mm, segment, held_up, layout, edit pools, elevation)
+      @shed(start.tail_mm, segment, held_up, layout, edit pools, elevation)
     }
 
-    // A pool at from_mm can only be what this slug has just left behind.
-    if not @has_drained() { @scoop(from_mm + 1, layout, edit pools) }
+    if @has_drained() {
+      // That may have been before the leg's end.
+      left_ms -= start.time_to_go(speed, start.distance_to_drain(segment, held_up, layout), leg_ms)
+    } else {
+      // A pool where the tail started can only be what this slug has just left behind.
+      @scoop(start.tail_mm + 1, layout, edit pools)
+      left_ms -= leg_ms
+    }
   }
 
   duration_ms - left_ms
@@ -96,14 +103,22 @@ fn speed_of(gas: GasVelocity, held_up: Holdup) -> Int { gas * (million - held_up
 fn Slug.travel(edit self, speed: Int, distance_mm: Int, most_ms: Int) -> Int {
   require speed >= 0 and distance_mm > 0 and most_ms >= 0
 
-  if speed == 0 { return most_ms }
-
-  time_ms = min(most_ms, (distance_mm * billion - @creep).ceil_div(speed))
+  time_ms = @time_to_go(speed, distance_mm, most_ms)
   travel = @creep + speed * time_ms
   @creep = travel % billion
   @tail_mm += travel / billion
   @front_mm += travel / billion
   time_ms
+}
+
+fn Slug.time_to_go(self, speed: Int, distance_mm: Int, most_ms: Int) -> Int {
+  require speed >= 0 and distance_mm > 0 and most_ms >= 0
+
+  if speed == 0 {
+    most_ms
+  } else {
+    min(most_ms, (distance_mm * billion - @creep).ceil_div(speed))
+  }
 }
 
 // Takes in every pool from `from_mm` to the front, which each of them pushes further on.
@@ -144,6 +159,15 @@ fn Slug.shed(
   lost_ml = min(film_after_ml - film_before_ml, @volume_ml)
   @resize(@volume_ml - lost_ml, layout)
   pools.add(foot_mm, lost_ml)
+}
+
+// Returns how far the tail has to climb to leave all of the slug behind.
+fn Slug.distance_to_drain(self, segment: Segment, held_up: Holdup, layout: Layout) -> Int {
+  require held_up > 0
+
+  climbed_mm = @tail_mm - segment.start_mm
+  all_film_ml = film_ml(climbed_mm, held_up, layout) + @volume_ml
+  layout.length_of((all_film_ml * million).ceil_div(held_up)) - climbed_mm
 }
 
 fn film_ml(length_mm: Int, held_up: Holdup, layout: Layout) -> Int {

@@ -1,4 +1,4 @@
-import slugfront { Flow, Inflow, Layout, Pipe, Pool }
+import slugfront { Arrival, Flow, Inflow, Layout, Pipe, Pool }
 import ./helpers { kilometre, metre_ml, metres, one_hill, seconds, tenth_holdup }
 
 fn volumes(pipe: Pipe) -> List<Int> { pipe.slugs().map(slug => slug.volume_ml) }
@@ -87,4 +87,26 @@ test "a slug that drains just short of a crest doesn't get the pool beyond it" {
   report = pipe.step(flow, at_mm => if at_mm == 10 { 5 } else { 0 }, (_, _, _) => 500_000)
   expect report.drained == report.entered
   expect pipe.pools() == [Pool { at_mm: 0, volume_ml: 300 }, Pool { at_mm: 20, volume_ml: 900 }]
+}
+
+test "a slug that drains by the outlet doesn't make the next one late" {
+  var pipe = Pipe.new(kilometre)
+
+  // Only the last 10 m climb. The small slug drains there in 0.1 s, long before the other's front
+  // gets to it. That front has 5 m to go, less the millimetre that the small one's liquid adds.
+  flow = seconds(60, [Inflow { volume_ml: 60, at_mm: 999_000 }, metres(25, 970)])
+  report = pipe.step(flow, at_mm => max(at_mm, 990_000), (_, _, slope) => min(slope, 990_000))
+  expect report.drained == [report.entered[0]] and report.merges.is_empty()
+  expect report.arrivals
+    == [Arrival { id: report.entered[1], volume_ml: 25 * metre_ml + 60, time_ms: 4999 }]
+}
+
+test "a leading slug that drains is reported before one behind it that drains later" {
+  var pipe = Pipe.new(kilometre)
+  flow = seconds(10, [
+    Inflow { volume_ml: 100, at_mm: 350_000 },
+    Inflow { volume_ml: 9000, at_mm: 250_000 },
+  ])
+  report = pipe.step(flow, one_hill, tenth_holdup)
+  expect report.drained == report.entered
 }

@@ -1,8 +1,8 @@
-// Compares the package with a plain model, which follows README.md one millisecond at a time and
-// shares no code with the package.
+// Compares the package with a plain model, which follows README.md and NOTES.md, moves a slug one
+// millisecond at a time, and shares no code with the package.
 
 import math { pi }
-import slugfront { Flow, Pipe, SlugId }
+import slugfront { Flow, Merge, Pipe, SlugId }
 import ./worlds { Step, World }
 
 // Slugs are numbered in the order that they enter. The tail is in billionths of a millimetre.
@@ -14,7 +14,7 @@ fn Plug.tail_mm(self) -> Int { @fine_tail / 1_000_000_000 }
 data Seen {
   slugs: List<(Int, Int, Int, Int)> = [],
   pools: List<(Int, Int)> = [],
-  merges: List<(Int, Int, Int)> = [],
+  merges: List<(Int, Int, Int, Int, Int)> = [],
   arrivals: List<(Int, Int, Int)> = [],
   drained: List<Int> = [],
 }
@@ -85,18 +85,35 @@ fn Model.move_for_a_millisecond(edit self, at: Int, gas: Int) {
   if @plugs[at].volume_ml > 0 { @scoop(at, from_mm + 1) }
 }
 
-fn Model.tick(edit self, gas: Int) {
-  // If the leader reaches the outlet just by scooping, it arrives before any time passes.
-  leader = @plugs.size - 1
-  @scoop(leader, @plugs[leader].tail_mm())
-  takes_time = not @is_out(@plugs[leader])
-
-  for at in reverse 0..@plugs.size {
-    @scoop(at, @plugs[at].tail_mm())
-    if takes_time and not @is_out(@plugs[at]) { @move_for_a_millisecond(at, gas) }
+// Moves one slug for `most_ms`, or until it's out or has drained, and returns how long that took.
+fn Model.move(edit self, at: Int, gas: Int, most_ms: Int) -> Int {
+  @scoop(at, @plugs[at].tail_mm())
+  for taken_ms in 0..most_ms {
+    if @is_out(@plugs[at]) or @plugs[at].volume_ml == 0 { return taken_ms }
+    @move_for_a_millisecond(at, gas)
   }
 
-  if takes_time { @time_ms += 1 }
+  most_ms
+}
+
+// The leader goes first, and each slug behind it then goes for as long as it did. If the leader
+// reaches the outlet just by scooping, it arrives before any time passes.
+fn Model.take_turns(edit self, gas: Int, most_ms: Int) {
+  leader = @plugs.size - 1
+  taken_ms = @move(leader, gas, most_ms)
+  for at in reverse 0..leader { _ = @move(at, gas, taken_ms) }
+  @time_ms += taken_ms
+}
+
+// Returns the most whole milliseconds in which the gas goes no further than a segment, or else 1.
+fn Model.longest_round_ms(self, flow: Flow) -> Int {
+  var round_ms = 1
+  while round_ms < flow.duration_ms
+      and (round_ms + 1) * flow.gas_mm_per_s <= @world.segment_mm * 1000 {
+    round_ms += 1
+  }
+
+  round_ms
 }
 
 fn Model.first_contact(self) -> Int? {
@@ -113,9 +130,10 @@ fn Model.settle(edit self) {
 
   while @first_contact() is some(at) {
     ahead = @plugs.remove(at + 1)
-    @plugs[at].volume_ml += ahead.volume_ml
-    @seen.merges.push((@plugs[at].number, ahead.number, @plugs[at].volume_ml))
-    @plugs[at].number = ahead.number
+    behind = @plugs[at]
+    merged_ml = behind.volume_ml + ahead.volume_ml
+    @seen.merges.push((behind.number, ahead.number, behind.volume_ml, ahead.volume_ml, merged_ml))
+    @plugs[at] = Plug { ..behind, number: ahead.number, volume_ml: merged_ml }
   }
 
   for _, plug in reverse copy @plugs {
@@ -126,7 +144,8 @@ fn Model.settle(edit self) {
   }
 }
 
-fn Model.step(edit self, flow: Flow) {
+// The slugs are compared with each other after each round of `round_ms`.
+fn Model.step(edit self, flow: Flow, round_ms: Int = 1) {
   for inflow in flow.new_slugs {
     plug = Plug {
       number: @entered,
@@ -143,7 +162,7 @@ fn Model.step(edit self, flow: Flow) {
 
   end_ms = @time_ms + flow.duration_ms
   while @time_ms < end_ms and not @plugs.is_empty() {
-    @tick(flow.gas_mm_per_s)
+    @take_turns(flow.gas_mm_per_s, min(round_ms, end_ms - @time_ms))
     @settle()
   }
 
@@ -163,8 +182,8 @@ fn Watched.step(edit self, flow: Flow) {
   )
 
   for id in report.entered { @numbers.put(id, @numbers.size) }
-  for merge in report.merges {
-    @seen.merges.push((@number(merge.behind), @number(merge.ahead), merge.merged_ml))
+  for Merge { behind, ahead, behind_ml, ahead_ml, merged_ml } in report.merges {
+    @seen.merges.push((@number(behind), @number(ahead), behind_ml, ahead_ml, merged_ml))
   }
 
   for arrival in report.arrivals {
@@ -208,6 +227,19 @@ test "in steps of any length, one slug at a time does what the model's does" (
     flow.new_slugs.truncate(1 - model.plugs.size)
     real.step(flow) catch :overfull { continue }
     model.step(flow)
+    expect real.seen == model.seen
+  }
+}
+
+test "in steps of any length, any slugs do what the model's do, a round at a time" (
+  world: World,
+  steps: List<Step>,
+) {
+  var model = Model { world }, real = Watched { world, pipe: Pipe.new(world.layout()) }
+  for step in steps {
+    flow = world.flow(step)
+    real.step(flow) catch :overfull { continue }
+    model.step(flow, model.longest_round_ms(flow))
     expect real.seen == model.seen
   }
 }

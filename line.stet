@@ -6,17 +6,20 @@ import ./flow { Inflow, inflow_ml }
 import ./layout { Layout }
 import ./merging { merge_touching }
 import ./pools { Pools }
-import ./slug { Slug, are_apart, times_listed, total_ml }
+import ./slug { Slug, all_fill_bore, are_apart, times_listed, total_ml }
 import ./terrain { resting_place }
 import ./units { Elevation, GasVelocity, Holdup, Inclination, Milliseconds }
 
 // The slugs are listed from the inlet to the outlet.
-internal data Line {
-  layout: Layout,
-  time_ms: Milliseconds = 0,
-  slugs: List<Slug> = [],
-  pools: Pools = Pools.new(),
+internal type Line {
+  internal readonly layout: Layout,
+  internal readonly time_ms: Milliseconds = 0,
+  internal readonly slugs: List<Slug> = [],
+  internal readonly pools: Pools = Pools.new(),
 }
+  claim all_fill_bore(@slugs, @layout)
+
+internal fn Line.new(layout: Layout) -> Line { Line { layout } }
 
 internal fn Line.held_ml(self) -> Int {
   claim result == @total_ml()
@@ -118,6 +121,7 @@ fn Line.settle(edit self, edit report: Report) {
 
 fn drop_drained(edit slugs: List<Slug>, edit drained: List<SlugId>) {
   claim total_ml(slugs) == total_ml(old slugs) and slugs.all(slug => slug.volume_ml > 0)
+  claim every slug in slugs { (old slugs).has(slug) }
   claim every id: SlugId {
     times_listed(slugs, id) + drained.count(each => each == id)
       == times_listed(old slugs, id) + (old drained).count(each => each == id)

@@ -2,13 +2,14 @@
 
 import ./events { Merge, SlugId, all_add_up, times_absorbed }
 import ./layout { Layout }
-import ./slug { Slug, are_apart, times_listed, total_ml }
+import ./slug { Slug, all_fill_bore, are_apart, times_listed, total_ml }
 
 // Takes slugs that are listed from the inlet on, and returns them with a gap after each. One pass
 // is enough, since a merged slug only ever reaches further forward.
 internal fn merge_touching(slugs: [Slug], layout: Layout, edit merges: List<Merge>) -> List<Slug> {
   claim total_ml(result) == total_ml(slugs)
   claim are_apart(result)
+  claim if all_fill_bore(slugs, layout) { all_fill_bore(result, layout) }
   claim if slugs.all(slug => slug.volume_ml > 0) { result.all(slug => slug.volume_ml > 0) }
   claim if all_add_up(old merges) { all_add_up(merges) }
   claim if are_apart(slugs) { result == slugs and merges == old merges }

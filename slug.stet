@@ -28,6 +28,7 @@ data Climb { foot_mm: Int, reached_mm: Int }
 
 internal fn Slug.new(id: SlugId, tail_mm: Int, volume_ml: Int, layout: Layout) -> Slug {
   require tail_mm >= 0 and volume_ml >= 0
+  claim result.fills_bore(layout)
 
   Slug { id, tail_mm, front_mm: tail_mm + layout.length_of(volume_ml), volume_ml }
 }
@@ -36,7 +37,7 @@ internal fn Slug.new(id: SlugId, tail_mm: Int, volume_ml: Int, layout: Layout) -
 // liquid that would have overlapped pushes the front on.
 internal fn Slug.merged_into(self, ahead: Slug, layout: Layout) -> Slug {
   claim result.volume_ml == @volume_ml + ahead.volume_ml
-  claim result.id == ahead.id
+  claim result.id == ahead.id and result.fills_bore(layout)
 
   var merged = Slug { ..self, id: ahead.id }
   merged.resize(@volume_ml + ahead.volume_ml, layout)
@@ -63,6 +64,7 @@ internal fn Slug.advance(
 ) -> Int {
   claim @volume_ml + pools.total_ml() == old @volume_ml + (old pools).total_ml()
   claim @id == old @id
+  claim if (old self).fills_bore(layout) { @fills_bore(layout) }
   claim 0 <= result <= duration_ms
 
   @scoop(@tail_mm, layout, edit pools)
@@ -124,6 +126,7 @@ fn Slug.time_to_go(self, speed: Int, distance_mm: Int, most_ms: Int) -> Int {
 // Takes in every pool from `from_mm` to the front, which each of them pushes further on.
 fn Slug.scoop(edit self, from_mm: Int, layout: Layout, edit pools: Pools) {
   claim @volume_ml + pools.total_ml() == old @volume_ml + (old pools).total_ml()
+  claim if (old self).fills_bore(layout) { @fills_bore(layout) }
 
   while pools.take_first(from_mm, @front_mm) is some(volume_ml) {
     invariant @volume_ml + pools.total_ml() == old @volume_ml + (old pools).total_ml()
@@ -144,6 +147,7 @@ fn Slug.shed(
   elevation: readonly fn(Int) -> Elevation,
 ) {
   claim @volume_ml + pools.total_ml() == old @volume_ml + (old pools).total_ml()
+  claim @fills_bore(layout)
 
   foot_mm = if @climb is some(climb) and segment.start_mm <= climb.reached_mm {
     climb.foot_mm
@@ -179,6 +183,17 @@ fn Slug.resize(edit self, volume_ml: Int, layout: Layout) {
 
   @volume_ml = volume_ml
   @front_mm = @tail_mm + layout.length_of(volume_ml)
+}
+
+// The pipe between its tail and its front has room for its liquid, and wouldn't if that were a
+// millimetre shorter.
+internal spec fn Slug.fills_bore(self, layout: Layout) -> Bool {
+  length_mm = @front_mm - @tail_mm
+  (length_mm - 1) * layout.area_mm2() < @volume_ml * 1000 <= length_mm * layout.area_mm2()
+}
+
+internal spec fn all_fill_bore(slugs: [Slug], layout: Layout) -> Bool {
+  every slug in slugs { slug.fills_bore(layout) }
 }
 
 internal spec fn total_ml(slugs: [Slug]) -> Int { slugs.sum(slug => slug.volume_ml) }

@@ -39,7 +39,7 @@ pub type Pipe { line: Line, fates: Fates }
   claim @line.total_ml() <= @line.layout.capacity_ml()
 
 // Returns a dry pipe, with its clock at 0.
-pub fn Pipe.new(layout: Layout) -> Pipe { Pipe { line: Line { layout }, fates: Fates.new() } }
+pub fn Pipe.new(layout: Layout) -> Pipe { Pipe { line: Line.new(layout), fates: Fates.new() } }
 
 pub fn Pipe.layout(self) -> Layout { @line.layout }
 
@@ -51,6 +51,13 @@ pub fn Pipe.slugs(self) -> [Slug] {
   claim every slug in result { 0 <= slug.tail_mm < slug.front_mm < @layout().length_mm }
   claim every ahead in 0..result.size {
     every behind in 0..ahead { result[behind].front_mm < result[ahead].tail_mm }
+  }
+
+  // Each is just long enough to hold its liquid, at 1000 cubic millimetres to the millilitre.
+  claim every slug in result {
+    (slug.front_mm - slug.tail_mm - 1) * @layout().area_mm2()
+      < slug.volume_ml * 1000
+      <= (slug.front_mm - slug.tail_mm) * @layout().area_mm2()
   }
 
   @line.slugs

@@ -16,6 +16,8 @@ fn expect_rules(before: Pipe, flow: Flow, report: Report, after: Pipe) {
   var free_from_mm = 0
   for slug in after.slugs() {
     expect free_from_mm <= slug.tail_mm < slug.front_mm < after.layout().length_mm
+    spare_mm3 = (slug.front_mm - slug.tail_mm) * after.layout().area_mm2() - slug.volume_ml * 1000
+    expect 0 <= spare_mm3 < after.layout().area_mm2()
     free_from_mm = slug.front_mm + 1
   }
 

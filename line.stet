@@ -69,6 +69,7 @@ internal fn Line.run_until(
 
   @settle(edit report)
   while @time_ms < end_ms and not @slugs.is_empty() {
+    decreases (end_ms - @time_ms, @slugs.size)
     invariant old @time_ms <= @time_ms <= end_ms
       and are_timely(report.arrivals, old @time_ms, @time_ms)
 
@@ -79,13 +80,15 @@ internal fn Line.run_until(
   @time_ms = end_ms
 }
 
-// Slugs are compared at least once for each segment that the gas travels. Otherwise, in a long
-// step, one could run into another and fall back again unnoticed.
+// Slugs are compared at least once for each segment that the gas travels, or every millisecond if
+// it's faster than that. Otherwise, in a long step, one could run into another and fall back again
+// unnoticed.
 fn substep_ms(left_ms: Int, gas: GasVelocity, layout: Layout) -> Int {
   if gas == 0 { left_ms } else { min(left_ms, max(1, layout.segment_mm * 1000 / gas)) }
 }
 
-// Moves every slug for `most_ms`, or until the leading one arrives, so that it arrives on time.
+// Moves every slug for `most_ms`, or until the leading one arrives or drains, so that each slug
+// arrives on time.
 fn Line.advance(
   edit self,
   most_ms: Int,
@@ -93,6 +96,15 @@ fn Line.advance(
   elevation: readonly fn(Int) -> Elevation,
   holdup: readonly fn(Int, GasVelocity, Inclination) -> Holdup,
 ) {
+  // The slugs have been compared since they last moved, and won't go far before they are again.
+  proved require @is_settled()
+  proved require most_ms == 1 or most_ms * gas <= @layout.segment_mm * 1000
+  claim @slugs.size == old @slugs.size and every at, slug in @slugs {
+    slug.could_come_from((old @slugs)[at], gas, @time_ms - old @time_ms)
+  }
+
+  // A step can't get stuck, since it's only cut short by a slug that's about to go.
+  claim @time_ms == old @time_ms + most_ms or @slugs[@slugs.size - 1].has_ended(@layout)
   claim @total_ml() == (old self).total_ml()
   claim every id: SlugId { times_listed(@slugs, id) == times_listed(old @slugs, id) }
   claim old @time_ms <= @time_ms <= old @time_ms + most_ms
@@ -113,6 +125,7 @@ fn Line.settle(edit self, edit report: Report) {
   claim accounts_for(old @slugs, old report, @slugs, report)
   claim if all_add_up(old report.merges) { all_add_up(report.merges) }
   claim are_added_at(old report.arrivals, report.arrivals, @time_ms)
+  claim @slugs.size < old @slugs.size or @slugs == old @slugs
 
   drop_drained(edit @slugs, edit report.drained)
   @slugs = merge_touching(@slugs, @layout, edit report.merges)
@@ -121,7 +134,7 @@ fn Line.settle(edit self, edit report: Report) {
 
 fn drop_drained(edit slugs: List<Slug>, edit drained: List<SlugId>) {
   claim total_ml(slugs) == total_ml(old slugs) and slugs.all(slug => slug.volume_ml > 0)
-  claim every slug in slugs { (old slugs).has(slug) }
+  claim slugs == (old slugs).filter(slug => not slug.has_drained())
   claim every id: SlugId {
     times_listed(slugs, id) + drained.count(each => each == id)
       == times_listed(old slugs, id) + (old drained).count(each => each == id)
@@ -146,6 +159,7 @@ fn Line.deliver(edit self, edit report: Report) {
   claim @is_settled()
   claim accounts_for(old @slugs, old report, @slugs, report)
   claim are_added_at(old report.arrivals, report.arrivals, @time_ms)
+  claim @slugs.is_prefix_of(old @slugs)
 
   while @slugs.last() is some(slug) and slug.has_arrived(@layout) {
     report.arrivals.push(Arrival { id: slug.id, volume_ml: slug.volume_ml, time_ms: @time_ms })

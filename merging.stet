@@ -9,6 +9,7 @@ import ./slug { Slug, all_fill_bore, are_apart, times_listed, total_ml }
 internal fn merge_touching(slugs: [Slug], layout: Layout, edit merges: List<Merge>) -> List<Slug> {
   claim total_ml(result) == total_ml(slugs)
   claim are_apart(result)
+  claim result.size < slugs.size or result == slugs
   claim if all_fill_bore(slugs, layout) { all_fill_bore(result, layout) }
   claim if slugs.all(slug => slug.volume_ml > 0) { result.all(slug => slug.volume_ml > 0) }
   claim if all_add_up(old merges) { all_add_up(merges) }

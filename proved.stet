@@ -22,5 +22,11 @@ pub fn step_with_any_lookups(edit pipe: Pipe, flow: Flow) -> Report {
     every arrival in result.arrivals { 0 < arrival.volume_ml <= pipe.layout().capacity_ml() }
   }
 
+  claim terminates
+  claim before AnyTables.elevation(at_mm) { 0 <= at_mm <= (old pipe).layout().length_mm }
+  claim before AnyTables.holdup(at_mm, gas, _) {
+    0 <= at_mm < (old pipe).layout().length_mm and gas == flow.gas_mm_per_s
+  }
+
   pipe.step(flow, AnyTables.elevation, AnyTables.holdup)
 }

@@ -66,6 +66,8 @@ internal fn Slug.advance(
   claim @id == old @id
   claim if (old self).fills_bore(layout) { @fills_bore(layout) }
   claim 0 <= result <= duration_ms
+  claim result == duration_ms or @has_ended(layout)
+  claim @could_come_from(old self, gas, result)
 
   @scoop(@tail_mm, layout, edit pools)
 
@@ -183,6 +185,16 @@ fn Slug.resize(edit self, volume_ml: Int, layout: Layout) {
 
   @volume_ml = volume_ml
   @front_mm = @tail_mm + layout.length_of(volume_ml)
+}
+
+internal spec fn Slug.has_ended(self, layout: Layout) -> Bool {
+  @has_arrived(layout) or @has_drained()
+}
+
+// A slug never goes backward, and never outruns the gas. One that has drained has no place left.
+internal spec fn Slug.could_come_from(self, earlier: Slug, gas: Int, time_ms: Int) -> Bool {
+  gone = (@tail_mm - earlier.tail_mm) * billion + @creep - earlier.creep
+  gone >= 0 and (@has_drained() or gone <= gas * million * time_ms)
 }
 
 // The pipe between its tail and its front has room for its liquid, and wouldn't if that were a

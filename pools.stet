@@ -2,17 +2,36 @@
 
 pub data Pool { at_mm: Int, volume_ml: Int }
 
-// The pools are listed from the inlet to the outlet, and no two are at the same place.
 internal type Pools { internal readonly list: List<Pool> = [] }
   claim every pool in @list { pool.volume_ml > 0 }
+  // The pools are listed from the inlet to the outlet, and no two are at the same place.
+  claim every later in 0..@list.size {
+    every earlier in 0..later { @list[earlier].at_mm < @list[later].at_mm }
+  }
 
 internal fn Pools.new() -> Pools { Pools {} }
 
 internal spec fn Pools.total_ml(self) -> Int { @list.sum(pool => pool.volume_ml) }
 
+// The liquid in the pools of this stretch, whose ends both count.
+internal spec fn Pools.ml_within(self, from_mm: Int, to_mm: Int) -> Int {
+  @list.sum(pool => if from_mm <= pool.at_mm <= to_mm { pool.volume_ml } else { 0 })
+}
+
+internal spec fn Pools.is_dry(self, from_mm: Int, to_mm: Int) -> Bool {
+  every pool in @list { not from_mm <= pool.at_mm <= to_mm }
+}
+
 internal fn Pools.add(edit self, at_mm: Int, volume_ml: Int) {
   require volume_ml >= 0
   claim @total_ml() == (old self).total_ml() + volume_ml
+  claim every from_mm: Int {
+    every to_mm: Int {
+      @ml_within(from_mm, to_mm)
+        == (old self).ml_within(from_mm, to_mm)
+          + if from_mm <= at_mm <= to_mm { volume_ml } else { 0 }
+    }
+  }
 
   if volume_ml == 0 { return }
   at = @count_before(at_mm)
@@ -27,6 +46,8 @@ internal fn Pools.add(edit self, at_mm: Int, volume_ml: Int) {
 internal fn Pools.take_first(edit self, from_mm: Int, to_mm: Int) -> Int? {
   claim @total_ml() == (old self).total_ml() - (result else 0)
   claim if result is some(volume_ml) { volume_ml > 0 }
+  claim (result is none) == (old self).is_dry(from_mm, to_mm)
+  claim @only_lost_within(old self, from_mm, to_mm)
 
   at = @count_before(from_mm)
   if at < @list.size and @list[at].at_mm <= to_mm { @list.remove(at).volume_ml } else { none }
@@ -34,7 +55,28 @@ internal fn Pools.take_first(edit self, from_mm: Int, to_mm: Int) -> Int? {
 
 // Returns the position of the first pool beyond this one.
 internal fn Pools.next_after(self, at_mm: Int) -> Int? {
+  claim if result is some(next_mm) { next_mm > at_mm }
+  claim every pool in @list {
+    pool.at_mm <= at_mm or result is some(next_mm) and pool.at_mm >= next_mm
+  }
+
   @list.get(@count_before(at_mm + 1))?.at_mm
 }
 
-fn Pools.count_before(self, at_mm: Int) -> Int { @list.partition_point(pool => pool.at_mm < at_mm) }
+fn Pools.count_before(self, at_mm: Int) -> Int {
+  claim 0 <= result <= @list.size
+  claim every at, pool in @list { (pool.at_mm < at_mm) == (at < result) }
+
+  @list.partition_point(pool => pool.at_mm < at_mm)
+}
+
+// Whatever has gone from these pools since `earlier`, it all lay in this stretch.
+internal spec fn Pools.only_lost_within(self, earlier: Pools, from_mm: Int, to_mm: Int) -> Bool {
+  (every pool in @list { earlier.list.has(pool) }) and every low_mm: Int {
+    every high_mm: Int {
+      lost_ml = earlier.ml_within(low_mm, high_mm) - @ml_within(low_mm, high_mm)
+      (if low_mm <= from_mm and to_mm <= high_mm { lost_ml == earlier.total_ml() - @total_ml() })
+        and (if high_mm < from_mm or to_mm < low_mm { lost_ml == 0 })
+    }
+  }
+}

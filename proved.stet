@@ -23,10 +23,22 @@ pub fn step_with_any_lookups(edit pipe: Pipe, flow: Flow) -> Report {
   }
 
   claim terminates
-  claim before AnyTables.elevation(at_mm) { 0 <= at_mm <= (old pipe).layout().length_mm }
-  claim before AnyTables.holdup(at_mm, gas, _) {
+
+  pipe.step(flow, AnyTables.elevation, AnyTables.holdup)
+}
+
+// Tables that always give the same answer to the same question. The claims about hills ask the
+// lookups themselves, so they're proved for these.
+pub port SteadyTables {
+  elevation(at_mm: Int) pure -> Elevation
+  holdup(at_mm: Int, gas: GasVelocity, inclination: Inclination) pure -> Holdup
+}
+
+pub fn step_with_steady_lookups(edit pipe: Pipe, flow: Flow) -> Report {
+  claim before SteadyTables.elevation(at_mm) { 0 <= at_mm <= (old pipe).layout().length_mm }
+  claim before SteadyTables.holdup(at_mm, gas, _) {
     0 <= at_mm < (old pipe).layout().length_mm and gas == flow.gas_mm_per_s
   }
 
-  pipe.step(flow, AnyTables.elevation, AnyTables.holdup)
+  pipe.step(flow, SteadyTables.elevation, SteadyTables.holdup)
 }

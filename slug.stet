@@ -3,7 +3,7 @@
 import ./events { SlugId }
 import ./layout { Layout }
 import ./pools { Pools }
-import ./terrain { Segment, resting_place, segment_at }
+import ./terrain { Segment, foot_of, never_climbs, rise_at, segment_at }
 import ./units { Elevation, GasVelocity, Holdup, Inclination, Milliseconds, million }
 
 // Motion is worked out in billionths of a millimetre, in which a millisecond's travel is exact.
@@ -22,6 +22,7 @@ pub type Slug {
 }
   claim 0 <= @tail_mm <= @front_mm and @volume_ml >= 0
   claim (@tail_mm == @front_mm) == (@volume_ml == 0)
+  claim if @climb is some(climb) { climb.foot_mm <= @tail_mm }
 
 // The pipe is known to rise all the way from `foot_mm` to `reached_mm`.
 data Climb { foot_mm: Int, reached_mm: Int }
@@ -62,41 +63,80 @@ internal fn Slug.advance(
   elevation: readonly fn(Int) -> Elevation,
   holdup: readonly fn(Int, GasVelocity, Inclination) -> Holdup,
 ) -> Int {
+  proved require @fills_bore(layout)
   claim @volume_ml + pools.total_ml() == old @volume_ml + (old pools).total_ml()
-  claim @id == old @id
-  claim if (old self).fills_bore(layout) { @fills_bore(layout) }
+  claim @id == old @id and @fills_bore(layout)
   claim 0 <= result <= duration_ms
   claim result == duration_ms or @has_ended(layout)
   claim @could_come_from(old self, gas, result)
+
+  // It leaves no pool untouched beneath it. Away from climbs it loses nothing, and grows by exactly
+  // the pools that lay between where its tail was and where its front is.
+  claim @volume_ml == 0 or pools.is_dry(@tail_mm, @front_mm)
+  claim if never_climbs(layout, old @tail_mm, @tail_mm, elevation) {
+    @volume_ml == old @volume_ml + (old pools).ml_within(old @tail_mm, @front_mm)
+  }
 
   @scoop(@tail_mm, layout, edit pools)
 
   var left_ms = duration_ms
   while left_ms > 0 and not @has_arrived(layout) and not @has_drained() {
     invariant @volume_ml + pools.total_ml() == old @volume_ml + (old pools).total_ml()
-
-    segment = segment_at(layout, @tail_mm, elevation)
-    held_up = holdup(segment.middle_mm(), gas, segment.inclination())
-    target_mm = pools.next_after(@front_mm) else layout.length_mm
-    clear_mm = min(segment.end_mm - @tail_mm, target_mm - @front_mm)
-    speed = speed_of(gas, held_up)
-    start = self
-    leg_ms = @travel(speed, clear_mm, left_ms)
-    if segment.is_climb() {
-      @shed(start.tail_mm, segment, held_up, layout, edit pools, elevation)
+    invariant @fills_bore(layout) and @could_come_from(old self, gas, duration_ms - left_ms)
+    invariant @volume_ml == 0 or pools.is_dry(@tail_mm, @front_mm)
+    invariant if never_climbs(layout, old @tail_mm, @tail_mm, elevation) {
+      pools.is_dry(old @tail_mm, @front_mm)
+        and pools.only_lost_within(old pools, old @tail_mm, @front_mm)
     }
 
-    if @has_drained() {
-      // That may have been before the leg's end.
-      left_ms -= start.time_to_go(speed, start.distance_to_drain(segment, held_up, layout), leg_ms)
-    } else {
-      // A pool where the tail started can only be what this slug has just left behind.
-      @scoop(start.tail_mm + 1, layout, edit pools)
-      left_ms -= leg_ms
-    }
+    left_ms -= @run_leg(left_ms, gas, layout, edit pools, elevation, holdup)
   }
 
   duration_ms - left_ms
+}
+
+// Moves the slug until its tail leaves its segment, its front could have reached a pool or the
+// outlet, it has drained, or `most_ms` have passed. Returns how long that took.
+fn Slug.run_leg(
+  edit self,
+  most_ms: Int,
+  gas: GasVelocity,
+  layout: Layout,
+  edit pools: Pools,
+  elevation: readonly fn(Int) -> Elevation,
+  holdup: readonly fn(Int, GasVelocity, Inclination) -> Holdup,
+) -> Int {
+  proved require most_ms > 0 and @fills_bore(layout) and not @has_ended(layout)
+  proved require pools.is_dry(@tail_mm, @front_mm)
+  claim @volume_ml + pools.total_ml() == old @volume_ml + (old pools).total_ml()
+  claim @id == old @id and @fills_bore(layout)
+  claim 0 < result <= most_ms and @could_come_from(old self, gas, result)
+  claim @volume_ml == 0 or pools.is_dry(@tail_mm, @front_mm)
+  claim if rise_at(layout, old @tail_mm, elevation) <= 0 {
+    @front_mm >= old @front_mm
+      and pools.is_dry(old @tail_mm, @front_mm)
+      and pools.only_lost_within(old pools, old @tail_mm, @front_mm)
+  }
+
+  segment = segment_at(layout, @tail_mm, elevation)
+  held_up = holdup(segment.middle_mm(), gas, segment.inclination())
+  target_mm = pools.next_after(@front_mm) else layout.length_mm
+  clear_mm = min(segment.end_mm - @tail_mm, target_mm - @front_mm)
+  speed = speed_of(gas, held_up)
+  start = self
+  leg_ms = @travel(speed, clear_mm, most_ms)
+  if segment.is_climb() {
+    @shed(start.tail_mm, segment, held_up, layout, edit pools, elevation)
+  }
+
+  if @has_drained() {
+    // That may have been before the leg's end.
+    return start.time_to_go(speed, start.distance_to_drain(segment, held_up, layout), leg_ms)
+  }
+
+  // A pool where the tail started can only be what this slug has just left behind.
+  @scoop(start.tail_mm + 1, layout, edit pools)
+  leg_ms
 }
 
 // The gas only flows in the part of the bore that liquid leaves free, and then has to push a plug
@@ -127,10 +167,14 @@ fn Slug.time_to_go(self, speed: Int, distance_mm: Int, most_ms: Int) -> Int {
 
 // Takes in every pool from `from_mm` to the front, which each of them pushes further on.
 fn Slug.scoop(edit self, from_mm: Int, layout: Layout, edit pools: Pools) {
+  proved require @fills_bore(layout)
   claim @volume_ml + pools.total_ml() == old @volume_ml + (old pools).total_ml()
-  claim if (old self).fills_bore(layout) { @fills_bore(layout) }
+  claim @fills_bore(layout) and @front_mm >= old @front_mm
+  claim pools.is_dry(from_mm, @front_mm) and pools.only_lost_within(old pools, from_mm, @front_mm)
 
   while pools.take_first(from_mm, @front_mm) is some(volume_ml) {
+    invariant @fills_bore(layout) and @front_mm >= old @front_mm
+    invariant pools.only_lost_within(old pools, from_mm, @front_mm)
     invariant @volume_ml + pools.total_ml() == old @volume_ml + (old pools).total_ml()
 
     @resize(@volume_ml + volume_ml, layout)
@@ -148,13 +192,14 @@ fn Slug.shed(
   edit pools: Pools,
   elevation: readonly fn(Int) -> Elevation,
 ) {
+  proved require segment.rise_mm > 0 and segment.start_mm <= from_mm <= @tail_mm
   claim @volume_ml + pools.total_ml() == old @volume_ml + (old pools).total_ml()
   claim @fills_bore(layout)
 
   foot_mm = if @climb is some(climb) and segment.start_mm <= climb.reached_mm {
     climb.foot_mm
   } else {
-    resting_place(layout, segment.start_mm, elevation)
+    foot_of(segment, layout, elevation)
   }
 
   @climb = Climb { foot_mm, reached_mm: segment.end_mm }
@@ -188,13 +233,13 @@ fn Slug.resize(edit self, volume_ml: Int, layout: Layout) {
 }
 
 internal spec fn Slug.has_ended(self, layout: Layout) -> Bool {
-  @has_arrived(layout) or @has_drained()
+  @front_mm >= layout.length_mm or @volume_ml == 0
 }
 
 // A slug never goes backward, and never outruns the gas. One that has drained has no place left.
 internal spec fn Slug.could_come_from(self, earlier: Slug, gas: Int, time_ms: Int) -> Bool {
   gone = (@tail_mm - earlier.tail_mm) * billion + @creep - earlier.creep
-  gone >= 0 and (@has_drained() or gone <= gas * million * time_ms)
+  gone >= 0 and (@volume_ml == 0 or gone <= gas * million * time_ms)
 }
 
 // The pipe between its tail and its front has room for its liquid, and wouldn't if that were a

@@ -21,6 +21,7 @@ internal fn segment_at(
   elevation: readonly fn(Int) -> Elevation,
 ) -> Segment {
   require 0 <= at_mm < layout.length_mm
+  claim result.rise_mm == rise_at(layout, at_mm, elevation)
 
   start_mm = at_mm - at_mm % layout.segment_mm
   end_mm = min(start_mm + layout.segment_mm, layout.length_mm)
@@ -38,15 +39,51 @@ internal fn resting_place(
   require 0 <= at_mm < layout.length_mm
 
   var segment = segment_at(layout, at_mm, elevation)
-  while segment.is_climb() and segment.start_mm > 0 {
-    behind = segment_at(layout, segment.start_mm - 1, elevation)
-    if not behind.is_climb() { break }
-    segment = behind
-  }
+  if segment.is_climb() { return foot_of(segment, layout, elevation) }
 
   while segment.rise_mm < 0 and segment.end_mm < layout.length_mm {
     segment = segment_at(layout, segment.end_mm, elevation)
   }
 
   segment.start_mm
+}
+
+// Returns where the climb that has this segment begins.
+internal fn foot_of(
+  climb: Segment,
+  layout: Layout,
+  elevation: readonly fn(Int) -> Elevation,
+) -> Int {
+  claim result <= climb.start_mm
+
+  var foot_mm = climb.start_mm
+  while foot_mm > 0 {
+    behind = segment_at(layout, foot_mm - 1, elevation)
+    if not behind.is_climb() { break }
+    foot_mm = behind.start_mm
+  }
+
+  foot_mm
+}
+
+// What the lookup says of the segment that has this position. The claims about hills use this, and
+// not `segment_at`, so that they don't share its mistakes.
+internal spec fn rise_at(
+  layout: Layout,
+  at_mm: Int,
+  elevation: readonly fn(Int) -> Elevation,
+) -> Int {
+  if not 0 <= at_mm < layout.length_mm { return 0 }
+
+  start_mm = at_mm - at_mm % layout.segment_mm
+  elevation(min(start_mm + layout.segment_mm, layout.length_mm)) - elevation(start_mm)
+}
+
+internal spec fn never_climbs(
+  layout: Layout,
+  from_mm: Int,
+  to_mm: Int,
+  elevation: readonly fn(Int) -> Elevation,
+) -> Bool {
+  every at_mm in from_mm..=to_mm { rise_at(layout, at_mm, elevation) <= 0 }
 }

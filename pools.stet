@@ -25,13 +25,7 @@ internal spec fn Pools.is_dry(self, from_mm: Int, to_mm: Int) -> Bool {
 internal fn Pools.add(edit self, at_mm: Int, volume_ml: Int) {
   require volume_ml >= 0
   claim @total_ml() == (old self).total_ml() + volume_ml
-  claim every from_mm: Int {
-    every to_mm: Int {
-      @ml_within(from_mm, to_mm)
-        == (old self).ml_within(from_mm, to_mm)
-          + if from_mm <= at_mm <= to_mm { volume_ml } else { 0 }
-    }
-  }
+  claim @only_gained(old self, at_mm, volume_ml)
 
   if volume_ml == 0 { return }
   at = @count_before(at_mm)
@@ -68,6 +62,19 @@ fn Pools.count_before(self, at_mm: Int) -> Int {
   claim every at, pool in @list { (pool.at_mm < at_mm) == (at < result) }
 
   @list.partition_point(pool => pool.at_mm < at_mm)
+}
+
+// These pools have gained this much at this place since `earlier`, and are otherwise the same.
+internal spec fn Pools.only_gained(self, earlier: Pools, at_mm: Int, volume_ml: Int) -> Bool {
+  (every pool in @list {
+    earlier.list.has(pool) or (pool.at_mm == at_mm and volume_ml > 0)
+  })
+    and every low_mm: Int {
+      every high_mm: Int {
+        gained_ml = @ml_within(low_mm, high_mm) - earlier.ml_within(low_mm, high_mm)
+        gained_ml == if low_mm <= at_mm <= high_mm { volume_ml } else { 0 }
+      }
+    }
 }
 
 // Whatever has gone from these pools since `earlier`, it all lay in this stretch.

@@ -3,7 +3,7 @@
 import ./events { SlugId }
 import ./layout { Layout }
 import ./pools { Pools }
-import ./terrain { Segment, foot_of, never_climbs, rise_at, segment_at }
+import ./terrain { Segment, foot_of, holdup_at, never_climbs, rise_at, segment_at }
 import ./units { Elevation, GasVelocity, Holdup, Inclination, Milliseconds, million }
 
 // Motion is worked out in billionths of a millimetre, in which a millisecond's travel is exact.
@@ -22,7 +22,7 @@ pub type Slug {
 }
   claim 0 <= @tail_mm <= @front_mm and @volume_ml >= 0
   claim (@tail_mm == @front_mm) == (@volume_ml == 0)
-  claim if @climb is some(climb) { climb.foot_mm <= @tail_mm }
+  claim if @climb is some(climb) { 0 <= climb.foot_mm <= @tail_mm }
 
 // The pipe is known to rise all the way from `foot_mm` to `reached_mm`.
 data Climb { foot_mm: Int, reached_mm: Int }
@@ -118,6 +118,16 @@ fn Slug.run_leg(
       and pools.only_lost_within(old pools, old @tail_mm, @front_mm)
   }
 
+  // On a climb, it leaves behind the holdup's share of the pipe that its tail went through, or all
+  // that it has. That's all it loses, and all it gains is the pools that it has reached.
+  claim if rise_at(layout, old @tail_mm, elevation) > 0 {
+    left_ml = pools.ml_within(0, old @tail_mm) - (old pools).ml_within(0, old @tail_mm)
+    held = holdup_at(layout, old @tail_mm, gas, elevation, holdup)
+    reached_ml = (old pools).ml_within(old @tail_mm + 1, @front_mm)
+    is_film(left_ml, @tail_mm - old @tail_mm, held, layout, @volume_ml == 0)
+      and @volume_ml == old @volume_ml - left_ml + if @volume_ml == 0 { 0 } else { reached_ml }
+  }
+
   segment = segment_at(layout, @tail_mm, elevation)
   held_up = holdup(segment.middle_mm(), gas, segment.inclination())
   target_mm = pools.next_after(@front_mm) else layout.length_mm
@@ -135,7 +145,13 @@ fn Slug.run_leg(
   }
 
   // A pool where the tail started can only be what this slug has just left behind.
+  spec unscooped = pools
+  spec thinned_ml = start.volume_ml - @volume_ml
   @scoop(start.tail_mm + 1, layout, edit pools)
+  prove pools.ml_within(0, start.tail_mm) == unscooped.ml_within(0, start.tail_mm)
+  prove pools.ml_within(0, start.tail_mm) == (old pools).ml_within(0, start.tail_mm) + thinned_ml
+  prove unscooped.ml_within(start.tail_mm + 1, @front_mm)
+    == (old pools).ml_within(start.tail_mm + 1, @front_mm)
   leg_ms
 }
 
@@ -171,6 +187,7 @@ fn Slug.scoop(edit self, from_mm: Int, layout: Layout, edit pools: Pools) {
   claim @volume_ml + pools.total_ml() == old @volume_ml + (old pools).total_ml()
   claim @fills_bore(layout) and @front_mm >= old @front_mm
   claim pools.is_dry(from_mm, @front_mm) and pools.only_lost_within(old pools, from_mm, @front_mm)
+  claim @volume_ml == old @volume_ml + (old pools).ml_within(from_mm, @front_mm)
 
   while pools.take_first(from_mm, @front_mm) is some(volume_ml) {
     invariant @fills_bore(layout) and @front_mm >= old @front_mm
@@ -192,9 +209,14 @@ fn Slug.shed(
   edit pools: Pools,
   elevation: readonly fn(Int) -> Elevation,
 ) {
-  proved require segment.rise_mm > 0 and segment.start_mm <= from_mm <= @tail_mm
+  proved require segment.rise_mm > 0 and 0 <= segment.start_mm <= from_mm <= @tail_mm
+  proved require if @climb is some(climb) { climb.foot_mm <= from_mm }
   claim @volume_ml + pools.total_ml() == old @volume_ml + (old pools).total_ml()
-  claim @fills_bore(layout)
+  claim @fills_bore(layout) and @tail_mm == old @tail_mm
+  claim is_film(old @volume_ml - @volume_ml, @tail_mm - from_mm, held_up, layout, @volume_ml == 0)
+  claim @climb is some(climb)
+    and climb.foot_mm <= from_mm
+    and pools.only_gained(old pools, climb.foot_mm, old @volume_ml - @volume_ml)
 
   foot_mm = if @climb is some(climb) and segment.start_mm <= climb.reached_mm {
     climb.foot_mm
@@ -222,6 +244,10 @@ fn Slug.distance_to_drain(self, segment: Segment, held_up: Holdup, layout: Layou
 }
 
 fn film_ml(length_mm: Int, held_up: Holdup, layout: Layout) -> Int {
+  claim if length_mm >= 0 {
+    result * billion <= layout.area_mm2() * length_mm * held_up < (result + 2) * billion
+  }
+
   layout.volume_of(length_mm) * held_up / million
 }
 
@@ -247,6 +273,21 @@ internal spec fn Slug.could_come_from(self, earlier: Slug, gas: Int, time_ms: In
 internal spec fn Slug.fills_bore(self, layout: Layout) -> Bool {
   length_mm = @front_mm - @tail_mm
   (length_mm - 1) * layout.area_mm2() < @volume_ml * 1000 <= length_mm * layout.area_mm2()
+}
+
+// This is the holdup's share of a length of pipe, to within 2 ml of rounding. It may be less if
+// it's the last of a slug.
+spec fn is_film(
+  volume_ml: Int,
+  length_mm: Int,
+  held_up: Int,
+  layout: Layout,
+  is_last: Bool,
+) -> Bool {
+  share = layout.area_mm2() * length_mm * held_up  // In billionths of a millilitre.
+  0 <= volume_ml
+    and (volume_ml - 2) * billion < share
+    and (is_last or share < (volume_ml + 2) * billion)
 }
 
 internal spec fn all_fill_bore(slugs: [Slug], layout: Layout) -> Bool {

@@ -3,7 +3,7 @@
 // The lookup is only asked about the ends of segments, so never about a place outside the pipe.
 
 import ./layout { Layout }
-import ./units { Elevation, Inclination, million }
+import ./units { Elevation, GasVelocity, Holdup, Inclination, million }
 
 // A stretch of pipe that's taken to be straight.
 internal data Segment { start_mm: Int, end_mm: Int, rise_mm: Int }
@@ -54,7 +54,7 @@ internal fn foot_of(
   layout: Layout,
   elevation: readonly fn(Int) -> Elevation,
 ) -> Int {
-  claim result <= climb.start_mm
+  claim if climb.start_mm >= 0 { 0 <= result <= climb.start_mm }
 
   var foot_mm = climb.start_mm
   while foot_mm > 0 {
@@ -86,4 +86,23 @@ internal spec fn never_climbs(
   elevation: readonly fn(Int) -> Elevation,
 ) -> Bool {
   every at_mm in from_mm..=to_mm { rise_at(layout, at_mm, elevation) <= 0 }
+}
+
+// What the lookup says of the holdup in the segment that has this position.
+internal spec fn holdup_at(
+  layout: Layout,
+  at_mm: Int,
+  gas: GasVelocity,
+  elevation: readonly fn(Int) -> Elevation,
+  holdup: readonly fn(Int, GasVelocity, Inclination) -> Holdup,
+) -> Int {
+  if not 0 <= at_mm < layout.length_mm { return 0 }
+
+  start_mm = at_mm - at_mm % layout.segment_mm
+  end_mm = min(start_mm + layout.segment_mm, layout.length_mm)
+  holdup(
+    (start_mm + end_mm) / 2,
+    gas,
+    rise_at(layout, at_mm, elevation) * million / (end_mm - start_mm),
+  )
 }

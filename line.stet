@@ -6,8 +6,8 @@ import ./flow { Inflow, inflow_ml }
 import ./layout { Layout }
 import ./merging { merge_touching }
 import ./pools { Pools }
-import ./slug { Slug, all_fill_bore, are_apart, times_listed, total_ml }
-import ./terrain { resting_place }
+import ./slug { Slug, all_fill_bore, are_apart, lie_low, times_listed, total_ml }
+import ./terrain { never_climbs, resting_place }
 import ./units { Elevation, GasVelocity, Holdup, Inclination, Milliseconds }
 
 // The slugs are listed from the inlet to the outlet.
@@ -31,6 +31,12 @@ internal fn Line.held_ml(self) -> Int {
 internal fn Line.add_slugs(edit self, inflows: [Inflow], ids: [SlugId]) {
   require ids.size == inflows.size
   claim @total_ml() == (old self).total_ml() + inflow_ml(inflows)
+  claim every slug in @slugs { slug.learned_from(old @slugs) }
+  claim if (old @slugs).all(slug => slug.volume_ml > 0)
+      and inflows.all(inflow => inflow.volume_ml > 0) {
+    @slugs.all(slug => slug.volume_ml > 0)
+  }
+
   claim every id: SlugId {
     times_listed(@slugs, id) == times_listed(old @slugs, id) + ids.count(each => each == id)
   }
@@ -45,6 +51,8 @@ internal fn Line.add_slugs(edit self, inflows: [Inflow], ids: [SlugId]) {
 
 internal fn Line.pour(edit self, inflows: [Inflow], elevation: readonly fn(Int) -> Elevation) {
   claim @total_ml() == (old self).total_ml() + inflow_ml(inflows)
+  claim if (old self).suits(elevation) { @suits(elevation) }
+  claim @pools.total_ml() == (old @pools).total_ml() + inflow_ml(inflows)
 
   for inflow in inflows {
     @pools.add(resting_place(@layout, inflow.at_mm, elevation), inflow.volume_ml)
@@ -66,6 +74,10 @@ internal fn Line.run_until(
   claim accounts_for(old @slugs, old report, @slugs, report)
   claim if all_add_up(old report.merges) { all_add_up(report.merges) }
   claim @time_ms == end_ms and are_timely(report.arrivals, old @time_ms, end_ms)
+  claim if (old self).suits(elevation) { @suits(elevation) }
+  claim if @never_climbs(elevation) and (old @slugs).all(slug => slug.volume_ml > 0) {
+    report.drained == old report.drained and @pools.total_ml() <= (old @pools).total_ml()
+  }
 
   @settle(edit report)
   while @time_ms < end_ms and not @slugs.is_empty() {
@@ -108,6 +120,10 @@ fn Line.advance(
   claim @total_ml() == (old self).total_ml()
   claim every id: SlugId { times_listed(@slugs, id) == times_listed(old @slugs, id) }
   claim old @time_ms <= @time_ms <= old @time_ms + most_ms
+  claim if (old self).suits(elevation) { @suits(elevation) }
+  claim if @never_climbs(elevation) {
+    @pools.total_ml() <= (old @pools).total_ml() and @slugs.all(slug => slug.volume_ml > 0)
+  }
 
   leader = @slugs.size - 1
   duration_ms = @slugs[leader].advance(most_ms, gas, @layout, edit @pools, elevation, holdup)
@@ -126,6 +142,8 @@ fn Line.settle(edit self, edit report: Report) {
   claim if all_add_up(old report.merges) { all_add_up(report.merges) }
   claim are_added_at(old report.arrivals, report.arrivals, @time_ms)
   claim @slugs.size < old @slugs.size or @slugs == old @slugs
+  claim every slug in @slugs { slug.learned_from(old @slugs) }
+  claim if (old @slugs).all(slug => slug.volume_ml > 0) { report.drained == old report.drained }
 
   drop_drained(edit @slugs, edit report.drained)
   @slugs = merge_touching(@slugs, @layout, edit report.merges)
@@ -135,6 +153,7 @@ fn Line.settle(edit self, edit report: Report) {
 fn drop_drained(edit slugs: List<Slug>, edit drained: List<SlugId>) {
   claim total_ml(slugs) == total_ml(old slugs) and slugs.all(slug => slug.volume_ml > 0)
   claim slugs == (old slugs).filter(slug => not slug.has_drained())
+  claim if (old slugs).all(slug => slug.volume_ml > 0) { drained == old drained }
   claim every id: SlugId {
     times_listed(slugs, id) + drained.count(each => each == id)
       == times_listed(old slugs, id) + (old drained).count(each => each == id)
@@ -172,6 +191,15 @@ internal spec fn Line.total_ml(self) -> Int { total_ml(@slugs) + @pools.total_ml
 internal spec fn Line.is_settled(self) -> Bool {
   are_apart(@slugs)
     and every slug in @slugs { 0 <= slug.tail_mm < slug.front_mm < @layout.length_mm }
+}
+
+// The pools lie in this terrain's low places, and what the slugs remember of it is true.
+internal spec fn Line.suits(self, elevation: readonly fn(Int) -> Elevation) -> Bool {
+  lie_low(@pools, @layout, elevation) and every slug in @slugs { slug.suits(@layout, elevation) }
+}
+
+internal spec fn Line.never_climbs(self, elevation: readonly fn(Int) -> Elevation) -> Bool {
+  never_climbs(@layout, 0, Int.max_value(), elevation)
 }
 
 // Each slug that has gone from the list has been added to the report, and no other has.

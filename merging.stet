@@ -12,6 +12,7 @@ internal fn merge_touching(slugs: [Slug], layout: Layout, edit merges: List<Merg
   claim result.size < slugs.size or result == slugs
   claim if all_fill_bore(slugs, layout) { all_fill_bore(result, layout) }
   claim if slugs.all(slug => slug.volume_ml > 0) { result.all(slug => slug.volume_ml > 0) }
+  claim every slug in result { slug.learned_from(slugs) }
   claim if all_add_up(old merges) { all_add_up(merges) }
   claim if are_apart(slugs) { result == slugs and merges == old merges }
   claim every id: SlugId {

@@ -3,7 +3,7 @@
 // A function that takes lookups is proved for those that it's given. The ones here ask a port, of
 // whose answers nothing is known, so the proofs cover whatever a caller's lookups may answer.
 
-import ./slugfront { Elevation, Flow, GasVelocity, Holdup, Inclination, Pipe, Report }
+import ./slugfront { Elevation, Flow, GasVelocity, Holdup, Inclination, Layout, Pipe, Report }
 
 pub port AnyTables {
   elevation(at_mm: Int) readonly -> Elevation
@@ -41,4 +41,10 @@ pub fn step_with_steady_lookups(edit pipe: Pipe, flow: Flow) -> Report {
   }
 
   pipe.step(flow, SteadyTables.elevation, SteadyTables.holdup)
+}
+
+pub fn start_with_steady_lookups(layout: Layout) -> Pipe {
+  claim result.suits(SteadyTables.elevation)
+
+  Pipe.new(layout)
 }

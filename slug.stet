@@ -3,7 +3,9 @@
 import ./events { SlugId }
 import ./layout { Layout }
 import ./pools { Pools }
-import ./terrain { Segment, foot_of, holdup_at, never_climbs, rise_at, segment_at }
+import ./terrain {
+  Segment, climbs_from, foot_of, holdup_at, is_low_place, never_climbs, rise_at, segment_at,
+}
 import ./units { Elevation, GasVelocity, Holdup, Inclination, Milliseconds, million }
 
 // Motion is worked out in billionths of a millimetre, in which a millisecond's travel is exact.
@@ -77,6 +79,10 @@ internal fn Slug.advance(
     @volume_ml == old @volume_ml + (old pools).ml_within(old @tail_mm, @front_mm)
   }
 
+  claim if (old self).suits(layout, elevation) and lie_low(old pools, layout, elevation) {
+    @suits(layout, elevation) and lie_low(pools, layout, elevation)
+  }
+
   @scoop(@tail_mm, layout, edit pools)
 
   var left_ms = duration_ms
@@ -87,6 +93,10 @@ internal fn Slug.advance(
     invariant if never_climbs(layout, old @tail_mm, @tail_mm, elevation) {
       pools.is_dry(old @tail_mm, @front_mm)
         and pools.only_lost_within(old pools, old @tail_mm, @front_mm)
+    }
+
+    invariant if (old self).suits(layout, elevation) and lie_low(old pools, layout, elevation) {
+      @suits(layout, elevation) and lie_low(pools, layout, elevation)
     }
 
     left_ms -= @run_leg(left_ms, gas, layout, edit pools, elevation, holdup)
@@ -126,6 +136,10 @@ fn Slug.run_leg(
     reached_ml = (old pools).ml_within(old @tail_mm + 1, @front_mm)
     is_film(left_ml, @tail_mm - old @tail_mm, held, layout, @volume_ml == 0)
       and @volume_ml == old @volume_ml - left_ml + if @volume_ml == 0 { 0 } else { reached_ml }
+  }
+
+  claim if (old self).suits(layout, elevation) and lie_low(old pools, layout, elevation) {
+    @suits(layout, elevation) and lie_low(pools, layout, elevation)
   }
 
   segment = segment_at(layout, @tail_mm, elevation)
@@ -218,6 +232,11 @@ fn Slug.shed(
     and climb.foot_mm <= from_mm
     and pools.only_gained(old pools, climb.foot_mm, old @volume_ml - @volume_ml)
 
+  // The foot is that of this very climb, whether it was remembered or searched for.
+  claim if (old self).suits(layout, elevation) and segment.is_true(layout, elevation) {
+    @climb is some(climb) and climb.reached_mm == segment.end_mm and @suits(layout, elevation)
+  }
+
   foot_mm = if @climb is some(climb) and segment.start_mm <= climb.reached_mm {
     climb.foot_mm
   } else {
@@ -266,6 +285,32 @@ internal spec fn Slug.has_ended(self, layout: Layout) -> Bool {
 internal spec fn Slug.could_come_from(self, earlier: Slug, gas: Int, time_ms: Int) -> Bool {
   gone = (@tail_mm - earlier.tail_mm) * billion + @creep - earlier.creep
   gone >= 0 and (@volume_ml == 0 or gone <= gas * million * time_ms)
+}
+
+// What it remembers of its latest climb is true of this terrain.
+internal spec fn Slug.suits(
+  self,
+  layout: Layout,
+  elevation: readonly fn(Int) -> Elevation,
+) -> Bool {
+  if @climb is some(climb) {
+    climbs_from(layout, climb.foot_mm, climb.reached_mm, elevation)
+  } else {
+    true
+  }
+}
+
+internal spec fn lie_low(
+  pools: Pools,
+  layout: Layout,
+  elevation: readonly fn(Int) -> Elevation,
+) -> Bool {
+  every pool in pools.list { is_low_place(layout, pool.at_mm, elevation) }
+}
+
+// It remembers no climb that none of these slugs did.
+internal spec fn Slug.learned_from(self, others: [Slug]) -> Bool {
+  @climb is none or others.any(other => other.climb == @climb)
 }
 
 // The pipe between its tail and its front has room for its liquid, and wouldn't if that were a

@@ -105,6 +105,14 @@ pub fn Pipe.step(
       and events.are_timely(result.arrivals, (old self).time_ms(), @time_ms())
   }
 
+  // Liquid only gathers in low places, and where the pipe never climbs, slugs leave none behind.
+  claim if (old self).suits(elevation) { @suits(elevation) }
+  claim if succeeds and @line.never_climbs(elevation) {
+    result.drained.is_empty()
+      and @line.pools.total_ml()
+        <= (old @line.pools).total_ml() + flows.inflow_ml(flow.loose_liquid)
+  }
+
   claim @layout() == (old self).layout()
   claim if fails { identical(self, old self) }
 
@@ -130,3 +138,9 @@ pub fn Pipe.survivor_of(self, id: SlugId) -> SlugId? { @fates.survivor_of(id) }
 // Forgets the slugs that have arrived or drained, and those that had merged into them. A pipe
 // otherwise remembers every slug, so call this now and then in a run that has no end.
 pub fn Pipe.forget_finished(edit self) { @fates.forget_finished() }
+
+// The pipe's pools lie in the low places of this terrain. That's so of a new pipe, and stays so for
+// as long as its steps are given the same terrain.
+pub spec fn Pipe.suits(self, elevation: readonly fn(Int) -> Elevation) -> Bool {
+  @line.suits(elevation)
+}

@@ -21,7 +21,8 @@ internal fn segment_at(
   elevation: readonly fn(Int) -> Elevation,
 ) -> Segment {
   require 0 <= at_mm < layout.length_mm
-  claim result.rise_mm == rise_at(layout, at_mm, elevation)
+  claim result.start_mm <= at_mm < result.end_mm
+  claim result.is_true(layout, elevation)
 
   start_mm = at_mm - at_mm % layout.segment_mm
   end_mm = min(start_mm + layout.segment_mm, layout.length_mm)
@@ -37,11 +38,26 @@ internal fn resting_place(
   elevation: readonly fn(Int) -> Elevation,
 ) -> Int {
   require 0 <= at_mm < layout.length_mm
+  claim is_low_place(layout, result, elevation)
+
+  // Liquid never runs uphill, nor along the level.
+  claim if rise_at(layout, at_mm, elevation) > 0 {
+    result <= at_mm and climbs_from(layout, result, at_mm + 1, elevation)
+  } else {
+    result > at_mm - layout.segment_mm
+      and every passed_mm in at_mm..result { rise_at(layout, passed_mm, elevation) < 0 }
+  }
 
   var segment = segment_at(layout, at_mm, elevation)
   if segment.is_climb() { return foot_of(segment, layout, elevation) }
 
   while segment.rise_mm < 0 and segment.end_mm < layout.length_mm {
+    invariant segment.is_true(layout, elevation)
+      and segment.start_mm > at_mm - layout.segment_mm
+      and at_mm < segment.end_mm
+      and (segment.rise_mm <= 0 or rise_at(layout, segment.start_mm - 1, elevation) < 0)
+      and every passed_mm in at_mm..segment.start_mm { rise_at(layout, passed_mm, elevation) < 0 }
+
     segment = segment_at(layout, segment.end_mm, elevation)
   }
 
@@ -55,6 +71,9 @@ internal fn foot_of(
   elevation: readonly fn(Int) -> Elevation,
 ) -> Int {
   claim if climb.start_mm >= 0 { 0 <= result <= climb.start_mm }
+  claim if climb.is_true(layout, elevation) and climb.rise_mm > 0 {
+    climbs_from(layout, result, climb.end_mm, elevation)
+  }
 
   var foot_mm = climb.start_mm
   while foot_mm > 0 {
@@ -105,4 +124,40 @@ internal spec fn holdup_at(
     gas,
     rise_at(layout, at_mm, elevation) * million / (end_mm - start_mm),
   )
+}
+
+// Liquid can lie here, at the start of a segment. It couldn't run further back down a climb, nor
+// further on down a descent.
+internal spec fn is_low_place(
+  layout: Layout,
+  at_mm: Int,
+  elevation: readonly fn(Int) -> Elevation,
+) -> Bool {
+  rise_mm = rise_at(layout, at_mm, elevation)
+  0 <= at_mm < layout.length_mm
+    and at_mm % layout.segment_mm == 0
+    and (rise_mm <= 0 or rise_at(layout, at_mm - 1, elevation) <= 0)
+    and (rise_mm >= 0 or at_mm + layout.segment_mm >= layout.length_mm)
+}
+
+// A climb begins at `foot_mm`, and goes on at least as far as `end_mm`.
+internal spec fn climbs_from(
+  layout: Layout,
+  foot_mm: Int,
+  end_mm: Int,
+  elevation: readonly fn(Int) -> Elevation,
+) -> Bool {
+  is_low_place(layout, foot_mm, elevation)
+    and every at_mm in foot_mm..end_mm { rise_at(layout, at_mm, elevation) > 0 }
+}
+
+internal spec fn Segment.is_true(
+  self,
+  layout: Layout,
+  elevation: readonly fn(Int) -> Elevation,
+) -> Bool {
+  0 <= @start_mm < @end_mm
+    and @start_mm % layout.segment_mm == 0
+    and @end_mm == min(@start_mm + layout.segment_mm, layout.length_mm)
+    and every at_mm in @start_mm..@end_mm { rise_at(layout, at_mm, elevation) == @rise_mm }
 }

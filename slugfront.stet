@@ -37,6 +37,10 @@ pub type Inclination = units.Inclination
 pub type Pipe { line: Line, fates: Fates }
   claim @line.is_settled()
   claim @line.total_ml() <= @line.layout.capacity_ml()
+  // No two slugs have the same id, and an id's fate is `in_pipe` just while its slug is listed.
+  claim every id: SlugId {
+    slugs.times_listed(@line.slugs, id) == Int(@fates.get(id) == :in_pipe)
+  }
 
 // Returns a dry pipe, with its clock at 0.
 pub fn Pipe.new(layout: Layout) -> Pipe { Pipe { line: Line.new(layout), fates: Fates.new() } }
@@ -100,6 +104,19 @@ pub fn Pipe.step(
     }
   }
 
+  // A new slug's id is in use by no other. The fates are what the report says, and no others
+  // change.
+  claim if succeeds {
+    @fates.agree_with(result) and every id: SlugId {
+      result.times_ended(id) <= 1
+        and if result.entered.has(id) {
+          (old self).fate(id) is none
+        } else {
+          result.times_ended(id) == 1 or @fate(id) == (old self).fate(id)
+        }
+    }
+  }
+
   claim if succeeds {
     @time_ms() == (old self).time_ms() + flow.duration_ms
       and events.are_timely(result.arrivals, (old self).time_ms(), @time_ms())
@@ -118,7 +135,7 @@ pub fn Pipe.step(
 
   flow.check(@line.layout, @line.held_ml(), @line.time_ms)
 
-  var report = Report { entered: flow.new_slugs.map(_ => @fates.new_id()) }
+  var report = Report { entered: @fates.new_ids(flow.new_slugs.size) }
   @line.add_slugs(flow.new_slugs, report.entered)
   @line.pour(flow.loose_liquid, elevation)
   end_ms = @line.time_ms + flow.duration_ms

@@ -45,6 +45,11 @@ internal spec fn times_absorbed(merges: [Merge], id: SlugId) -> Int {
   merges.count(merge => merge.behind == id)
 }
 
+// What these merges gave a slug, less what they took from it.
+internal spec fn merged_ml(merges: [Merge], id: SlugId) -> Int {
+  merges.sum(merge => merge.behind_ml * (Int(merge.ahead == id) - Int(merge.behind == id)))
+}
+
 internal spec fn all_add_up(merges: [Merge]) -> Bool {
   every merge in merges { merge.merged_ml == merge.ahead_ml + merge.behind_ml }
 }

@@ -1,8 +1,8 @@
 // Merges the slugs that have met.
 
-import ./events { Merge, SlugId, all_add_up, times_absorbed }
+import ./events { Merge, SlugId, all_add_up, merged_ml, times_absorbed }
 import ./layout { Layout }
-import ./slug { Slug, all_fill_bore, are_apart, times_listed, total_ml }
+import ./slug { Slug, all_fill_bore, are_apart, are_distinct, listed_ml, times_listed, total_ml }
 
 // Takes slugs that are listed from the inlet on, and returns them with a gap after each. One pass
 // is enough, since a merged slug only ever reaches further forward.
@@ -20,6 +20,18 @@ internal fn merge_touching(slugs: [Slug], layout: Layout, edit merges: List<Merg
       == times_listed(slugs, id) + times_absorbed(old merges, id)
   }
 
+  // Each new merge names two of these slugs, and what they held once the earlier ones were made.
+  claim (old merges).is_prefix_of(merges)
+  claim every id: SlugId {
+    listed_ml(result, id) == held_ml(slugs, old merges, merges, id)
+  }
+
+  claim if are_distinct(slugs) {
+    every at in old merges.size..merges.size {
+      is_true_merge(merges[at], slugs, old merges, merges[..at])
+    }
+  }
+
   var apart = List<Slug>()
   apart.reserve(slugs.size)
   for done, ahead in slugs {
@@ -29,7 +41,20 @@ internal fn merge_touching(slugs: [Slug], layout: Layout, edit merges: List<Merg
         == times_listed(slugs[..done], id) + times_absorbed(old merges, id)
     }
 
+    invariant (old merges).is_prefix_of(merges)
+    invariant every id: SlugId {
+      listed_ml(apart, id) + listed_ml(slugs[done..], id) == held_ml(slugs, old merges, merges, id)
+    }
+
+    invariant if are_distinct(slugs) {
+      every at in old merges.size..merges.size {
+        is_true_merge(merges[at], slugs, old merges, merges[..at])
+      }
+    }
+
     if apart.last() is some(behind) and behind.front_mm >= ahead.tail_mm {
+      proof next_merge_is_true(slugs, done, apart, old merges, merges)
+      spec earlier = merges
       merged = behind.merged_into(ahead, layout)
       merges.push(Merge {
         ahead: ahead.id,
@@ -39,6 +64,12 @@ internal fn merge_touching(slugs: [Slug], layout: Layout, edit merges: List<Merg
         merged_ml: merged.volume_ml,
       })
 
+      prove merges[..earlier.size] == earlier
+      prove if are_distinct(slugs) {
+        is_true_merge(merges[earlier.size], slugs, old merges, earlier)
+      }
+
+      prove every at in 0..earlier.size { merges[..at] == earlier[..at] }
       apart[apart.size - 1] = merged
     } else {
       apart.push(ahead)
@@ -46,4 +77,65 @@ internal fn merge_touching(slugs: [Slug], layout: Layout, edit merges: List<Merg
   }
 
   apart
+}
+
+// What a slug holds after these merges, if it had what `slugs` says after the first of them.
+internal spec fn held_ml(slugs: [Slug], first: [Merge], merges: [Merge], id: SlugId) -> Int {
+  listed_ml(slugs, id) + merged_ml(merges, id) - merged_ml(first, id)
+}
+
+internal spec fn is_true_merge(
+  merge: Merge,
+  slugs: [Slug],
+  first: [Merge],
+  earlier: [Merge],
+) -> Bool {
+  merge.ahead != merge.behind
+    and times_listed(slugs, merge.ahead) == 1
+    and times_listed(slugs, merge.behind) == 1
+    and times_absorbed(earlier, merge.ahead) == times_absorbed(first, merge.ahead)
+    and merge.ahead_ml == held_ml(slugs, first, earlier, merge.ahead)
+    and merge.behind_ml == held_ml(slugs, first, earlier, merge.behind)
+}
+
+proof fn next_merge_is_true(
+  slugs: [Slug],
+  done: Int,
+  apart: [Slug],
+  first: [Merge],
+  merges: [Merge],
+) {
+  require 0 <= done < slugs.size and apart.size > 0 and first.is_prefix_of(merges)
+  require every id: SlugId {
+    times_listed(apart, id) + times_absorbed(merges, id)
+      == times_listed(slugs[..done], id) + times_absorbed(first, id)
+  }
+
+  require every id: SlugId {
+    listed_ml(apart, id) + listed_ml(slugs[done..], id) == held_ml(slugs, first, merges, id)
+  }
+
+  spec behind = apart[apart.size - 1]
+  spec ahead = slugs[done]
+  claim if are_distinct(slugs) {
+    ahead.id != behind.id
+      and times_listed(slugs, ahead.id) == 1
+      and times_listed(slugs, behind.id) == 1
+      and times_absorbed(merges, ahead.id) == times_absorbed(first, ahead.id)
+      and ahead.volume_ml == held_ml(slugs, first, merges, ahead.id)
+      and behind.volume_ml == held_ml(slugs, first, merges, behind.id)
+  }
+
+  if are_distinct(slugs) {
+    prove times_listed(slugs, behind.id)
+      == times_listed(slugs[..done], behind.id) + times_listed(slugs[done..], behind.id)
+    prove times_listed(slugs, ahead.id)
+      == times_listed(slugs[..done], ahead.id) + 1 + times_listed(slugs[done + 1..], ahead.id)
+    prove times_listed(apart, behind.id) == times_listed(apart[..apart.size - 1], behind.id) + 1
+    prove times_absorbed(merges, behind.id) >= times_absorbed(first, behind.id)
+    prove times_absorbed(merges, ahead.id) >= times_absorbed(first, ahead.id)
+    prove listed_ml(apart[..apart.size - 1], behind.id) == 0
+      and listed_ml(slugs[done..], behind.id) == 0
+    prove listed_ml(apart, ahead.id) == 0 and listed_ml(slugs[done + 1..], ahead.id) == 0
+  }
 }

@@ -345,6 +345,19 @@ internal spec fn times_listed(slugs: [Slug], id: SlugId) -> Int {
   slugs.count(slug => slug.id == id)
 }
 
+internal spec fn listed_ml(slugs: [Slug], id: SlugId) -> Int {
+  slugs.sum(slug => if slug.id == id { slug.volume_ml } else { 0 })
+}
+
+internal spec fn are_distinct(slugs: [Slug]) -> Bool {
+  every id: SlugId { times_listed(slugs, id) <= 1 }
+}
+
+internal proof fn unlisted_is_empty(slugs: [Slug], id: SlugId) {
+  about listed_ml
+  claim if times_listed(slugs, id) == 0 { listed_ml(slugs, id) == 0 }
+}
+
 // The slugs are listed from the inlet on, and each ends before any later one begins.
 internal spec fn are_apart(slugs: [Slug]) -> Bool {
   every ahead in 0..slugs.size {

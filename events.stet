@@ -32,7 +32,15 @@ pub fn Report.delivered_ml(self) -> Int {
   @arrivals.sum(arrival => arrival.volume_ml)
 }
 
-internal spec fn Report.total_ml(self) -> Int { @arrivals.sum(arrival => arrival.volume_ml) }
+internal spec fn Report.total_ml(self) -> Int {
+  claim every arrival in @arrivals { arrival.volume_ml <= result }
+
+  @arrivals.sum(arrival => arrival.volume_ml)
+}
+
+internal spec fn Report.arrived_ml(self, id: SlugId) -> Int {
+  @arrivals.sum(arrival => if arrival.id == id { arrival.volume_ml } else { 0 })
+}
 
 // How many times the report says that this slug merged into another, arrived or drained.
 internal spec fn Report.times_ended(self, id: SlugId) -> Int {

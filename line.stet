@@ -4,9 +4,12 @@
 import ./events { Arrival, Report, SlugId, all_add_up, are_timely }
 import ./flow { Inflow, inflow_ml }
 import ./layout { Layout }
+import ./ledger { Ledger, entered_ml, is_settling, moving_is_sound, settling_is_sound }
 import ./merging { merge_touching }
 import ./pools { Pools }
-import ./slug { Slug, all_fill_bore, are_apart, lie_low, times_listed, total_ml }
+import ./slug {
+  Slug, all_fill_bore, are_apart, are_distinct, lie_low, listed_ml, times_listed, total_ml,
+}
 import ./terrain { never_climbs, resting_place }
 import ./units { Elevation, GasVelocity, Holdup, Inclination, Milliseconds }
 
@@ -16,6 +19,8 @@ internal type Line {
   internal readonly time_ms: Milliseconds = 0,
   internal readonly slugs: List<Slug> = [],
   internal readonly pools: Pools = Pools.new(),
+  // The account of the latest step.
+  internal readonly ledger: ProofOnly<Ledger> = proof_only(Ledger {}),
 }
   claim all_fill_bore(@slugs, @layout)
 
@@ -41,7 +46,15 @@ internal fn Line.add_slugs(edit self, inflows: [Inflow], ids: [SlugId]) {
     times_listed(@slugs, id) == times_listed(old @slugs, id) + ids.count(each => each == id)
   }
 
+  claim every id: SlugId {
+    listed_ml(@slugs, id) == listed_ml(old @slugs, id) + entered_ml(inflows, ids, id)
+  }
+
   for done, inflow in inflows {
+    invariant every id: SlugId {
+      listed_ml(@slugs, id) == listed_ml(old @slugs, id) + entered_ml(inflows, ids[..done], id)
+    }
+
     invariant @total_ml() == (old self).total_ml() + inflow_ml(inflows[..done])
 
     at = @slugs.partition_point(slug => slug.tail_mm < inflow.at_mm)
@@ -68,7 +81,13 @@ internal fn Line.run_until(
   holdup: readonly fn(Int, GasVelocity, Inclination) -> Holdup,
   edit report: Report,
 ) {
-  proved require end_ms >= @time_ms and report.arrivals.is_empty()
+  proved require end_ms >= @time_ms and are_distinct(@slugs)
+  proved require report.merges.is_empty()
+    and report.arrivals.is_empty()
+    and report.drained.is_empty()
+  claim @ledger.opening == old @slugs and @ledger.is_sound(@slugs, report)
+  claim @ledger.scooped_ml() == (old @pools).total_ml() - @pools.total_ml()
+  claim if end_ms == old @time_ms { @ledger.rounds.is_empty() }
   claim @total_ml() + report.total_ml() == (old self).total_ml() + (old report).total_ml()
   claim @is_settled()
   claim accounts_for(old @slugs, old report, @slugs, report)
@@ -79,13 +98,20 @@ internal fn Line.run_until(
     report.drained == old report.drained and @pools.total_ml() <= (old @pools).total_ml()
   }
 
+  @ledger = proof_only(Ledger { opening: @slugs })
   @settle(edit report)
   while @time_ms < end_ms and not @slugs.is_empty() {
     decreases (end_ms - @time_ms, @slugs.size)
     invariant old @time_ms <= @time_ms <= end_ms
       and are_timely(report.arrivals, old @time_ms, @time_ms)
 
+    invariant @ledger.opening == old @slugs and @ledger.is_sound(@slugs, report)
+    invariant @ledger.scooped_ml() == (old @pools).total_ml() - @pools.total_ml()
+
+    spec before = @slugs
     @advance(substep_ms(end_ms - @time_ms, gas, @layout), gas, elevation, holdup)
+    proof moving_is_sound(@ledger, before, @slugs, report)
+    @ledger = proof_only(@ledger.with_round(before, @slugs, report))
     @settle(edit report)
   }
 
@@ -141,6 +167,7 @@ fn Line.settle(edit self, edit report: Report) {
   claim accounts_for(old @slugs, old report, @slugs, report)
   claim if all_add_up(old report.merges) { all_add_up(report.merges) }
   claim are_added_at(old report.arrivals, report.arrivals, @time_ms)
+  claim if @ledger.is_sound(old @slugs, old report) { @ledger.is_sound(@slugs, report) }
   claim @slugs.size < old @slugs.size or @slugs == old @slugs
   claim every slug in @slugs { slug.learned_from(old @slugs) }
   claim if (old @slugs).all(slug => slug.volume_ml > 0) { report.drained == old report.drained }
@@ -148,10 +175,16 @@ fn Line.settle(edit self, edit report: Report) {
   drop_drained(edit @slugs, edit report.drained)
   @slugs = merge_touching(@slugs, @layout, edit report.merges)
   @deliver(edit report)
+  prove is_settling(old @slugs, old report, @slugs, report)
+  prove if @ledger.is_sound(old @slugs, old report) { @ledger.is_sound(@slugs, report) } by {
+    settling_is_sound(@ledger, old @slugs, old report, @slugs, report)
+  }
 }
 
 fn drop_drained(edit slugs: List<Slug>, edit drained: List<SlugId>) {
   claim total_ml(slugs) == total_ml(old slugs) and slugs.all(slug => slug.volume_ml > 0)
+  claim every id: SlugId { listed_ml(slugs, id) == listed_ml(old slugs, id) }
+  claim every id: SlugId { times_listed(slugs, id) <= times_listed(old slugs, id) }
   claim slugs == (old slugs).filter(slug => not slug.has_drained())
   claim if (old slugs).all(slug => slug.volume_ml > 0) { drained == old drained }
   claim every id: SlugId {
@@ -179,6 +212,10 @@ fn Line.deliver(edit self, edit report: Report) {
   claim accounts_for(old @slugs, old report, @slugs, report)
   claim are_added_at(old report.arrivals, report.arrivals, @time_ms)
   claim @slugs.is_prefix_of(old @slugs)
+  claim every id: SlugId {
+    listed_ml(@slugs, id) + report.arrived_ml(id)
+      == listed_ml(old @slugs, id) + (old report).arrived_ml(id)
+  }
 
   while @slugs.last() is some(slug) and slug.has_arrived(@layout) {
     report.arrivals.push(Arrival { id: slug.id, volume_ml: slug.volume_ml, time_ms: @time_ms })
@@ -186,7 +223,11 @@ fn Line.deliver(edit self, edit report: Report) {
   }
 }
 
-internal spec fn Line.total_ml(self) -> Int { total_ml(@slugs) + @pools.total_ml() }
+internal spec fn Line.total_ml(self) -> Int {
+  claim result >= 0
+
+  total_ml(@slugs) + @pools.total_ml()
+}
 
 internal spec fn Line.is_settled(self) -> Bool {
   are_apart(@slugs)

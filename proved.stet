@@ -22,6 +22,15 @@ pub fn step_with_any_lookups(edit pipe: Pipe, flow: Flow) -> Report {
     every arrival in result.arrivals { 0 < arrival.volume_ml <= pipe.layout().capacity_ml() }
   }
 
+  // Or a merge with a slug that was never there, or of a slug with itself.
+  claim if succeeds {
+    every merge in result.merges {
+      merge.ahead != merge.behind
+        and ((old pipe).slugs().any(slug => slug.id == merge.ahead)
+          or result.entered.has(merge.ahead))
+    }
+  }
+
   claim terminates
 
   pipe.step(flow, AnyTables.elevation, AnyTables.holdup)

@@ -96,6 +96,25 @@ pub fn Pipe.step(
     every merge in result.merges { merge.merged_ml == merge.ahead_ml + merge.behind_ml }
   }
 
+  // The step's ledger opens with the slugs that were there and those that entered. From then on, a
+  // slug only changes by what it trades with the pools as it moves, and by merges. That accounts
+  // for the ids and volumes in each merge, for each arrival's volume, and for each slug that's
+  // left.
+  claim if succeeds {
+    @line.ledger.opens_with((old self).slugs(), flow.new_slugs, result.entered)
+  }
+
+  claim if succeeds {
+    @line.ledger.bears_out(result.merges) and @line.ledger.balances(@slugs(), result)
+  }
+
+  claim if succeeds {
+    @line.ledger.scooped_ml()
+      == (old @line.pools).total_ml() + flows.inflow_ml(flow.loose_liquid) - @line.pools.total_ml()
+  }
+
+  claim if succeeds and flow.duration_ms == 0 { @line.ledger.rounds.is_empty() }
+
   // Each slug that was there or that entered is either still there, or is reported once as gone.
   claim if succeeds {
     result.entered.size == flow.new_slugs.size and every id: SlugId {

@@ -1,0 +1,150 @@
+// An account of each slug's liquid through one step. Only proofs keep it, so it costs nothing.
+//
+// A slug may grow and thin between the start of a step and a merge, so the volumes that a merge
+// reports can't be checked against the pipe before the step or after it. They're checked against
+// this: what the slug began with, what it gained as it moved, and what earlier merges gave it.
+
+import ./events { Merge, Report, SlugId, merged_ml, times_absorbed }
+import ./flow { Inflow }
+import ./merging { held_ml, is_true_merge }
+import ./slug { Slug, are_distinct, listed_ml, times_listed, total_ml }
+
+// The slugs as the step's liquid has entered, and each time that they've moved since.
+internal spec data Ledger { opening: List<Slug> = [], rounds: List<Round> = [] }
+
+// The slugs just before and after they moved, and how many merges had been reported by then.
+internal spec data Round { before: List<Slug>, after: List<Slug>, merges_before: Int }
+
+// It opens with just these slugs, and the new ones that were given these ids.
+internal spec fn Ledger.opens_with(self, slugs: [Slug], inflows: [Inflow], ids: [SlugId]) -> Bool {
+  every id: SlugId {
+    times_listed(@opening, id) == times_listed(slugs, id) + ids.count(each => each == id)
+      and listed_ml(@opening, id) == listed_ml(slugs, id) + entered_ml(inflows, ids, id)
+  }
+}
+
+// What a slug held at the merge that followed these ones, or at the end if they're all there were.
+internal spec fn Ledger.volume_ml(self, id: SlugId, merges: [Merge]) -> Int {
+  listed_ml(@opening, id) + gained_ml(@rounds, id, merges.size) + merged_ml(merges, id)
+}
+
+// Each merge names a slug ahead that was in the pipe and hadn't merged into another, and gives the
+// volumes that its two slugs had at the time.
+internal spec fn Ledger.bears_out(self, merges: [Merge]) -> Bool {
+  every at, merge in merges {
+    merge.ahead != merge.behind
+      and times_listed(@opening, merge.ahead) == 1
+      and times_absorbed(merges[..at], merge.ahead) == 0
+      and merge.ahead_ml == @volume_ml(merge.ahead, merges[..at])
+      and merge.behind_ml == @volume_ml(merge.behind, merges[..at])
+  }
+}
+
+// Each slug has what the ledger says, or delivered it. One that merged or drained has nothing.
+internal spec fn Ledger.balances(self, slugs: [Slug], report: Report) -> Bool {
+  @rounds.all(round => round.merges_before <= report.merges.size) and every id: SlugId {
+    @volume_ml(id, report.merges) == listed_ml(slugs, id) + report.arrived_ml(id)
+  }
+}
+
+// What all the slugs together took from the pools, less what they left there.
+internal spec fn Ledger.scooped_ml(self) -> Int {
+  @rounds.sum(round => total_ml(round.after) - total_ml(round.before))
+}
+
+// The volume of the new slug that was given this id, or 0 if none was.
+internal spec fn entered_ml(inflows: [Inflow], ids: [SlugId], id: SlugId) -> Int {
+  range_list(0, min(ids.size, inflows.size))
+    .sum(at => if ids.get(at) == id { inflows.get(at)?.volume_ml else 0 } else { 0 })
+}
+
+spec fn gained_ml(rounds: [Round], id: SlugId, merge_count: Int) -> Int {
+  rounds.sum(round => if round.merges_before <= merge_count {
+    listed_ml(round.after, id) - listed_ml(round.before, id)
+  } else {
+    0
+  })
+}
+
+// All that's known of the ledger between rounds.
+internal spec fn Ledger.is_sound(self, slugs: [Slug], report: Report) -> Bool {
+  are_distinct(@opening)
+    and @bears_out(report.merges)
+    and @balances(slugs, report)
+    and every id: SlugId {
+      times_listed(@opening, id) == times_listed(slugs, id) + report.times_ended(id)
+    }
+}
+
+internal spec fn Ledger.with_round(self, before: [Slug], after: [Slug], report: Report) -> Ledger {
+  Ledger { ..self, rounds: @rounds + [Round { before, after, merges_before: report.merges.size }] }
+}
+
+internal proof fn moving_is_sound(ledger: Ledger, before: [Slug], after: [Slug], report: Report) {
+  require ledger.is_sound(before, report)
+  require every id: SlugId { times_listed(after, id) == times_listed(before, id) }
+  claim ledger.with_round(before, after, report).is_sound(after, report)
+
+  spec later = ledger.with_round(before, after, report)
+  prove every id: SlugId {
+    every count in 0..report.merges.size {
+      gained_ml(later.rounds, id, count) == gained_ml(ledger.rounds, id, count)
+    }
+  }
+}
+
+// What `Line.settle` does to the slugs and the report.
+internal spec fn is_settling(
+  before: [Slug],
+  earlier: Report,
+  after: [Slug],
+  later: Report,
+) -> Bool {
+  earlier.merges.is_prefix_of(later.merges)
+    and (every id: SlugId {
+      listed_ml(after, id) + later.arrived_ml(id) - earlier.arrived_ml(id)
+        == held_ml(before, earlier.merges, later.merges, id)
+    })
+    and if are_distinct(before) {
+      every at in earlier.merges.size..later.merges.size {
+        is_true_merge(later.merges[at], before, earlier.merges, later.merges[..at])
+      }
+    }
+}
+
+internal proof fn settling_is_sound(
+  ledger: Ledger,
+  before: [Slug],
+  earlier: Report,
+  after: [Slug],
+  later: Report,
+) {
+  require ledger.is_sound(before, earlier) and is_settling(before, earlier, after, later)
+  require every id: SlugId {
+    times_listed(before, id) + earlier.times_ended(id)
+      == times_listed(after, id) + later.times_ended(id)
+  }
+
+  claim ledger.is_sound(after, later)
+
+  prove are_distinct(before)
+  prove every id: SlugId {
+    every count in earlier.merges.size..=later.merges.size {
+      gained_ml(ledger.rounds, id, count) == gained_ml(ledger.rounds, id, earlier.merges.size)
+    }
+  }
+
+  prove every id: SlugId {
+    if times_listed(before, id) == 1 { earlier.arrived_ml(id) == 0 }
+  } by {
+    unarrived_is_empty(earlier, id)
+  }
+
+  prove every at in 0..earlier.merges.size { later.merges[..at] == earlier.merges[..at] }
+  prove ledger.bears_out(later.merges)
+  prove ledger.balances(after, later)
+}
+
+proof fn unarrived_is_empty(report: Report, id: SlugId) {
+  claim if report.arrivals.count(arrival => arrival.id == id) == 0 { report.arrived_ml(id) == 0 }
+}

@@ -26,7 +26,7 @@ internal fn Fates.new_ids(edit self, count: Size) -> List<SlugId> {
 internal fn Fates.get(self, id: SlugId) -> Fate? { @by_id.get(id) }
 
 internal fn Fates.record(edit self, report: Report) {
-  proved require every id: SlugId { report.times_ended(id) <= 1 }
+  proved require every id: SlugId { report.times_ended(id) <= Int(@get(id) == :in_pipe) }
   claim @agree_with(report)
   claim every id: SlugId {
     if report.times_ended(id) == 0 { @get(id) == (old self).get(id) } else { @get(id) != :in_pipe }

@@ -35,7 +35,7 @@ Refusal is Shown {
 }
 
 internal fn Flow.check(self, layout: Layout, held_ml: Int, time_ms: Milliseconds) fails Refusal {
-  proved require held_ml <= layout.capacity_ml()
+  proved require 0 <= held_ml <= layout.capacity_ml()
   claim succeeds == @is_acceptable(layout, held_ml, time_ms)
 
   if @duration_ms > Int.max_value() - time_ms { fail :clock_overflow }

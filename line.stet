@@ -2,7 +2,7 @@
 // stick out of the pipe, until `settle` puts that right.
 
 import ./events { Arrival, Report, SlugId, all_add_up, are_timely }
-import ./flow { Inflow, inflow_ml }
+import ./flow { Inflow, are_inside, inflow_ml }
 import ./layout { Layout }
 import ./ledger { Ledger, entered_ml, is_settling, moving_is_sound, settling_is_sound }
 import ./merging { merge_touching }
@@ -27,6 +27,8 @@ internal type Line {
 internal fn Line.new(layout: Layout) -> Line { Line { layout } }
 
 internal fn Line.held_ml(self) -> Int {
+  proved require @total_ml() <= @layout.capacity_ml()
+  claim never panics
   claim result == @total_ml()
 
   @slugs.sum(slug => slug.volume_ml) + @pools.list.sum(pool => pool.volume_ml)
@@ -35,6 +37,8 @@ internal fn Line.held_ml(self) -> Int {
 // A new slug goes behind any that has its tail at the same place, so that the older id survives.
 internal fn Line.add_slugs(edit self, inflows: [Inflow], ids: [SlugId]) {
   require ids.size == inflows.size
+  proved require are_inside(inflows, @layout) and inflows.all(inflow => inflow.volume_ml >= 0)
+  proved require @total_ml() + inflow_ml(inflows) <= @layout.capacity_ml()
   claim @total_ml() == (old self).total_ml() + inflow_ml(inflows)
   claim every slug in @slugs { slug.learned_from(old @slugs) }
   claim if (old @slugs).all(slug => slug.volume_ml > 0)
@@ -63,11 +67,16 @@ internal fn Line.add_slugs(edit self, inflows: [Inflow], ids: [SlugId]) {
 }
 
 internal fn Line.pour(edit self, inflows: [Inflow], elevation: readonly fn(Int) -> Elevation) {
+  proved require are_inside(inflows, @layout) and inflows.all(inflow => inflow.volume_ml >= 0)
+  proved require @total_ml() + inflow_ml(inflows) <= @layout.capacity_ml()
   claim @total_ml() == (old self).total_ml() + inflow_ml(inflows)
   claim if (old self).suits(elevation) { @suits(elevation) }
   claim @pools.total_ml() == (old @pools).total_ml() + inflow_ml(inflows)
 
-  for inflow in inflows {
+  for done, inflow in inflows {
+    invariant @total_ml() == (old self).total_ml() + inflow_ml(inflows[..done])
+
+    prove inflow_ml(inflows[..done]) + inflow.volume_ml <= inflow_ml(inflows)
     @pools.add(resting_place(@layout, inflow.at_mm, elevation), inflow.volume_ml)
   }
 }
@@ -81,6 +90,7 @@ internal fn Line.run_until(
   holdup: readonly fn(Int, GasVelocity, Inclination) -> Holdup,
   edit report: Report,
 ) {
+  proved require @total_ml() <= @layout.capacity_ml()
   proved require end_ms >= @time_ms and are_distinct(@slugs)
   proved require report.merges.is_empty()
     and report.arrivals.is_empty()
@@ -137,6 +147,8 @@ fn Line.advance(
   // The slugs have been compared since they last moved, and won't go far before they are again.
   proved require @is_settled()
   proved require most_ms == 1 or most_ms * gas <= @layout.segment_mm * 1000
+  proved require @total_ml() <= @layout.capacity_ml()
+  proved require not @slugs.is_empty() and 0 < most_ms <= Int.max_value() - @time_ms
   claim @slugs.size == old @slugs.size and every at, slug in @slugs {
     slug.could_come_from((old @slugs)[at], gas, @time_ms - old @time_ms)
   }
@@ -154,6 +166,10 @@ fn Line.advance(
   leader = @slugs.size - 1
   duration_ms = @slugs[leader].advance(most_ms, gas, @layout, edit @pools, elevation, holdup)
   for at in reverse 0..leader {
+    invariant @total_ml() == (old self).total_ml() and @slugs.size == leader + 1
+    invariant every behind in 0..at { @slugs[behind] == (old @slugs)[behind] }
+
+    prove @slugs[at].volume_ml <= total_ml(@slugs)
     _ = @slugs[at].advance(duration_ms, gas, @layout, edit @pools, elevation, holdup)
   }
 
@@ -162,6 +178,7 @@ fn Line.advance(
 
 // Merging comes before delivery, so slugs that meet at the outlet arrive as one.
 fn Line.settle(edit self, edit report: Report) {
+  proved require @total_ml() <= @layout.capacity_ml()
   claim @total_ml() + report.total_ml() == (old self).total_ml() + (old report).total_ml()
   claim @is_settled()
   claim accounts_for(old @slugs, old report, @slugs, report)

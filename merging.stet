@@ -7,6 +7,7 @@ import ./slug { Slug, all_fill_bore, are_apart, are_distinct, listed_ml, times_l
 // Takes slugs that are listed from the inlet on, and returns them with a gap after each. One pass
 // is enough, since a merged slug only ever reaches further forward.
 internal fn merge_touching(slugs: [Slug], layout: Layout, edit merges: List<Merge>) -> List<Slug> {
+  proved require total_ml(slugs) <= layout.capacity_ml()
   claim total_ml(result) == total_ml(slugs)
   claim are_apart(result)
   claim result.size < slugs.size or result == slugs

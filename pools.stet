@@ -24,6 +24,8 @@ internal spec fn Pools.is_dry(self, from_mm: Int, to_mm: Int) -> Bool {
 
 internal fn Pools.add(edit self, at_mm: Int, volume_ml: Int) {
   require volume_ml >= 0
+  proved require @total_ml() + volume_ml <= Int.max_value()
+  claim never panics
   claim @total_ml() == (old self).total_ml() + volume_ml
   claim @only_gained(old self, at_mm, volume_ml)
 
@@ -49,6 +51,8 @@ internal fn Pools.take_first(edit self, from_mm: Int, to_mm: Int) -> Int? {
 
 // Returns the position of the first pool beyond this one.
 internal fn Pools.next_after(self, at_mm: Int) -> Int? {
+  proved require at_mm < Int.max_value()
+  claim never panics
   claim if result is some(next_mm) { next_mm > at_mm }
   claim every pool in @list {
     pool.at_mm <= at_mm or result is some(next_mm) and pool.at_mm >= next_mm

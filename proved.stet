@@ -32,6 +32,7 @@ pub fn step_with_any_lookups(edit pipe: Pipe, flow: Flow) -> Report {
   }
 
   claim terminates
+  claim never panics
 
   pipe.step(flow, AnyTables.elevation, AnyTables.holdup)
 }
@@ -44,11 +45,6 @@ pub port SteadyTables {
 }
 
 pub fn step_with_steady_lookups(edit pipe: Pipe, flow: Flow) -> Report {
-  claim before SteadyTables.elevation(at_mm) { 0 <= at_mm <= (old pipe).layout().length_mm }
-  claim before SteadyTables.holdup(at_mm, gas, _) {
-    0 <= at_mm < (old pipe).layout().length_mm and gas == flow.gas_mm_per_s
-  }
-
   pipe.step(flow, SteadyTables.elevation, SteadyTables.holdup)
 }
 

@@ -11,6 +11,10 @@ import ./units { Elevation, GasVelocity, Holdup, Inclination, Milliseconds, mill
 // Motion is worked out in billionths of a millimetre, in which a millisecond's travel is exact.
 const billion = 1_000_000_000
 
+// The longest segment, and a millisecond of the fastest gas. Only proofs need these two limits.
+const longest_leg_mm = 10_001_000
+const furthest_tail_mm = 10_010_001_000
+
 // Positions are measured from the inlet, so the tail has the smaller one.
 pub type Slug {
   pub readonly id: SlugId,
@@ -24,6 +28,7 @@ pub type Slug {
 }
   claim 0 <= @tail_mm <= @front_mm and @volume_ml >= 0
   claim (@tail_mm == @front_mm) == (@volume_ml == 0)
+  claim @tail_mm <= furthest_tail_mm
   claim if @climb is some(climb) { 0 <= climb.foot_mm <= @tail_mm }
 
 // The pipe is known to rise all the way from `foot_mm` to `reached_mm`.
@@ -31,6 +36,8 @@ data Climb { foot_mm: Int, reached_mm: Int }
 
 internal fn Slug.new(id: SlugId, tail_mm: Int, volume_ml: Int, layout: Layout) -> Slug {
   require tail_mm >= 0 and volume_ml >= 0
+  proved require tail_mm < layout.length_mm and volume_ml <= layout.capacity_ml()
+  claim never panics
   claim result.fills_bore(layout)
 
   Slug { id, tail_mm, front_mm: tail_mm + layout.length_of(volume_ml), volume_ml }
@@ -39,6 +46,8 @@ internal fn Slug.new(id: SlugId, tail_mm: Int, volume_ml: Int, layout: Layout) -
 // Returns the slug that this one and the one ahead make together. It starts at this one's tail, so
 // liquid that would have overlapped pushes the front on.
 internal fn Slug.merged_into(self, ahead: Slug, layout: Layout) -> Slug {
+  proved require @volume_ml + ahead.volume_ml <= layout.capacity_ml()
+  claim never panics
   claim result.volume_ml == @volume_ml + ahead.volume_ml
   claim result.id == ahead.id and result.fills_bore(layout)
 
@@ -65,7 +74,8 @@ internal fn Slug.advance(
   elevation: readonly fn(Int) -> Elevation,
   holdup: readonly fn(Int, GasVelocity, Inclination) -> Holdup,
 ) -> Int {
-  proved require @fills_bore(layout)
+  proved require @fills_bore(layout) and @tail_mm < layout.length_mm
+  proved require @volume_ml + pools.total_ml() <= layout.capacity_ml()
   claim @volume_ml + pools.total_ml() == old @volume_ml + (old pools).total_ml()
   claim @id == old @id and @fills_bore(layout)
   claim 0 <= result <= duration_ms
@@ -118,6 +128,7 @@ fn Slug.run_leg(
 ) -> Int {
   proved require most_ms > 0 and @fills_bore(layout) and not @has_ended(layout)
   proved require pools.is_dry(@tail_mm, @front_mm)
+  proved require @volume_ml + pools.total_ml() <= layout.capacity_ml()
   claim @volume_ml + pools.total_ml() == old @volume_ml + (old pools).total_ml()
   claim @id == old @id and @fills_bore(layout)
   claim 0 < result <= most_ms and @could_come_from(old self, gas, result)
@@ -143,7 +154,7 @@ fn Slug.run_leg(
   }
 
   segment = segment_at(layout, @tail_mm, elevation)
-  held_up = holdup(segment.middle_mm(), gas, segment.inclination())
+  held_up = segment.ask_holdup(gas, layout, holdup)
   target_mm = pools.next_after(@front_mm) else layout.length_mm
   clear_mm = min(segment.end_mm - @tail_mm, target_mm - @front_mm)
   speed = speed_of(gas, held_up)
@@ -155,7 +166,11 @@ fn Slug.run_leg(
 
   if @has_drained() {
     // That may have been before the leg's end.
-    return start.time_to_go(speed, start.distance_to_drain(segment, held_up, layout), leg_ms)
+    return start.time_to_go(
+      speed,
+      start.distance_to_drain(segment, held_up, layout, proof_only(@tail_mm)),
+      leg_ms,
+    )
   }
 
   // A pool where the tail started can only be what this slug has just left behind.
@@ -176,6 +191,11 @@ fn speed_of(gas: GasVelocity, held_up: Holdup) -> Int { gas * (million - held_up
 // Moves the slug until it has gone `distance_mm` or `most_ms` have passed, and returns the time.
 fn Slug.travel(edit self, speed: Int, distance_mm: Int, most_ms: Int) -> Int {
   require speed >= 0 and distance_mm > 0 and most_ms >= 0
+  proved require speed <= 1000 * billion
+    and distance_mm <= 10_000_000
+    and @front_mm < 10_000_000_000
+  claim never panics
+  claim @tail_mm - old @tail_mm < distance_mm + 1000
 
   time_ms = @time_to_go(speed, distance_mm, most_ms)
   travel = @creep + speed * time_ms
@@ -187,6 +207,8 @@ fn Slug.travel(edit self, speed: Int, distance_mm: Int, most_ms: Int) -> Int {
 
 fn Slug.time_to_go(self, speed: Int, distance_mm: Int, most_ms: Int) -> Int {
   require speed >= 0 and distance_mm > 0 and most_ms >= 0
+  proved require distance_mm <= longest_leg_mm
+  claim never panics
 
   if speed == 0 {
     most_ms
@@ -198,6 +220,8 @@ fn Slug.time_to_go(self, speed: Int, distance_mm: Int, most_ms: Int) -> Int {
 // Takes in every pool from `from_mm` to the front, which each of them pushes further on.
 fn Slug.scoop(edit self, from_mm: Int, layout: Layout, edit pools: Pools) {
   proved require @fills_bore(layout)
+  proved require @volume_ml + pools.total_ml() <= layout.capacity_ml()
+  claim never panics
   claim @volume_ml + pools.total_ml() == old @volume_ml + (old pools).total_ml()
   claim @fills_bore(layout) and @front_mm >= old @front_mm
   claim pools.is_dry(from_mm, @front_mm) and pools.only_lost_within(old pools, from_mm, @front_mm)
@@ -225,9 +249,15 @@ fn Slug.shed(
 ) {
   proved require segment.rise_mm > 0 and 0 <= segment.start_mm <= from_mm <= @tail_mm
   proved require if @climb is some(climb) { climb.foot_mm <= from_mm }
+  proved require @tail_mm - segment.start_mm <= longest_leg_mm
+    and segment.start_mm < layout.length_mm
+  proved require @volume_ml + pools.total_ml() <= layout.capacity_ml()
   claim @volume_ml + pools.total_ml() == old @volume_ml + (old pools).total_ml()
   claim @fills_bore(layout) and @tail_mm == old @tail_mm
   claim is_film(old @volume_ml - @volume_ml, @tail_mm - from_mm, held_up, layout, @volume_ml == 0)
+  claim old @volume_ml - @volume_ml
+    <= exact_film_ml(@tail_mm - segment.start_mm, held_up, layout)
+      - exact_film_ml(from_mm - segment.start_mm, held_up, layout)
   claim @climb is some(climb)
     and climb.foot_mm <= from_mm
     and pools.only_gained(old pools, climb.foot_mm, old @volume_ml - @volume_ml)
@@ -253,25 +283,46 @@ fn Slug.shed(
   pools.add(foot_mm, lost_ml)
 }
 
-// Returns how far the tail has to climb to leave all of the slug behind.
-fn Slug.distance_to_drain(self, segment: Segment, held_up: Holdup, layout: Layout) -> Int {
+// Returns how far the tail had to climb to leave all of the slug behind, which it has done by
+// `end_mm`.
+fn Slug.distance_to_drain(
+  self,
+  segment: Segment,
+  held_up: Holdup,
+  layout: Layout,
+  end_mm: ProofOnly<Int>,
+) -> Int {
   require held_up > 0
+  proved require 0 <= segment.start_mm <= @tail_mm <= end_mm <= segment.start_mm + longest_leg_mm
+  proved require 0
+    < @volume_ml
+    <= exact_film_ml(end_mm - segment.start_mm, held_up, layout)
+      - exact_film_ml(@tail_mm - segment.start_mm, held_up, layout)
+  claim never panics
+  claim 0 < result <= end_mm - @tail_mm
 
   climbed_mm = @tail_mm - segment.start_mm
   all_film_ml = film_ml(climbed_mm, held_up, layout) + @volume_ml
   layout.length_of((all_film_ml * million).ceil_div(held_up)) - climbed_mm
 }
 
+spec fn exact_film_ml(length_mm: Int, held_up: Int, layout: Layout) -> Int {
+  layout.area_mm2() * length_mm / 1000 * held_up / million
+}
+
 fn film_ml(length_mm: Int, held_up: Holdup, layout: Layout) -> Int {
-  claim if length_mm >= 0 {
-    result * billion <= layout.area_mm2() * length_mm * held_up < (result + 2) * billion
-  }
+  proved require 0 <= length_mm <= longest_leg_mm
+  claim never panics
+  claim result == exact_film_ml(length_mm, held_up, layout)
+  claim result * billion <= layout.area_mm2() * length_mm * held_up < (result + 2) * billion
 
   layout.volume_of(length_mm) * held_up / million
 }
 
 fn Slug.resize(edit self, volume_ml: Int, layout: Layout) {
   require volume_ml >= 0
+  proved require volume_ml <= layout.capacity_ml()
+  claim never panics
 
   @volume_ml = volume_ml
   @front_mm = @tail_mm + layout.length_of(volume_ml)

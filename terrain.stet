@@ -21,12 +21,35 @@ internal fn segment_at(
   elevation: readonly fn(Int) -> Elevation,
 ) -> Segment {
   require 0 <= at_mm < layout.length_mm
-  claim result.start_mm <= at_mm < result.end_mm
+  claim 0 <= result.start_mm <= at_mm < result.end_mm <= layout.length_mm
   claim result.is_true(layout, elevation)
 
   start_mm = at_mm - at_mm % layout.segment_mm
   end_mm = min(start_mm + layout.segment_mm, layout.length_mm)
-  Segment { start_mm, end_mm, rise_mm: elevation(end_mm) - elevation(start_mm) }
+  rise_mm = ask_elevation(end_mm, layout, elevation) - ask_elevation(start_mm, layout, elevation)
+  Segment { start_mm, end_mm, rise_mm }
+}
+
+// A caller's tables may only cover the pipe, so every question goes through one of these two.
+fn ask_elevation(
+  at_mm: Int,
+  layout: Layout,
+  elevation: readonly fn(Int) -> Elevation,
+) -> Elevation {
+  proved require 0 <= at_mm <= layout.length_mm
+
+  elevation(at_mm)
+}
+
+internal fn Segment.ask_holdup(
+  self,
+  gas: GasVelocity,
+  layout: Layout,
+  holdup: readonly fn(Int, GasVelocity, Inclination) -> Holdup,
+) -> Holdup {
+  proved require 0 <= @middle_mm() < layout.length_mm
+
+  holdup(@middle_mm(), gas, @inclination())
 }
 
 // Returns where loose liquid at this position comes to rest, which is always a segment's start. It
@@ -70,13 +93,16 @@ internal fn foot_of(
   layout: Layout,
   elevation: readonly fn(Int) -> Elevation,
 ) -> Int {
-  claim if climb.start_mm >= 0 { 0 <= result <= climb.start_mm }
+  proved require 0 <= climb.start_mm < layout.length_mm
+  claim 0 <= result <= climb.start_mm
   claim if climb.is_true(layout, elevation) and climb.rise_mm > 0 {
     climbs_from(layout, result, climb.end_mm, elevation)
   }
 
   var foot_mm = climb.start_mm
   while foot_mm > 0 {
+    invariant 0 <= foot_mm <= climb.start_mm
+
     behind = segment_at(layout, foot_mm - 1, elevation)
     if not behind.is_climb() { break }
     foot_mm = behind.start_mm

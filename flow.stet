@@ -37,6 +37,7 @@ Refusal is Shown {
 internal fn Flow.check(self, layout: Layout, held_ml: Int, time_ms: Milliseconds) fails Refusal {
   proved require 0 <= held_ml <= layout.capacity_ml()
   claim succeeds == @is_acceptable(layout, held_ml, time_ms)
+  claim if fails refusal { @deserves(refusal, layout, held_ml, time_ms) }
 
   if @duration_ms > Int.max_value() - time_ms { fail :clock_overflow }
 
@@ -67,6 +68,26 @@ internal spec fn Flow.is_acceptable(self, layout: Layout, held_ml: Int, time_ms:
     and @loose_liquid.all(inflow => inflow.volume_ml >= 0)
     and held_ml + @entering_ml() <= layout.capacity_ml()
     and time_ms + @duration_ms <= Int.max_value()
+}
+
+// The reason is true of this flow. One with a negative volume may be overfull before that's seen.
+internal spec fn Flow.deserves(
+  self,
+  refusal: Refusal,
+  layout: Layout,
+  held_ml: Int,
+  time_ms: Int,
+) -> Bool {
+  match refusal {
+    :outside_pipe(inflow) => (@new_slugs.has(inflow) or @loose_liquid.has(inflow))
+      and not 0 <= inflow.at_mm < layout.length_mm
+    :bad_volume(inflow) => (@new_slugs.has(inflow) and inflow.volume_ml <= 0)
+      or (@loose_liquid.has(inflow) and inflow.volume_ml < 0)
+    :overfull => held_ml + @entering_ml() > layout.capacity_ml()
+      or @new_slugs.any(inflow => inflow.volume_ml < 0)
+      or @loose_liquid.any(inflow => inflow.volume_ml < 0)
+    :clock_overflow => time_ms + @duration_ms > Int.max_value()
+  }
 }
 
 internal spec fn are_inside(inflows: [Inflow], layout: Layout) -> Bool {

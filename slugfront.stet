@@ -88,6 +88,10 @@ pub fn Pipe.step(
   holdup: readonly fn(at_mm: Int, gas: GasVelocity, inclination: Inclination) -> Holdup,
 ) -> Report fails Refusal {
   claim succeeds == flow.is_acceptable(@layout(), (old self).held_ml(), (old self).time_ms())
+  claim if fails refusal {
+    flow.deserves(refusal, @layout(), (old self).held_ml(), (old self).time_ms())
+  }
+
   claim if succeeds {
     flow.entering_ml() - result.delivered_ml() == @held_ml() - (old self).held_ml()
   }

@@ -1,4 +1,4 @@
-import slugfront { Arrival, Flow, Inflow, Merge, Pipe }
+import slugfront { Arrival, Flow, Inflow, Merge, Pipe, Refusal }
 import ./helpers { kilometre, level, metre_ml, metres, no_holdup, seconds }
 
 fn ends(pipe: Pipe) -> List<(Int, Int)> { pipe.slugs().map(slug => (slug.tail_mm, slug.front_mm)) }
@@ -85,4 +85,13 @@ test "a step with a bad inflow is refused, and lets in none of the good ones" {
   expect pipe.step(forever, level, no_holdup) fails :clock_overflow
 
   expect ends(pipe) == [(1000, 601_000)] and pipe.time_ms() == 1000
+}
+
+test "a refusal says what was wrong" {
+  inflow = Inflow { volume_ml: -5, at_mm: 70 }
+  expect "{Refusal.outside_pipe(inflow)}" == "liquid can't enter at 70 mm, which isn't in the pipe"
+  expect "{Refusal.bad_volume(inflow)}" == "-5 ml is too little to enter at 70 mm"
+  expect "{Refusal.overfull}" == "the pipe has no room for the liquid that enters"
+  expect "{Refusal.clock_overflow}"
+    == "the step would run the pipe's clock past its last millisecond"
 }

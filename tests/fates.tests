@@ -1,5 +1,6 @@
-import slugfront { Pipe }
+import slugfront { Fate, Inflow, Pipe, SlugId }
 import ./helpers { kilometre, level, metres, no_holdup, one_hill, seconds, tenth_holdup }
+import ./worlds { Step, World }
 
 test "an id leads through every merge to the slug that delivers its liquid" {
   var pipe = Pipe.new(kilometre)
@@ -30,4 +31,58 @@ test "only finished slugs are forgotten, and their ids never name a later one" {
 
   expect gone.all(id => pipe.fate(id) is none and pipe.survivor_of(id) is none)
   expect kept.all(id => pipe.survivor_of(id) == kept[1])
+}
+
+test "a chain of thousands of merges is followed to its end, and forgotten as one" {
+  var pipe = Pipe.new(kilometre)
+  inflows = List.filled_by(2000, at_mm => Inflow { volume_ml: 100, at_mm })
+  ids = pipe.step(seconds(0, inflows), level, no_holdup).entered
+  pipe.forget_finished()
+  expect pipe.survivor_of(ids[0]) == ids[1999]
+
+  _ = pipe.step(seconds(1000), level, no_holdup)
+  pipe.forget_finished()
+  expect ids.all(id => pipe.fate(id) is none)
+}
+
+// What a caller could work out from the reports alone. The survivor is kept up to date at each
+// merge.
+data Known { id: SlugId, fate: Fate?, survivor: SlugId? }
+
+test "fates and survivors are what the reports said, until their liquid has gone and is forgotten" (
+  world: World,
+  steps: List<(Step, Bool)>,
+) {
+  var pipe = Pipe.new(world.layout()), slugs = List<Known>()
+  for (step, should_forget) in steps {
+    report = pipe.step(
+      world.flow(step),
+      at_mm => world.elevation(at_mm),
+      (at_mm, gas, inclination) => { world.holdup(at_mm, gas, inclination) },
+    ) catch :overfull {
+      continue
+    }
+
+    slugs.extend(report.entered.map(id => Known { id, fate: :in_pipe, survivor: id }))
+    for edit slug in slugs {
+      for merge in report.merges {
+        if slug.id == merge.behind { slug.fate = :merged(merge) }
+        if slug.survivor == merge.behind { slug.survivor = merge.ahead }
+      }
+
+      for arrival in report.arrivals {
+        if slug.id == arrival.id { slug.fate = :arrived(arrival) }
+      }
+
+      if report.drained.has(slug.id) { slug.fate = :drained }
+      if should_forget and not pipe.slugs().any(listed => listed.id == slug.survivor) {
+        slug = Known { id: slug.id, fate: none, survivor: none }
+      }
+    }
+
+    if should_forget { pipe.forget_finished() }
+    for Known { id, fate, survivor } in slugs {
+      expect pipe.fate(id) == fate and pipe.survivor_of(id) == survivor
+    }
+  }
 }

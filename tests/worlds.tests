@@ -23,10 +23,13 @@ pub fn World.elevation(self, at_mm: Int) -> Elevation {
   (Int(@heights[at_mm / 250]) * (250 - past_mm) + Int(@heights[at_mm / 250 + 1]) * past_mm) / 250
 }
 
-// It depends on every argument, so that a wrong one shows.
+// It depends on every digit of every argument, so that a wrong one shows. Holdups of 0 and 100% are
+// left as they are, since they're special.
 pub fn World.holdup(self, at_mm: Int, gas: GasVelocity, inclination: Inclination) -> Holdup {
   expect 0 <= at_mm <= @length_mm
-  @holdups[(at_mm / 100 + gas + inclination / 1000).floor_mod(5)] * 10_000
+  percent = @holdups[(at_mm / 100 + gas + inclination / 1000).floor_mod(5)]
+  millionths = if percent is 0 | 100 { 0 } else { ((at_mm + inclination) * 617).floor_mod(10_000) }
+  percent * 10_000 + millionths
 }
 
 // Liquid whose place and size are given as shares of the pipe.

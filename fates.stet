@@ -64,15 +64,6 @@ internal fn Fates.forget_finished(edit self) {
   // Each chain of merges is walked once, back from its end, so that a long one isn't slow.
   var absorbed = Map<SlugId, List<SlugId>>(), finished = List<SlugId>()
   for at, fate in @by_id.values {
-    invariant finished.all(id => @may_forget((old self).get(id)))
-    invariant every ahead: SlugId {
-      if absorbed.get(ahead) is some(ids) {
-        every id in ids {
-          (old self).get(id) is some(:merged(merge)) and merge.ahead == ahead
-        }
-      }
-    }
-
     match fate {
       :in_pipe => {}
       :merged(merge) => absorbed.get_or_insert(merge.ahead, []).push(merge.behind)

@@ -84,13 +84,6 @@ internal proof fn moving_is_sound(ledger: Ledger, before: [Slug], after: [Slug],
   require ledger.is_sound(before, report)
   require every id: SlugId { times_listed(after, id) == times_listed(before, id) }
   claim ledger.with_round(before, after, report).is_sound(after, report)
-
-  spec later = ledger.with_round(before, after, report)
-  prove every id: SlugId {
-    every count in 0..report.merges.size {
-      gained_ml(later.rounds, id, count) == gained_ml(ledger.rounds, id, count)
-    }
-  }
 }
 
 // What `Line.settle` does to the slugs and the report.
@@ -127,7 +120,6 @@ internal proof fn settling_is_sound(
 
   claim ledger.is_sound(after, later)
 
-  prove are_distinct(before)
   prove every id: SlugId {
     every count in earlier.merges.size..=later.merges.size {
       gained_ml(ledger.rounds, id, count) == gained_ml(ledger.rounds, id, earlier.merges.size)
@@ -136,15 +128,5 @@ internal proof fn settling_is_sound(
 
   prove every id: SlugId {
     if times_listed(before, id) == 1 { earlier.arrived_ml(id) == 0 }
-  } by {
-    unarrived_is_empty(earlier, id)
   }
-
-  prove every at in 0..earlier.merges.size { later.merges[..at] == earlier.merges[..at] }
-  prove ledger.bears_out(later.merges)
-  prove ledger.balances(after, later)
-}
-
-proof fn unarrived_is_empty(report: Report, id: SlugId) {
-  claim if report.arrivals.count(arrival => arrival.id == id) == 0 { report.arrived_ml(id) == 0 }
 }

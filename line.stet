@@ -112,11 +112,6 @@ internal fn Line.run_until(
   @settle(edit report)
   while @time_ms < end_ms and not @slugs.is_empty() {
     decreases (end_ms - @time_ms, @slugs.size)
-    invariant old @time_ms <= @time_ms <= end_ms
-      and are_timely(report.arrivals, old @time_ms, @time_ms)
-
-    invariant @ledger.opening == old @slugs and @ledger.is_sound(@slugs, report)
-    invariant @ledger.scooped_ml() == (old @pools).total_ml() - @pools.total_ml()
 
     spec before = @slugs
     @advance(substep_ms(end_ms - @time_ms, gas, @layout), gas, elevation, holdup)

@@ -91,6 +91,7 @@ internal fn Fates.forget_finished(edit self) {
   }
 }
 
+// Each slug that the report says has gone has the fate that it gives.
 internal spec fn Fates.agree_with(self, report: Report) -> Bool {
   report.merges.all(merge => @get(merge.behind) == :merged(merge))
     and report.arrivals.all(arrival => @get(arrival.id) == :arrived(arrival))

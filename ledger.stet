@@ -4,6 +4,8 @@
 // reports can't be checked against the pipe before the step or after it. They're checked against
 // this: what the slug began with, what it gained as it moved, and what earlier merges gave it.
 
+part proofs/ledger
+
 import ./events { Merge, Report, SlugId, merged_ml, times_absorbed }
 import ./flow { Inflow }
 import ./merging { held_ml, is_true_merge }
@@ -64,69 +66,4 @@ spec fn gained_ml(rounds: [Round], id: SlugId, merge_count: Int) -> Int {
   } else {
     0
   })
-}
-
-// All that's known of the ledger between rounds.
-internal spec fn Ledger.is_sound(self, slugs: [Slug], report: Report) -> Bool {
-  are_distinct(@opening)
-    and @bears_out(report.merges)
-    and @balances(slugs, report)
-    and every id: SlugId {
-      times_listed(@opening, id) == times_listed(slugs, id) + report.times_ended(id)
-    }
-}
-
-internal spec fn Ledger.with_round(self, before: [Slug], after: [Slug], report: Report) -> Ledger {
-  Ledger { ..self, rounds: @rounds + [Round { before, after, merges_before: report.merges.size }] }
-}
-
-internal proof fn moving_is_sound(ledger: Ledger, before: [Slug], after: [Slug], report: Report) {
-  require ledger.is_sound(before, report)
-  require every id: SlugId { times_listed(after, id) == times_listed(before, id) }
-  claim ledger.with_round(before, after, report).is_sound(after, report)
-}
-
-// What `Line.settle` does to the slugs and the report.
-internal spec fn is_settling(
-  before: [Slug],
-  earlier: Report,
-  after: [Slug],
-  later: Report,
-) -> Bool {
-  earlier.merges.is_prefix_of(later.merges)
-    and (every id: SlugId {
-      listed_ml(after, id) + later.arrived_ml(id) - earlier.arrived_ml(id)
-        == held_ml(before, earlier.merges, later.merges, id)
-    })
-    and if are_distinct(before) {
-      every at in earlier.merges.size..later.merges.size {
-        is_true_merge(later.merges[at], before, earlier.merges, later.merges[..at])
-      }
-    }
-}
-
-internal proof fn settling_is_sound(
-  ledger: Ledger,
-  before: [Slug],
-  earlier: Report,
-  after: [Slug],
-  later: Report,
-) {
-  require ledger.is_sound(before, earlier) and is_settling(before, earlier, after, later)
-  require every id: SlugId {
-    times_listed(before, id) + earlier.times_ended(id)
-      == times_listed(after, id) + later.times_ended(id)
-  }
-
-  claim ledger.is_sound(after, later)
-
-  prove every id: SlugId {
-    every count in earlier.merges.size..=later.merges.size {
-      gained_ml(ledger.rounds, id, count) == gained_ml(ledger.rounds, id, earlier.merges.size)
-    }
-  }
-
-  prove every id: SlugId {
-    if times_listed(before, id) == 1 { earlier.arrived_ml(id) == 0 }
-  }
 }

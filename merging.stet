@@ -1,5 +1,7 @@
 // Merges the slugs that have met.
 
+part proofs/merging
+
 import ./events { Merge, SlugId, all_add_up, merged_ml, times_absorbed }
 import ./layout { Layout }
 import ./slug { Slug, all_fill_bore, are_apart, are_distinct, listed_ml, times_listed, total_ml }
@@ -80,11 +82,13 @@ internal fn merge_touching(slugs: [Slug], layout: Layout, edit merges: List<Merg
   apart
 }
 
-// What a slug holds after these merges, if it had what `slugs` says after the first of them.
+// What a slug holds after `merges`, if `slugs` is how things stood after the `first` ones.
 internal spec fn held_ml(slugs: [Slug], first: [Merge], merges: [Merge], id: SlugId) -> Int {
   listed_ml(slugs, id) + merged_ml(merges, id) - merged_ml(first, id)
 }
 
+// The merge names two of these slugs, with what they held after the `earlier` merges, and the one
+// ahead hadn't been absorbed in those.
 internal spec fn is_true_merge(
   merge: Merge,
   slugs: [Slug],
@@ -97,46 +101,4 @@ internal spec fn is_true_merge(
     and times_absorbed(earlier, merge.ahead) == times_absorbed(first, merge.ahead)
     and merge.ahead_ml == held_ml(slugs, first, earlier, merge.ahead)
     and merge.behind_ml == held_ml(slugs, first, earlier, merge.behind)
-}
-
-proof fn next_merge_is_true(
-  slugs: [Slug],
-  done: Int,
-  apart: [Slug],
-  first: [Merge],
-  merges: [Merge],
-) {
-  require 0 <= done < slugs.size and apart.size > 0 and first.is_prefix_of(merges)
-  require every id: SlugId {
-    times_listed(apart, id) + times_absorbed(merges, id)
-      == times_listed(slugs[..done], id) + times_absorbed(first, id)
-  }
-
-  require every id: SlugId {
-    listed_ml(apart, id) + listed_ml(slugs[done..], id) == held_ml(slugs, first, merges, id)
-  }
-
-  spec behind = apart[apart.size - 1]
-  spec ahead = slugs[done]
-  claim if are_distinct(slugs) {
-    ahead.id != behind.id
-      and times_listed(slugs, ahead.id) == 1
-      and times_listed(slugs, behind.id) == 1
-      and times_absorbed(merges, ahead.id) == times_absorbed(first, ahead.id)
-      and ahead.volume_ml == held_ml(slugs, first, merges, ahead.id)
-      and behind.volume_ml == held_ml(slugs, first, merges, behind.id)
-  }
-
-  if are_distinct(slugs) {
-    prove times_listed(slugs, behind.id)
-      == times_listed(slugs[..done], behind.id) + times_listed(slugs[done..], behind.id)
-    prove times_listed(slugs, ahead.id)
-      == times_listed(slugs[..done], ahead.id) + 1 + times_listed(slugs[done + 1..], ahead.id)
-    prove times_listed(apart, behind.id) == times_listed(apart[..apart.size - 1], behind.id) + 1
-    prove times_absorbed(merges, behind.id) >= times_absorbed(first, behind.id)
-    prove times_absorbed(merges, ahead.id) >= times_absorbed(first, ahead.id)
-    prove listed_ml(apart[..apart.size - 1], behind.id) == 0
-      and listed_ml(slugs[done..], behind.id) == 0
-    prove listed_ml(apart, ahead.id) == 0 and listed_ml(slugs[done + 1..], ahead.id) == 0
-  }
 }

@@ -11,9 +11,10 @@ import ./units { Elevation, GasVelocity, Holdup, Inclination, Milliseconds, mill
 // Motion is worked out in billionths of a millimetre, in which a millisecond's travel is exact.
 const billion = 1_000_000_000
 
-// The longest segment, and a millisecond of the fastest gas. Only proofs need these two limits.
-const longest_leg_mm = 10_001_000
-const furthest_tail_mm = 10_010_001_000
+// These limits show that nothing overflows. A leg is at most the longest segment and a millisecond
+// of the fastest gas, and it starts inside the longest pipe.
+const longest_leg_mm = 10_000_000 + 1000
+const furthest_tail_mm = 10_000_000_000 + longest_leg_mm
 
 // Positions are measured from the inlet, so the tail has the smaller one.
 pub type Slug {
@@ -166,17 +167,17 @@ fn Slug.run_leg(
 
   if @has_drained() {
     // That may have been before the leg's end.
-    return start.time_to_go(
-      speed,
-      start.distance_to_drain(segment, held_up, layout, proof_only(@tail_mm)),
-      leg_ms,
-    )
+    drained_mm = start.distance_to_drain(segment, held_up, layout, proof_only(@tail_mm))
+    return start.time_to_go(speed, drained_mm, leg_ms)
   }
 
-  // A pool where the tail started can only be what this slug has just left behind.
   spec unscooped = pools
   spec thinned_ml = start.volume_ml - @volume_ml
+
+  // A pool where the tail started can only be what this slug has just left behind.
   @scoop(start.tail_mm + 1, layout, edit pools)
+
+  // What it shed lies behind it, and what it scooped lay ahead, so neither hides the other.
   prove pools.ml_within(0, start.tail_mm) == unscooped.ml_within(0, start.tail_mm)
   prove pools.ml_within(0, start.tail_mm) == (old pools).ml_within(0, start.tail_mm) + thinned_ml
   prove unscooped.ml_within(start.tail_mm + 1, @front_mm)
@@ -293,8 +294,8 @@ fn Slug.distance_to_drain(
 ) -> Int {
   require held_up > 0
   proved require 0 <= segment.start_mm <= @tail_mm <= end_mm <= segment.start_mm + longest_leg_mm
-  proved require 0
-    < @volume_ml
+  proved require @volume_ml > 0
+  proved require @volume_ml
     <= exact_film_ml(end_mm - segment.start_mm, held_up, layout)
       - exact_film_ml(@tail_mm - segment.start_mm, held_up, layout)
   claim never panics
@@ -395,6 +396,7 @@ internal spec fn times_listed(slugs: [Slug], id: SlugId) -> Int {
   slugs.count(slug => slug.id == id)
 }
 
+// The volume of the slug that has this id, or 0 if none has.
 internal spec fn listed_ml(slugs: [Slug], id: SlugId) -> Int {
   slugs.sum(slug => if slug.id == id { slug.volume_ml } else { 0 })
 }

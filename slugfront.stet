@@ -181,6 +181,6 @@ pub fn Pipe.forget_finished(edit self) { @fates.forget_finished() }
 
 // The pipe's pools lie in the low places of this terrain. That's so of a new pipe, and stays so for
 // as long as its steps are given the same terrain.
-pub spec fn Pipe.suits(self, elevation: readonly fn(Int) -> Elevation) -> Bool {
+internal spec fn Pipe.suits(self, elevation: readonly fn(Int) -> Elevation) -> Bool {
   @line.suits(elevation)
 }

@@ -111,7 +111,7 @@ internal fn foot_of(
   foot_mm
 }
 
-// What the lookup says of the segment that has this position. The claims about hills use this, and
+// How far the segment that has this position rises. The claims about hills use this, and
 // not `segment_at`, so that they don't share its mistakes.
 internal spec fn rise_at(
   layout: Layout,
@@ -177,6 +177,7 @@ internal spec fn climbs_from(
     and every at_mm in foot_mm..end_mm { rise_at(layout, at_mm, elevation) > 0 }
 }
 
+// This is one of the pipe's segments, and it rises as the lookup says.
 internal spec fn Segment.is_true(
   self,
   layout: Layout,

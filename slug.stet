@@ -175,7 +175,7 @@ fn Slug.run_leg(
   spec thinned_ml = start.volume_ml - @volume_ml
 
   // A pool where the tail started can only be what this slug has just left behind.
-  @scoop(start.tail_mm + 1, layout, edit pools)
+  if @front_mm >= target_mm { @scoop(start.tail_mm + 1, layout, edit pools) }
 
   // What it shed lies behind it, and what it scooped lay ahead, so neither hides the other.
   prove pools.ml_within(0, start.tail_mm) == unscooped.ml_within(0, start.tail_mm)

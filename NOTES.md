@@ -10,9 +10,9 @@
 ## Rules that must always hold
 
 1. No liquid is lost or made up. What enters during a step, minus what's delivered, is the change in the total held, to the millilitre.
-2. After each step the slugs lie in order, none overlaps another, and each is inside the pipe.
+2. After each step the slugs lie in order, none overlaps another, and each is inside the pipe and long enough to hold its liquid.
 3. A merged slug holds exactly the sum of the two volumes.
-4. No slug vanishes unreported. Every merge is reported with both ids, and every arrival with its volume and time.
+4. No slug vanishes unreported. Every merge is reported with both ids and the volumes that those slugs had, and every arrival with its volume and time.
 5. Slugs grow in dips and thin on climbs.
 6. A lookup can read the caller's tables, but can never change them.
 7. A step that's refused changes nothing.
@@ -22,9 +22,11 @@
 - A merged slug starts at the tail of the one behind, so any overlap pushes its front forward. That can merge it with the next slug too.
 - A new slug that touches others merges with them at once, and one that reaches the outlet arrives at once.
 - A new slug counts as behind an older one whose tail is at the same place, so the older id survives.
-- A step goes in rounds. Each lasts the most whole milliseconds in which the gas goes no further than a segment, but at least one, and ends early with the step, or when the leading slug arrives or drains. The slugs move one after another, the leader first, so the one ahead gets a pool that two reach in the same round. Merges and arrivals are found as the round ends.
+- A step goes in rounds. Each lasts the most whole milliseconds in which the gas goes no further than a segment, but at least one, and ends early with the step, or when the leading slug arrives or drains. The slugs move one after another, the leader first, so the one ahead gets a pool that two reach in the same round. Merges and arrivals are found as the round ends, so a slug that runs into another on its way out can arrive up to a round late.
+- Merges or drained slugs that are found in the same round are reported from the inlet on.
 - Slugs that have met merge before any is delivered. A slug that reaches the outlet first is gone, so nothing can catch it while it would still be flowing out.
 - A pool lies at the start of a segment. Loose liquid on the level stays in its segment, and never leaves by either end of the pipe except in a slug.
+- The terrain is taken to stay as it is. If a later step is given another, pools don't move, and a slug on a climb may still drain to where its foot was.
 - Room for a step's liquid is judged as the step begins, before anything is delivered.
 - Gas never flows backward. Slugs stand still without gas, and where the holdup is 100%.
 - An id only has a meaning in the pipe that gave it out, and in later copies of that pipe.

@@ -68,25 +68,41 @@ Everything is a whole number: millimetres from the inlet, millilitres and millis
 
 This is a simple model, and it hasn't been compared with measurements. NOTES.md lists the choices behind it.
 
-A step can be of any length. A slug on its own does exactly the same however the time is divided. Slugs are compared with each other at the end of each step, and at least once for each segment that the gas travels, so where they meet or share a pool, shorter steps or segments give a finer answer. Two days of a 500 km line with up to 1,700 slugs, in steps of a second, take about 25 seconds.
+A step can be of any length. A slug on its own does exactly the same however the time is divided. Slugs are compared with each other at the end of each step, and at least once for each segment that the gas travels, or every millisecond if it's faster than that. So where they meet or share a pool, shorter steps or segments give a finer answer. Two days of a 500 km line with up to 1,700 slugs, in steps of a second, take about 25 seconds.
 
 ## What's proved
 
-These hold whatever the lookups answer, for every call that returns:
+These hold whatever the lookups answer:
 
 - The liquid that enters in a step, minus what's delivered, is the change in the total held. That total is the sum of the slugs and pools, and never exceeds the pipe's capacity.
-- After each step the slugs are in order, with a gap between each two, and all inside the pipe.
-- Merging two slugs gives one with exactly the sum of their volumes, and the volumes in each reported merge add up.
-- Each slug that leaves the list is reported once, as having merged into another, arrived or drained.
-- Arrivals are reported in order of time, and within their step.
-- A step is refused for just the reasons above, and then changes nothing.
+- After each step the slugs are in order, with a gap between each two, and all inside the pipe. Each is just long enough to hold its liquid, to the millimetre.
+- Each reported merge names two different slugs that were in the pipe or entered in that step, neither of which had already merged into another. It gives the volumes that they had at the time, and the merged slug holds exactly their sum. Each arrival has the volume that its slug had.
+- Each slug that leaves the list is reported once, as having merged into another, arrived or drained. Arrivals are in order of time, and within their step.
+- No two slugs in the pipe have the same id. `fate` says `in_pipe` of just those slugs, and of one that has gone it says what the report did. `forget_finished` never forgets a slug that's in the pipe, and only forgets one that merged along with the one that it merged into.
+- Slugs are compared as often as is said above. In between, none goes backward, and none that still has liquid has outrun the gas.
+- A step is refused for just the reasons above, and then changes nothing. The reason that it gives is true, though a step with a negative volume may be called overfull first.
+- A step ends, and doesn't overflow or panic, as long as the lookups return and memory lasts.
 
-The compiler rejects a lookup that changes your tables.
+These hold if a lookup always gives the same answer to the same question:
+
+- A slug that moves without climbing loses nothing, and grows by exactly the pools between where its tail was and where its front is. As a slug ends its move, it lies over no pool.
+- On a climb it loses holdup × the volume that its tail climbs, or all that it has, and still gains just the pools that it reaches. That's proved to within 2 ml for each leg of its motion, and a leg is about a segment at most. The liquid goes to the foot of that climb, unless the terrain has changed since an earlier step.
+- If every step is given the same terrain, pools only lie in its low places. Loose liquid never runs uphill. Where the pipe never climbs, no slug drains.
+
+Where the proofs stop:
+
+- A slug may grow or thin before it merges or arrives, so "the volume that it had" comes from an account that only the proofs keep (ledger.stet): what it began the step with, what it traded with the pools as it moved, and what earlier merges gave it.
+- The amounts that a slug grows and thins by are proved of the functions that move one slug. That a step gives each slug its full time, and the right gas velocity, is only tested.
+- The two functions that call the lookups are proved to ask only about places in the pipe. That nothing else calls them is only tested.
+
+The compiler rejects a lookup that changes your tables, and test/readonly_lookups.sh checks that it does.
 
 ## What's only tested
 
-- Speeds, lengths, thinning and growth, each arrival's own volume and time, and which slugs merge, arrive or drain. They're compared on generated pipelines with a plain model that goes a millisecond at a time: exactly, for many slugs in steps of 1 ms, and for one slug in steps of any length. Many slugs in long steps are tested by examples, and against the proved rules.
-- `fate`, `survivor_of` and `forget_finished`.
-- That a step ends, doesn't overflow, and never asks a lookup about a place outside the pipe.
+- Speeds, the rounding of what a slug loses, each arrival's own time, and which slugs merge, arrive or drain. They're compared exactly, on generated pipelines, with a plain model that moves a slug a millisecond at a time. That covers many slugs in steps of any length, where the model goes in the rounds that NOTES.md describes. For a lone slug, and for steps of 1 ms, the model needs no rounds.
+- That two slugs merge if they'd touch for as long as the gas takes over a segment, and don't if they'd never touch.
+- `survivor_of`, and that `forget_finished` forgets all that it should. They're compared with a model too.
 
-A number outside its type's range, such as a holdup above 1,000,000 or a negative gas velocity, is caught at run time, and panics.
+## What's checked at run time
+
+A number outside its type's range, such as a holdup above 1,000,000 or a negative gas velocity, panics. So would a chain of merges that went in a circle, in `survivor_of`.

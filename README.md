@@ -92,7 +92,7 @@ These hold if a lookup always gives the same answer to the same question:
 Where the proofs stop:
 
 - A slug may grow or thin before it merges or arrives, so "the volume that it had" comes from an account that only the proofs keep (ledger.stet): what it began the step with, what it traded with the pools as it moved, and what earlier merges gave it.
-- The amounts that a slug grows and thins by are proved of the functions that move one slug. That a step gives each slug its full time, and the right gas velocity, is only tested.
+- The amounts that a slug grows and thins by are proved of the functions that move one slug, and where loose liquid runs to is proved of the function that finds the place. That a step gives them the right time, gas velocity and starting place is only tested.
 - The two functions that call the lookups are proved to ask only about places in the pipe. That nothing else calls them is only tested.
 
 The compiler rejects a lookup that changes your tables, and test/readonly_lookups.sh checks that it does.

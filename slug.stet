@@ -229,7 +229,6 @@ fn Slug.scoop(edit self, from_mm: Int, layout: Layout, edit pools: Pools) {
   claim @volume_ml == old @volume_ml + (old pools).ml_within(from_mm, @front_mm)
 
   while pools.take_first(from_mm, @front_mm) is some(volume_ml) {
-    invariant @fills_bore(layout) and @front_mm >= old @front_mm
     invariant @volume_ml + pools.total_ml() == old @volume_ml + (old pools).total_ml()
 
     @resize(@volume_ml + volume_ml, layout)

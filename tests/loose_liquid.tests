@@ -32,6 +32,34 @@ test "a slug that grows in a dip can reach the one ahead" {
     == [(40 * metre_ml, 10 * metre_ml)]
 }
 
+test "a merge that pushes a front to the outlet brings the pool on the way" {
+  var pipe = Pipe.new(kilometre)
+  _ = pipe.step(pouring([metres(110, 800), metres(300, 980)]), level, no_holdup)
+
+  // After 10 s the slug behind scoops up the first pool, and runs far into the one ahead.
+  report = pipe.step(seconds(100, [metres(10, 780), metres(100, 820)]), level, no_holdup)
+  expect report.arrivals
+    == [Arrival { id: report.entered[1], volume_ml: 520 * metre_ml, time_ms: 10_000 }]
+  expect pipe.pools().is_empty()
+}
+
+test "a new slug brings the pool under it, whether or not it reaches the outlet by itself" {
+  var pipe = Pipe.new(kilometre)
+  _ = pipe.step(pouring([metres(300, 900)]), level, no_holdup)
+  length_m = each(199, 200)
+  report = pipe.step(seconds(each(1, 0), [metres(length_m, 800)]), level, no_holdup)
+  expect report.arrivals
+    == [Arrival { id: report.entered[0], volume_ml: (length_m + 300) * metre_ml, time_ms: 0 }]
+}
+
+test "liquid that pushes slugs to the outlet does so at once, even in a day without gas" {
+  var pipe = Pipe.new(kilometre)
+  ids = pipe.step(seconds(0, [metres(10, 800), metres(100, 820)]), level, no_holdup).entered
+  flow = Flow { duration_ms: 86_400_000, gas_mm_per_s: 0, loose_liquid: [metres(110, 800)] }
+  expect pipe.step(flow, level, no_holdup).arrivals
+    == [Arrival { id: ids[1], volume_ml: 220 * metre_ml, time_ms: 0 }]
+}
+
 test "loose liquid is refused outside the pipe, below nothing or without room" {
   var pipe = Pipe.new(kilometre)
   expect pipe.step(pouring([metres(1, each(-1, 1000))]), level, no_holdup) fails :outside_pipe(_)

@@ -99,7 +99,7 @@ internal fn Line.run_until(
   claim @ledger.scooped_ml() == (old @pools).total_ml() - @pools.total_ml()
   claim if end_ms == old @time_ms { @ledger.rounds.is_empty() }
   claim @total_ml() + report.total_ml() == (old self).total_ml() + (old report).total_ml()
-  claim @is_settled()
+  claim @is_settled() and @covers_no_pool()
   claim accounts_for(old @slugs, old report, @slugs, report)
   claim if all_add_up(old report.merges) { all_add_up(report.merges) }
   claim @time_ms == end_ms and are_timely(report.arrivals, old @time_ms, end_ms)
@@ -218,6 +218,8 @@ fn drop_drained(edit slugs: List<Slug>, edit drained: List<SlugId>) {
 }
 
 fn Line.deliver(edit self, edit report: Report) {
+  // A slug that left with a pool under it would be reported too small.
+  proved require @covers_no_pool()
   proved require are_apart(@slugs) and @slugs.all(slug => slug.volume_ml > 0)
   claim @total_ml() + report.total_ml() == (old self).total_ml() + (old report).total_ml()
   claim @is_settled()
@@ -244,6 +246,10 @@ internal spec fn Line.total_ml(self) -> Int {
 internal spec fn Line.is_settled(self) -> Bool {
   are_apart(@slugs)
     and every slug in @slugs { 0 <= slug.tail_mm < slug.front_mm < @layout.length_mm }
+}
+
+internal spec fn Line.covers_no_pool(self) -> Bool {
+  every slug in @slugs { @pools.is_dry(slug.tail_mm, slug.front_mm) }
 }
 
 // The pools lie in this terrain's low places, and what the slugs remember of it is true.

@@ -35,7 +35,7 @@ pub type Holdup = units.Holdup
 pub type Inclination = units.Inclination
 
 pub type Pipe { line: Line, fates: Fates }
-  claim @line.is_settled()
+  claim @line.is_settled() and @line.covers_no_pool()
   claim @line.total_ml() <= @line.layout.capacity_ml()
   // No two slugs have the same id, and an id's fate is `in_pipe` just while its slug is listed.
   claim every id: SlugId {
@@ -68,7 +68,13 @@ pub fn Pipe.slugs(self) -> [Slug] {
 }
 
 // Returns the pools in order, from the inlet to the outlet.
-pub fn Pipe.pools(self) -> [Pool] { @line.pools.list }
+pub fn Pipe.pools(self) -> [Pool] {
+  claim every pool in result {
+    every slug in @slugs() { not slug.tail_mm <= pool.at_mm <= slug.front_mm }
+  }
+
+  @line.pools.list
+}
 
 // Returns all the liquid in the pipe, which is that of its slugs and its pools.
 pub fn Pipe.held_ml(self) -> Int {

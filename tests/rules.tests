@@ -18,6 +18,7 @@ fn expect_rules(before: Pipe, flow: Flow, report: Report, after: Pipe) {
     expect free_from_mm <= slug.tail_mm < slug.front_mm < after.layout().length_mm
     spare_mm3 = (slug.front_mm - slug.tail_mm) * after.layout().area_mm2() - slug.volume_ml * 1000
     expect 0 <= spare_mm3 < after.layout().area_mm2()
+    expect not after.pools().any(pool => slug.tail_mm <= pool.at_mm <= slug.front_mm)
     free_from_mm = slug.front_mm + 1
   }
 

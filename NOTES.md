@@ -13,14 +13,14 @@
 2. After each step the slugs lie in order, none overlaps another, and each is inside the pipe and long enough to hold its liquid.
 3. A merged slug holds exactly the sum of the two volumes.
 4. No slug vanishes unreported. Every merge is reported with both ids and the volumes that those slugs had, and every arrival with its volume and time.
-5. Slugs grow in dips and thin on climbs.
+5. Slugs grow in dips and thin on climbs. No slug is delivered, or ends a step, with a pool under it.
 6. A lookup can read the caller's tables, but can never change them.
 7. A step that's refused changes nothing.
 
 ## Other rules
 
-- A merged slug starts at the tail of the one behind, so any overlap pushes its front forward. That can merge it with the next slug too.
-- A new slug that touches others merges with them at once, and one that reaches the outlet arrives at once.
+- A merged slug starts at the tail of the one behind, so any overlap pushes its front forward. That can take in a pool or merge it with the next slug, and so on, all in no time.
+- Liquid that enters has its effect at once, even in a step of 0 ms. Slugs that touch merge, then each scoops up the pools under it, the leader first, and that repeats until nothing changes. Then any slug that reaches the outlet arrives.
 - A new slug counts as behind an older one whose tail is at the same place, so the older id survives.
 - A step goes in rounds. Each lasts the most whole milliseconds in which the gas goes no further than a segment, but at least one, and ends early with the step, or when the leading slug arrives or drains. The slugs move one after another, the leader first, so the one ahead gets a pool that two reach in the same round. Merges and arrivals are found as the round ends, so a slug that runs into another on its way out can arrive up to a round late.
 - Merges or drained slugs that are found in the same round are reported from the inlet on.

@@ -62,13 +62,13 @@ Everything is a whole number: millimetres from the inlet, millilitres and millis
 - **Size.** A slug fills the bore, so its front is as far beyond its tail as its volume needs.
 - **Speed.** Its tail moves at gas velocity × (1 − holdup), with the holdup of the segment that the tail is in.
 - **Climbs.** It loses holdup × the volume of pipe that its tail climbs. That liquid runs back to a pool at the foot of the climb. A slug that loses everything has drained.
-- **Dips.** It scoops up all of each pool that it reaches. Loose liquid that you let in runs downhill into a pool too.
+- **Dips.** It scoops up all of each pool that it reaches, whether by moving, by merging or by entering on top of it. Loose liquid that you let in runs downhill into a pool too.
 - **Merges.** When a slug's tail meets the front of the one behind, they become one slug, with the id of the one ahead.
 - **Arrival.** A slug is delivered whole, on the millisecond in which its front reaches the outlet.
 
 This is a simple model, and it hasn't been compared with measurements. NOTES.md lists the choices behind it.
 
-A step can be of any length. A slug on its own does exactly the same however the time is divided. Slugs are compared with each other at the end of each step, and at least once for each segment that the gas travels, or every millisecond if it's faster than that. So where they meet or share a pool, shorter steps or segments give a finer answer. Two days of a 500 km line with up to 1,700 slugs, in steps of a second, take about 25 seconds.
+A step can be of any length. A slug on its own does exactly the same however the time is divided. Slugs are compared with each other at the end of each step, and at least once for each segment that the gas travels, or every millisecond if it's faster than that. So where they meet or share a pool, shorter steps or segments give a finer answer. Two days of a 500 km line with up to 1,700 slugs, in steps of a second, take about half a minute.
 
 ## What's proved
 
@@ -76,6 +76,7 @@ These hold whatever the lookups answer:
 
 - The liquid that enters in a step, minus what's delivered, is the change in the total held. That total is the sum of the slugs and pools, and never exceeds the pipe's capacity.
 - After each step the slugs are in order, with a gap between each two, and all inside the pipe. Each is just long enough to hold its liquid, to the millimetre.
+- No slug is delivered with a pool still under it, and none lies over a pool after a step.
 - Each reported merge names two different slugs that were in the pipe or entered in that step, neither of which had already merged into another. It gives the volumes that they had at the time, and the merged slug holds exactly their sum. Each arrival has the volume that its slug had.
 - Each slug that leaves the list is reported once, as having merged into another, arrived or drained. Arrivals are in order of time, and within their step.
 - No two slugs in the pipe have the same id. `fate` says `in_pipe` of just those slugs, and of one that has gone it says what the report did. `forget_finished` never forgets a slug that's in the pipe, and only forgets one that merged along with the one that it merged into.
@@ -85,13 +86,13 @@ These hold whatever the lookups answer:
 
 These hold if a lookup always gives the same answer to the same question:
 
-- A slug that moves without climbing loses nothing, and grows by exactly the pools between where its tail was and where its front is. As a slug ends its move, it lies over no pool.
+- A slug that moves without climbing loses nothing, and grows by exactly the pools between where its tail was and where its front is.
 - On a climb it loses holdup × the volume that its tail climbs, or all that it has, and still gains just the pools that it reaches. That's proved to within 2 ml for each leg of its motion, and a leg is about a segment at most. The liquid goes to the foot of that climb, unless the terrain has changed since an earlier step.
 - If every step is given the same terrain, pools only lie in its low places. Loose liquid never runs uphill. Where the pipe never climbs, no slug drains.
 
 Where the proofs stop:
 
-- A slug may grow or thin before it merges or arrives, so "the volume that it had" comes from an account that only the proofs keep (ledger.stet): what it began the step with, what it traded with the pools as it moved, and what earlier merges gave it.
+- A slug may grow or thin before it merges or arrives, so "the volume that it had" comes from an account that only the proofs keep (ledger.stet): what it began the step with, what it traded with the pools, and what earlier merges gave it.
 - The amounts that a slug grows and thins by are proved of the functions that move one slug, and where loose liquid runs to is proved of the function that finds the place. That a step gives them the right time, gas velocity and starting place is only tested.
 - The two functions that call the lookups are proved to ask only about places in the pipe. That nothing else calls them is only tested.
 

@@ -2,7 +2,7 @@
 //
 // A slug may grow and thin between the start of a step and a merge, so the volumes that a merge
 // reports can't be checked against the pipe before the step or after it. They're checked against
-// this: what the slug began with, what it gained as it moved, and what earlier merges gave it.
+// this: what the slug began with, what it traded with pools, and what earlier merges gave it.
 
 part proofs/ledger
 
@@ -11,10 +11,10 @@ import ./flow { Inflow }
 import ./merging { held_ml, is_true_merge }
 import ./slug { Slug, are_distinct, listed_ml, times_listed, total_ml }
 
-// The slugs as the step's liquid has entered, and each time that they've moved since.
+// The slugs as the step's liquid has entered, and each time that they've moved or scooped since.
 internal spec data Ledger { opening: List<Slug> = [], rounds: List<Round> = [] }
 
-// The slugs just before and after they moved, and how many merges had been reported by then.
+// The slugs just before and after one of those, and how many merges had been reported by then.
 internal spec data Round { before: List<Slug>, after: List<Slug>, merges_before: Int }
 
 // It opens with just these slugs, and the new ones that were given these ids.

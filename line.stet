@@ -1,5 +1,5 @@
-// The liquid in a pipe, and how it changes with time. Between these calls slugs may overlap or
-// stick out of the pipe, until `settle` puts that right.
+// The liquid in a pipe, and how it changes with time. Between these calls slugs may overlap, lie
+// over pools or stick out of the pipe, until `settle` puts that right.
 
 import ./events { Arrival, Report, SlugId, all_add_up, are_timely }
 import ./flow { Inflow, are_inside, inflow_ml }
@@ -97,7 +97,7 @@ internal fn Line.run_until(
     and report.drained.is_empty()
   claim @ledger.opening == old @slugs and @ledger.is_sound(@slugs, report)
   claim @ledger.scooped_ml() == (old @pools).total_ml() - @pools.total_ml()
-  claim if end_ms == old @time_ms { @ledger.rounds.is_empty() }
+  claim if end_ms == old @time_ms { @ledger.rounds.is_empty() or @ledger.scooped_ml() > 0 }
   claim @total_ml() + report.total_ml() == (old self).total_ml() + (old report).total_ml()
   claim @is_settled() and @covers_no_pool()
   claim accounts_for(old @slugs, old report, @slugs, report)
@@ -171,25 +171,87 @@ fn Line.advance(
   @time_ms += duration_ms
 }
 
-// Merging comes before delivery, so slugs that meet at the outlet arrive as one.
+// A merge can push a front over a pool, and a pool can push it into the next slug. All of that
+// comes before delivery, so slugs that meet at the outlet arrive as one, with every pool that they
+// cover.
 fn Line.settle(edit self, edit report: Report) {
   proved require @total_ml() <= @layout.capacity_ml()
+  proved require @ledger.is_sound(@slugs, report)
   claim @total_ml() + report.total_ml() == (old self).total_ml() + (old report).total_ml()
-  claim @is_settled()
+  claim @is_settled() and @covers_no_pool()
   claim accounts_for(old @slugs, old report, @slugs, report)
   claim if all_add_up(old report.merges) { all_add_up(report.merges) }
   claim are_added_at(old report.arrivals, report.arrivals, @time_ms)
-  claim if @ledger.is_sound(old @slugs, old report) { @ledger.is_sound(@slugs, report) }
+  claim @ledger.opening == (old @ledger).opening and @ledger.is_sound(@slugs, report)
+  claim @ledger.scooped_ml() + @pools.total_ml()
+    == (old @ledger).scooped_ml() + (old @pools).total_ml()
+  claim @pools.total_ml() < (old @pools).total_ml()
+    or (@pools.total_ml() == (old @pools).total_ml() and @ledger.rounds == (old @ledger).rounds)
+  claim @slugs.size < old @slugs.size or not (old @slugs).any(slug => slug.has_ended(@layout))
+  claim @slugs.size <= old @slugs.size
+  claim every slug in @slugs { slug.learned_from(old @slugs) }
+  claim every pool in @pools.list { (old @pools).list.has(pool) }
+  claim if (old @slugs).all(slug => slug.volume_ml > 0) { report.drained == old report.drained }
+
+  @merge(edit report)
+  while @slugs.any(slug => @pools.has_any(slug.tail_mm, slug.front_mm)) {
+    decreases @pools.total_ml()
+    invariant every slug in @slugs { slug.learned_from(old @slugs) }
+    invariant @slugs.size <= old @slugs.size
+    invariant if @slugs.size == old @slugs.size {
+      every at, slug in old @slugs { slug.volume_ml > 0 and slug.front_mm <= @slugs[at].front_mm }
+    }
+
+    spec before = @slugs
+    @scoop()
+    proof moving_is_sound(@ledger, before, @slugs, report)
+    @ledger = proof_only(@ledger.with_round(before, @slugs, report))
+    @merge(edit report)
+  }
+
+  @deliver(edit report)
+}
+
+// Drops the slugs that have drained, and merges those of the rest that touch.
+fn Line.merge(edit self, edit report: Report) {
+  proved require @total_ml() <= @layout.capacity_ml()
+  proved require @ledger.is_sound(@slugs, report)
+  claim total_ml(@slugs) == total_ml(old @slugs)
+  claim are_apart(@slugs) and @slugs.all(slug => slug.volume_ml > 0)
+  claim accounts_for(old @slugs, old report, @slugs, report)
+  claim if all_add_up(old report.merges) { all_add_up(report.merges) }
+  claim @ledger.is_sound(@slugs, report)
   claim @slugs.size < old @slugs.size or @slugs == old @slugs
   claim every slug in @slugs { slug.learned_from(old @slugs) }
   claim if (old @slugs).all(slug => slug.volume_ml > 0) { report.drained == old report.drained }
 
   drop_drained(edit @slugs, edit report.drained)
   @slugs = merge_touching(@slugs, @layout, edit report.merges)
-  @deliver(edit report)
   prove is_settling(old @slugs, old report, @slugs, report)
-  prove if @ledger.is_sound(old @slugs, old report) { @ledger.is_sound(@slugs, report) } by {
-    settling_is_sound(@ledger, old @slugs, old report, @slugs, report)
+  proof settling_is_sound(@ledger, old @slugs, old report, @slugs, report)
+}
+
+// Each slug takes in the pools that it covers, the leader first.
+fn Line.scoop(edit self) {
+  proved require @total_ml() <= @layout.capacity_ml()
+  claim @total_ml() == (old self).total_ml()
+  claim (old self).covers_no_pool() or @pools.total_ml() < (old @pools).total_ml()
+  claim every pool in @pools.list { (old @pools).list.has(pool) }
+  claim every id: SlugId { times_listed(@slugs, id) == times_listed(old @slugs, id) }
+  claim @slugs.size == old @slugs.size
+    and every at, slug in @slugs { slug.has_grown_from((old @slugs)[at]) }
+
+  for at in reverse 0..@slugs.size {
+    invariant @total_ml() == (old self).total_ml() and @slugs.size == old @slugs.size
+    invariant every behind in 0..at { @slugs[behind] == (old @slugs)[behind] }
+    invariant @pools.total_ml() <= (old @pools).total_ml()
+    invariant @pools.total_ml() < (old @pools).total_ml()
+      or (@pools.list == (old @pools).list and every ahead in at..@slugs.size {
+        @pools.is_dry((old @slugs)[ahead].tail_mm, (old @slugs)[ahead].front_mm)
+      })
+
+    prove @slugs[at].volume_ml <= total_ml(@slugs)
+    @slugs[at].scoop(@slugs[at].tail_mm, @layout, edit @pools)
   }
 }
 
@@ -220,16 +282,14 @@ fn drop_drained(edit slugs: List<Slug>, edit drained: List<SlugId>) {
 fn Line.deliver(edit self, edit report: Report) {
   // A slug that left with a pool under it would be reported too small.
   proved require @covers_no_pool()
+  proved require @ledger.is_sound(@slugs, report)
   proved require are_apart(@slugs) and @slugs.all(slug => slug.volume_ml > 0)
   claim @total_ml() + report.total_ml() == (old self).total_ml() + (old report).total_ml()
   claim @is_settled()
   claim accounts_for(old @slugs, old report, @slugs, report)
   claim are_added_at(old report.arrivals, report.arrivals, @time_ms)
   claim @slugs.is_prefix_of(old @slugs)
-  claim every id: SlugId {
-    listed_ml(@slugs, id) + report.arrived_ml(id)
-      == listed_ml(old @slugs, id) + (old report).arrived_ml(id)
-  }
+  claim @ledger.is_sound(@slugs, report)
 
   while @slugs.last() is some(slug) and slug.has_arrived(@layout) {
     report.arrivals.push(Arrival { id: slug.id, volume_ml: slug.volume_ml, time_ms: @time_ms })

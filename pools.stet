@@ -38,6 +38,13 @@ internal fn Pools.add(edit self, at_mm: Int, volume_ml: Int) {
   }
 }
 
+// Returns whether there's a pool in this stretch, whose ends both count.
+internal fn Pools.has_any(self, from_mm: Int, to_mm: Int) -> Bool {
+  claim result == not @is_dry(from_mm, to_mm)
+
+  @list.get(@count_before(from_mm)) is some(pool) and pool.at_mm <= to_mm
+}
+
 // Removes the first pool in this stretch, whose ends both count, and returns its volume.
 internal fn Pools.take_first(edit self, from_mm: Int, to_mm: Int) -> Int? {
   claim @total_ml() == (old self).total_ml() - (result else 0)

@@ -219,7 +219,7 @@ fn Slug.time_to_go(self, speed: Int, distance_mm: Int, most_ms: Int) -> Int {
 }
 
 // Takes in every pool from `from_mm` to the front, which each of them pushes further on.
-fn Slug.scoop(edit self, from_mm: Int, layout: Layout, edit pools: Pools) {
+internal fn Slug.scoop(edit self, from_mm: Int, layout: Layout, edit pools: Pools) {
   proved require @fills_bore(layout)
   proved require @volume_ml + pools.total_ml() <= layout.capacity_ml()
   claim never panics
@@ -227,6 +227,7 @@ fn Slug.scoop(edit self, from_mm: Int, layout: Layout, edit pools: Pools) {
   claim @fills_bore(layout) and @front_mm >= old @front_mm
   claim pools.is_dry(from_mm, @front_mm) and pools.only_lost_within(old pools, from_mm, @front_mm)
   claim @volume_ml == old @volume_ml + (old pools).ml_within(from_mm, @front_mm)
+  claim @volume_ml > old @volume_ml or pools.list == (old pools).list
 
   while pools.take_first(from_mm, @front_mm) is some(volume_ml) {
     invariant @volume_ml + pools.total_ml() == old @volume_ml + (old pools).total_ml()
@@ -335,6 +336,14 @@ internal spec fn Slug.has_ended(self, layout: Layout) -> Bool {
 internal spec fn Slug.could_come_from(self, earlier: Slug, gas: Int, time_ms: Int) -> Bool {
   gone = (@tail_mm - earlier.tail_mm) * billion + @creep - earlier.creep
   gone >= 0 and (@volume_ml == 0 or gone <= gas * million * time_ms)
+}
+
+// It's the same slug in the same place, and has lost nothing.
+internal spec fn Slug.has_grown_from(self, earlier: Slug) -> Bool {
+  @tail_mm == earlier.tail_mm
+    and @front_mm >= earlier.front_mm
+    and @volume_ml >= earlier.volume_ml
+    and @climb == earlier.climb
 }
 
 // What it remembers of its latest climb is true of this terrain.

@@ -107,9 +107,8 @@ pub fn Pipe.step(
   }
 
   // The step's ledger opens with the slugs that were there and those that entered. From then on, a
-  // slug only changes by what it trades with the pools as it moves, and by merges. That accounts
-  // for the ids and volumes in each merge, for each arrival's volume, and for each slug that's
-  // left.
+  // slug only changes by what it trades with the pools, and by merges. That accounts for the ids
+  // and volumes in each merge, for each arrival's volume, and for each slug that's left.
   claim if succeeds {
     @line.ledger.opens_with((old self).slugs(), flow.new_slugs, result.entered)
   }
@@ -123,7 +122,9 @@ pub fn Pipe.step(
       == (old @line.pools).total_ml() + flows.inflow_ml(flow.loose_liquid) - @line.pools.total_ml()
   }
 
-  claim if succeeds and flow.duration_ms == 0 { @line.ledger.rounds.is_empty() }
+  claim if succeeds and flow.duration_ms == 0 {
+    @line.ledger.rounds.is_empty() or @line.ledger.scooped_ml() > 0
+  }
 
   // Each slug that was there or that entered is either still there, or is reported once as gone.
   claim if succeeds {

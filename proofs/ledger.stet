@@ -22,7 +22,7 @@ internal proof fn moving_is_sound(ledger: Ledger, before: [Slug], after: [Slug],
   claim ledger.with_round(before, after, report).is_sound(after, report)
 }
 
-// What `Line.settle` does to the slugs and the report.
+// What merging or delivery does to the slugs and the report.
 internal spec fn is_settling(
   before: [Slug],
   earlier: Report,

@@ -96,8 +96,7 @@ fn Model.move(edit self, at: Int, gas: Int, most_ms: Int) -> Int {
   most_ms
 }
 
-// The leader goes first, and each slug behind it then goes for as long as it did. If the leader
-// reaches the outlet just by scooping, it arrives before any time passes.
+// The leader goes first, and each slug behind it then goes for as long as it did.
 fn Model.take_turns(edit self, gas: Int, most_ms: Int) {
   leader = @plugs.size - 1
   taken_ms = @move(leader, gas, most_ms)
@@ -124,16 +123,25 @@ fn Model.first_contact(self) -> Int? {
   none
 }
 
-fn Model.settle(edit self) {
-  @seen.drained.extend(@plugs.filter(plug => plug.volume_ml == 0).map(plug => plug.number))
-  @plugs.retain(plug => plug.volume_ml > 0)
-
+fn Model.merge(edit self) {
   while @first_contact() is some(at) {
     ahead = @plugs.remove(at + 1)
     behind = @plugs[at]
     merged_ml = behind.volume_ml + ahead.volume_ml
     @seen.merges.push((behind.number, ahead.number, behind.volume_ml, ahead.volume_ml, merged_ml))
     @plugs[at] = Plug { ..behind, number: ahead.number, volume_ml: merged_ml }
+  }
+}
+
+fn Model.settle(edit self) {
+  @seen.drained.extend(@plugs.filter(plug => plug.volume_ml == 0).map(plug => plug.number))
+  @plugs.retain(plug => plug.volume_ml > 0)
+
+  loop {
+    @merge()
+    pool_count = @pools.size
+    for at in reverse 0..@plugs.size { @scoop(at, @plugs[at].tail_mm()) }
+    if @pools.size == pool_count { break }
   }
 
   for _, plug in reverse copy @plugs {

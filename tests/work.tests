@@ -2,6 +2,7 @@
 
 import slugfront { Elevation, Flow, GasVelocity, Holdup, Inclination, Pipe }
 import ./helpers { kilometre, level, metres, seconds }
+import ./worlds { Step, World }
 
 // A lookup can't keep a count of its own, but a test can count the calls of a port.
 port Tally {
@@ -32,4 +33,23 @@ test "a slug that has stalled costs nothing for the rest of its step" {
 
   // It goes through ten segments, and stops in the next.
   expect Tally.mark.calls.size == 11
+}
+
+fn is_stalled(world: World, tail_mm: Int, gas: GasVelocity) -> Bool {
+  start_mm = tail_mm - tail_mm % world.segment_mm
+  end_mm = min(start_mm + world.segment_mm, world.length_mm)
+  slope = (world.elevation(end_mm) - world.elevation(start_mm)) * 1_000_000 / (end_mm - start_mm)
+  gas == 0 or world.holdup((start_mm + end_mm) / 2, gas, slope) == 1_000_000
+}
+
+test "the longest step returns, and only leaves slugs that can't move" (world: World, step: Step) {
+  var pipe = Pipe.new(world.layout())
+  flow = Flow { ..world.flow(step), duration_ms: Int.max_value() }
+  _ = pipe.step(
+    flow,
+    at_mm => world.elevation(at_mm),
+    (at_mm, gas, inclination) => { world.holdup(at_mm, gas, inclination) },
+  )
+  expect pipe.time_ms() == Int.max_value()
+  expect pipe.slugs().all(slug => is_stalled(world, slug.tail_mm, flow.gas_mm_per_s))
 }

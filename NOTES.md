@@ -28,5 +28,5 @@
 - A pool lies at the start of a segment. Loose liquid on the level stays in its segment, and never leaves by either end of the pipe except in a slug.
 - The terrain is taken to stay as it is. If a later step is given another, pools don't move, and a slug on a climb may still drain to where its foot was.
 - Room for a step's liquid is judged as the step begins, before anything is delivered.
-- Gas never flows backward. Slugs stand still without gas, and where the holdup is 100%.
+- Gas never flows backward. Slugs stand still without gas, and where the holdup is 100%. Once all of them have stood still for a round, the rest of that step is skipped, and the lookups aren't asked again in it.
 - An id only has a meaning in the pipe that gave it out, and in later copies of that pipe.

@@ -114,10 +114,13 @@ internal fn Line.run_until(
     decreases (end_ms - @time_ms, @slugs.size)
 
     spec before = @slugs
-    @advance(substep_ms(end_ms - @time_ms, gas, @layout), gas, elevation, holdup)
+    has_moved = @advance(substep_ms(end_ms - @time_ms, gas, @layout), gas, elevation, holdup)
     proof moving_is_sound(@ledger, before, @slugs, report)
     @ledger = proof_only(@ledger.with_round(before, @slugs, report))
     @settle(edit report)
+
+    // Every slug has stalled, so the rounds that are left would all be like this one.
+    if not has_moved { break }
   }
 
   @time_ms = end_ms
@@ -131,14 +134,14 @@ fn substep_ms(left_ms: Int, gas: GasVelocity, layout: Layout) -> Int {
 }
 
 // Moves every slug for `most_ms`, or until the leading one arrives or drains, so that each slug
-// arrives on time.
+// arrives on time. Returns whether any of them moved at all.
 fn Line.advance(
   edit self,
   most_ms: Int,
   gas: GasVelocity,
   elevation: readonly fn(Int) -> Elevation,
   holdup: readonly fn(Int, GasVelocity, Inclination) -> Holdup,
-) {
+) -> Bool {
   // The slugs have been compared since they last moved, and won't go far before they are again.
   proved require @is_settled()
   proved require most_ms == 1 or most_ms * gas <= @layout.segment_mm * 1000
@@ -147,6 +150,8 @@ fn Line.advance(
   claim @slugs.size == old @slugs.size and every at, slug in @slugs {
     slug.could_come_from((old @slugs)[at], gas, @time_ms - old @time_ms)
   }
+
+  claim result or every at, slug in @slugs { slug.place() == (old @slugs)[at].place() }
 
   // A step can't get stuck, since it's only cut short by a slug that's about to go.
   claim @time_ms == old @time_ms + most_ms or @slugs[@slugs.size - 1].has_ended(@layout)
@@ -159,16 +164,21 @@ fn Line.advance(
   }
 
   leader = @slugs.size - 1
+  leader_was = @slugs[leader].place()
   duration_ms = @slugs[leader].advance(most_ms, gas, @layout, edit @pools, elevation, holdup)
+  var has_moved = @slugs[leader].place() != leader_was
   for at in reverse 0..leader {
     invariant @total_ml() == (old self).total_ml() and @slugs.size == leader + 1
     invariant every behind in 0..at { @slugs[behind] == (old @slugs)[behind] }
 
     prove @slugs[at].volume_ml <= total_ml(@slugs)
+    was = @slugs[at].place()
     _ = @slugs[at].advance(duration_ms, gas, @layout, edit @pools, elevation, holdup)
+    if @slugs[at].place() != was { has_moved = true }
   }
 
   @time_ms += duration_ms
+  has_moved
 }
 
 // A merge can push a front over a pool, and a pool can push it into the next slug. All of that

@@ -57,6 +57,9 @@ internal fn Slug.merged_into(self, ahead: Slug, layout: Layout) -> Slug {
   merged
 }
 
+// Returns exactly where the tail is, in millimetres and billionths of one.
+internal fn Slug.place(self) -> (Int, Int) { (@tail_mm, @creep) }
+
 internal fn Slug.has_arrived(self, layout: Layout) -> Bool { @front_mm >= layout.length_mm }
 
 internal fn Slug.has_drained(self) -> Bool { @volume_ml == 0 }

@@ -1,7 +1,7 @@
 // How much work a step does, measured by how often it calls its lookups.
 
-import slugfront { Elevation, Flow, GasVelocity, Holdup, Inclination, Pipe }
-import ./helpers { kilometre, level, metres, seconds }
+import slugfront { Elevation, Flow, GasVelocity, Holdup, Inclination, Inflow, Layout, Pipe, Pool }
+import ./helpers { kilometre, level, metres, no_holdup, pouring, seconds }
 import ./worlds { Step, World }
 
 // A lookup can't keep a count of its own, but a test can count the calls of a port.
@@ -52,4 +52,24 @@ test "the longest step returns, and only leaves slugs that can't move" (world: W
   )
   expect pipe.time_ms() == Int.max_value()
   expect pipe.slugs().all(slug => is_stalled(world, slug.tail_mm, flow.gas_mm_per_s))
+}
+
+test "condensate all along a valley doesn't walk its slopes again for each drop" {
+  var pipe = Pipe.new(kilometre)
+  drops = List.filled_by(100, number => Inflow { volume_ml: 1, at_mm: number * 10_000 })
+  _ = pipe.step(pouring(drops), at_mm => counted((at_mm - 500_000).abs() / 20), no_holdup)
+  expect pipe.pools() == [Pool { at_mm: 500_000, volume_ml: 100 }]
+
+  // Both ends of each of the 100 segments, and of the one that each drop falls in.
+  expect Tally.mark.calls.size <= 2 * (100 + drops.size)
+}
+
+test "a slug that passes several segments each millisecond doesn't keep looking for its foot" {
+  var pipe = Pipe.new(Layout { length_mm: 3000, diameter_mm: 300, segment_mm: 10 })
+  flow = Flow { duration_ms: 100, gas_mm_per_s: 25_000, new_slugs: [Inflow { volume_ml: 1 }] }
+  _ = pipe.step(flow, at_mm => counted(at_mm / 2), no_holdup)
+  expect pipe.slugs()[0].tail_mm == 2500
+
+  // Both ends of each of the 250 segments, and of the one that each millisecond starts in.
+  expect Tally.mark.calls.size <= 2 * (250 + flow.duration_ms)
 }

@@ -2,7 +2,7 @@
 
 import slugfront { Elevation, Flow, GasVelocity, Holdup, Inclination, Inflow, Layout, Pipe, Pool }
 import ./helpers { kilometre, level, metres, no_holdup, pouring, seconds }
-import ./worlds { Step, World }
+import ./worlds { Percent, Step, World }
 
 // A lookup can't keep a count of its own, but a test can count the calls of a port.
 port Tally {
@@ -72,4 +72,28 @@ test "a slug that passes several segments each millisecond doesn't keep looking 
 
   // Both ends of each of the 250 segments, and of the one that each millisecond starts in.
   expect Tally.mark.calls.size <= 2 * (250 + flow.duration_ms)
+}
+
+fn segment_count(world: World) -> Int { world.length_mm.ceil_div(world.segment_mm) }
+
+test "loose liquid in any order takes one walk along the terrain, and a look or two for each drop" (
+  world: World,
+  places: List<Percent>,
+) {
+  var pipe = Pipe.new(world.layout())
+  drops = places.map(at => Inflow { volume_ml: 0, at_mm: (world.length_mm - 1) * at / 100 })
+  _ = pipe.step(pouring(drops), at_mm => counted(world.elevation(at_mm)), no_holdup)
+  expect Tally.mark.calls.size <= 2 * (segment_count(world) + 2 * drops.size)
+}
+
+test "a slug takes one walk along the terrain, and a look or two for each millisecond" (
+  world: World,
+  step: Step,
+  at: Percent,
+) {
+  var pipe = Pipe.new(world.layout())
+  slug = Inflow { volume_ml: 1, at_mm: (world.length_mm - 1) * at / 100 }
+  flow = Flow { ..world.flow(step), new_slugs: [slug], loose_liquid: [] }
+  _ = pipe.step(flow, at_mm => counted(world.elevation(at_mm)), no_holdup)
+  expect Tally.mark.calls.size <= 2 * (segment_count(world) + 2 * flow.duration_ms)
 }

@@ -10,7 +10,7 @@ import ./pools { Pools }
 import ./slug {
   Slug, all_fill_bore, are_apart, are_distinct, lie_low, listed_ml, times_listed, total_ml,
 }
-import ./terrain { never_climbs, resting_place }
+import ./terrain { KnownSlopes, never_climbs, resting_place }
 import ./units { Elevation, GasVelocity, Holdup, Inclination, Milliseconds }
 
 // The slugs are listed from the inlet to the outlet.
@@ -73,11 +73,15 @@ internal fn Line.pour(edit self, inflows: [Inflow], elevation: readonly fn(Int) 
   claim if (old self).suits(elevation) { @suits(elevation) }
   claim @pools.total_ml() == (old @pools).total_ml() + inflow_ml(inflows)
 
-  for done, inflow in inflows {
-    invariant @total_ml() == (old self).total_ml() + inflow_ml(inflows[..done])
+  // In this order the inflows on one slope come together, so it's only walked once.
+  in_order = inflows.sorted_by(inflow => inflow.at_mm)
+  var known = KnownSlopes {}
+  for done, inflow in in_order {
+    invariant @total_ml() == (old self).total_ml() + inflow_ml(in_order[..done])
+    invariant known.are_true(@layout, elevation)
 
-    prove inflow_ml(inflows[..done]) + inflow.volume_ml <= inflow_ml(inflows)
-    @pools.add(resting_place(@layout, inflow.at_mm, elevation), inflow.volume_ml)
+    prove inflow_ml(in_order[..done]) + inflow.volume_ml <= inflow_ml(in_order)
+    @pools.add(resting_place(@layout, inflow.at_mm, edit known, elevation), inflow.volume_ml)
   }
 }
 

@@ -4,7 +4,8 @@ import ./events { SlugId }
 import ./layout { Layout }
 import ./pools { Pools }
 import ./terrain {
-  Segment, climbs_from, foot_of, holdup_at, is_low_place, never_climbs, rise_at, segment_at,
+  Climb, Segment, foot_of, holdup_at, is_low_place, is_true_climb, never_climbs, rise_at,
+  segment_at,
 }
 import ./units { Elevation, GasVelocity, Holdup, Inclination, Milliseconds, million }
 
@@ -31,9 +32,6 @@ pub type Slug {
   claim (@tail_mm == @front_mm) == (@volume_ml == 0)
   claim @tail_mm <= furthest_tail_mm
   claim if @climb is some(climb) { 0 <= climb.foot_mm <= @tail_mm }
-
-// The pipe is known to rise all the way from `foot_mm` to `reached_mm`.
-data Climb { foot_mm: Int, reached_mm: Int }
 
 internal fn Slug.new(id: SlugId, tail_mm: Int, volume_ml: Int, layout: Layout) -> Slug {
   require tail_mm >= 0 and volume_ml >= 0
@@ -270,12 +268,7 @@ fn Slug.shed(
     @climb is some(climb) and climb.reached_mm == segment.end_mm and @suits(layout, elevation)
   }
 
-  foot_mm = if @climb is some(climb) and segment.start_mm <= climb.reached_mm {
-    climb.foot_mm
-  } else {
-    foot_of(segment, layout, elevation)
-  }
-
+  foot_mm = foot_of(segment, @climb, layout, elevation)
   @climb = Climb { foot_mm, reached_mm: segment.end_mm }
 
   // Both are measured from the segment's start, so that short steps don't each round down.
@@ -355,11 +348,7 @@ internal spec fn Slug.suits(
   layout: Layout,
   elevation: readonly fn(Int) -> Elevation,
 ) -> Bool {
-  if @climb is some(climb) {
-    climbs_from(layout, climb.foot_mm, climb.reached_mm, elevation)
-  } else {
-    true
-  }
+  is_true_climb(@climb, layout, elevation)
 }
 
 internal spec fn lie_low(

@@ -8,6 +8,15 @@ import ./units { Elevation, GasVelocity, Holdup, Inclination, million }
 // A stretch of pipe that's taken to be straight.
 internal data Segment { start_mm: Int, end_mm: Int, rise_mm: Int }
 
+// The pipe is known to rise all the way from `foot_mm` to `reached_mm`.
+internal data Climb { foot_mm: Int, reached_mm: Int }
+
+// The pipe is known to fall all the way from `from_mm` to the low place at `foot_mm`.
+internal data Descent { from_mm: Int, foot_mm: Int }
+
+// The latest slopes that loose liquid ran down. They save walking those again for the next inflow.
+internal data KnownSlopes { climb: Climb? = none, descent: Descent? = none }
+
 internal fn Segment.is_climb(self) -> Bool { @rise_mm > 0 }
 
 internal fn Segment.middle_mm(self) -> Int { (@start_mm + @end_mm) / 2 }
@@ -58,21 +67,33 @@ internal fn Segment.ask_holdup(
 internal fn resting_place(
   layout: Layout,
   at_mm: Int,
+  edit known: KnownSlopes,
   elevation: readonly fn(Int) -> Elevation,
 ) -> Int {
   require 0 <= at_mm < layout.length_mm
-  claim is_low_place(layout, result, elevation)
+  claim if (old known).are_true(layout, elevation) {
+    known.are_true(layout, elevation) and is_low_place(layout, result, elevation)
+  }
 
   // Liquid never runs uphill, nor along the level.
-  claim if rise_at(layout, at_mm, elevation) > 0 {
-    result <= at_mm and climbs_from(layout, result, at_mm + 1, elevation)
-  } else {
-    result > at_mm - layout.segment_mm
-      and every passed_mm in at_mm..result { rise_at(layout, passed_mm, elevation) < 0 }
+  claim if (old known).are_true(layout, elevation) {
+    if rise_at(layout, at_mm, elevation) > 0 {
+      result <= at_mm and climbs_from(layout, result, at_mm + 1, elevation)
+    } else {
+      result > at_mm - layout.segment_mm and falls_to(layout, at_mm, result, elevation)
+    }
+  }
+
+  if known.descent is some(descent) and descent.from_mm <= at_mm < descent.foot_mm {
+    return descent.foot_mm
   }
 
   var segment = segment_at(layout, at_mm, elevation)
-  if segment.is_climb() { return foot_of(segment, layout, elevation) }
+  if segment.is_climb() {
+    foot_mm = foot_of(segment, known.climb, layout, elevation)
+    known.climb = Climb { foot_mm, reached_mm: segment.end_mm }
+    return foot_mm
+  }
 
   while segment.rise_mm < 0 and segment.end_mm < layout.length_mm {
     invariant segment.is_true(layout, elevation)
@@ -84,24 +105,33 @@ internal fn resting_place(
     segment = segment_at(layout, segment.end_mm, elevation)
   }
 
+  known.descent = Descent { from_mm: at_mm, foot_mm: segment.start_mm }
   segment.start_mm
 }
 
-// Returns where the climb that has this segment begins.
+// Returns where the climb that has this segment begins. It looks no further back than one that's
+// already known.
 internal fn foot_of(
   climb: Segment,
+  known: Climb?,
   layout: Layout,
   elevation: readonly fn(Int) -> Elevation,
 ) -> Int {
   proved require 0 <= climb.start_mm < layout.length_mm
   claim 0 <= result <= climb.start_mm
-  claim if climb.is_true(layout, elevation) and climb.rise_mm > 0 {
+  claim if climb.is_true(layout, elevation)
+      and climb.rise_mm > 0
+      and is_true_climb(known, layout, elevation) {
     climbs_from(layout, result, climb.end_mm, elevation)
   }
 
   var foot_mm = climb.start_mm
   while foot_mm > 0 {
     invariant 0 <= foot_mm <= climb.start_mm
+
+    if known is some(below) and 0 <= below.foot_mm <= foot_mm <= below.reached_mm {
+      return below.foot_mm
+    }
 
     behind = segment_at(layout, foot_mm - 1, elevation)
     if not behind.is_climb() { break }
@@ -175,6 +205,38 @@ internal spec fn climbs_from(
 ) -> Bool {
   is_low_place(layout, foot_mm, elevation)
     and every at_mm in foot_mm..end_mm { rise_at(layout, at_mm, elevation) > 0 }
+}
+
+// The pipe falls all the way from `from_mm` to a low place at `foot_mm`.
+spec fn falls_to(
+  layout: Layout,
+  from_mm: Int,
+  foot_mm: Int,
+  elevation: readonly fn(Int) -> Elevation,
+) -> Bool {
+  is_low_place(layout, foot_mm, elevation)
+    and every at_mm in from_mm..foot_mm { rise_at(layout, at_mm, elevation) < 0 }
+}
+
+internal spec fn is_true_climb(
+  known: Climb?,
+  layout: Layout,
+  elevation: readonly fn(Int) -> Elevation,
+) -> Bool {
+  if known is some(climb) {
+    climbs_from(layout, climb.foot_mm, climb.reached_mm, elevation)
+  }
+}
+
+internal spec fn KnownSlopes.are_true(
+  self,
+  layout: Layout,
+  elevation: readonly fn(Int) -> Elevation,
+) -> Bool {
+  is_true_climb(@climb, layout, elevation)
+    and if @descent is some(descent) {
+      falls_to(layout, descent.from_mm, descent.foot_mm, elevation)
+    }
 }
 
 // This is one of the pipe's segments, and it rises as the lookup says.

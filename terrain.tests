@@ -3,6 +3,11 @@ const line = Layout { length_mm: 95_000, diameter_mm: 300 }
 // A 10% slope down to a dip at 40 m, and up from there.
 fn valley(at_mm: Int) -> Elevation { (at_mm - 40_000).abs() / 10 }
 
+fn pool_for(at_mm: Int, elevation: readonly fn(Int) -> Elevation) -> Int {
+  var known = KnownSlopes {}
+  resting_place(line, at_mm, edit known, elevation)
+}
+
 test "a segment has the slope of the terrain between its ends" {
   down = segment_at(line, 39_999, valley)
   expect down == Segment { start_mm: 30_000, end_mm: 40_000, rise_mm: -1000 }
@@ -17,14 +22,12 @@ test "the last segment stops at the outlet" {
 }
 
 test "liquid runs to the dip from either side" {
-  expect resting_place(line, each(0, 39_999, 40_000, 55_000, 94_999), valley) == 40_000
+  expect pool_for(each(0, 39_999, 40_000, 55_000, 94_999), valley) == 40_000
 }
 
-test "liquid stays in its segment on the level" {
-  expect resting_place(line, 57_000, _ => 0) == 50_000
-}
+test "liquid stays in its segment on the level" { expect pool_for(57_000, _ => 0) == 50_000 }
 
 test "liquid doesn't cross a crest, or run out of either end" {
-  expect resting_place(line, 39_999, at_mm => -valley(at_mm)) == 0
-  expect resting_place(line, 40_000, at_mm => -valley(at_mm)) == 90_000
+  expect pool_for(39_999, at_mm => -valley(at_mm)) == 0
+  expect pool_for(40_000, at_mm => -valley(at_mm)) == 90_000
 }

@@ -6,6 +6,9 @@
 - **Where does a slug's liquid go on a climb, and where does it come from in a dip?** The spec has slugs thin and grow, and yet conserves liquid. Here a slug always fills the bore, so to thin is to lose volume and length. What it loses runs back to a pool at the foot of the climb, and a slug grows by scooping up the pools that it reaches. Pools count in the total held. A dry dip grows nothing.
 - **How fast does a slug go, and how much does it lose?** The spec gives no formula. README.md gives the ones that were chosen. They haven't been compared with a real line, so an engineer should look at them before sizing equipment.
 - **Should a full dip start a slug by itself?** The spec only speaks of tracking slugs, so it doesn't. A pool waits, however large, until a slug comes by.
+- **Should slugs merge however briefly they touch?** They're only compared after each round (see below), so a brief touch can be missed, and the size of an arrival can depend on the step. With gas at 1 m/s, two slugs of 706 L that touch for a second or so arrive as one in steps of 1 s, and as two in steps of 5 s. For the same reason, an arrival at 1 s can be reported at 10 s. Ending each round at the first touch would make it exact, but a busy line would need many more rounds.
+- **Are whole millimetres fine enough for elevation?** A segment that rises less than a millimetre may be read as level. On a kilometre that climbs 0.05% with a holdup of 5%, a slug of 100 m arrives as 53 m with the usual 10 m segments, 77 m with 1 m segments, and 98 m with 10 cm ones. README.md warns of it. A finer unit would mend it, but would change every caller's lookup.
+- **Should a slug catch liquid that runs past it?** Loose or shed liquid goes straight to its pool, even through a slug that's in the way. And a pool has no length, so a slug that enters just beyond it gets none, however large it is. Both make that slug smaller than it might really be.
 
 ## Rules that must always hold
 

@@ -58,17 +58,17 @@ Everything is a whole number: millimetres from the inlet, millilitres and millis
 
 ## How slugs behave
 
-- **Terrain.** The pipe is cut into straight segments of `segment_mm`, which is 10 m unless you set it. Elevation is looked up at their ends, and holdup at their middles. A segment that rises at all is a climb.
+- **Terrain.** The pipe is cut into straight segments of `segment_mm`, which is 10 m unless you set it. Elevation is looked up at their ends, and holdup at their middles. A segment that rises at all is a climb. Keep segments long enough to rise or fall a few millimetres on your gentlest slope. Shorter ones read it as steps with level pipe between, where slugs lose too little and liquid stops short of the dip.
 - **Size.** A slug fills the bore, so its front is as far beyond its tail as its volume needs.
 - **Speed.** Its tail moves at gas velocity × (1 − holdup), with the holdup of the segment that the tail is in.
 - **Climbs.** It loses holdup × the volume of pipe that its tail climbs. That liquid runs back to a pool at the foot of the climb. A slug that loses everything has drained.
 - **Dips.** It scoops up all of each pool that it reaches, whether by moving, by merging or by entering on top of it. Loose liquid that you let in runs downhill into a pool too.
 - **Merges.** When a slug's tail meets the front of the one behind, they become one slug, with the id of the one ahead.
-- **Arrival.** A slug is delivered whole, on the millisecond in which its front reaches the outlet.
+- **Arrival.** A slug is delivered whole, on the millisecond in which its front reaches the outlet. If it meets another slug on the way out, that may not be noticed until they're next compared.
 
 This is a simple model, and it hasn't been compared with measurements. NOTES.md lists the choices behind it.
 
-A step can be of any length. A slug on its own does exactly the same however the time is divided. Slugs are compared with each other at the end of each step, and at least once for each segment that the gas travels, or every millisecond if it's faster than that. So where they meet or share a pool, shorter steps or segments give a finer answer. Two days of a 500 km line with up to 1,700 slugs, in steps of a second, take about half a minute.
+A step can be of any length. A slug on its own does exactly the same however the time is divided. Slugs are compared with each other at the end of each step, and at least once for each segment that the gas travels, or every millisecond if it's faster than that. Two that touch and part again in between don't merge. So where slugs meet or share a pool, shorter steps give a finer answer. Two days of a 500 km line with up to 1,700 slugs, in steps of a second, take about half a minute.
 
 ## What's proved
 
@@ -80,7 +80,7 @@ These hold whatever the lookups answer:
 - Each reported merge names two different slugs that were in the pipe or entered in that step, neither of which had already merged into another. It gives the volumes that they had at the time, and the merged slug holds exactly their sum. Each arrival has the volume that its slug had.
 - Each slug that leaves the list is reported once, as having merged into another, arrived or drained. Arrivals are in order of time, and within their step.
 - No two slugs in the pipe have the same id. `fate` says `in_pipe` of just those slugs, and of one that has gone it says what the report did. `forget_finished` never forgets a slug that's in the pipe, and only forgets one that merged along with the one that it merged into.
-- Slugs are compared as often as is said above. In between, none goes backward, and none that still has liquid has outrun the gas.
+- Slugs are compared as often as is said above. In between, no tail goes backward, or outruns the gas while its slug has liquid. A front can jump ahead, as its slug grows.
 - A step is refused for just the reasons above, and then changes nothing. The reason that it gives is true, though a step with a negative volume may be called overfull first.
 - A step ends, and doesn't overflow or panic, as long as the lookups return and memory lasts.
 
@@ -102,6 +102,7 @@ The compiler rejects a lookup that changes your tables, and test/readonly_lookup
 
 - Speeds, the rounding of what a slug loses, each arrival's own time, and which slugs merge, arrive or drain. They're compared exactly, on generated pipelines, with a plain model that moves a slug a millisecond at a time. That covers many slugs in steps of any length, where the model goes in the rounds that NOTES.md describes. For a lone slug, and for steps of 1 ms, the model needs no rounds.
 - That two slugs merge if they'd touch for as long as the gas takes over a segment, and don't if they'd never touch.
+- How much work a step does. Slugs that have stalled cost nothing for the rest of it, and a slope is walked once for all of its loose liquid and once for each slug.
 - `survivor_of`, and that `forget_finished` forgets all that it should. They're compared with a model too.
 
 ## What's checked at run time

@@ -256,9 +256,6 @@ fn Line.scoop(edit self) {
     and every at, slug in @slugs { slug.has_grown_from((old @slugs)[at]) }
 
   for at in reverse 0..@slugs.size {
-    invariant @total_ml() == (old self).total_ml() and @slugs.size == old @slugs.size
-    invariant every behind in 0..at { @slugs[behind] == (old @slugs)[behind] }
-    invariant @pools.total_ml() <= (old @pools).total_ml()
     invariant @pools.total_ml() < (old @pools).total_ml()
       or (@pools.list == (old @pools).list and every ahead in at..@slugs.size {
         @pools.is_dry((old @slugs)[ahead].tail_mm, (old @slugs)[ahead].front_mm)

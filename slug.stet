@@ -178,9 +178,11 @@ fn Slug.run_leg(
   // A pool where the tail started can only be what this slug has just left behind.
   if @front_mm >= target_mm { @scoop(start.tail_mm + 1, layout, edit pools) }
 
-  // What it shed lies behind it, and what it scooped lay ahead, so neither hides the other.
+  // What it scooped lay ahead, so that doesn't hide what it shed.
   prove pools.ml_within(0, start.tail_mm) == unscooped.ml_within(0, start.tail_mm)
   prove pools.ml_within(0, start.tail_mm) == (old pools).ml_within(0, start.tail_mm) + thinned_ml
+
+  // And what it shed lies behind it, so that doesn't add to what it could scoop.
   prove unscooped.ml_within(start.tail_mm + 1, @front_mm)
     == (old pools).ml_within(start.tail_mm + 1, @front_mm)
   leg_ms

@@ -308,7 +308,8 @@ spec fn exact_film_ml(length_mm: Int, held_up: Int, layout: Layout) -> Int {
   layout.area_mm2() * length_mm / 1000 * held_up / million
 }
 
-fn film_ml(length_mm: Int, held_up: Holdup, layout: Layout) -> Int {
+// Returns the liquid that this length of a climb holds up.
+internal fn film_ml(length_mm: Int, held_up: Holdup, layout: Layout) -> Int {
   proved require 0 <= length_mm <= longest_leg_mm
   claim never panics
   claim result == exact_film_ml(length_mm, held_up, layout)

@@ -10,6 +10,7 @@ import ./flow as flows
 import ./layout as layouts
 import ./line { Line }
 import ./pools as pooled
+import ./reserve
 import ./slug as slugs
 import ./units
 
@@ -24,6 +25,7 @@ pub type Fate = events.Fate
 pub type Merge = events.Merge
 pub type Arrival = events.Arrival
 pub type Report = events.Report
+pub type SurveyedClimb = reserve.SurveyedClimb
 
 pub type PipeLength = units.PipeLength
 pub type Diameter = units.Diameter
@@ -172,6 +174,19 @@ pub fn Pipe.step(
   @line.run_until(end_ms, flow.gas_mm_per_s, elevation, holdup, edit report)
   @fates.record(report)
   report
+}
+
+// Lists every climb from the inlet on, with the liquid that it holds up at this gas velocity. The
+// answer doesn't depend on what's in the pipe.
+//
+// The lookups are only asked about positions from 0 to the pipe's length.
+pub fn Pipe.survey(
+  self,
+  gas_mm_per_s: GasVelocity,
+  elevation: readonly fn(at_mm: Int) -> Elevation,
+  holdup: readonly fn(at_mm: Int, gas: GasVelocity, inclination: Inclination) -> Holdup,
+) -> List<SurveyedClimb> {
+  reserve.survey(@line.layout, gas_mm_per_s, elevation, holdup)
 }
 
 // Returns what has become of a slug, or none if it has been forgotten. An id only has a meaning in

@@ -6,7 +6,8 @@ folder=tmp/readonly_lookups
 mkdir -p "$folder"
 trap 'rm -r "$folder"' EXIT
 
-# Builds a program whose elevation and holdup lookups begin with these two statements.
+# Builds a program that makes $call, with elevation and holdup lookups that begin with these two
+# statements.
 build() {
   cat > "$folder/main.stet" <<PROGRAM
 import ../../slugfront { Flow, Layout, Pipe }
@@ -16,7 +17,9 @@ fn main() {
   heights.push(1)
   holdups.push(1)
   var pipe = Pipe.new(Layout { length_mm: 1000, diameter_mm: 100 })
-  _ = pipe.step(Flow { duration_ms: 1, gas_mm_per_s: 1 }, _ => {
+  flow = Flow { duration_ms: 1, gas_mm_per_s: 1 }
+  _ = pipe.step(flow, _ => 0, (_, _, _) => 0)
+  _ = pipe.$call, _ => {
     $1
     heights[0]
   }, (_, _, _) => {
@@ -30,13 +33,15 @@ PROGRAM
 
 expect_refused() {
   if build "$1" "$2"; then
-    echo "a lookup was allowed to change a table: $1 $2"
+    echo "a lookup of $call, …) was allowed to change a table: $1 $2"
     exit 1
   fi
 
   grep -q "capture-edited" "$folder/log" || { cat "$folder/log"; exit 1; }
 }
 
-build "" "" || { cat "$folder/log"; exit 1; }
-expect_refused "heights[0] = 5" ""
-expect_refused "" "holdups[0] = 5"
+for call in "step(flow" "survey(flow.gas_mm_per_s"; do
+  build "" "" || { cat "$folder/log"; exit 1; }
+  expect_refused "heights[0] = 5" ""
+  expect_refused "" "holdups[0] = 5"
+done

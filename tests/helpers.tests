@@ -26,3 +26,14 @@ pub fn pouring(take loose_liquid: List<Inflow>) -> Flow { Flow { ..seconds(0), l
 pub fn seconds(count: Int, take new_slugs: List<Inflow> = []) -> Flow {
   Flow { duration_ms: count * 1000, gas_mm_per_s: 1000, new_slugs }
 }
+
+// Each 10 m segment of this pipe holds 314,160 ml.
+pub const narrow_kilometre = Layout { length_mm: 1_000_000, diameter_mm: 200 }
+
+// Falls to a dip at 400 m, climbs to 600 m, and is level from there. Both slopes are 2%.
+pub fn one_dip(at_mm: Int) -> Elevation { (min(at_mm, 600_000) - 400_000).abs() / 50 }
+
+// A climb holds up 5% with gas at 2 m/s, and 3% at 4 m/s.
+pub fn climb_holdup(_at_mm: Int, gas: GasVelocity, inclination: Inclination) -> Holdup {
+  if inclination > 0 { 70_000 - 10 * gas } else { 0 }
+}

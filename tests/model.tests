@@ -2,7 +2,7 @@
 // millisecond at a time, and shares no code with the package.
 
 import math { pi }
-import slugfront { Flow, Merge, Pipe, SlugId }
+import slugfront { Flow, GasVelocity, Merge, Pipe, SlugId }
 import ./worlds { Step, World }
 
 // Slugs are numbered in the order that they enter. The tail is in billionths of a millimetre.
@@ -46,6 +46,42 @@ fn Model.rise(self, start: Int) -> Int {
   @world.elevation(@segment_end(start)) - @world.elevation(start)
 }
 
+fn Model.holdup(self, start: Int, gas: Int) -> Int {
+  end = @segment_end(start)
+  @world.holdup((start + end) / 2, gas, @rise(start) * 1_000_000 / (end - start))
+}
+
+// Returns the starts of the segment that has this place and each after it, as long as they climb.
+fn Model.climbing_from(self, at_mm: Int) -> List<Int> {
+  var starts = List<Int>(), start = @segment_start(at_mm)
+  while start < @world.length_mm and @rise(start) > 0 {
+    starts.push(start)
+    start += @world.segment_mm
+  }
+
+  starts
+}
+
+fn Model.reserve_ml(self, at_mm: Int, gas: Int) -> Int {
+  @climbing_from(at_mm).sum(start => {
+    volume_ml = (@segment_end(start) - start) * @area_mm2() / 1000
+    volume_ml * @holdup(start, gas) / 1_000_000
+  })
+}
+
+fn Model.survey(self, gas: Int) -> List<(Int, Int, Int)> {
+  var climbs = List<(Int, Int, Int)>()
+  for start in 0..@world.length_mm {
+    if start != @segment_start(start) { continue }
+    is_foot = start == 0 or @rise(start - @world.segment_mm) <= 0
+    if is_foot and @climbing_from(start).last() is some(last) {
+      climbs.push((start, @segment_end(last), @reserve_ml(start, gas)))
+    }
+  }
+
+  climbs
+}
+
 fn Model.pour(edit self, at_mm: Int, volume_ml: Int) {
   var start = @segment_start(at_mm)
   if @rise(start) > 0 {
@@ -68,8 +104,7 @@ fn Model.scoop(edit self, at: Int, from_mm: Int) {
 fn Model.move_for_a_millisecond(edit self, at: Int, gas: Int) {
   from_mm = @plugs[at].tail_mm()
   start = @segment_start(from_mm)
-  end = @segment_end(start)
-  holdup = @world.holdup((start + end) / 2, gas, @rise(start) * 1_000_000 / (end - start))
+  holdup = @holdup(start, gas)
   @plugs[at].fine_tail += gas * (1_000_000 - holdup)
 
   if @rise(start) > 0 {
@@ -250,4 +285,15 @@ test "in steps of any length, any slugs do what the model's do, a round at a tim
     model.step(flow, model.longest_round_ms(flow))
     expect real.seen == model.seen
   }
+}
+
+test "the survey gives the model's climbs" (world: World, gas_mm_per_s: GasVelocity) {
+  climbs = Pipe.new(world.layout()).survey(
+    gas_mm_per_s,
+    at_mm => world.elevation(at_mm),
+    (at_mm, gas, inclination) => { world.holdup(at_mm, gas, inclination) },
+  )
+
+  expect climbs.map(climb => (climb.foot_mm, climb.top_mm, climb.reserve_ml))
+    == Model { world }.survey(gas_mm_per_s)
 }

@@ -97,3 +97,8 @@ test "a slug takes one walk along the terrain, and a look or two for each millis
   _ = pipe.step(flow, at_mm => counted(world.elevation(at_mm)), no_holdup)
   expect Tally.mark.calls.size <= 2 * (segment_count(world) + 2 * flow.duration_ms)
 }
+
+test "a survey takes one walk along the terrain" (world: World) {
+  _ = Pipe.new(world.layout()).survey(1000, at_mm => counted(world.elevation(at_mm)), no_holdup)
+  expect Tally.mark.calls.size == 2 * segment_count(world)
+}

@@ -8,6 +8,9 @@ pub type SlugId = Id<Fate>
 // What has become of a slug so far. In a merge, only the slug behind becomes `merged`.
 pub type Fate = in_pipe | merged(Merge) | arrived(Arrival) | drained
 
+// A full pool became a slug, with all of its liquid and with its tail where the pool lay.
+pub data Start { id: SlugId, at_mm: Int, volume_ml: Int, time_ms: Int }
+
 // The slug behind met the tail of the one ahead. The merged slug keeps the id of the one ahead.
 pub data Merge { ahead: SlugId, behind: SlugId, ahead_ml: Int, behind_ml: Int, merged_ml: Int }
 
@@ -18,8 +21,10 @@ pub data Arrival { id: SlugId, volume_ml: Int where it > 0, time_ms: Int }
 // What happened during one step. Each list is in the order that its events were found. Merges or
 // drainings that were found together are listed from the inlet on.
 pub data Report {
-  // The ids that the step's new slugs were given.
+  // The ids that the flow's new slugs were given.
   entered: List<SlugId> = [],
+  // The slugs that full pools became as the step began, from the inlet on.
+  starts: List<Start> = [],
   merges: List<Merge> = [],
   arrivals: List<Arrival> = [],
   // The slugs that lost all their liquid on a climb. It's now in the pool at the foot.

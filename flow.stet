@@ -14,6 +14,9 @@ pub data Flow {
   new_slugs: List<Inflow> = [],
   // Liquid that isn't in a slug, such as condensate. Each runs downhill from `at_mm` into a pool.
   loose_liquid: List<Inflow> = [],
+  // The least liquid that the gas will push out of a dip. A pool that holds this much on top of its
+  // reserve becomes a slug as the step begins, if the gas is moving. Without a plug, none does.
+  plug_ml: Int? = none,
 }
 
 // Returns all the liquid that enters in the step.
@@ -21,7 +24,12 @@ pub spec fn Flow.entering_ml(self) -> Int { inflow_ml(@new_slugs) + inflow_ml(@l
 
 internal spec fn inflow_ml(inflows: [Inflow]) -> Int { inflows.sum(inflow => inflow.volume_ml) }
 
-pub type Refusal = outside_pipe(Inflow) | bad_volume(Inflow) | overfull | clock_overflow
+pub type Refusal =
+  | outside_pipe(Inflow)
+  | bad_volume(Inflow)
+  | overfull
+  | clock_overflow
+  | bad_plug(Int)
 
 Refusal is Shown {
   fn text(self) -> Text {
@@ -30,6 +38,7 @@ Refusal is Shown {
       :bad_volume(inflow) => "{inflow.volume_ml} ml is too little to enter at {inflow.at_mm} mm"
       :overfull => "the pipe has no room for the liquid that enters"
       :clock_overflow => "the step would run the pipe's clock past its last millisecond"
+      :bad_plug(plug_ml) => "a plug has to be at least 1 ml, and not {plug_ml} ml"
     }
   }
 }
@@ -40,6 +49,7 @@ internal fn Flow.check(self, layout: Layout, held_ml: Int, time_ms: Milliseconds
   claim if fails refusal { @deserves(refusal, layout, held_ml, time_ms) }
 
   if @duration_ms > Int.max_value() - time_ms { fail :clock_overflow }
+  if @plug_ml is some(plug_ml) and plug_ml < 1 { fail :bad_plug(plug_ml) }
 
   var room_ml = layout.capacity_ml() - held_ml
   for done, inflow in @new_slugs {
@@ -68,6 +78,7 @@ internal spec fn Flow.is_acceptable(self, layout: Layout, held_ml: Int, time_ms:
     and @loose_liquid.all(inflow => inflow.volume_ml >= 0)
     and held_ml + @entering_ml() <= layout.capacity_ml()
     and time_ms + @duration_ms <= Int.max_value()
+    and if @plug_ml is some(plug_ml) { plug_ml >= 1 }
 }
 
 // The reason is true of this flow. One with a negative volume may be overfull before that's seen.
@@ -87,6 +98,7 @@ internal spec fn Flow.deserves(
       or @new_slugs.any(inflow => inflow.volume_ml < 0)
       or @loose_liquid.any(inflow => inflow.volume_ml < 0)
     :clock_overflow => time_ms + @duration_ms > Int.max_value()
+    :bad_plug(plug_ml) => @plug_ml == plug_ml and plug_ml < 1
   }
 }
 

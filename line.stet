@@ -1,12 +1,13 @@
 // The liquid in a pipe, and how it changes with time. Between these calls slugs may overlap, lie
 // over pools or stick out of the pipe, until `settle` puts that right.
 
-import ./events { Arrival, Report, SlugId, all_add_up, are_timely }
+import ./events { Arrival, Report, SlugId, Start, all_add_up, are_timely }
 import ./flow { Inflow, are_inside, inflow_ml }
 import ./layout { Layout }
 import ./ledger { Ledger, entered_ml, is_settling, moving_is_sound, settling_is_sound }
 import ./merging { merge_touching }
-import ./pools { Pools }
+import ./pools { Pool, Pools }
+import ./reserve { is_full }
 import ./slug {
   Slug, all_fill_bore, are_apart, are_distinct, lie_low, listed_ml, times_listed, total_ml,
 }
@@ -85,6 +86,35 @@ internal fn Line.pour(edit self, inflows: [Inflow], elevation: readonly fn(Int) 
   }
 }
 
+// Begins the account of a step, once its liquid has entered.
+internal fn Line.open_ledger(edit self) { @ledger = proof_only(Ledger { opening: @slugs }) }
+
+// Removes the pools that are full, and returns them from the inlet on.
+internal fn Line.take_full_pools(
+  edit self,
+  plug_ml: Int,
+  gas: GasVelocity,
+  elevation: readonly fn(Int) -> Elevation,
+  holdup: readonly fn(Int, GasVelocity, Inclination) -> Holdup,
+) -> List<Pool> {
+  layout = @layout
+  @pools.take_all(pool => is_full(pool, plug_ml, layout, gas, elevation, holdup))
+}
+
+// Makes a slug of each of these pools, which have been taken out of the line.
+internal fn Line.start_slugs(edit self, pools: [Pool], ids: [SlugId], edit report: Report) {
+  require ids.size == pools.size
+
+  if pools.is_empty() { return }
+  for at, Pool { at_mm, volume_ml } in pools {
+    @slugs.push(Slug.new(ids[at], at_mm, volume_ml, @layout))
+    report.starts.push(Start { id: ids[at], at_mm, volume_ml, time_ms: @time_ms })
+  }
+
+  // Inserting each in its place would be slow when many start behind many others.
+  @slugs.sort_by(slug => slug.tail_mm)
+}
+
 // Runs the clock on to `end_ms`.
 internal fn Line.run_until(
   edit self,
@@ -112,7 +142,6 @@ internal fn Line.run_until(
     report.drained == old report.drained and @pools.total_ml() <= (old @pools).total_ml()
   }
 
-  @ledger = proof_only(Ledger { opening: @slugs })
   @settle(edit report)
   while @time_ms < end_ms and not @slugs.is_empty() {
     decreases (end_ms - @time_ms, @slugs.size)
@@ -185,8 +214,7 @@ fn Line.advance(
   has_moved
 }
 
-// A merge can push a front over a pool, and a pool can push it into the next slug. All of that
-// comes before delivery, so slugs that meet at the outlet arrive as one, with every pool that they
+// Delivery comes last, so slugs that meet at the outlet arrive as one, with every pool that they
 // cover.
 fn Line.settle(edit self, edit report: Report) {
   proved require @total_ml() <= @layout.capacity_ml()
@@ -207,6 +235,13 @@ fn Line.settle(edit self, edit report: Report) {
   claim every pool in @pools.list { (old @pools).list.has(pool) }
   claim if (old @slugs).all(slug => slug.volume_ml > 0) { report.drained == old report.drained }
 
+  @merge_and_scoop(edit report)
+  @deliver(edit report)
+}
+
+// A merge can push a front over a pool, and a pool can push it into the next slug, so this goes on
+// until nothing changes.
+internal fn Line.merge_and_scoop(edit self, edit report: Report) {
   @merge(edit report)
   while @slugs.any(slug => @pools.has_any(slug.tail_mm, slug.front_mm)) {
     decreases @pools.total_ml()
@@ -222,8 +257,6 @@ fn Line.settle(edit self, edit report: Report) {
     @ledger = proof_only(@ledger.with_round(before, @slugs, report))
     @merge(edit report)
   }
-
-  @deliver(edit report)
 }
 
 // Drops the slugs that have drained, and merges those of the rest that touch.

@@ -56,6 +56,17 @@ internal fn Pools.take_first(edit self, from_mm: Int, to_mm: Int) -> Int? {
   if at < @list.size and @list[at].at_mm <= to_mm { @list.remove(at).volume_ml } else { none }
 }
 
+// Removes the pools that are chosen, and returns them in order. It asks once about each.
+internal fn Pools.take_all(edit self, is_chosen: readonly fn(Pool) -> Bool) -> List<Pool> {
+  var taken = List<Pool>(), kept = List<Pool>()
+  for pool in @list {
+    if is_chosen(pool) { taken.push(pool) } else { kept.push(pool) }
+  }
+
+  @list = kept
+  taken
+}
+
 // Returns the position of the first pool beyond this one.
 internal fn Pools.next_after(self, at_mm: Int) -> Int? {
   proved require at_mm < Int.max_value()

@@ -1,6 +1,7 @@
 // The liquid that a climb holds up, which a pool at its foot has to have in reserve.
 
 import ./layout { Layout }
+import ./pools { Pool }
 import ./slug { film_ml }
 import ./terrain { segment_at }
 import ./units { Elevation, GasVelocity, Holdup, Inclination }
@@ -25,6 +26,21 @@ internal fn survey(
   }
 
   climbs
+}
+
+// Returns whether the pool holds at least its reserve plus the plug.
+internal fn is_full(
+  pool: Pool,
+  plug_ml: Int,
+  layout: Layout,
+  gas: GasVelocity,
+  elevation: readonly fn(Int) -> Elevation,
+  holdup: readonly fn(Int, GasVelocity, Inclination) -> Holdup,
+) -> Bool {
+  // The first test saves walking the climb. The second subtracts, as a plug has no upper limit.
+  pool.volume_ml >= plug_ml
+    and pool.volume_ml - plug_ml
+      >= climb_from(layout, pool.at_mm, gas, elevation, holdup).reserve_ml
 }
 
 // Follows the pipe for as long as it climbs. If it doesn't climb here, the top is at the foot.

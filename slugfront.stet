@@ -22,6 +22,7 @@ pub type Slug = slugs.Slug
 pub type SlugId = events.SlugId
 pub type Pool = pooled.Pool
 pub type Fate = events.Fate
+pub type Start = events.Start
 pub type Merge = events.Merge
 pub type Arrival = events.Arrival
 pub type Report = events.Report
@@ -85,8 +86,9 @@ pub fn Pipe.held_ml(self) -> Int {
   @line.held_ml()
 }
 
-// Lets in the flow's liquid, moves the slugs for its duration, and reports what happened to them.
-// A step that's refused changes nothing.
+// Lets in the flow's liquid, starts a slug from each full pool if the flow has a plug and gas,
+// moves the slugs for its duration, and reports what happened to them. A step that's refused
+// changes nothing.
 //
 // The lookups are only asked about positions from 0 to the pipe's length.
 pub fn Pipe.step(
@@ -170,6 +172,15 @@ pub fn Pipe.step(
   var report = Report { entered: @fates.new_ids(flow.new_slugs.size) }
   @line.add_slugs(flow.new_slugs, report.entered)
   @line.pour(flow.loose_liquid, elevation)
+  @line.open_ledger()
+  if flow.plug_ml is some(plug_ml) and flow.gas_mm_per_s > 0 {
+    // A pool that a slug covers is scooped, however full it is. No slug is delivered yet, since one
+    // that starts may still merge with it.
+    @line.merge_and_scoop(edit report)
+    full = @line.take_full_pools(plug_ml, flow.gas_mm_per_s, elevation, holdup)
+    @line.start_slugs(full, @fates.new_ids(full.size), edit report)
+  }
+
   end_ms = @line.time_ms + flow.duration_ms
   @line.run_until(end_ms, flow.gas_mm_per_s, elevation, holdup, edit report)
   @fates.record(report)

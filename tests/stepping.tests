@@ -94,4 +94,5 @@ test "a refusal says what was wrong" {
   expect "{Refusal.overfull}" == "the pipe has no room for the liquid that enters"
   expect "{Refusal.clock_overflow}"
     == "the step would run the pipe's clock past its last millisecond"
+  expect "{Refusal.bad_plug(0)}" == "a plug has to be at least 1 ml, and not 0 ml"
 }

@@ -63,7 +63,8 @@ test "fates and survivors are what the reports said, until their liquid has gone
       continue
     }
 
-    slugs.extend(report.entered.map(id => Known { id, fate: :in_pipe, survivor: id }))
+    new_ids = report.entered + report.starts.map(start => start.id)
+    slugs.extend(new_ids.map(id => Known { id, fate: :in_pipe, survivor: id }))
     for edit slug in slugs {
       for merge in report.merges {
         if slug.id == merge.behind { slug.fate = :merged(merge) }

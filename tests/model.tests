@@ -2,10 +2,11 @@
 // millisecond at a time, and shares no code with the package.
 
 import math { pi }
-import slugfront { Flow, GasVelocity, Merge, Pipe, SlugId }
+import slugfront { Flow, GasVelocity, Merge, Pipe, SlugId, Start }
 import ./worlds { Step, World }
 
-// Slugs are numbered in the order that they enter. The tail is in billionths of a millimetre.
+// Slugs are numbered in the order that they enter or start. The tail is in billionths of a
+// millimetre.
 data Plug { number: Int, fine_tail: Int, volume_ml: Int }
 
 fn Plug.tail_mm(self) -> Int { @fine_tail / 1_000_000_000 }
@@ -14,6 +15,7 @@ fn Plug.tail_mm(self) -> Int { @fine_tail / 1_000_000_000 }
 data Seen {
   slugs: List<(Int, Int, Int, Int)> = [],
   pools: List<(Int, Int)> = [],
+  starts: List<(Int, Int, Int, Int)> = [],
   merges: List<(Int, Int, Int, Int, Int)> = [],
   arrivals: List<(Int, Int, Int)> = [],
   drained: List<Int> = [],
@@ -168,16 +170,19 @@ fn Model.merge(edit self) {
   }
 }
 
-fn Model.settle(edit self) {
-  @seen.drained.extend(@plugs.filter(plug => plug.volume_ml == 0).map(plug => plug.number))
-  @plugs.retain(plug => plug.volume_ml > 0)
-
+fn Model.merge_and_scoop(edit self) {
   loop {
     @merge()
     pool_count = @pools.size
     for at in reverse 0..@plugs.size { @scoop(at, @plugs[at].tail_mm()) }
     if @pools.size == pool_count { break }
   }
+}
+
+fn Model.settle(edit self) {
+  @seen.drained.extend(@plugs.filter(plug => plug.volume_ml == 0).map(plug => plug.number))
+  @plugs.retain(plug => plug.volume_ml > 0)
+  @merge_and_scoop()
 
   for _, plug in reverse copy @plugs {
     if @is_out(plug) {
@@ -187,20 +192,31 @@ fn Model.settle(edit self) {
   }
 }
 
+fn Model.add_slug(edit self, at_mm: Int, volume_ml: Int) {
+  plug = Plug { number: @entered, fine_tail: at_mm * 1_000_000_000, volume_ml }
+  @plugs.insert(@plugs.count(other => other.tail_mm() < at_mm), plug)
+  @entered += 1
+}
+
+fn Model.start_slugs(edit self, plug_ml: Int, gas: Int) {
+  for (at_mm, volume_ml) in @pools.map((place, held_ml) => (place, held_ml)).sorted() {
+    if volume_ml >= @reserve_ml(at_mm, gas) + plug_ml {
+      @seen.starts.push((@entered, at_mm, volume_ml, @time_ms))
+      @add_slug(at_mm, volume_ml)
+      _ = @pools.swap_remove(at_mm)
+    }
+  }
+}
+
 // The slugs are compared with each other after each round of `round_ms`.
 fn Model.step(edit self, flow: Flow, round_ms: Int = 1) {
-  for inflow in flow.new_slugs {
-    plug = Plug {
-      number: @entered,
-      fine_tail: inflow.at_mm * 1_000_000_000,
-      volume_ml: inflow.volume_ml,
-    }
-
-    @plugs.insert(@plugs.count(other => other.tail_mm() < inflow.at_mm), plug)
-    @entered += 1
+  for inflow in flow.new_slugs { @add_slug(inflow.at_mm, inflow.volume_ml) }
+  for inflow in flow.loose_liquid { @pour(inflow.at_mm, inflow.volume_ml) }
+  @merge_and_scoop()
+  if flow.gas_mm_per_s > 0 and flow.plug_ml is some(plug_ml) {
+    @start_slugs(plug_ml, flow.gas_mm_per_s)
   }
 
-  for inflow in flow.loose_liquid { @pour(inflow.at_mm, inflow.volume_ml) }
   @settle()
 
   end_ms = @time_ms + flow.duration_ms
@@ -225,6 +241,11 @@ fn Watched.step(edit self, flow: Flow) {
   )
 
   for id in report.entered { @numbers.put(id, @numbers.size) }
+  for Start { id, at_mm, volume_ml, time_ms } in report.starts {
+    @numbers.put(id, @numbers.size)
+    @seen.starts.push((@number(id), at_mm, volume_ml, time_ms))
+  }
+
   for Merge { behind, ahead, behind_ml, ahead_ml, merged_ml } in report.merges {
     @seen.merges.push((@number(behind), @number(ahead), behind_ml, ahead_ml, merged_ml))
   }
@@ -240,7 +261,7 @@ fn Watched.step(edit self, flow: Flow) {
 }
 
 fn Watched.number(self, id: SlugId) -> Int {
-  @numbers.get(id) else panic("every slug is reported as it enters")
+  @numbers.get(id) else panic("every slug is reported as it enters or starts")
 }
 
 test "in steps of a millisecond, any slugs do what the model's do" (
@@ -268,6 +289,12 @@ test "in steps of any length, one slug at a time does what the model's does" (
   for step in steps {
     var flow = world.flow(step)
     flow.new_slugs.truncate(1 - model.plugs.size)
+
+    // With a plug, each pool could start a slug.
+    if model.plugs.size + flow.new_slugs.size + model.pools.size + flow.loose_liquid.size > 1 {
+      flow.plug_ml = none
+    }
+
     real.step(flow) catch :overfull { continue }
     model.step(flow)
     expect real.seen == model.seen

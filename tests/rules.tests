@@ -1,7 +1,8 @@
 // Checks the rules in NOTES.md after every step of generated runs.
 
 import slugfront { Flow, Inflow, Layout, Pipe, Report, SlugId }
-import ./worlds { Step, World }
+import ./helpers { pouring }
+import ./worlds { Percent, Step, World }
 
 fn entering_ml(flow: Flow) -> Int {
   (flow.new_slugs + flow.loose_liquid).sum(inflow => inflow.volume_ml)
@@ -27,37 +28,71 @@ fn expect_rules(before: Pipe, flow: Flow, report: Report, after: Pipe) {
   expect ([before.time_ms()] + times + [after.time_ms()]).is_sorted()
   expect after.pools().all(pool => 0 <= pool.at_mm < after.layout().length_mm)
 
+  expect report.entered.size == flow.new_slugs.size
   expect_every_slug_accounted_for(before, report, after)
+  if flow.duration_ms == 0 { expect_no_slug_thinned(before, flow, report, after) }
+}
+
+// Follows each slug's liquid through the merges, and expects to find at least as much each time.
+fn expect_no_slug_thinned(before: Pipe, flow: Flow, report: Report, after: Pipe) {
+  var least_ml = Map.of(before.slugs(), slug => (slug.id, slug.volume_ml))
+  for at, id in report.entered { least_ml[id] = flow.new_slugs[at].volume_ml }
+  for start in report.starts { least_ml[start.id] = start.volume_ml }
+  for merge in report.merges {
+    expect least_ml.get(merge.behind) is some(behind_ml) and merge.behind_ml >= behind_ml
+    expect least_ml.get(merge.ahead) is some(ahead_ml) and merge.ahead_ml >= ahead_ml
+    least_ml[merge.ahead] = merge.merged_ml
+  }
+
+  expect report.drained.is_empty()
+  expect report.arrivals.all(
+    arrival => least_ml.get(arrival.id) is some(ml) and arrival.volume_ml >= ml
+  )
+  expect after.slugs().all(slug => least_ml.get(slug.id) is some(ml) and slug.volume_ml >= ml)
 }
 
 fn expect_every_slug_accounted_for(before: Pipe, report: Report, after: Pipe) {
-  started = before.slugs().map(slug => slug.id) + report.entered
+  started = report.starts.map(start => start.id)
+  expect (report.entered + started).all(id => before.fate(id) is none)
+
+  seen = before.slugs().map(slug => slug.id) + report.entered + started
   remaining = after.slugs().map(slug => slug.id)
   absorbed = report.merges.map(merge => merge.behind)
   finished = report.arrivals.map(arrival => arrival.id) + report.drained
-  expect numbers(started) == numbers(remaining + absorbed + finished)
+  expect numbers(seen) == numbers(remaining + absorbed + finished)
 
   expect remaining.all(id => after.fate(id) == :in_pipe)
   expect report.merges.all(merge => after.fate(merge.behind) == :merged(merge))
   expect report.arrivals.all(arrival => after.fate(arrival.id) == :arrived(arrival))
   expect report.drained.all(id => after.fate(id) == :drained)
-  expect started.all(id => after.survivor_of(id) is some(last) and (remaining + finished).has(last))
+  expect seen.all(id => after.survivor_of(id) is some(last) and (remaining + finished).has(last))
 }
 
 fn numbers(ids: [SlugId]) -> List<u64> { ids.map(id => id.number()).sorted() }
 
-test "the rules hold after every step" (world: World, steps: List<(Step, Bool)>) {
+fn run(edit pipe: Pipe, flow: Flow, world: World) -> Report {
+  pipe.step(
+    flow,
+    at_mm => world.elevation(at_mm),
+    (at_mm, gas, inclination) => { world.holdup(at_mm, gas, inclination) },
+  )
+}
+
+test "the rules hold after every step" (world: World, steps: List<(Step, Bool)>, filled: Percent?) {
   var pipe = Pipe.new(world.layout())
+
+  // Plugs keep emptying the pipe, so one that began dry would seldom refuse a step.
+  if filled is some(share) {
+    liquid = Inflow { volume_ml: world.layout().capacity_ml() * share / 100 }
+    _ = run(edit pipe, pouring([liquid]), world)
+  }
+
   for (step, should_forget) in steps {
     if should_forget { pipe.forget_finished() }
     before = copy pipe
     flow = world.flow(step)
     fits = pipe.held_ml() + entering_ml(flow) <= world.layout().capacity_ml()
-    report = pipe.step(
-      flow,
-      at_mm => world.elevation(at_mm),
-      (at_mm, gas, inclination) => { world.holdup(at_mm, gas, inclination) },
-    ) catch refusal {
+    report = run(edit pipe, flow, world) catch refusal {
       expect refusal == :overfull and not fits
       expect pipe.slugs() == before.slugs() and pipe.pools() == before.pools()
       expect pipe.time_ms() == before.time_ms()
@@ -66,6 +101,37 @@ test "the rules hold after every step" (world: World, steps: List<(Step, Bool)>)
 
     expect fits
     expect_rules(before, flow, report, pipe)
+  }
+}
+
+test "the rules hold in steps of 0 ms on a line that's been running" (
+  world: World,
+  steps: List<Step>,
+) {
+  var pipe = Pipe.new(world.layout())
+  for step in steps {
+    before = copy pipe
+    flow = Flow { ..world.flow(step), duration_ms: 0 }
+    report = run(edit pipe, flow, world) catch :overfull { continue }
+    expect_rules(before, flow, report, pipe)
+    _ = run(
+      edit pipe,
+      Flow { duration_ms: step.duration_ms, gas_mm_per_s: step.gas_mm_per_s },
+      world,
+    )
+  }
+}
+
+test "a plug changes nothing in a step that starts no slug" (world: World, steps: List<Step>) {
+  var pipe = Pipe.new(world.layout())
+  for step in steps {
+    var unplugged = copy pipe
+    flow = world.flow(step)
+    report = run(edit pipe, flow, world) catch :overfull { continue }
+    if report.starts.is_empty() {
+      expect run(edit unplugged, Flow { ..flow, plug_ml: none }, world) == report
+      expect unplugged.slugs() == pipe.slugs() and unplugged.pools() == pipe.pools()
+    }
   }
 }
 
@@ -102,6 +168,7 @@ test "the largest pipe, the steepest terrain and the fastest gas don't overflow"
       Inflow { volume_ml: third_ml, at_mm: 4_000_000_000 },
     ],
     loose_liquid: [Inflow { volume_ml: third_ml, at_mm: 9_999_999_999 }],
+    plug_ml: each(none, 1, Int.max_value()),
   }
 
   held_up = each(0, 900_000)

@@ -1,7 +1,9 @@
 // How much work a step does, measured by how often it calls its lookups.
 
 import slugfront { Elevation, Flow, GasVelocity, Holdup, Inclination, Inflow, Layout, Pipe, Pool }
-import ./helpers { kilometre, level, metres, no_holdup, pouring, seconds }
+import ./helpers {
+  kilometre, level, metre_ml, metres, no_holdup, one_hill, pouring, seconds, tenth_holdup,
+}
 import ./worlds { Percent, Step, World }
 
 // A lookup can't keep a count of its own, but a test can count the calls of a port.
@@ -101,4 +103,17 @@ test "a slug takes one walk along the terrain, and a look or two for each millis
 test "a survey takes one walk along the terrain" (world: World) {
   _ = Pipe.new(world.layout()).survey(1000, at_mm => counted(world.elevation(at_mm)), no_holdup)
   expect Tally.mark.calls.size == 2 * segment_count(world)
+}
+
+test "a step only walks a climb if it has a plug and gas, and the pool there holds the plug" {
+  var pipe = Pipe.new(kilometre)
+  _ = pipe.step(pouring([metres(1)]), one_hill, no_holdup)
+  (plug_ml, gas_mm_per_s) = each((none, 1000), (1, 0), (metre_ml + 1, 1000))
+  flow = Flow { duration_ms: 1000, gas_mm_per_s, plug_ml }
+  _ = pipe.step(flow, at_mm => counted(one_hill(at_mm)), tenth_holdup)
+  expect Tally.mark.calls.is_empty()
+
+  // Both ends of each of the climb's 20 segments, and of the one after it.
+  _ = pipe.step(Flow { ..seconds(1), plug_ml: 1 }, at_mm => counted(one_hill(at_mm)), tenth_holdup)
+  expect Tally.mark.calls.size == 2 * 21
 }

@@ -39,11 +39,16 @@ pub data Step {
   duration_ms: Int where 0 <= it <= 200,
   gas_mm_per_s: Int where 0 <= it <= 12_000,
   doses: List<Dose> where it.size <= 4,
+  plug: PlugShare? = none,
 }
+
+// A plug is a share of the pipe too. With a share of 0 it's the least that's allowed.
+pub type PlugShare = Int where 0 <= it <= 15
 
 // Returns the step's flow, which may have more liquid than the pipe has room for.
 pub fn World.flow(self, step: Step) -> Flow {
   var flow = Flow { duration_ms: step.duration_ms, gas_mm_per_s: step.gas_mm_per_s }
+  flow.plug_ml = step.plug.map(share => max(1, (@layout().capacity_ml() * share).ceil_div(100)))
   for dose in step.doses {
     inflow = Inflow {
       volume_ml: (@layout().capacity_ml() * dose.size).ceil_div(100),

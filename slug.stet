@@ -1,4 +1,4 @@
-// One slug: a plug of liquid that fills the bore from its tail to its front.
+// One slug: a body of liquid that fills the bore from its tail to its front.
 
 import ./events { SlugId }
 import ./layout { Layout }
@@ -188,7 +188,7 @@ fn Slug.run_leg(
   leg_ms
 }
 
-// The gas only flows in the part of the bore that liquid leaves free, and then has to push a plug
+// The gas only flows in the part of the bore that liquid leaves free, and then has to push a slug
 // that fills all of it. The result is in billionths of a millimetre per millisecond.
 fn speed_of(gas: GasVelocity, held_up: Holdup) -> Int { gas * (million - held_up) }
 

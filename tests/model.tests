@@ -7,9 +7,9 @@ import ./worlds { Step, World }
 
 // Slugs are numbered in the order that they enter or start. The tail is in billionths of a
 // millimetre.
-data Plug { number: Int, fine_tail: Int, volume_ml: Int }
+data ModelSlug { number: Int, fine_tail: Int, volume_ml: Int }
 
-fn Plug.tail_mm(self) -> Int { @fine_tail / 1_000_000_000 }
+fn ModelSlug.tail_mm(self) -> Int { @fine_tail / 1_000_000_000 }
 
 // What a caller can see, with slugs' numbers in place of their ids.
 data Seen {
@@ -25,7 +25,7 @@ type Model {
   world: World,
   time_ms: Int = 0,
   entered: Int = 0,
-  plugs: List<Plug> = [],
+  slugs: List<ModelSlug> = [],
   pools: Map<Int, Int> = Map(),
   seen: Seen = Seen {},
 }
@@ -34,11 +34,11 @@ fn Model.area_mm2(self) -> Int {
   (pi * F64(@world.diameter_mm).powi(2) / 4.0).round().to_int() else panic("the bore is small")
 }
 
-fn Model.front_mm(self, plug: Plug) -> Int {
-  plug.tail_mm() + (plug.volume_ml * 1000 + @area_mm2() - 1) / @area_mm2()
+fn Model.front_mm(self, slug: ModelSlug) -> Int {
+  slug.tail_mm() + (slug.volume_ml * 1000 + @area_mm2() - 1) / @area_mm2()
 }
 
-fn Model.is_out(self, plug: Plug) -> Bool { @front_mm(plug) >= @world.length_mm }
+fn Model.is_out(self, slug: ModelSlug) -> Bool { @front_mm(slug) >= @world.length_mm }
 
 fn Model.segment_start(self, at_mm: Int) -> Int { at_mm / @world.segment_mm * @world.segment_mm }
 
@@ -97,36 +97,36 @@ fn Model.pour(edit self, at_mm: Int, volume_ml: Int) {
 
 fn Model.scoop(edit self, at: Int, from_mm: Int) {
   for place in @pools.keys().sorted() {
-    if from_mm <= place <= @front_mm(@plugs[at]) {
-      @plugs[at].volume_ml += @pools.swap_remove(place) else panic("it was just listed")
+    if from_mm <= place <= @front_mm(@slugs[at]) {
+      @slugs[at].volume_ml += @pools.swap_remove(place) else panic("it was just listed")
     }
   }
 }
 
 fn Model.move_for_a_millisecond(edit self, at: Int, gas: Int) {
-  from_mm = @plugs[at].tail_mm()
+  from_mm = @slugs[at].tail_mm()
   start = @segment_start(from_mm)
   holdup = @holdup(start, gas)
-  @plugs[at].fine_tail += gas * (1_000_000 - holdup)
+  @slugs[at].fine_tail += gas * (1_000_000 - holdup)
 
   if @rise(start) > 0 {
-    [before, after] = [from_mm, @plugs[at].tail_mm()].map(tail_mm => {
+    [before, after] = [from_mm, @slugs[at].tail_mm()].map(tail_mm => {
       (tail_mm - start) * @area_mm2() / 1000 * holdup / 1_000_000
     }) else panic("two places were mapped")
 
-    lost_ml = min(after - before, @plugs[at].volume_ml)
-    @plugs[at].volume_ml -= lost_ml
+    lost_ml = min(after - before, @slugs[at].volume_ml)
+    @slugs[at].volume_ml -= lost_ml
     @pour(start, lost_ml)
   }
 
-  if @plugs[at].volume_ml > 0 { @scoop(at, from_mm + 1) }
+  if @slugs[at].volume_ml > 0 { @scoop(at, from_mm + 1) }
 }
 
 // Moves one slug for `most_ms`, or until it's out or has drained, and returns how long that took.
 fn Model.move(edit self, at: Int, gas: Int, most_ms: Int) -> Int {
-  @scoop(at, @plugs[at].tail_mm())
+  @scoop(at, @slugs[at].tail_mm())
   for taken_ms in 0..most_ms {
-    if @is_out(@plugs[at]) or @plugs[at].volume_ml == 0 { return taken_ms }
+    if @is_out(@slugs[at]) or @slugs[at].volume_ml == 0 { return taken_ms }
     @move_for_a_millisecond(at, gas)
   }
 
@@ -135,7 +135,7 @@ fn Model.move(edit self, at: Int, gas: Int, most_ms: Int) -> Int {
 
 // The leader goes first, and each slug behind it then goes for as long as it did.
 fn Model.take_turns(edit self, gas: Int, most_ms: Int) {
-  leader = @plugs.size - 1
+  leader = @slugs.size - 1
   taken_ms = @move(leader, gas, most_ms)
   for at in reverse 0..leader { _ = @move(at, gas, taken_ms) }
   @time_ms += taken_ms
@@ -153,8 +153,8 @@ fn Model.longest_round_ms(self, flow: Flow) -> Int {
 }
 
 fn Model.first_contact(self) -> Int? {
-  for at in 1..@plugs.size {
-    if @front_mm(@plugs[at - 1]) >= @plugs[at].tail_mm() { return at - 1 }
+  for at in 1..@slugs.size {
+    if @front_mm(@slugs[at - 1]) >= @slugs[at].tail_mm() { return at - 1 }
   }
 
   none
@@ -162,11 +162,11 @@ fn Model.first_contact(self) -> Int? {
 
 fn Model.merge(edit self) {
   while @first_contact() is some(at) {
-    ahead = @plugs.remove(at + 1)
-    behind = @plugs[at]
+    ahead = @slugs.remove(at + 1)
+    behind = @slugs[at]
     merged_ml = behind.volume_ml + ahead.volume_ml
     @seen.merges.push((behind.number, ahead.number, behind.volume_ml, ahead.volume_ml, merged_ml))
-    @plugs[at] = Plug { ..behind, number: ahead.number, volume_ml: merged_ml }
+    @slugs[at] = ModelSlug { ..behind, number: ahead.number, volume_ml: merged_ml }
   }
 }
 
@@ -174,27 +174,27 @@ fn Model.merge_and_scoop(edit self) {
   loop {
     @merge()
     pool_count = @pools.size
-    for at in reverse 0..@plugs.size { @scoop(at, @plugs[at].tail_mm()) }
+    for at in reverse 0..@slugs.size { @scoop(at, @slugs[at].tail_mm()) }
     if @pools.size == pool_count { break }
   }
 }
 
 fn Model.settle(edit self) {
-  @seen.drained.extend(@plugs.filter(plug => plug.volume_ml == 0).map(plug => plug.number))
-  @plugs.retain(plug => plug.volume_ml > 0)
+  @seen.drained.extend(@slugs.filter(slug => slug.volume_ml == 0).map(slug => slug.number))
+  @slugs.retain(slug => slug.volume_ml > 0)
   @merge_and_scoop()
 
-  for _, plug in reverse copy @plugs {
-    if @is_out(plug) {
-      @seen.arrivals.push((plug.number, plug.volume_ml, @time_ms))
-      @plugs.retain(other => other.number != plug.number)
+  for _, slug in reverse copy @slugs {
+    if @is_out(slug) {
+      @seen.arrivals.push((slug.number, slug.volume_ml, @time_ms))
+      @slugs.retain(other => other.number != slug.number)
     }
   }
 }
 
 fn Model.add_slug(edit self, at_mm: Int, volume_ml: Int) {
-  plug = Plug { number: @entered, fine_tail: at_mm * 1_000_000_000, volume_ml }
-  @plugs.insert(@plugs.count(other => other.tail_mm() < at_mm), plug)
+  slug = ModelSlug { number: @entered, fine_tail: at_mm * 1_000_000_000, volume_ml }
+  @slugs.insert(@slugs.count(other => other.tail_mm() < at_mm), slug)
   @entered += 1
 }
 
@@ -220,13 +220,13 @@ fn Model.step(edit self, flow: Flow, round_ms: Int = 1) {
   @settle()
 
   end_ms = @time_ms + flow.duration_ms
-  while @time_ms < end_ms and not @plugs.is_empty() {
+  while @time_ms < end_ms and not @slugs.is_empty() {
     @take_turns(flow.gas_mm_per_s, min(round_ms, end_ms - @time_ms))
     @settle()
   }
 
   @time_ms = end_ms
-  @seen.slugs = @plugs.map(plug => (plug.number, plug.tail_mm(), @front_mm(plug), plug.volume_ml))
+  @seen.slugs = @slugs.map(slug => (slug.number, slug.tail_mm(), @front_mm(slug), slug.volume_ml))
   @seen.pools = @pools.map((at_mm, volume_ml) => (at_mm, volume_ml)).sorted()
 }
 
@@ -288,10 +288,10 @@ test "in steps of any length, one slug at a time does what the model's does" (
   var model = Model { world }, real = Watched { world, pipe: Pipe.new(world.layout()) }
   for step in steps {
     var flow = world.flow(step)
-    flow.new_slugs.truncate(1 - model.plugs.size)
+    flow.new_slugs.truncate(1 - model.slugs.size)
 
     // With a plug, each pool could start a slug.
-    if model.plugs.size + flow.new_slugs.size + model.pools.size + flow.loose_liquid.size > 1 {
+    if model.slugs.size + flow.new_slugs.size + model.pools.size + flow.loose_liquid.size > 1 {
       flow.plug_ml = none
     }
 

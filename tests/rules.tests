@@ -78,12 +78,12 @@ fn run(edit pipe: Pipe, flow: Flow, world: World) -> Report {
   )
 }
 
-test "the rules hold after every step" (world: World, steps: List<(Step, Bool)>, filled: Percent?) {
+test "the rules hold after every step" (world: World, steps: List<(Step, Bool)>, room: Percent?) {
   var pipe = Pipe.new(world.layout())
 
-  // Plugs keep emptying the pipe, so one that began dry would seldom refuse a step.
-  if filled is some(share) {
-    liquid = Inflow { volume_ml: world.layout().capacity_ml() * share / 100 }
+  // A pipe that began dry would seldom fill up and refuse a step.
+  if room is some(share) {
+    liquid = Inflow { volume_ml: world.layout().capacity_ml() * (100 - share) / 100 }
     _ = run(edit pipe, pouring([liquid]), world)
   }
 

@@ -3,7 +3,9 @@
 // A function that takes lookups is proved for those that it's given. The ones here ask a port, of
 // whose answers nothing is known, so the proofs cover whatever a caller's lookups may answer.
 
-import ./slugfront { Elevation, Flow, GasVelocity, Holdup, Inclination, Layout, Pipe, Report }
+import ./slugfront {
+  Elevation, Flow, GasVelocity, Holdup, Inclination, Layout, Pipe, Report, SurveyedClimb,
+}
 
 pub port AnyTables {
   elevation(at_mm: Int) readonly -> Elevation
@@ -37,6 +39,13 @@ pub fn step_with_any_lookups(edit pipe: Pipe, flow: Flow) -> Report {
   pipe.step(flow, AnyTables.elevation, AnyTables.holdup)
 }
 
+pub fn survey_with_any_lookups(pipe: Pipe, gas: GasVelocity) -> List<SurveyedClimb> {
+  claim terminates
+  claim never panics
+
+  pipe.survey(gas, AnyTables.elevation, AnyTables.holdup)
+}
+
 // Tables that always give the same answer to the same question. The claims about hills ask the
 // lookups themselves, so they're proved for these.
 pub port SteadyTables {
@@ -46,6 +55,10 @@ pub port SteadyTables {
 
 pub fn step_with_steady_lookups(edit pipe: Pipe, flow: Flow) -> Report {
   pipe.step(flow, SteadyTables.elevation, SteadyTables.holdup)
+}
+
+pub fn survey_with_steady_lookups(pipe: Pipe, gas: GasVelocity) -> List<SurveyedClimb> {
+  pipe.survey(gas, SteadyTables.elevation, SteadyTables.holdup)
 }
 
 pub fn start_with_steady_lookups(layout: Layout) -> Pipe {

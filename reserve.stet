@@ -3,8 +3,8 @@
 import ./layout { Layout }
 import ./pools { Pool }
 import ./slug { film_ml }
-import ./terrain { segment_at }
-import ./units { Elevation, GasVelocity, Holdup, Inclination }
+import ./terrain { holdup_at, rise_at, segment_at }
+import ./units { Elevation, GasVelocity, Holdup, Inclination, million }
 
 // An unbroken run of climbing segments, and the reserve of a pool at its foot.
 pub data SurveyedClimb { foot_mm: Int, top_mm: Int, reserve_ml: Int }
@@ -16,8 +16,20 @@ internal fn survey(
   elevation: readonly fn(Int) -> Elevation,
   holdup: readonly fn(Int, GasVelocity, Inclination) -> Holdup,
 ) -> List<SurveyedClimb> {
+  claim are_in_order(result, layout)
+  claim every climb in result { climb.is_true(layout, gas, elevation, holdup) }
+  claim miss_nothing(result, layout.length_mm, layout, elevation)
+
   var climbs = List<SurveyedClimb>(), at_mm = 0
   while at_mm < layout.length_mm {
+    decreases layout.length_mm - at_mm
+    invariant 0 <= at_mm <= layout.length_mm + layout.segment_mm
+    invariant at_mm >= layout.length_mm or at_mm % layout.segment_mm == 0
+    invariant are_in_order(climbs, layout) and climbs.all(climb => climb.top_mm < at_mm)
+    invariant rise_at(layout, at_mm - 1, elevation) <= 0
+    invariant every climb in climbs { climb.is_true(layout, gas, elevation, holdup) }
+    invariant miss_nothing(climbs, at_mm, layout, elevation)
+
     climb = climb_from(layout, at_mm, gas, elevation, holdup)
     if climb.top_mm > at_mm { climbs.push(climb) }
 
@@ -37,13 +49,20 @@ internal fn is_full(
   elevation: readonly fn(Int) -> Elevation,
   holdup: readonly fn(Int, GasVelocity, Inclination) -> Holdup,
 ) -> Bool {
-  // The first test saves walking the climb. The second subtracts, as a plug has no upper limit.
-  pool.volume_ml >= plug_ml
-    and pool.volume_ml - plug_ml
-      >= climb_from(layout, pool.at_mm, gas, elevation, holdup).reserve_ml
+  proved require 0 <= pool.at_mm < layout.length_mm and plug_ml >= 1
+  claim result
+    == (pool.volume_ml >= reserve_at(layout, pool.at_mm, gas, elevation, holdup) + plug_ml)
+
+  // This saves walking the climb.
+  if pool.volume_ml < plug_ml { return false }
+
+  // A plug has no upper limit, so adding it to the reserve could overflow.
+  start_mm = pool.at_mm - pool.at_mm % layout.segment_mm
+  pool.volume_ml - plug_ml >= climb_from(layout, start_mm, gas, elevation, holdup).reserve_ml
 }
 
-// Follows the pipe for as long as it climbs. If it doesn't climb here, the top is at the foot.
+// Follows the pipe from the start of a segment, for as long as it climbs. If that segment doesn't
+// climb, the top is at the foot.
 fn climb_from(
   layout: Layout,
   foot_mm: Int,
@@ -51,15 +70,157 @@ fn climb_from(
   elevation: readonly fn(Int) -> Elevation,
   holdup: readonly fn(Int, GasVelocity, Inclination) -> Holdup,
 ) -> SurveyedClimb {
-  var top_mm = foot_mm, reserve_ml = 0
-  while top_mm < layout.length_mm {
-    segment = segment_at(layout, top_mm, elevation)
-    if not segment.is_climb() { break }
+  require 0 <= foot_mm < layout.length_mm and foot_mm % layout.segment_mm == 0
+  claim result.foot_mm == foot_mm <= result.top_mm <= layout.length_mm
+  claim result.reserve_ml == reserve_at(layout, foot_mm, gas, elevation, holdup)
+  claim every at_mm in foot_mm..result.top_mm { rise_at(layout, at_mm, elevation) > 0 }
+  claim rise_at(layout, result.top_mm, elevation) <= 0
+  claim result.top_mm == layout.length_mm or result.top_mm % layout.segment_mm == 0
 
-    held_up = segment.ask_holdup(gas, layout, holdup)
-    reserve_ml += film_ml(segment.end_mm - segment.start_mm, held_up, layout)
-    top_mm = segment.end_mm
+  var reserve_ml = 0
+  spec first = foot_mm / layout.segment_mm
+  spec var next = first
+  for start_mm in foot_mm..layout.length_mm by layout.segment_mm {
+    invariant 0 <= reserve_ml <= 78_540 * start_mm
+    invariant first <= next and start_mm == next * layout.segment_mm
+    invariant all_climb(layout, first, next, elevation)
+    invariant reserve_ml == range_list(first, next)
+      .sum(number => share_ml(layout, first, number, gas, elevation, holdup))
+    invariant every passed_mm in foot_mm..start_mm { rise_at(layout, passed_mm, elevation) > 0 }
+
+    held_ml = held_up_ml(layout, start_mm, gas, elevation, holdup) else {
+      prove every number in next..segment_count(layout) {
+        share_ml(layout, first, number, gas, elevation, holdup) == 0
+      }
+
+      prove next <= segment_count(layout)
+      prove range_list(next, segment_count(layout))
+          .sum(number => share_ml(layout, first, number, gas, elevation, holdup))
+        == 0
+      prove range_list(first, segment_count(layout))
+          .sum(number => share_ml(layout, first, number, gas, elevation, holdup))
+        == reserve_ml
+      return SurveyedClimb { foot_mm, top_mm: start_mm, reserve_ml }
+    }
+
+    prove all_climb(layout, first, next + 1, elevation)
+    prove share_ml(layout, first, next, gas, elevation, holdup) == held_ml
+    reserve_ml += held_ml
+    spec next += 1
+    prove reserve_ml == range_list(first, next)
+      .sum(number => share_ml(layout, first, number, gas, elevation, holdup))
+    prove start_mm + layout.segment_mm < layout.length_mm or next == segment_count(layout)
   }
 
-  SurveyedClimb { foot_mm, top_mm, reserve_ml }
+  prove next == segment_count(layout)
+  SurveyedClimb { foot_mm, top_mm: layout.length_mm, reserve_ml }
+}
+
+// Returns the liquid that the segment which starts here holds up, or none if it doesn't climb.
+fn held_up_ml(
+  layout: Layout,
+  start_mm: Int,
+  gas: GasVelocity,
+  elevation: readonly fn(Int) -> Elevation,
+  holdup: readonly fn(Int, GasVelocity, Inclination) -> Holdup,
+) -> Int? {
+  require 0 <= start_mm < layout.length_mm
+  claim if result is some(held_ml) { 0 <= held_ml <= 78_540 * layout.segment_mm }
+  claim (result is none) == (rise_at(layout, start_mm, elevation) <= 0)
+  claim if result is some(held_ml) and start_mm % layout.segment_mm == 0 {
+    held_ml == exact_held_ml(layout, start_mm, gas, elevation, holdup)
+      and every at_mm in start_mm..min(start_mm + layout.segment_mm, layout.length_mm) {
+        rise_at(layout, at_mm, elevation) > 0
+      }
+  }
+
+  segment = segment_at(layout, start_mm, elevation)
+  if not segment.is_climb() { return none }
+  film_ml(segment.end_mm - segment.start_mm, segment.ask_holdup(gas, layout, holdup), layout)
+}
+
+// The reserve of a pool at this position. Segments are numbered from 0 at the inlet.
+internal spec fn reserve_at(
+  layout: Layout,
+  at_mm: Int,
+  gas: GasVelocity,
+  elevation: readonly fn(Int) -> Elevation,
+  holdup: readonly fn(Int, GasVelocity, Inclination) -> Holdup,
+) -> Int {
+  claim result >= 0
+
+  first = at_mm / layout.segment_mm
+  range_list(first, segment_count(layout))
+    .sum(number => share_ml(layout, first, number, gas, elevation, holdup))
+}
+
+// What a segment adds to the reserve of a pool that lies in segment `first`.
+spec fn share_ml(
+  layout: Layout,
+  first: Int,
+  number: Int,
+  gas: GasVelocity,
+  elevation: readonly fn(Int) -> Elevation,
+  holdup: readonly fn(Int, GasVelocity, Inclination) -> Holdup,
+) -> Int {
+  if not all_climb(layout, first, number + 1, elevation) { return 0 }
+  exact_held_ml(layout, number * layout.segment_mm, gas, elevation, holdup)
+}
+
+spec fn exact_held_ml(
+  layout: Layout,
+  start_mm: Int,
+  gas: GasVelocity,
+  elevation: readonly fn(Int) -> Elevation,
+  holdup: readonly fn(Int, GasVelocity, Inclination) -> Holdup,
+) -> Int {
+  end_mm = min(start_mm + layout.segment_mm, layout.length_mm)
+  volume_ml = layout.area_mm2() * (end_mm - start_mm) / 1000
+  volume_ml * holdup_at(layout, start_mm, gas, elevation, holdup) / million
+}
+
+spec fn all_climb(
+  layout: Layout,
+  first: Int,
+  end: Int,
+  elevation: readonly fn(Int) -> Elevation,
+) -> Bool {
+  every number in first..end { rise_at(layout, number * layout.segment_mm, elevation) > 0 }
+}
+
+spec fn segment_count(layout: Layout) -> Int { layout.length_mm.ceil_div(layout.segment_mm) }
+
+// The pipe climbs all the way from the foot to the top, but not just before or after.
+internal spec fn SurveyedClimb.is_true(
+  self,
+  layout: Layout,
+  gas: GasVelocity,
+  elevation: readonly fn(Int) -> Elevation,
+  holdup: readonly fn(Int, GasVelocity, Inclination) -> Holdup,
+) -> Bool {
+  (every at_mm in @foot_mm..@top_mm { rise_at(layout, at_mm, elevation) > 0 })
+    and rise_at(layout, @foot_mm - 1, elevation) <= 0
+    and rise_at(layout, @top_mm, elevation) <= 0
+    and @reserve_ml == reserve_at(layout, @foot_mm, gas, elevation, holdup)
+}
+
+// The climbs are inside the pipe, and listed from the inlet on with a gap between each two.
+internal spec fn are_in_order(climbs: [SurveyedClimb], layout: Layout) -> Bool {
+  every later, climb in climbs {
+    0 <= climb.foot_mm < climb.top_mm <= layout.length_mm
+      and every earlier in 0..later { climbs[earlier].top_mm < climb.foot_mm }
+  }
+}
+
+// Wherever the pipe climbs before `end_mm`, that's in one of these.
+internal spec fn miss_nothing(
+  climbs: [SurveyedClimb],
+  end_mm: Int,
+  layout: Layout,
+  elevation: readonly fn(Int) -> Elevation,
+) -> Bool {
+  every at_mm in 0..end_mm {
+    rise_at(layout, at_mm, elevation) <= 0
+      or climbs.any(climb => climb.foot_mm <= at_mm < climb.top_mm)
+  }
 }

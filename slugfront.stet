@@ -197,6 +197,10 @@ pub fn Pipe.survey(
   elevation: readonly fn(at_mm: Int) -> Elevation,
   holdup: readonly fn(at_mm: Int, gas: GasVelocity, inclination: Inclination) -> Holdup,
 ) -> List<SurveyedClimb> {
+  claim reserve.are_in_order(result, @layout())
+  claim every climb in result { climb.is_true(@layout(), gas_mm_per_s, elevation, holdup) }
+  claim reserve.miss_nothing(result, @layout().length_mm, @layout(), elevation)
+
   reserve.survey(@line.layout, gas_mm_per_s, elevation, holdup)
 }
 

@@ -1,6 +1,7 @@
 // What can happen to a slug.
 
 import idmap { Id }
+import ./pools { Pool }
 
 // Names a slug in the pipe that gave it out. No two of a pipe's slugs ever have the same id.
 pub type SlugId = Id<Fate>
@@ -45,6 +46,25 @@ internal spec fn Report.total_ml(self) -> Int {
 
 internal spec fn Report.arrived_ml(self, id: SlugId) -> Int {
   @arrivals.sum(arrival => if arrival.id == id { arrival.volume_ml } else { 0 })
+}
+
+internal spec fn times_started(starts: [Start], id: SlugId) -> Int {
+  starts.count(start => start.id == id)
+}
+
+// The volume that the slug with this id started with, or 0 if it didn't start.
+internal spec fn started_ml(starts: [Start], id: SlugId) -> Int {
+  starts.sum(start => if start.id == id { start.volume_ml } else { 0 })
+}
+
+internal spec fn all_started_ml(starts: [Start]) -> Int { starts.sum(start => start.volume_ml) }
+
+// These are the starts of just these pools, in the same order, and each has all of its pool's
+// liquid.
+internal spec fn are_starts_of(starts: [Start], pools: [Pool]) -> Bool {
+  starts.size == pools.size and every at, start in starts {
+    start.at_mm == pools[at].at_mm and start.volume_ml == pools[at].volume_ml
+  }
 }
 
 // How many times the report says that this slug merged into another, arrived or drained.

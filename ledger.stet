@@ -6,22 +6,29 @@
 
 part proofs/ledger
 
-import ./events { Merge, Report, SlugId, merged_ml, times_absorbed }
+import ./events { Merge, Report, SlugId, merged_ml, started_ml, times_absorbed, times_started }
 import ./flow { Inflow }
 import ./merging { held_ml, is_true_merge }
 import ./slug { Slug, are_distinct, listed_ml, times_listed, total_ml }
 
-// The slugs as the step's liquid has entered, and each time that they've moved or scooped since.
+// The slugs as the step's liquid has entered, with those that start as they do so, and each time
+// that they've moved or scooped since.
 internal spec data Ledger { opening: List<Slug> = [], rounds: List<Round> = [] }
 
 // The slugs just before and after one of those, and how many merges had been reported by then.
 internal spec data Round { before: List<Slug>, after: List<Slug>, merges_before: Int }
 
-// It opens with just these slugs, and the new ones that were given these ids.
-internal spec fn Ledger.opens_with(self, slugs: [Slug], inflows: [Inflow], ids: [SlugId]) -> Bool {
+// It opens with just these slugs, and those that the report says entered or started.
+internal spec fn Ledger.opens_with(self, slugs: [Slug], inflows: [Inflow], report: Report) -> Bool {
   every id: SlugId {
-    times_listed(@opening, id) == times_listed(slugs, id) + ids.count(each => each == id)
-      and listed_ml(@opening, id) == listed_ml(slugs, id) + entered_ml(inflows, ids, id)
+    times_listed(@opening, id)
+        == times_listed(slugs, id)
+          + report.entered.count(each => each == id)
+          + times_started(report.starts, id)
+      and listed_ml(@opening, id)
+        == listed_ml(slugs, id)
+          + entered_ml(inflows, report.entered, id)
+          + started_ml(report.starts, id)
   }
 }
 
@@ -47,6 +54,17 @@ internal spec fn Ledger.balances(self, slugs: [Slug], report: Report) -> Bool {
   @rounds.all(round => round.merges_before <= report.merges.size) and every id: SlugId {
     @volume_ml(id, report.merges) == listed_ml(slugs, id) + report.arrived_ml(id)
   }
+}
+
+// In each round some slug gained liquid, and none lost any.
+internal spec fn Ledger.only_gains(self) -> Bool {
+  every round in @rounds {
+    total_ml(round.after) > total_ml(round.before) and none_thinned(round.before, round.after)
+  }
+}
+
+internal spec fn none_thinned(before: [Slug], after: [Slug]) -> Bool {
+  every id: SlugId { listed_ml(after, id) >= listed_ml(before, id) }
 }
 
 // What all the slugs together took from the pools, less what they left there.

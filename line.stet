@@ -1,13 +1,19 @@
 // The liquid in a pipe, and how it changes with time. Between these calls slugs may overlap, lie
 // over pools or stick out of the pipe, until `settle` puts that right.
 
-import ./events { Arrival, Report, SlugId, Start, all_add_up, are_timely }
+import ./events {
+  Arrival, Report, SlugId, Start, all_add_up, all_started_ml, are_starts_of, are_timely, started_ml,
+  times_started,
+}
 import ./flow { Inflow, are_inside, inflow_ml }
 import ./layout { Layout }
-import ./ledger { Ledger, entered_ml, is_settling, moving_is_sound, settling_is_sound }
+import ./ledger {
+  Ledger, entered_ml, is_settling, moving_is_sound, none_thinned, settling_is_sound,
+  starting_is_sound,
+}
 import ./merging { merge_touching }
-import ./pools { Pool, Pools }
-import ./reserve { is_full }
+import ./pools { Pool, Pools, pooled_ml }
+import ./reserve { is_full, reserve_at }
 import ./slug {
   Slug, all_fill_bore, are_apart, are_distinct, lie_low, listed_ml, times_listed, total_ml,
 }
@@ -24,6 +30,7 @@ internal type Line {
   internal readonly ledger: ProofOnly<Ledger> = proof_only(Ledger {}),
 }
   claim all_fill_bore(@slugs, @layout)
+  claim @pools.lie_before(@layout.length_mm)
 
 internal fn Line.new(layout: Layout) -> Line { Line { layout } }
 
@@ -41,6 +48,7 @@ internal fn Line.add_slugs(edit self, inflows: [Inflow], ids: [SlugId]) {
   proved require are_inside(inflows, @layout) and inflows.all(inflow => inflow.volume_ml >= 0)
   proved require @total_ml() + inflow_ml(inflows) <= @layout.capacity_ml()
   claim @total_ml() == (old self).total_ml() + inflow_ml(inflows)
+  claim if inflows.is_empty() { @slugs == old @slugs }
   claim every slug in @slugs { slug.learned_from(old @slugs) }
   claim if (old @slugs).all(slug => slug.volume_ml > 0)
       and inflows.all(inflow => inflow.volume_ml > 0) {
@@ -73,12 +81,14 @@ internal fn Line.pour(edit self, inflows: [Inflow], elevation: readonly fn(Int) 
   claim @total_ml() == (old self).total_ml() + inflow_ml(inflows)
   claim if (old self).suits(elevation) { @suits(elevation) }
   claim @pools.total_ml() == (old @pools).total_ml() + inflow_ml(inflows)
+  claim if inflows.is_empty() { @pools.list == (old @pools).list }
 
   // In this order the inflows on one slope come together, so it's only walked once.
   in_order = inflows.sorted_by(inflow => inflow.at_mm)
   var known = KnownSlopes {}
   for done, inflow in in_order {
     invariant @total_ml() == (old self).total_ml() + inflow_ml(in_order[..done])
+    invariant known.are_inside(@layout) and @pools.lie_before(@layout.length_mm)
     invariant known.are_true(@layout, elevation)
 
     prove inflow_ml(in_order[..done]) + inflow.volume_ml <= inflow_ml(in_order)
@@ -87,7 +97,11 @@ internal fn Line.pour(edit self, inflows: [Inflow], elevation: readonly fn(Int) 
 }
 
 // Begins the account of a step, once its liquid has entered.
-internal fn Line.open_ledger(edit self) { @ledger = proof_only(Ledger { opening: @slugs }) }
+internal fn Line.open_ledger(edit self) {
+  claim @ledger.opening == @slugs and @ledger.rounds.is_empty()
+
+  @ledger = proof_only(Ledger { opening: @slugs })
+}
 
 // Removes the pools that are full, and returns them from the inlet on.
 internal fn Line.take_full_pools(
@@ -97,6 +111,19 @@ internal fn Line.take_full_pools(
   elevation: readonly fn(Int) -> Elevation,
   holdup: readonly fn(Int, GasVelocity, Inclination) -> Holdup,
 ) -> List<Pool> {
+  // A pool that a slug has reached belongs to that slug.
+  proved require are_apart(@slugs) and @covers_no_pool()
+  proved require plug_ml >= 1
+  claim @pools.total_ml() + pooled_ml(result) == (old @pools).total_ml()
+  claim every pool in @pools.list { (old @pools).list.has(pool) }
+  claim every pool in result { (old @pools).list.has(pool) }
+  claim every later in 0..result.size {
+    every earlier in 0..later { result[earlier].at_mm < result[later].at_mm }
+  }
+
+  claim result == (old self).full_pools(plug_ml, gas, elevation, holdup)
+  claim @full_pools(plug_ml, gas, elevation, holdup).is_empty()
+
   layout = @layout
   @pools.take_all(pool => is_full(pool, plug_ml, layout, gas, elevation, holdup))
 }
@@ -104,15 +131,61 @@ internal fn Line.take_full_pools(
 // Makes a slug of each of these pools, which have been taken out of the line.
 internal fn Line.start_slugs(edit self, pools: [Pool], ids: [SlugId], edit report: Report) {
   require ids.size == pools.size
+  proved require every pool in pools { 0 <= pool.at_mm < @layout.length_mm and pool.volume_ml > 0 }
+  proved require @total_ml() + pooled_ml(pools) <= @layout.capacity_ml()
+  proved require report.starts.is_empty() and @ledger.is_sound(@slugs, report)
+  proved require every id: SlugId {
+    times_listed(@ledger.opening, id) + ids.count(each => each == id) <= 1
+  }
+
+  claim are_starts_of(report.starts, pools)
+    and report.starts.all(start => start.time_ms == @time_ms)
+  claim @total_ml() == (old self).total_ml() + pooled_ml(pools)
+    and all_started_ml(report.starts) == pooled_ml(pools)
+  claim @ledger.is_sound(@slugs, report) and @ledger.rounds == (old @ledger).rounds
+  claim every id: SlugId {
+    times_started(report.starts, id) == ids.count(each => each == id)
+      and times_listed(@ledger.opening, id)
+        == times_listed((old @ledger).opening, id) + times_started(report.starts, id)
+      and listed_ml(@ledger.opening, id)
+        == listed_ml((old @ledger).opening, id) + started_ml(report.starts, id)
+  }
+
+  claim every slug in @slugs { slug.learned_from(old @slugs) }
+  claim if (old @slugs).all(slug => slug.volume_ml > 0) { @slugs.all(slug => slug.volume_ml > 0) }
 
   if pools.is_empty() { return }
-  for at, Pool { at_mm, volume_ml } in pools {
-    @slugs.push(Slug.new(ids[at], at_mm, volume_ml, @layout))
-    report.starts.push(Start { id: ids[at], at_mm, volume_ml, time_ms: @time_ms })
+
+  var started = List<Slug>()
+  for at, pool in pools {
+    invariant are_starts_of(report.starts, pools[..at])
+      and report.starts.all(start => start.time_ms == @time_ms)
+    invariant total_ml(started) == all_started_ml(report.starts) == pooled_ml(pools[..at])
+    invariant all_fill_bore(started, @layout)
+      and started.all(slug => slug.volume_ml > 0 and slug.learned_from([]))
+    invariant every id: SlugId {
+      times_listed(started, id)
+        == times_started(report.starts, id)
+        == ids[..at].count(each => each == id)
+    }
+
+    invariant every id: SlugId { listed_ml(started, id) == started_ml(report.starts, id) }
+
+    prove pool.volume_ml <= pooled_ml(pools)
+    started.push(Slug.new(ids[at], pool.at_mm, pool.volume_ml, @layout))
+    report.starts.push(Start {
+      id: ids[at],
+      at_mm: pool.at_mm,
+      volume_ml: pool.volume_ml,
+      time_ms: @time_ms,
+    })
   }
 
   // Inserting each in its place would be slow when many start behind many others.
+  @slugs.extend(started)
   @slugs.sort_by(slug => slug.tail_mm)
+  proof starting_is_sound(@ledger, old @slugs, started, @slugs, report)
+  @ledger = proof_only(@ledger.with_started(started))
 }
 
 // Runs the clock on to `end_ms`.
@@ -125,13 +198,17 @@ internal fn Line.run_until(
   edit report: Report,
 ) {
   proved require @total_ml() <= @layout.capacity_ml()
-  proved require end_ms >= @time_ms and are_distinct(@slugs)
-  proved require report.merges.is_empty()
-    and report.arrivals.is_empty()
-    and report.drained.is_empty()
-  claim @ledger.opening == old @slugs and @ledger.is_sound(@slugs, report)
-  claim @ledger.scooped_ml() == (old @pools).total_ml() - @pools.total_ml()
-  claim if end_ms == old @time_ms { @ledger.rounds.is_empty() or @ledger.scooped_ml() > 0 }
+  proved require end_ms >= @time_ms and report.arrivals.is_empty()
+  proved require @ledger.is_sound(@slugs, report)
+  claim @ledger.opening == (old @ledger).opening and @ledger.is_sound(@slugs, report)
+  claim @ledger.scooped_ml() + @pools.total_ml()
+    == (old @ledger).scooped_ml() + (old @pools).total_ml()
+  claim if end_ms == old @time_ms {
+    (if (old @ledger).only_gains() { @ledger.only_gains() })
+      and (if (old @slugs).all(slug => slug.volume_ml > 0) { report.drained == old report.drained })
+      and every pool in @pools.list { (old @pools).list.has(pool) }
+  }
+
   claim @total_ml() + report.total_ml() == (old self).total_ml() + (old report).total_ml()
   claim @is_settled() and @covers_no_pool()
   claim accounts_for(old @slugs, old report, @slugs, report)
@@ -227,8 +304,8 @@ fn Line.settle(edit self, edit report: Report) {
   claim @ledger.opening == (old @ledger).opening and @ledger.is_sound(@slugs, report)
   claim @ledger.scooped_ml() + @pools.total_ml()
     == (old @ledger).scooped_ml() + (old @pools).total_ml()
-  claim @pools.total_ml() < (old @pools).total_ml()
-    or (@pools.total_ml() == (old @pools).total_ml() and @ledger.rounds == (old @ledger).rounds)
+  claim @pools.total_ml() <= (old @pools).total_ml()
+  claim if (old @ledger).only_gains() { @ledger.only_gains() }
   claim @slugs.size < old @slugs.size or not (old @slugs).any(slug => slug.has_ended(@layout))
   claim @slugs.size <= old @slugs.size
   claim every slug in @slugs { slug.learned_from(old @slugs) }
@@ -242,6 +319,30 @@ fn Line.settle(edit self, edit report: Report) {
 // A merge can push a front over a pool, and a pool can push it into the next slug, so this goes on
 // until nothing changes.
 internal fn Line.merge_and_scoop(edit self, edit report: Report) {
+  proved require @total_ml() <= @layout.capacity_ml()
+  proved require @ledger.is_sound(@slugs, report)
+  claim @total_ml() == (old self).total_ml()
+  claim are_apart(@slugs) and @slugs.all(slug => slug.volume_ml > 0) and @covers_no_pool()
+  claim accounts_for(old @slugs, old report, @slugs, report)
+  claim if all_add_up(old report.merges) { all_add_up(report.merges) }
+  claim @ledger.opening == (old @ledger).opening and @ledger.is_sound(@slugs, report)
+  claim @ledger.scooped_ml() + @pools.total_ml()
+    == (old @ledger).scooped_ml() + (old @pools).total_ml()
+  claim @pools.total_ml() <= (old @pools).total_ml()
+  claim if (old @ledger).only_gains() { @ledger.only_gains() }
+  claim @slugs.size <= old @slugs.size
+  claim if @slugs.size == old @slugs.size {
+    every at, slug in old @slugs { slug.volume_ml > 0 and slug.front_mm <= @slugs[at].front_mm }
+  }
+
+  claim every slug in @slugs { slug.learned_from(old @slugs) }
+  claim every pool in @pools.list { (old @pools).list.has(pool) }
+  claim if (old self).is_settled() and (old self).covers_no_pool() {
+    @pools.list == (old @pools).list
+  }
+
+  claim if (old @slugs).all(slug => slug.volume_ml > 0) { report.drained == old report.drained }
+
   @merge(edit report)
   while @slugs.any(slug => @pools.has_any(slug.tail_mm, slug.front_mm)) {
     decreases @pools.total_ml()
@@ -269,6 +370,7 @@ fn Line.merge(edit self, edit report: Report) {
   claim if all_add_up(old report.merges) { all_add_up(report.merges) }
   claim @ledger.is_sound(@slugs, report)
   claim @slugs.size < old @slugs.size or @slugs == old @slugs
+  claim if (old self).is_settled() { @slugs == old @slugs }
   claim every slug in @slugs { slug.learned_from(old @slugs) }
   claim if (old @slugs).all(slug => slug.volume_ml > 0) { report.drained == old report.drained }
 
@@ -287,8 +389,10 @@ fn Line.scoop(edit self) {
   claim every id: SlugId { times_listed(@slugs, id) == times_listed(old @slugs, id) }
   claim @slugs.size == old @slugs.size
     and every at, slug in @slugs { slug.has_grown_from((old @slugs)[at]) }
+  claim none_thinned(old @slugs, @slugs)
 
   for at in reverse 0..@slugs.size {
+    invariant none_thinned(old @slugs, @slugs)
     invariant @pools.total_ml() < (old @pools).total_ml()
       or (@pools.list == (old @pools).list and every ahead in at..@slugs.size {
         @pools.is_dry((old @slugs)[ahead].tail_mm, (old @slugs)[ahead].front_mm)
@@ -345,6 +449,19 @@ internal spec fn Line.total_ml(self) -> Int {
   claim result >= 0
 
   total_ml(@slugs) + @pools.total_ml()
+}
+
+// The pools that hold at least their reserve plus the plug.
+internal spec fn Line.full_pools(
+  self,
+  plug_ml: Int,
+  gas: GasVelocity,
+  elevation: readonly fn(Int) -> Elevation,
+  holdup: readonly fn(Int, GasVelocity, Inclination) -> Holdup,
+) -> [Pool] {
+  @pools.list.filter(
+    pool => pool.volume_ml >= reserve_at(@layout, pool.at_mm, gas, elevation, holdup) + plug_ml
+  )
 }
 
 internal spec fn Line.is_settled(self) -> Bool {

@@ -13,6 +13,8 @@ internal fn Pools.new() -> Pools { Pools {} }
 
 internal spec fn Pools.total_ml(self) -> Int { @list.sum(pool => pool.volume_ml) }
 
+internal spec fn pooled_ml(pools: [Pool]) -> Int { pools.sum(pool => pool.volume_ml) }
+
 // The liquid in the pools of this stretch, whose ends both count.
 internal spec fn Pools.ml_within(self, from_mm: Int, to_mm: Int) -> Int {
   @list.sum(pool => if from_mm <= pool.at_mm <= to_mm { pool.volume_ml } else { 0 })
@@ -20,6 +22,10 @@ internal spec fn Pools.ml_within(self, from_mm: Int, to_mm: Int) -> Int {
 
 internal spec fn Pools.is_dry(self, from_mm: Int, to_mm: Int) -> Bool {
   every pool in @list { not from_mm <= pool.at_mm <= to_mm }
+}
+
+internal spec fn Pools.lie_before(self, end_mm: Int) -> Bool {
+  every pool in @list { 0 <= pool.at_mm < end_mm }
 }
 
 internal fn Pools.add(edit self, at_mm: Int, volume_ml: Int) {
@@ -58,6 +64,16 @@ internal fn Pools.take_first(edit self, from_mm: Int, to_mm: Int) -> Int? {
 
 // Removes the pools that are chosen, and returns them in order. It asks once about each.
 internal fn Pools.take_all(edit self, is_chosen: readonly fn(Pool) -> Bool) -> List<Pool> {
+  claim @total_ml() + pooled_ml(result) == (old self).total_ml()
+  claim every pool in @list { (old @list).has(pool) }
+  claim every pool in result { (old @list).has(pool) }
+  claim every later in 0..result.size {
+    every earlier in 0..later { result[earlier].at_mm < result[later].at_mm }
+  }
+
+  claim result == (old @list).filter(pool => is_chosen(pool))
+  claim @list == (old @list).filter(pool => not is_chosen(pool))
+
   var taken = List<Pool>(), kept = List<Pool>()
   for pool in @list {
     if is_chosen(pool) { taken.push(pool) } else { kept.push(pool) }

@@ -3,6 +3,8 @@
 // A function that takes lookups is proved for those that it's given. The ones here ask a port, of
 // whose answers nothing is known, so the proofs cover whatever a caller's lookups may answer.
 
+import ./events { times_started }
+import ./slug { times_listed }
 import ./slugfront {
   Elevation, Flow, GasVelocity, Holdup, Inclination, Layout, Pipe, Report, SurveyedClimb,
 }
@@ -29,14 +31,23 @@ pub fn step_with_any_lookups(edit pipe: Pipe, flow: Flow) -> Report {
     every merge in result.merges {
       merge.ahead != merge.behind
         and ((old pipe).slugs().any(slug => slug.id == merge.ahead)
-          or result.entered.has(merge.ahead))
+          or result.entered.has(merge.ahead)
+          or result.starts.any(start => start.id == merge.ahead))
     }
   }
 
   claim terminates
   claim never panics
 
-  pipe.step(flow, AnyTables.elevation, AnyTables.holdup)
+  report = pipe.step(flow, AnyTables.elevation, AnyTables.holdup)
+  prove every merge in report.merges {
+    times_listed((old pipe).slugs(), merge.ahead)
+        + report.entered.count(id => id == merge.ahead)
+        + times_started(report.starts, merge.ahead)
+      == 1
+  }
+
+  report
 }
 
 pub fn survey_with_any_lookups(pipe: Pipe, gas: GasVelocity) -> List<SurveyedClimb> {

@@ -1,5 +1,7 @@
 // The liquid that a climb holds up, which a pool at its foot has to have in reserve.
 
+part proofs/reserve
+
 import ./layout { Layout }
 import ./pools { Pool }
 import ./slug { film_ml }
@@ -49,7 +51,7 @@ internal fn is_full(
   elevation: readonly fn(Int) -> Elevation,
   holdup: readonly fn(Int, GasVelocity, Inclination) -> Holdup,
 ) -> Bool {
-  proved require 0 <= pool.at_mm < layout.length_mm and plug_ml >= 1
+  require 0 <= pool.at_mm < layout.length_mm and plug_ml >= 1
   claim result
     == (pool.volume_ml >= reserve_at(layout, pool.at_mm, gas, elevation, holdup) + plug_ml)
 
@@ -84,32 +86,15 @@ fn climb_from(
     invariant 0 <= reserve_ml <= 78_540 * start_mm
     invariant first <= next and start_mm == next * layout.segment_mm
     invariant all_climb(layout, first, next, elevation)
-    invariant reserve_ml == range_list(first, next)
-      .sum(number => share_ml(layout, first, number, gas, elevation, holdup))
-    invariant every passed_mm in foot_mm..start_mm { rise_at(layout, passed_mm, elevation) > 0 }
+    invariant reserve_ml == shares_ml(layout, first, next, gas, elevation, holdup)
+    invariant every at_mm in foot_mm..start_mm { rise_at(layout, at_mm, elevation) > 0 }
 
-    held_ml = held_up_ml(layout, start_mm, gas, elevation, holdup) else {
-      prove every number in next..segment_count(layout) {
-        share_ml(layout, first, number, gas, elevation, holdup) == 0
-      }
+    proof next_share(layout, first, next, gas, elevation, holdup)
+    held_ml = held_up_ml(layout, start_mm, gas, elevation, holdup)
+      else return SurveyedClimb { foot_mm, top_mm: start_mm, reserve_ml }
 
-      prove next <= segment_count(layout)
-      prove range_list(next, segment_count(layout))
-          .sum(number => share_ml(layout, first, number, gas, elevation, holdup))
-        == 0
-      prove range_list(first, segment_count(layout))
-          .sum(number => share_ml(layout, first, number, gas, elevation, holdup))
-        == reserve_ml
-      return SurveyedClimb { foot_mm, top_mm: start_mm, reserve_ml }
-    }
-
-    prove all_climb(layout, first, next + 1, elevation)
-    prove share_ml(layout, first, next, gas, elevation, holdup) == held_ml
     reserve_ml += held_ml
     spec next += 1
-    prove reserve_ml == range_list(first, next)
-      .sum(number => share_ml(layout, first, number, gas, elevation, holdup))
-    prove start_mm + layout.segment_mm < layout.length_mm or next == segment_count(layout)
   }
 
   prove next == segment_count(layout)
@@ -147,14 +132,26 @@ internal spec fn reserve_at(
   elevation: readonly fn(Int) -> Elevation,
   holdup: readonly fn(Int, GasVelocity, Inclination) -> Holdup,
 ) -> Int {
-  claim result >= 0
-
-  first = at_mm / layout.segment_mm
-  range_list(first, segment_count(layout))
-    .sum(number => share_ml(layout, first, number, gas, elevation, holdup))
+  shares_ml(layout, at_mm / layout.segment_mm, segment_count(layout), gas, elevation, holdup)
 }
 
-// What a segment adds to the reserve of a pool that lies in segment `first`.
+// What the segments before `end` add to the reserve of a pool that lies in segment `first`.
+spec fn shares_ml(
+  layout: Layout,
+  first: Int,
+  end: Int,
+  gas: GasVelocity,
+  elevation: readonly fn(Int) -> Elevation,
+  holdup: readonly fn(Int, GasVelocity, Inclination) -> Holdup,
+) -> Int {
+  opaque
+
+  claim result >= 0 and (first < end or result == 0)
+
+  range_list(first, end).sum(number => share_ml(layout, first, number, gas, elevation, holdup))
+}
+
+// A segment only counts if it climbs, and so does each before it from `first` on.
 spec fn share_ml(
   layout: Layout,
   first: Int,
@@ -163,6 +160,10 @@ spec fn share_ml(
   elevation: readonly fn(Int) -> Elevation,
   holdup: readonly fn(Int, GasVelocity, Inclination) -> Holdup,
 ) -> Int {
+  opaque
+
+  claim result >= 0
+
   if not all_climb(layout, first, number + 1, elevation) { return 0 }
   exact_held_ml(layout, number * layout.segment_mm, gas, elevation, holdup)
 }

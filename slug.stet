@@ -80,6 +80,7 @@ internal fn Slug.advance(
   proved require @volume_ml + pools.total_ml() <= layout.capacity_ml()
   claim @volume_ml + pools.total_ml() == old @volume_ml + (old pools).total_ml()
   claim @id == old @id and @fills_bore(layout)
+  claim if (old pools).lie_before(layout.length_mm) { pools.lie_before(layout.length_mm) }
   claim 0 <= result <= duration_ms
   claim result == duration_ms or @has_ended(layout)
   claim @could_come_from(old self, gas, result)
@@ -133,6 +134,7 @@ fn Slug.run_leg(
   proved require @volume_ml + pools.total_ml() <= layout.capacity_ml()
   claim @volume_ml + pools.total_ml() == old @volume_ml + (old pools).total_ml()
   claim @id == old @id and @fills_bore(layout)
+  claim if (old pools).lie_before(layout.length_mm) { pools.lie_before(layout.length_mm) }
   claim 0 < result <= most_ms and @could_come_from(old self, gas, result)
   claim @volume_ml == 0 or pools.is_dry(@tail_mm, @front_mm)
   claim if rise_at(layout, old @tail_mm, elevation) <= 0 {

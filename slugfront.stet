@@ -8,6 +8,7 @@ import ./events
 import ./fates { Fates }
 import ./flow as flows
 import ./layout as layouts
+import ./ledger { entered_ml, gains_add_up }
 import ./line { Line }
 import ./pools as pooled
 import ./reserve
@@ -106,15 +107,16 @@ pub fn Pipe.step(
     flow.entering_ml() - result.delivered_ml() == @held_ml() - (old self).held_ml()
   }
 
+  claim if succeeds { result.total_ml() <= @layout().capacity_ml() }
   claim if succeeds {
     every merge in result.merges { merge.merged_ml == merge.ahead_ml + merge.behind_ml }
   }
 
-  // The step's ledger opens with the slugs that were there and those that entered. From then on, a
+  // The step's ledger opens with the slugs that were there, entered or started. From then on, a
   // slug only changes by what it trades with the pools, and by merges. That accounts for the ids
   // and volumes in each merge, for each arrival's volume, and for each slug that's left.
   claim if succeeds {
-    @line.ledger.opens_with((old self).slugs(), flow.new_slugs, result.entered)
+    @line.ledger.opens_with((old self).slugs(), flow.new_slugs, result)
   }
 
   claim if succeeds {
@@ -122,18 +124,72 @@ pub fn Pipe.step(
   }
 
   claim if succeeds {
-    @line.ledger.scooped_ml()
+    @line.ledger.scooped_ml() + events.all_started_ml(result.starts)
       == (old @line.pools).total_ml() + flows.inflow_ml(flow.loose_liquid) - @line.pools.total_ml()
   }
 
+  // A step of 0 ms takes no liquid from a slug, except by merging or delivering it.
   claim if succeeds and flow.duration_ms == 0 {
-    @line.ledger.rounds.is_empty() or @line.ledger.scooped_ml() > 0
+    @line.ledger.only_gains() and result.drained.is_empty()
   }
 
-  // Each slug that was there or that entered is either still there, or is reported once as gone.
+  claim if succeeds and flow.duration_ms == 0 {
+    every id: SlugId {
+      slugs.listed_ml(@slugs(), id) + result.arrived_ml(id)
+        >= slugs.listed_ml((old self).slugs(), id)
+          + entered_ml(flow.new_slugs, result.entered, id)
+          + events.started_ml(result.starts, id)
+          + events.merged_ml(result.merges, id)
+    }
+  }
+
+  // Slugs only start as a step with a plug and gas begins, and are listed from the inlet on.
+  claim if succeeds and (flow.plug_ml is none or flow.gas_mm_per_s == 0) {
+    result.starts.is_empty()
+  }
+
+  claim if succeeds {
+    every later, start in result.starts {
+      start.time_ms == (old self).time_ms()
+        and every earlier in 0..later { result.starts[earlier].at_mm < start.at_mm }
+    }
+  }
+
+  // Only full pools start. If no liquid enters, all of them do, and a step of 0 ms never leaves
+  // one.
+  claim if succeeds and flow.plug_ml is some(plug_ml) {
+    every start in result.starts {
+      start.volume_ml
+        >= reserve.reserve_at(@layout(), start.at_mm, flow.gas_mm_per_s, elevation, holdup)
+          + plug_ml
+    }
+  }
+
+  claim if succeeds
+      and flow.plug_ml is some(plug_ml)
+      and flow.gas_mm_per_s > 0
+      and flow.new_slugs.is_empty()
+      and flow.loose_liquid.is_empty() {
+    events.are_starts_of(
+      result.starts,
+      (old @line).full_pools(plug_ml, flow.gas_mm_per_s, elevation, holdup),
+    )
+  }
+
+  claim if succeeds
+      and flow.plug_ml is some(plug_ml)
+      and flow.gas_mm_per_s > 0
+      and flow.duration_ms == 0 {
+    @line.full_pools(plug_ml, flow.gas_mm_per_s, elevation, holdup).is_empty()
+  }
+
+  // Each slug that was there, entered or started is either still there, or is reported once as
+  // gone.
   claim if succeeds {
     result.entered.size == flow.new_slugs.size and every id: SlugId {
-      slugs.times_listed((old self).slugs(), id) + result.entered.count(each => each == id)
+      slugs.times_listed((old self).slugs(), id)
+          + result.entered.count(each => each == id)
+          + events.times_started(result.starts, id)
         == slugs.times_listed(@slugs(), id) + result.times_ended(id)
     }
   }
@@ -143,7 +199,7 @@ pub fn Pipe.step(
   claim if succeeds {
     @fates.agree_with(result) and every id: SlugId {
       result.times_ended(id) <= 1
-        and if result.entered.has(id) {
+        and if result.entered.has(id) or events.times_started(result.starts, id) > 0 {
           (old self).fate(id) is none
         } else {
           result.times_ended(id) == 1 or @fate(id) == (old self).fate(id)
@@ -177,12 +233,25 @@ pub fn Pipe.step(
     // A pool that a slug covers is scooped, however full it is. No slug is delivered yet, since one
     // that starts may still merge with it.
     @line.merge_and_scoop(edit report)
+    prove if (old self).suits(elevation) { @line.suits(elevation) }
     full = @line.take_full_pools(plug_ml, flow.gas_mm_per_s, elevation, holdup)
+    prove if (old self).suits(elevation) { @line.suits(elevation) }
     @line.start_slugs(full, @fates.new_ids(full.size), edit report)
   }
 
+  prove every id: SlugId {
+    slugs.times_listed(@line.ledger.opening, id) == Int(@fates.get(id) == :in_pipe)
+  }
+
+  prove @line.ledger.opens_with((old self).slugs(), flow.new_slugs, report)
+  prove if (old self).suits(elevation) { @line.suits(elevation) }
   end_ms = @line.time_ms + flow.duration_ms
   @line.run_until(end_ms, flow.gas_mm_per_s, elevation, holdup, edit report)
+  prove every id: SlugId {
+    slugs.times_listed(@line.slugs, id) + report.times_ended(id) == Int(@fates.get(id) == :in_pipe)
+  }
+
+  proof gains_add_up(@line.ledger, report.merges)
   @fates.record(report)
   report
 }

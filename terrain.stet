@@ -71,6 +71,10 @@ internal fn resting_place(
   elevation: readonly fn(Int) -> Elevation,
 ) -> Int {
   require 0 <= at_mm < layout.length_mm
+  claim if (old known).are_inside(layout) {
+    known.are_inside(layout) and 0 <= result < layout.length_mm
+  }
+
   claim if (old known).are_true(layout, elevation) {
     known.are_true(layout, elevation) and is_low_place(layout, result, elevation)
   }
@@ -226,6 +230,10 @@ internal spec fn is_true_climb(
   if known is some(climb) {
     climbs_from(layout, climb.foot_mm, climb.reached_mm, elevation)
   }
+}
+
+internal spec fn KnownSlopes.are_inside(self, layout: Layout) -> Bool {
+  if @descent is some(descent) { descent.foot_mm < layout.length_mm }
 }
 
 internal spec fn KnownSlopes.are_true(

@@ -22,6 +22,55 @@ internal proof fn moving_is_sound(ledger: Ledger, before: [Slug], after: [Slug],
   claim ledger.with_round(before, after, report).is_sound(after, report)
 }
 
+internal spec fn Ledger.with_started(self, started: [Slug]) -> Ledger {
+  Ledger { ..self, opening: @opening + started }
+}
+
+// The new slugs' ids aren't in any merge so far, so those are still borne out.
+internal proof fn starting_is_sound(
+  ledger: Ledger,
+  before: [Slug],
+  started: [Slug],
+  after: [Slug],
+  report: Report,
+) {
+  require ledger.is_sound(before, report)
+  require every id: SlugId {
+    times_listed(ledger.opening, id) + times_listed(started, id) <= 1
+  }
+
+  require every id: SlugId {
+    times_listed(after, id) == times_listed(before, id) + times_listed(started, id)
+      and listed_ml(after, id) == listed_ml(before, id) + listed_ml(started, id)
+  }
+
+  claim ledger.with_started(started).is_sound(after, report)
+
+  prove every merge in report.merges { times_absorbed(report.merges, merge.behind) >= 1 }
+  prove every merge in report.merges {
+    times_listed(started, merge.behind) == 0 and times_listed(started, merge.ahead) == 0
+  }
+
+  prove every merge in report.merges {
+    listed_ml(started, merge.behind) == 0 and listed_ml(started, merge.ahead) == 0
+  }
+
+  prove every id: SlugId {
+    times_listed(ledger.opening + started, id)
+        == times_listed(ledger.opening, id) + times_listed(started, id)
+      and listed_ml(ledger.opening + started, id)
+        == listed_ml(ledger.opening, id) + listed_ml(started, id)
+  }
+}
+
+internal proof fn gains_add_up(ledger: Ledger, merges: [Merge]) {
+  claim if ledger.only_gains() {
+    every id: SlugId {
+      ledger.volume_ml(id, merges) >= listed_ml(ledger.opening, id) + merged_ml(merges, id)
+    }
+  }
+}
+
 // What merging or delivery does to the slugs and the report.
 internal spec fn is_settling(
   before: [Slug],

@@ -1,0 +1,47 @@
+// Why walking up a climb gives its reserve.
+
+part of reserve
+
+// A segment that climbs adds its share. One that doesn't adds nothing, and nor does any after it.
+proof fn next_share(
+  layout: Layout,
+  first: Int,
+  next: Int,
+  gas: GasVelocity,
+  elevation: readonly fn(Int) -> Elevation,
+  holdup: readonly fn(Int, GasVelocity, Inclination) -> Holdup,
+) {
+  require 0 <= first <= next and next * layout.segment_mm < layout.length_mm
+  require all_climb(layout, first, next, elevation)
+
+  spec start_mm = next * layout.segment_mm
+  spec so_far_ml = shares_ml(layout, first, next, gas, elevation, holdup)
+  claim if rise_at(layout, start_mm, elevation) > 0 {
+    all_climb(layout, first, next + 1, elevation)
+      and shares_ml(layout, first, next + 1, gas, elevation, holdup)
+        == so_far_ml + exact_held_ml(layout, start_mm, gas, elevation, holdup)
+  } else {
+    shares_ml(layout, first, segment_count(layout), gas, elevation, holdup) == so_far_ml
+  }
+
+  prove next < segment_count(layout)
+  if rise_at(layout, start_mm, elevation) > 0 {
+    prove all_climb(layout, first, next + 1, elevation)
+    prove share_ml(layout, first, next, gas, elevation, holdup)
+      == exact_held_ml(layout, start_mm, gas, elevation, holdup)
+    prove shares_ml(layout, first, next + 1, gas, elevation, holdup)
+      == so_far_ml + share_ml(layout, first, next, gas, elevation, holdup)
+  } else {
+    prove every number in next..segment_count(layout) {
+      not all_climb(layout, first, number + 1, elevation)
+    }
+
+    prove every number in next..segment_count(layout) {
+      share_ml(layout, first, number, gas, elevation, holdup) == 0
+    }
+
+    prove range_list(next, segment_count(layout))
+        .sum(number => share_ml(layout, first, number, gas, elevation, holdup))
+      == 0
+  }
+}

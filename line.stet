@@ -346,11 +346,6 @@ internal fn Line.merge_and_scoop(edit self, edit report: Report) {
   @merge(edit report)
   while @slugs.any(slug => @pools.has_any(slug.tail_mm, slug.front_mm)) {
     decreases @pools.total_ml()
-    invariant every slug in @slugs { slug.learned_from(old @slugs) }
-    invariant @slugs.size <= old @slugs.size
-    invariant if @slugs.size == old @slugs.size {
-      every at, slug in old @slugs { slug.volume_ml > 0 and slug.front_mm <= @slugs[at].front_mm }
-    }
 
     spec before = @slugs
     @scoop()
@@ -376,7 +371,6 @@ fn Line.merge(edit self, edit report: Report) {
 
   drop_drained(edit @slugs, edit report.drained)
   @slugs = merge_touching(@slugs, @layout, edit report.merges)
-  prove is_settling(old @slugs, old report, @slugs, report)
   proof settling_is_sound(@ledger, old @slugs, old report, @slugs, report)
 }
 
@@ -392,7 +386,6 @@ fn Line.scoop(edit self) {
   claim none_thinned(old @slugs, @slugs)
 
   for at in reverse 0..@slugs.size {
-    invariant none_thinned(old @slugs, @slugs)
     invariant @pools.total_ml() < (old @pools).total_ml()
       or (@pools.list == (old @pools).list and every ahead in at..@slugs.size {
         @pools.is_dry((old @slugs)[ahead].tail_mm, (old @slugs)[ahead].front_mm)

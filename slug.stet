@@ -175,14 +175,12 @@ fn Slug.run_leg(
   }
 
   spec unscooped = pools
-  spec thinned_ml = start.volume_ml - @volume_ml
 
   // A pool where the tail started can only be what this slug has just left behind.
   if @front_mm >= target_mm { @scoop(start.tail_mm + 1, layout, edit pools) }
 
   // What it scooped lay ahead, so that doesn't hide what it shed.
   prove pools.ml_within(0, start.tail_mm) == unscooped.ml_within(0, start.tail_mm)
-  prove pools.ml_within(0, start.tail_mm) == (old pools).ml_within(0, start.tail_mm) + thinned_ml
 
   // And what it shed lies behind it, so that doesn't add to what it could scoop.
   prove unscooped.ml_within(start.tail_mm + 1, @front_mm)

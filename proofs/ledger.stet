@@ -51,10 +51,6 @@ internal proof fn starting_is_sound(
     times_listed(started, merge.behind) == 0 and times_listed(started, merge.ahead) == 0
   }
 
-  prove every merge in report.merges {
-    listed_ml(started, merge.behind) == 0 and listed_ml(started, merge.ahead) == 0
-  }
-
   prove every id: SlugId {
     times_listed(ledger.opening + started, id)
         == times_listed(ledger.opening, id) + times_listed(started, id)

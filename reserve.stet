@@ -8,6 +8,9 @@ import ./slug { film_ml }
 import ./terrain { holdup_at, rise_at, segment_at }
 import ./units { Elevation, GasVelocity, Holdup, Inclination, million }
 
+// A millimetre of the widest bore holds no more than this, which shows that no reserve overflows.
+const most_ml_per_mm = 78_540
+
 // An unbroken run of climbing segments, and the reserve of a pool at its foot.
 pub data SurveyedClimb { foot_mm: Int, top_mm: Int, reserve_ml: Int }
 
@@ -83,7 +86,7 @@ fn climb_from(
   spec first = foot_mm / layout.segment_mm
   spec var next = first
   for start_mm in foot_mm..layout.length_mm by layout.segment_mm {
-    invariant 0 <= reserve_ml <= 78_540 * start_mm
+    invariant 0 <= reserve_ml <= most_ml_per_mm * start_mm
     invariant first <= next and start_mm == next * layout.segment_mm
     invariant all_climb(layout, first, next, elevation)
     invariant reserve_ml == shares_ml(layout, first, next, gas, elevation, holdup)
@@ -110,7 +113,7 @@ fn held_up_ml(
   holdup: readonly fn(Int, GasVelocity, Inclination) -> Holdup,
 ) -> Int? {
   require 0 <= start_mm < layout.length_mm
-  claim if result is some(held_ml) { 0 <= held_ml <= 78_540 * layout.segment_mm }
+  claim if result is some(held_ml) { 0 <= held_ml <= most_ml_per_mm * layout.segment_mm }
   claim (result is none) == (rise_at(layout, start_mm, elevation) <= 0)
   claim if result is some(held_ml) and start_mm % layout.segment_mm == 0 {
     held_ml == exact_held_ml(layout, start_mm, gas, elevation, holdup)

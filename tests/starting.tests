@@ -117,6 +117,16 @@ test "a pool that fills later in a step waits for the next" {
   expect places_and_volumes(run(edit pipe, plugged(0)).starts) == [(400_000, 450_000)]
 }
 
+test "a slug that starts with next to nothing over its reserve may drain, and start again" {
+  var pipe = Pipe.new(narrow_kilometre)
+  first = run(edit pipe, Flow { ..plugged(400_000, [liquid(314_161, 400)]), plug_ml: 1 })
+  expect first.drained == [first.starts[0].id]
+
+  second = run(edit pipe, Flow { ..plugged(0), plug_ml: 1 })
+  expect places_and_volumes(second.starts) == [(400_000, 314_161)]
+  expect second.starts[0].id != first.starts[0].id
+}
+
 test "a pipe with no room left still starts its slug" {
   var pipe = Pipe.new(narrow_kilometre)
   all_ml = narrow_kilometre.capacity_ml()

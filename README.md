@@ -1,6 +1,6 @@
 # slugfront
 
-A Stet package that tracks liquid slugs along a pipeline that runs over hills. Your simulation calls it at every time step, with a lookup for elevation and one for holdup. It moves the slugs, grows them in dips, thins them on climbs and merges those that meet. It tells you when each reaches the outlet, and how large it is.
+A Stet package that tracks liquid slugs along a pipeline that runs over hills. Your simulation calls it at every time step, with a lookup for elevation and one for holdup. It moves the slugs, grows them in dips, thins them on climbs and merges those that meet, and can let a full dip start one by itself. It tells you when each reaches the outlet, and how large it is.
 
 ## Using it
 
@@ -40,19 +40,62 @@ This prints:
     1685471 ml at 329975 ms
     814529 ml are still in the pipe
 
-demo/main.stet is a longer program, with a survey table and slugs that merge.
+demo/main.stet is a longer program, with a table of elevations and slugs that merge.
+
+### Letting a full dip start a slug
+
+Give a step a *plug*, which is the least liquid that the gas will push out of a dip. A pool then becomes a slug once it holds the plug on top of its *reserve*, which is what the climb ahead of it holds up. `survey` gives each climb's reserve without running the line. With the same lookups as above:
+
+```stet
+fn main() {
+  var pipe = Pipe.new(Layout { length_mm: 1_000_000, diameter_mm: 300 })
+  for climb in pipe.survey(3000, elevation, holdup) {
+    Console.print("{climb.foot_mm} to {climb.top_mm} mm holds up {climb.reserve_ml} ml")
+  }
+
+  // Half a litre of condensate each second, for 50 minutes.
+  for _ in 0..3000 {
+    var flow = Flow { duration_ms: 1000, gas_mm_per_s: 3000, plug_ml: 200_000 }
+    flow.loose_liquid = [Inflow { volume_ml: 500, at_mm: 100_000 }]
+    report = pipe.step(flow, elevation, holdup)
+    for start in report.starts {
+      Console.print("{start.volume_ml} ml start from {start.at_mm} mm at {start.time_ms} ms")
+    }
+
+    for arrival in report.arrivals {
+      Console.print("{arrival.volume_ml} ml arrive at {arrival.time_ms} ms")
+    }
+  }
+}
+```
+
+This prints:
+
+    400000 to 1000000 mm holds up 848220 ml
+    1048500 ml start from 400000 mm at 2096000 ms
+    204346 ml arrive at 2299099 ms
+    1048654 ml start from 400000 mm at 2505000 ms
+    204504 ml arrive at 2708098 ms
+    1048650 ml start from 400000 mm at 2914000 ms
+
+**The plug is the engineer's choice.** The package doesn't work it out or check it against the pipe, and it largely sets the size of what arrives, since a slug leaves about its reserve on the climb. Without a plug, a pool waits for a slug however large it gets.
+
+**Long steps let pools overfill.** Slugs only start as a step begins, and all of a step's liquid enters at once. So in steps of ten minutes, the same condensate first arrives as 359 L and not 204 L. Keep the liquid that a dip gains in one step small beside the plug.
+
+### The calls
 
 | Call | What it does |
 |-|-|
 | `Pipe.new(layout)` | Makes a dry pipe, with its clock at 0. |
-| `step(flow, elevation, holdup)` | Lets the flow's liquid in, and then runs for its duration. Its report has the ids that `entered`, the `merges` with both ids, the `arrivals`, and the slugs that `drained` away on a climb. |
+| `step(flow, elevation, holdup)` | Lets the flow's liquid in, and then runs for its duration. Its report has the ids of your slugs that `entered`, the `starts` of slugs from full pools, the `merges` with both ids, the `arrivals`, and the slugs that `drained` away on a climb. |
+| `survey(gas_mm_per_s, elevation, holdup)` | Lists every climb from the inlet on, with its foot, its top and the reserve of a pool at its foot. The gas velocity may be 0. It changes nothing. |
 | `slugs()`, `pools()` | List what's in the pipe, from the inlet to the outlet. |
 | `held_ml()`, `time_ms()` | Give the liquid in all slugs and pools, and the clock. |
 | `fate(id)` | Says whether a slug is in the pipe, or has merged, arrived or drained. |
 | `survivor_of(id)` | Follows a slug through all its merges, to the id that it goes by now. |
 | `forget_finished()` | Frees the ids of slugs whose liquid has arrived or drained. Until then, all are remembered. |
 
-A step fails with a `Refusal` if liquid would enter outside the pipe, if a volume is negative or a new slug is empty, if the pipe has no room for what enters, or if the clock would overflow. To set up a line that already holds liquid, take a step of 0 ms.
+A step fails with a `Refusal` if liquid would enter outside the pipe, if a volume is negative or a new slug is empty, if the pipe has no room for what enters, if the plug is below 1 ml, or if the clock would overflow. To set up a line that already holds liquid, take a step of 0 ms.
 
 Everything is a whole number: millimetres from the inlet, millilitres and milliseconds. Holdup is in millionths of the bore. Inclination is millimetres of rise per kilometre of pipe, and is positive on a climb. So that the arithmetic fits in 64 bits, a pipe can be up to 10,000 km long and 10 m wide, and gas can go at 0 to 1 km/s.
 
@@ -63,46 +106,53 @@ Everything is a whole number: millimetres from the inlet, millilitres and millis
 - **Speed.** Its tail moves at gas velocity × (1 − holdup), with the holdup of the segment that the tail is in.
 - **Climbs.** It loses holdup × the volume of pipe that its tail climbs. That liquid runs back to a pool at the foot of the climb. A slug that loses everything has drained.
 - **Dips.** It scoops up all of each pool that it reaches, whether by moving, by merging or by entering on top of it. Loose liquid that you let in runs downhill into a pool too.
+- **Reserves.** A pool's reserve is holdup × volume, at the step's gas velocity, over the segment that it lies in and each after it for as long as they climb. So it's 0 on the level or a descent, and faster gas can blow out a pool that was waiting.
+- **Starts.** In a step with a plug and gas, even one of 0 ms, the liquid enters and slugs merge and scoop. Then each pool that's left with at least its reserve plus the plug becomes a slug, with all of its liquid and its tail where it lay. Slugs merge and scoop again before any is delivered. A started slug is like any other. It may lose a little more than the reserve, so with a tiny plug it can drain and start again.
 - **Merges.** When a slug's tail meets the front of the one behind, they become one slug, with the id of the one ahead.
 - **Arrival.** A slug is delivered whole, on the millisecond in which its front reaches the outlet. If it meets another slug on the way out, that may not be noticed until they're next compared.
 
 This is a simple model, and it hasn't been compared with measurements. NOTES.md lists the choices behind it.
 
-A step can be of any length. A slug on its own does exactly the same however the time is divided. Slugs are compared with each other at the end of each step, and at least once for each segment that the gas travels, or every millisecond if it's faster than that. Two that touch and part again in between don't merge. So where slugs meet or share a pool, shorter steps give a finer answer. Two days of a 500 km line with up to 1,700 slugs, in steps of a second, take about half a minute.
+A step can be of any length. A slug on its own does exactly the same however the time is divided. Slugs are compared with each other at the end of each step, and at least once for each segment that the gas travels, or every millisecond if it's faster than that. Two that touch and part again in between don't merge. So where slugs meet or share a pool, shorter steps give a finer answer. Two days of a 500 km line with up to 1,700 slugs, in steps of a second, take about half a minute. A step with a plug also walks the climb ahead of each pool that holds at least the plug, which adds about 0.3 ms for 250 such climbs of a kilometre each.
 
 ## What's proved
 
-These hold whatever the lookups answer:
+These hold whatever the lookups answer, and of started slugs as much as any others:
 
 - The liquid that enters in a step, minus what's delivered, is the change in the total held. That total is the sum of the slugs and pools, and never exceeds the pipe's capacity.
 - After each step the slugs are in order, with a gap between each two, and all inside the pipe. Each is just long enough to hold its liquid, to the millimetre.
 - No slug is delivered with a pool still under it, and none lies over a pool after a step.
-- Each reported merge names two different slugs that were in the pipe or entered in that step, neither of which had already merged into another. It gives the volumes that they had at the time, and the merged slug holds exactly their sum. Each arrival has the volume that its slug had.
+- Each reported merge names two different slugs that were in the pipe, or entered or started in that step, neither of which had already merged into another. It gives the volumes that they had at the time, and the merged slug holds exactly their sum. Each arrival has the volume that its slug had.
 - Each slug that leaves the list is reported once, as having merged into another, arrived or drained. Arrivals are in order of time, and within their step.
+- A step of 0 ms takes no liquid from a slug, except by merging or delivering it.
+- No slug starts without a plug and gas. Each that starts has a new id, and is reported once, from the inlet on, with the time at which its step began and the volume that it started with. That liquid comes out of the pools, and doesn't count as entering.
 - No two slugs in the pipe have the same id. `fate` says `in_pipe` of just those slugs, and of one that has gone it says what the report did. `forget_finished` never forgets a slug that's in the pipe, and only forgets one that merged along with the one that it merged into.
 - Slugs are compared as often as is said above. In between, no tail goes backward, or outruns the gas while its slug has liquid. A front can jump ahead, as its slug grows.
 - A step is refused for just the reasons above, and then changes nothing. The reason that it gives is true, though a step with a negative volume may be called overfull first.
-- A step ends, and doesn't overflow or panic, as long as the lookups return and memory lasts.
+- A step or a survey ends, and doesn't overflow or panic, as long as the lookups return and memory lasts.
 
 These hold if a lookup always gives the same answer to the same question:
 
 - A slug that moves without climbing loses nothing, and grows by exactly the pools between where its tail was and where its front is.
 - On a climb it loses holdup × the volume that its tail climbs, or all that it has, and still gains just the pools that it reaches. That's proved to within 2 ml for each leg of its motion, and a leg is about a segment at most. The liquid goes to the foot of that climb, unless the terrain has changed since an earlier step.
+- No slug starts with less than the reserve of its place plus the plug. In a step with a plug and gas that lets nothing in, the starts are exactly the full pools, each with its place and all of its liquid. A step of 0 ms with a plug and gas leaves no full pool, whatever it lets in.
+- The survey lists every climb once, from the inlet on, with its true foot, top and reserve, and lists nothing else.
 - If every step is given the same terrain, pools only lie in its low places. Loose liquid never runs uphill. Where the pipe never climbs, no slug drains.
 
 Where the proofs stop:
 
-- A slug may grow or thin before it merges or arrives, so "the volume that it had" comes from an account that only the proofs keep (ledger.stet): what it began the step with, what it traded with the pools, and what earlier merges gave it.
+- A slug may grow or thin before it merges or arrives, so "the volume that it had" comes from an account that only the proofs keep (ledger.stet): what it began the step with or started with, what it traded with the pools, and what earlier merges gave it.
 - The amounts that a slug grows and thins by are proved of the functions that move one slug, and where loose liquid runs to is proved of the function that finds the place. That a step gives them the right time, gas velocity and starting place is only tested.
+- In a step that lets liquid in, that the starts are exactly the full pools is proved of the two functions that take those pools and make slugs of them. It's also proved that slugs have merged and scooped by then. That such a step starts all that it should, and delivers no slug first, is only tested.
 - The two functions that call the lookups are proved to ask only about places in the pipe. That nothing else calls them is only tested.
 
-The compiler rejects a lookup that changes your tables, and test/readonly_lookups.sh checks that it does.
+The compiler rejects a lookup that changes your tables, in a step or a survey, and test/readonly_lookups.sh checks that it does.
 
 ## What's only tested
 
-- Speeds, the rounding of what a slug loses, each arrival's own time, and which slugs merge, arrive or drain. They're compared exactly, on generated pipelines, with a plain model that moves a slug a millisecond at a time. That covers many slugs in steps of any length, where the model goes in the rounds that NOTES.md describes. For a lone slug, and for steps of 1 ms, the model needs no rounds.
+- Speeds, the rounding of what a slug loses, each arrival's own time, which slugs merge, arrive or drain, and that a started slug's tail is where its start says. They're compared exactly, on generated pipelines, with a plain model that moves a slug a millisecond at a time. That covers many slugs in steps of any length, where the model goes in the rounds that NOTES.md describes. For a lone slug, and for steps of 1 ms, the model needs no rounds.
 - That two slugs merge if they'd touch for as long as the gas takes over a segment, and don't if they'd never touch.
-- How much work a step does. Slugs that have stalled cost nothing for the rest of it, and a slope is walked once for all of its loose liquid and once for each slug.
+- How much work a step does. Slugs that have stalled cost nothing for the rest of it, and a slope is walked once for all of its loose liquid and once for each slug. A survey walks the pipe once, and a step without a plug or without gas works out no reserve.
 - `survivor_of`, and that `forget_finished` forgets all that it should. They're compared with a model too.
 
 ## What's checked at run time

@@ -2,20 +2,21 @@
 
 ## Open questions about the spec
 
-There are none.
+- **What should a correction do when the new place isn't clear?** The ticket doesn't say, and gives no reason to refuse one. Slugs may not overlap, lie over a pool or stick out of the pipe, so the slug is treated like one that enters there: it merges, scoops and arrives at once, and the correction returns a report of that. So a corrected slug can lose its id to one ahead, and no later correction can part them. And one that's put back on top of the dip that it shed into does take that liquid up again, though moving back gives it none otherwise.
 
 ## Rules that must always hold
 
-1. No liquid is lost or made up. What enters during a step, minus what's delivered, is the change in the total held, to the millilitre.
-2. After each step the slugs lie in order, none overlaps another, and each is inside the pipe and long enough to hold its liquid.
+1. No liquid is lost or made up. What enters during a step, minus what's delivered, is the change in the total held, to the millilitre. Nothing enters in a correction, so the total only falls by what that delivers.
+2. After each step or correction the slugs lie in order, none overlaps another, and each is inside the pipe and long enough to hold its liquid.
 3. A merged slug holds exactly the sum of the two volumes.
 4. No slug vanishes unreported. Every merge is reported with both ids and the volumes that those slugs had, and every arrival with its volume and time.
-5. Slugs grow in dips and thin on climbs. No slug is delivered, or ends a step, with a pool under it.
+5. Slugs grow in dips and thin on climbs. No slug is delivered, or ends a step or a correction, with a pool under it.
 6. A lookup can read the caller's tables, but can never change them.
-7. A step that's refused changes nothing.
+7. A step or a correction that's refused changes nothing.
 8. Slugs only start as a step begins, and only if it has a plug and gas. Then every full pool that no slug has scooped starts one, and no other pool does. A pool is full when it holds at least its reserve plus the plug.
 9. Each start is reported once, with exactly its pool's liquid. That liquid doesn't count as entering, and every rule about slugs holds for started ones too.
 10. A step of 0 ms takes no liquid from a slug, except by merging or delivering it.
+11. A correction takes no time, and the move costs the slug no liquid.
 
 ## Other rules
 
@@ -24,6 +25,9 @@ There are none.
 - A pool's reserve is summed over the segment that it lies in and each after it, for as long as they climb. Each gives its volume, rounded down to the millilitre, times its holdup at the step's gas velocity, rounded down again.
 - A plug below 1 ml is refused even in a step without gas. If more is wrong with that step, the refusal may name that instead.
 - A new slug counts as behind an older one whose tail is at the same place, so the older id survives.
+- A corrected slug counts as behind another whose tail is at its new place, so the other's id survives, whichever is older.
+- A correction puts the tail on a whole millimetre. Even one to where the slug is now drops the fraction of a millimetre that it had gone beyond that.
+- A correction only merges its slug with those that it touches at its new place. It jumps any in between, so slugs can change order.
 - A step goes in rounds. Each lasts the most whole milliseconds in which the gas goes no further than a segment, but at least one, and ends early with the step, or when the leading slug arrives or drains. The slugs move one after another, the leader first, so the one ahead gets a pool that two reach in the same round. Merges and arrivals are found as the round ends, so a slug that runs into another on its way out can arrive up to a round late.
 - Merges or drained slugs that are found in the same round are reported from the inlet on.
 - Slugs that have met merge before any is delivered. A slug that reaches the outlet first is gone, so nothing can catch it while it would still be flowing out.

@@ -75,6 +75,12 @@ internal fn Line.add_slugs(edit self, inflows: [Inflow], ids: [SlugId]) {
   }
 }
 
+// The slug is made anew, since its creep and the climb that it remembers belong to its old place.
+internal fn Line.relocate(edit self, at: Int, tail_mm: Int) {
+  slug = @slugs.remove(at)
+  @add_slugs([Inflow { volume_ml: slug.volume_ml, at_mm: tail_mm }], [slug.id])
+}
+
 internal fn Line.pour(edit self, inflows: [Inflow], elevation: readonly fn(Int) -> Elevation) {
   proved require are_inside(inflows, @layout) and inflows.all(inflow => inflow.volume_ml >= 0)
   proved require @total_ml() + inflow_ml(inflows) <= @layout.capacity_ml()
@@ -293,7 +299,7 @@ fn Line.advance(
 
 // Delivery comes last, so slugs that meet at the outlet arrive as one, with every pool that they
 // cover.
-fn Line.settle(edit self, edit report: Report) {
+internal fn Line.settle(edit self, edit report: Report) {
   proved require @total_ml() <= @layout.capacity_ml()
   proved require @ledger.is_sound(@slugs, report)
   claim @total_ml() + report.total_ml() == (old self).total_ml() + (old report).total_ml()

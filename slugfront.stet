@@ -4,6 +4,7 @@
 
 pub module
 
+import ./correction
 import ./events
 import ./fates { Fates }
 import ./flow as flows
@@ -19,6 +20,7 @@ pub type Layout = layouts.Layout
 pub type Flow = flows.Flow
 pub type Inflow = flows.Inflow
 pub type Refusal = flows.Refusal
+pub type CorrectionRefusal = correction.CorrectionRefusal
 pub type Slug = slugs.Slug
 pub type SlugId = events.SlugId
 pub type Pool = pooled.Pool
@@ -252,6 +254,22 @@ pub fn Pipe.step(
   }
 
   proof gains_add_up(@line.ledger, report.merges)
+  @fates.record(report)
+  report
+}
+
+// Puts a slug's tail at `tail_mm`, in no time and without passing through the pipe in between. Like
+// a slug that enters there, it at once merges with those that it touches, scoops up the pools under
+// it, and arrives if it reaches the outlet. The report has those merges and that arrival. A
+// correction that's refused changes nothing.
+pub fn Pipe.correct(edit self, id: SlugId, tail_mm: Int) -> Report fails CorrectionRefusal {
+  if not 0 <= tail_mm < @line.layout.length_mm { fail :bad_place(tail_mm) }
+  at = @line.slugs.find_where(slug => slug.id == id) else fail :not_in_pipe(id)
+
+  var report = Report {}
+  @line.relocate(at, tail_mm)
+  @line.open_ledger()
+  @line.settle(edit report)
   @fates.record(report)
   report
 }

@@ -1,0 +1,99 @@
+import slugfront { Arrival, Flow, Inflow, Pipe, Pool, Report, SlugId }
+import ./helpers { climb_holdup, narrow_kilometre, one_dip }
+
+fn liquid(volume_ml: Int, at_m: Int) -> Inflow { Inflow { volume_ml, at_mm: at_m * 1000 } }
+
+fn lasting(duration_ms: Int) -> Flow { Flow { duration_ms, gas_mm_per_s: 2000 } }
+
+fn run(edit pipe: Pipe, flow: Flow) -> Report { pipe.step(flow, one_dip, climb_holdup) }
+
+fn run_on(edit pipe: Pipe) -> List<Arrival> { run(edit pipe, lasting(600_000)).arrivals }
+
+// Returns a pipe 10 s after a slug of 500 L entered at its inlet along with this liquid, and that
+// slug's id.
+fn running(other_slugs: [Inflow] = [], take loose_liquid: List<Inflow> = []) -> (Pipe, SlugId) {
+  var pipe = Pipe.new(narrow_kilometre)
+  flow = Flow { ..lasting(10_000), new_slugs: [liquid(500_000, 0)] + other_slugs, loose_liquid }
+  id = run(edit pipe, flow).entered[0]
+  (pipe, id)
+}
+
+fn listed(pipe: Pipe) -> List<(SlugId, Int, Int, Int)> {
+  pipe.slugs().map(slug => (slug.id, slug.tail_mm, slug.front_mm, slug.volume_ml))
+}
+
+test "a slug that's corrected forward is there at once, and arrives sooner" {
+  var (pipe, id) = running()
+  var uncorrected = copy pipe
+  expect pipe.correct(id, 100_000) == Report {}
+  expect listed(pipe) == [(id, 100_000, 115_916, 500_000)] and pipe.time_ms() == 10_000
+  expect run_on(edit pipe) == [Arrival { id, volume_ml: 185_839, time_ms: 462_306 }]
+  expect run_on(edit uncorrected) == [Arrival { id, volume_ml: 185_839, time_ms: 502_306 }]
+}
+
+test "a slug that's corrected back to the inlet arrives later" {
+  var (pipe, id) = running()
+  expect pipe.correct(id, 0) == Report {}
+  expect run_on(edit pipe) == [Arrival { id, volume_ml: 185_839, time_ms: 512_306 }]
+}
+
+test "a slug that's corrected past a dip and a climb takes nothing and loses nothing" {
+  var (pipe, id) = running(loose_liquid: [liquid(50_000, 400)])
+  expect pipe.correct(id, 700_000) == Report {}
+  expect run_on(edit pipe) == [Arrival { id, volume_ml: 500_000, time_ms: 152_042 }]
+  expect pipe.pools() == [Pool { at_mm: 400_000, volume_ml: 50_000 }]
+}
+
+test "a slug that's corrected onto a climb only thins on the rest of it, and sheds to its foot" {
+  var (pipe, id) = running()
+  expect pipe.correct(id, 500_000) == Report {}
+  expect run_on(edit pipe) == [Arrival { id, volume_ml: 342_920, time_ms: 257_174 }]
+  expect pipe.pools() == [Pool { at_mm: 400_000, volume_ml: 157_080 }]
+}
+
+test "a slug that's corrected off a climb thins no more" {
+  var (pipe, id) = running()
+  _ = run(edit pipe, lasting(245_000))
+  expect pipe.slugs().map(slug => (slug.tail_mm, slug.volume_ml)) == [(504_500, 335_852)]
+
+  expect pipe.correct(id, 800_000) == Report {}
+  expect run_on(edit pipe) == [Arrival { id, volume_ml: 335_852, time_ms: 349_655 }]
+  expect pipe.pools() == [Pool { at_mm: 400_000, volume_ml: 164_148 }]
+}
+
+test "a correction leaves the other slugs alone" {
+  var (pipe, id) = running([liquid(200_000, 800)])
+  other = pipe.slugs()[1].id
+  expect pipe.correct(id, 100_000) == Report {}
+  expect run_on(edit pipe) == [
+    Arrival { id: other, volume_ml: 200_000, time_ms: 96_817 },
+    Arrival { id, volume_ml: 185_839, time_ms: 462_306 },
+  ]
+}
+
+test "a place outside the pipe is refused, and so is a slug that has arrived or been forgotten" {
+  var (pipe, id) = running()
+  outside_mm = each(-1, 1_000_000, Int.min_value(), Int.max_value())
+  expect pipe.correct(id, outside_mm) fails :bad_place(_)
+  expect listed(pipe) == [(id, 20_000, 35_916, 500_000)]
+
+  expect run_on(edit pipe).map(arrival => arrival.id) == [id]
+  expect pipe.correct(id, 100_000) fails :not_in_pipe(_)
+  pipe.forget_finished()
+  expect pipe.correct(id, 100_000) fails :not_in_pipe(_)
+}
+
+test "of two slugs that have merged, only the survivor can be corrected" {
+  var pipe = Pipe.new(narrow_kilometre)
+  flow = Flow { ..lasting(0), new_slugs: [liquid(100_000, 0), liquid(100_000, 1)] }
+  [behind, ahead] = run(edit pipe, flow).entered else panic("two slugs entered")
+  expect pipe.correct(behind, 100_000) fails :not_in_pipe(_)
+  expect pipe.correct(ahead, 100_000) == Report {}
+  expect listed(pipe) == [(ahead, 100_000, 106_367, 200_000)]
+}
+
+test "a slug that has drained can't be corrected" {
+  var pipe = Pipe.new(narrow_kilometre)
+  report = run(edit pipe, Flow { ..lasting(600_000), new_slugs: [liquid(100_000, 0)] })
+  expect pipe.correct(report.drained[0], 100_000) fails :not_in_pipe(_)
+}

@@ -97,3 +97,63 @@ test "a slug that has drained can't be corrected" {
   report = run(edit pipe, Flow { ..lasting(600_000), new_slugs: [liquid(100_000, 0)] })
   expect pipe.correct(report.drained[0], 100_000) fails :not_in_pipe(_)
 }
+
+test "a slug that's put on another merges with it, under the id of the one ahead" {
+  var (pipe, id) = running([liquid(200_000, 700)])
+  other = pipe.slugs()[1].id
+  expect listed(pipe)[1] == (other, 720_000, 726_367, 200_000)
+
+  // Its front just touches, its tail is at the other's, and its tail just touches.
+  (tail_mm, behind, ahead) = each((704_084, id, other), (720_000, id, other), (726_367, other, id))
+  [merge] = pipe.correct(id, tail_mm).merges else panic("there are only two slugs")
+  expect (merge.behind, merge.ahead, merge.merged_ml) == (behind, ahead, 700_000)
+  merged_tail_mm = min(tail_mm, 720_000)
+  expect listed(pipe) == [(ahead, merged_tail_mm, merged_tail_mm + 22_282, 700_000)]
+  expect pipe.fate(behind) == :merged(merge) and pipe.survivor_of(behind) == ahead
+}
+
+test "a slug that's put just clear of another stays apart from it, even if it jumps it" {
+  var (pipe, id) = running([liquid(200_000, 700)])
+  other = pipe.slugs()[1].id
+  (tail_mm, order) = each((704_083, [id, other]), (726_368, [other, id]))
+  expect pipe.correct(id, tail_mm) == Report {}
+  expect pipe.slugs().map(slug => slug.id) == order
+}
+
+test "a slug that's put with its front at the outlet or beyond arrives at once" {
+  var (pipe, id) = running()
+  expect pipe.correct(id, 984_083) == Report {}
+
+  arrival = Arrival { id, volume_ml: 500_000, time_ms: 10_000 }
+  expect pipe.correct(id, each(984_084, 999_999)) == Report { arrivals: [arrival] }
+  expect pipe.slugs().is_empty() and pipe.fate(id) == :arrived(arrival)
+}
+
+test "a slug scoops up the pool that it's put on, which can push its front to the outlet" {
+  var (pipe, id) = running(loose_liquid: [liquid(7, 980), liquid(50_000, 990)])
+  expect pipe.correct(id, 983_000)
+    == Report { arrivals: [Arrival { id, volume_ml: 550_000, time_ms: 10_000 }] }
+  expect pipe.pools() == [Pool { at_mm: 980_000, volume_ml: 7 }]
+}
+
+test "a slug that's moved back only regains what it shed if it's put on that pool" {
+  var (pipe, id) = running()
+  _ = run(edit pipe, lasting(245_000))
+  (tail_mm, volume_ml) = each((400_001, 335_852), (100_000, 335_852), (400_000, 500_000))
+  expect pipe.correct(id, tail_mm) == Report {}
+  expect pipe.slugs()[0].volume_ml == volume_ml and pipe.held_ml() == 500_000
+}
+
+test "a slug that's moved to another climb sheds to that one's foot" {
+  var pipe = Pipe.new(narrow_kilometre)
+  (from_m, to_m) = each((150, 550), (550, 150))
+  flow = Flow { ..lasting(1000), new_slugs: [liquid(500_000, from_m)] }
+  id = pipe.step(flow, two_dips, climb_holdup).entered[0]
+  _ = pipe.correct(id, to_m * 1000)
+  _ = pipe.step(lasting(1000), two_dips, climb_holdup)
+  expect pipe.pools().map(pool => (pool.at_mm, pool.volume_ml))
+    == [(100_000, 2984), (500_000, 2984)]
+}
+
+// Has dips at 100 m and 500 m, and a crest between them.
+fn two_dips(at_mm: Int) -> Int { ((at_mm - 300_000).abs() - 200_000).abs() / 50 }

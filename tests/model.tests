@@ -2,8 +2,8 @@
 // millisecond at a time, and shares no code with the package.
 
 import math { pi }
-import slugfront { Flow, GasVelocity, Merge, Pipe, SlugId, Start }
-import ./worlds { Step, World }
+import slugfront { Flow, GasVelocity, Merge, Pipe, Report, SlugId, Start }
+import ./worlds { Reading, Step, World }
 
 // Slugs are numbered in the order that they enter or start. The tail is in billionths of a
 // millimetre.
@@ -192,9 +192,13 @@ fn Model.settle(edit self) {
   }
 }
 
-fn Model.add_slug(edit self, at_mm: Int, volume_ml: Int) {
-  slug = ModelSlug { number: @entered, fine_tail: at_mm * 1_000_000_000, volume_ml }
+fn Model.put_slug(edit self, number: Int, at_mm: Int, volume_ml: Int) {
+  slug = ModelSlug { number, fine_tail: at_mm * 1_000_000_000, volume_ml }
   @slugs.insert(@slugs.count(other => other.tail_mm() < at_mm), slug)
+}
+
+fn Model.add_slug(edit self, at_mm: Int, volume_ml: Int) {
+  @put_slug(@entered, at_mm, volume_ml)
   @entered += 1
 }
 
@@ -226,6 +230,17 @@ fn Model.step(edit self, flow: Flow, round_ms: Int = 1) {
   }
 
   @time_ms = end_ms
+  @look()
+}
+
+fn Model.correct(edit self, slug: ModelSlug, tail_mm: Int) {
+  @slugs.retain(other => other.number != slug.number)
+  @put_slug(slug.number, tail_mm, slug.volume_ml)
+  @settle()
+  @look()
+}
+
+fn Model.look(edit self) {
   @seen.slugs = @slugs.map(slug => (slug.number, slug.tail_mm(), @front_mm(slug), slug.volume_ml))
   @seen.pools = @pools.map((at_mm, volume_ml) => (at_mm, volume_ml)).sorted()
 }
@@ -240,6 +255,10 @@ fn Watched.step(edit self, flow: Flow) {
     (at_mm, gas, inclination) => { @world.holdup(at_mm, gas, inclination) },
   )
 
+  @look(report)
+}
+
+fn Watched.look(edit self, report: Report) {
   for id in report.entered { @numbers.put(id, @numbers.size) }
   for Start { id, at_mm, volume_ml, time_ms } in report.starts {
     @numbers.put(id, @numbers.size)
@@ -311,6 +330,28 @@ test "in steps of any length, any slugs do what the model's do, a round at a tim
     real.step(flow) catch :overfull { continue }
     model.step(flow, model.longest_round_ms(flow))
     expect real.seen == model.seen
+  }
+}
+
+test "slugs that are corrected between steps do what the model's do" (
+  world: World,
+  steps: List<(Step, Reading?, Reading?)>,
+) {
+  var model = Model { world }, real = Watched { world, pipe: Pipe.new(world.layout()) }
+  for (step, first, second) in steps {
+    flow = world.flow(step)
+    real.step(flow) catch :overfull { continue }
+    model.step(flow, model.longest_round_ms(flow))
+    expect real.seen == model.seen
+
+    for reading in [first, second].filter_map(each => each) {
+      if model.slugs.is_empty() { break }
+      at = reading.which % model.slugs.size
+      report = real.pipe.correct(real.pipe.slugs()[at].id, world.place_mm(reading.at))
+      real.look(report)
+      model.correct(model.slugs[at], world.place_mm(reading.at))
+      expect real.seen == model.seen
+    }
   }
 }
 

@@ -1,8 +1,8 @@
-// Checks the rules in NOTES.md after every step of generated runs.
+// Checks the rules in NOTES.md after every step and correction of generated runs.
 
 import slugfront { Flow, Inflow, Layout, Pipe, Report, SlugId }
 import ./helpers { pouring }
-import ./worlds { Percent, Step, World }
+import ./worlds { Percent, Reading, Step, World }
 
 fn entering_ml(flow: Flow) -> Int {
   (flow.new_slugs + flow.loose_liquid).sum(inflow => inflow.volume_ml)
@@ -119,6 +119,36 @@ test "the rules hold in steps of 0 ms on a line that's been running" (
       Flow { duration_ms: step.duration_ms, gas_mm_per_s: step.gas_mm_per_s },
       world,
     )
+  }
+}
+
+test "a correction keeps the rules of a step of 0 ms, or is refused and changes nothing" (
+  world: World,
+  steps: List<(Step, Reading, Bool)>,
+) {
+  var pipe = Pipe.new(world.layout()), ids = List<SlugId>()
+  for (step, reading, should_forget) in steps {
+    stepped = run(edit pipe, world.flow(step), world) catch :overfull { continue }
+    ids.extend(stepped.entered + stepped.starts.map(start => start.id))
+    if should_forget { pipe.forget_finished() }
+    if ids.is_empty() { continue }
+
+    // The slug may be gone, and the place may be up to a tenth of the pipe beyond either end.
+    id = ids[ids.size - 1 - reading.which % ids.size]
+    tail_mm = world.length_mm * (reading.at * 12 - 100) / 1000
+    is_inside = 0 <= tail_mm < world.length_mm
+    before = copy pipe
+    report = pipe.correct(id, tail_mm) catch refusal {
+      expect refusal == if is_inside { :not_in_pipe(id) } else { :bad_place(tail_mm) }
+      expect not is_inside or before.fate(id) != :in_pipe
+      expect pipe.slugs() == before.slugs() and pipe.pools() == before.pools()
+      expect pipe.time_ms() == before.time_ms()
+      expect ids.all(each => pipe.fate(each) == before.fate(each))
+      continue
+    }
+
+    expect is_inside and before.fate(id) == :in_pipe and report.starts.is_empty()
+    expect_rules(before, pouring([]), report, pipe)
   }
 }
 

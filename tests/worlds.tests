@@ -52,7 +52,7 @@ pub fn World.flow(self, step: Step) -> Flow {
   for dose in step.doses {
     inflow = Inflow {
       volume_ml: (@layout().capacity_ml() * dose.size).ceil_div(100),
-      at_mm: (@length_mm - 1) * dose.at / 100,
+      at_mm: @place_mm(dose.at),
     }
 
     if dose.is_slug { flow.new_slugs.push(inflow) } else { flow.loose_liquid.push(inflow) }
@@ -60,3 +60,9 @@ pub fn World.flow(self, step: Step) -> Flow {
 
   flow
 }
+
+// Where a slug was seen. `which` picks the slug, and the place is a share of the pipe, as a dose's
+// is, so that it's often just where other liquid has entered.
+pub data Reading { which: Size, at: Percent }
+
+pub fn World.place_mm(self, share: Percent) -> Int { (@length_mm - 1) * share / 100 }

@@ -77,6 +77,16 @@ internal fn Line.add_slugs(edit self, inflows: [Inflow], ids: [SlugId]) {
 
 // The slug is made anew, since its creep and the climb that it remembers belong to its old place.
 internal fn Line.relocate(edit self, at: Int, tail_mm: Int) {
+  require 0 <= at < @slugs.size
+  proved require 0 <= tail_mm < @layout.length_mm and @total_ml() <= @layout.capacity_ml()
+  claim @total_ml() == (old self).total_ml()
+  claim every slug in @slugs { slug.learned_from(old @slugs) }
+  claim if (old @slugs).all(slug => slug.volume_ml > 0) { @slugs.all(slug => slug.volume_ml > 0) }
+  claim every id: SlugId {
+    times_listed(@slugs, id) == times_listed(old @slugs, id)
+      and listed_ml(@slugs, id) == listed_ml(old @slugs, id)
+  }
+
   slug = @slugs.remove(at)
   @add_slugs([Inflow { volume_ml: slug.volume_ml, at_mm: tail_mm }], [slug.id])
 }

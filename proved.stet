@@ -6,7 +6,7 @@
 import ./events { times_started }
 import ./slug { times_listed }
 import ./slugfront {
-  Elevation, Flow, GasVelocity, Holdup, Inclination, Layout, Pipe, Report, SurveyedClimb,
+  Elevation, Flow, GasVelocity, Holdup, Inclination, Layout, Pipe, Report, SlugId, SurveyedClimb,
 }
 
 pub port AnyTables {
@@ -50,6 +50,24 @@ pub fn step_with_any_lookups(edit pipe: Pipe, flow: Flow) -> Report {
   report
 }
 
+// A correction has no lookups. What would hurt whoever sizes a catcher is liquid that it loses,
+// or that it takes out of the slugs that are on their way.
+pub fn correct_anywhere(edit pipe: Pipe, id: SlugId, tail_mm: Int) -> Report {
+  claim if succeeds {
+    result.delivered_ml() + pipe.held_ml() == (old pipe).held_ml()
+  }
+
+  claim if succeeds {
+    result.delivered_ml() + pipe.slugs().sum(slug => slug.volume_ml)
+      >= (old pipe).slugs().sum(slug => slug.volume_ml)
+  }
+
+  claim terminates
+  claim never panics
+
+  pipe.correct(id, tail_mm)
+}
+
 pub fn survey_with_any_lookups(pipe: Pipe, gas: GasVelocity) -> List<SurveyedClimb> {
   claim terminates
   claim never panics
@@ -66,6 +84,12 @@ pub port SteadyTables {
 
 pub fn step_with_steady_lookups(edit pipe: Pipe, flow: Flow) -> Report {
   pipe.step(flow, SteadyTables.elevation, SteadyTables.holdup)
+}
+
+pub fn correct_between_steady_steps(edit pipe: Pipe, id: SlugId, tail_mm: Int) -> Report {
+  claim if (old pipe).suits(SteadyTables.elevation) { pipe.suits(SteadyTables.elevation) }
+
+  pipe.correct(id, tail_mm)
 }
 
 pub fn survey_with_steady_lookups(pipe: Pipe, gas: GasVelocity) -> List<SurveyedClimb> {

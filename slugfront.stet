@@ -263,6 +263,56 @@ pub fn Pipe.step(
 // it, and arrives if it reaches the outlet. The report has those merges and that arrival. A
 // correction that's refused changes nothing.
 pub fn Pipe.correct(edit self, id: SlugId, tail_mm: Int) -> Report fails CorrectionRefusal {
+  spec is_inside = 0 <= tail_mm < (old self).layout().length_mm
+  claim succeeds == (is_inside and (old self).fate(id) == :in_pipe)
+  claim if fails refusal {
+    match refusal {
+      :bad_place(place_mm) => place_mm == tail_mm and not is_inside
+      :not_in_pipe(named) => named == id and (old self).fate(id) != :in_pipe
+    }
+  }
+
+  claim if fails { identical(self, old self) }
+  claim @time_ms() == (old self).time_ms() and @layout() == (old self).layout()
+  claim if succeeds { @held_ml() + result.delivered_ml() == (old self).held_ml() }
+  claim if succeeds {
+    result.entered.is_empty() and result.starts.is_empty() and result.drained.is_empty()
+  }
+
+  // No slug loses any liquid, except by merging or being delivered.
+  claim if succeeds {
+    every each: SlugId {
+      slugs.listed_ml(@slugs(), each) + result.arrived_ml(each)
+        >= slugs.listed_ml((old self).slugs(), each) + events.merged_ml(result.merges, each)
+    }
+  }
+
+  // A correction has a ledger of its own, which bears out its report as a step's does.
+  claim if succeeds {
+    @line.ledger.opens_with((old self).slugs(), [], result)
+      and @line.ledger.bears_out(result.merges)
+      and @line.ledger.balances(@slugs(), result)
+      and @line.ledger.only_gains()
+      and @line.ledger.scooped_ml() == (old @line.pools).total_ml() - @line.pools.total_ml()
+  }
+
+  claim if succeeds {
+    events.all_add_up(result.merges) and events.are_timely(result.arrivals, @time_ms(), @time_ms())
+  }
+
+  // Each slug is either still there with the same fate, or is reported once as gone.
+  claim if succeeds {
+    @fates.agree_with(result) and every each: SlugId {
+      slugs.times_listed((old self).slugs(), each)
+          == slugs.times_listed(@slugs(), each) + result.times_ended(each)
+        and (result.times_ended(each) == 1 or @fate(each) == (old self).fate(each))
+    }
+  }
+
+  // It makes no pool, and no slug remembers a climb that none did before.
+  claim every pool in @pools() { (old self).pools().has(pool) }
+  claim every slug in @slugs() { slug.learned_from((old self).slugs()) }
+
   if not 0 <= tail_mm < @line.layout.length_mm { fail :bad_place(tail_mm) }
   at = @line.slugs.find_where(slug => slug.id == id) else fail :not_in_pipe(id)
 
@@ -270,6 +320,7 @@ pub fn Pipe.correct(edit self, id: SlugId, tail_mm: Int) -> Report fails Correct
   @line.relocate(at, tail_mm)
   @line.open_ledger()
   @line.settle(edit report)
+  proof gains_add_up(@line.ledger, report.merges)
   @fates.record(report)
   report
 }

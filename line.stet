@@ -42,7 +42,6 @@ internal fn Line.held_ml(self) -> Int {
   @slugs.sum(slug => slug.volume_ml) + @pools.list.sum(pool => pool.volume_ml)
 }
 
-// A new slug goes behind any that has its tail at the same place, so that the older id survives.
 internal fn Line.add_slugs(edit self, inflows: [Inflow], ids: [SlugId]) {
   require ids.size == inflows.size
   proved require are_inside(inflows, @layout) and inflows.all(inflow => inflow.volume_ml >= 0)
@@ -70,9 +69,18 @@ internal fn Line.add_slugs(edit self, inflows: [Inflow], ids: [SlugId]) {
 
     invariant @total_ml() == (old self).total_ml() + inflow_ml(inflows[..done])
 
-    at = @slugs.partition_point(slug => slug.tail_mm < inflow.at_mm)
-    @slugs.insert(at, Slug.new(ids[done], inflow.at_mm, inflow.volume_ml, @layout))
+    insert_in_order(edit @slugs, Slug.new(ids[done], inflow.at_mm, inflow.volume_ml, @layout))
   }
+}
+
+// It goes behind any that has its tail at the same place, so that the id of the one that was there
+// survives.
+fn insert_in_order(edit slugs: List<Slug>, slug: Slug) {
+  claim if are_apart(old slugs) and (old slugs).all(other => other.is_clear_of(slug)) {
+    are_apart(slugs)
+  }
+
+  slugs.insert(slugs.partition_point(other => other.tail_mm < slug.tail_mm), slug)
 }
 
 // The slug is made anew, since its creep and the climb that it remembers belong to its old place.
@@ -87,8 +95,26 @@ internal fn Line.relocate(edit self, at: Int, tail_mm: Int) {
       and listed_ml(@slugs, id) == listed_ml(old @slugs, id)
   }
 
+  claim @slugs.any(slug => slug.is_put_at(tail_mm, (old @slugs)[at]))
+  claim every other, slug in old @slugs { other == at or @slugs.has(slug) }
+  claim if (old self).is_settled()
+      and (old self).covers_no_pool()
+      and are_distinct(old @slugs)
+      and (old self).is_clear_for((old @slugs)[at], tail_mm) {
+    @is_settled() and @covers_no_pool()
+  }
+
   slug = @slugs.remove(at)
-  @add_slugs([Inflow { volume_ml: slug.volume_ml, at_mm: tail_mm }], [slug.id])
+  moved = Slug.new(slug.id, tail_mm, slug.volume_ml, @layout)
+  prove moved.is_put_at(tail_mm, slug)
+  prove if are_distinct(old @slugs) { times_listed(@slugs, slug.id) == 0 }
+  prove if are_distinct(old @slugs) { @slugs.all(other => other.id != slug.id) }
+  prove if are_apart(old @slugs) { are_apart(@slugs) }
+  prove if are_distinct(old @slugs) and (old self).is_clear_for(slug, tail_mm) {
+    @slugs.all(other => other.is_clear_of(moved))
+  }
+
+  insert_in_order(edit @slugs, moved)
 }
 
 internal fn Line.pour(edit self, inflows: [Inflow], elevation: readonly fn(Int) -> Elevation) {
@@ -327,6 +353,9 @@ internal fn Line.settle(edit self, edit report: Report) {
   claim every slug in @slugs { slug.learned_from(old @slugs) }
   claim every pool in @pools.list { (old @pools).list.has(pool) }
   claim if (old @slugs).all(slug => slug.volume_ml > 0) { report.drained == old report.drained }
+  claim if (old self).is_settled() and (old self).covers_no_pool() {
+    @slugs == old @slugs and @pools.list == (old @pools).list and report == old report
+  }
 
   @merge_and_scoop(edit report)
   @deliver(edit report)
@@ -354,7 +383,7 @@ internal fn Line.merge_and_scoop(edit self, edit report: Report) {
   claim every slug in @slugs { slug.learned_from(old @slugs) }
   claim every pool in @pools.list { (old @pools).list.has(pool) }
   claim if (old self).is_settled() and (old self).covers_no_pool() {
-    @pools.list == (old @pools).list
+    @slugs == old @slugs and @pools.list == (old @pools).list and report == old report
   }
 
   claim if (old @slugs).all(slug => slug.volume_ml > 0) { report.drained == old report.drained }
@@ -381,7 +410,7 @@ fn Line.merge(edit self, edit report: Report) {
   claim if all_add_up(old report.merges) { all_add_up(report.merges) }
   claim @ledger.is_sound(@slugs, report)
   claim @slugs.size < old @slugs.size or @slugs == old @slugs
-  claim if (old self).is_settled() { @slugs == old @slugs }
+  claim if (old self).is_settled() { @slugs == old @slugs and report == old report }
   claim every slug in @slugs { slug.learned_from(old @slugs) }
   claim if (old @slugs).all(slug => slug.volume_ml > 0) { report.drained == old report.drained }
 
@@ -446,6 +475,7 @@ fn Line.deliver(edit self, edit report: Report) {
   claim accounts_for(old @slugs, old report, @slugs, report)
   claim are_added_at(old report.arrivals, report.arrivals, @time_ms)
   claim @slugs.is_prefix_of(old @slugs)
+  claim if (old self).is_settled() { @slugs == old @slugs and report == old report }
   claim @ledger.is_sound(@slugs, report)
 
   while @slugs.last() is some(slug) and slug.has_arrived(@layout) {
@@ -480,6 +510,14 @@ internal spec fn Line.is_settled(self) -> Bool {
 
 internal spec fn Line.covers_no_pool(self) -> Bool {
   every slug in @slugs { @pools.is_dry(slug.tail_mm, slug.front_mm) }
+}
+
+// With its tail at this place, the slug wouldn't reach another slug, a pool or the outlet.
+internal spec fn Line.is_clear_for(self, slug: Slug, tail_mm: Int) -> Bool {
+  front_mm = tail_mm + slug.front_mm - slug.tail_mm
+  front_mm < @layout.length_mm and @pools.is_dry(tail_mm, front_mm) and every other in @slugs {
+    other.id == slug.id or other.front_mm < tail_mm or front_mm < other.tail_mm
+  }
 }
 
 // The pools lie in this terrain's low places, and what the slugs remember of it is true.

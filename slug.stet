@@ -345,6 +345,20 @@ internal spec fn Slug.has_grown_from(self, earlier: Slug) -> Bool {
     and @climb == earlier.climb
 }
 
+// It's that slug, but just as if it had entered at this place.
+internal spec fn Slug.is_put_at(self, tail_mm: Int, earlier: Slug) -> Bool {
+  @id == earlier.id
+    and @volume_ml == earlier.volume_ml
+    and @tail_mm == tail_mm
+    and @front_mm - @tail_mm == earlier.front_mm - earlier.tail_mm
+    and @creep == 0
+    and @climb is none
+}
+
+internal spec fn Slug.is_clear_of(self, other: Slug) -> Bool {
+  @front_mm < other.tail_mm or other.front_mm < @tail_mm
+}
+
 // What it remembers of its latest climb is true of this terrain.
 internal spec fn Slug.suits(
   self,

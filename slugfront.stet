@@ -279,6 +279,19 @@ pub fn Pipe.correct(edit self, id: SlugId, tail_mm: Int) -> Report fails Correct
     result.entered.is_empty() and result.starts.is_empty() and result.drained.is_empty()
   }
 
+  // Where the new place is clear, the slug is put there and nothing else changes, whatever lies in
+  // between.
+  claim if succeeds {
+    every slug in (old self).slugs() {
+      if slug.id == id and (old @line).is_clear_for(slug, tail_mm) {
+        @slugs().any(moved => moved.is_put_at(tail_mm, slug))
+          and (old self).slugs().all(other => other.id == id or @slugs().has(other))
+          and @pools() == (old self).pools()
+          and result == Report {}
+      }
+    }
+  }
+
   // No slug loses any liquid, except by merging or being delivered.
   claim if succeeds {
     every each: SlugId {

@@ -436,7 +436,6 @@ fn Line.scoop(edit self) {
         @pools.is_dry((old @slugs)[ahead].tail_mm, (old @slugs)[ahead].front_mm)
       })
 
-    prove @slugs[at].volume_ml <= total_ml(@slugs)
     @slugs[at].scoop(@slugs[at].tail_mm, @layout, edit @pools)
   }
 }

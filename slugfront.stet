@@ -231,6 +231,10 @@ pub fn Pipe.step(
   @line.add_slugs(flow.new_slugs, report.entered)
   @line.pour(flow.loose_liquid, elevation)
   @line.open_ledger()
+  prove every id: SlugId {
+    slugs.times_listed(@line.ledger.opening, id) == Int(@fates.get(id) == :in_pipe)
+  }
+
   if flow.plug_ml is some(plug_ml) and flow.gas_mm_per_s > 0 {
     // A pool that a slug covers is scooped, however full it is. No slug is delivered yet, since one
     // that starts may still merge with it.

@@ -1,6 +1,6 @@
 # slugfront
 
-A Stet package that tracks liquid slugs along a pipeline that runs over hills. Your simulation calls it at every time step, with a lookup for elevation and one for holdup. It moves the slugs, grows them in dips, thins them on climbs and merges those that meet, and can let a full dip start one by itself. It tells you when each reaches the outlet, and how large it is.
+A Stet package that tracks liquid slugs along a pipeline that runs over hills. Your simulation calls it at every time step, with a lookup for elevation and one for holdup. It moves the slugs, grows them in dips, thins them on climbs and merges those that meet, and can let a full dip start one by itself. It tells you when each reaches the outlet, and how large it is. When a detector sees a slug, you can correct its place.
 
 ## Using it
 
@@ -82,12 +82,44 @@ This prints:
 
 **Long steps let pools overfill.** Slugs only start as a step begins, and all of a step's liquid enters at once. So in steps of ten minutes, the same condensate first arrives as 359 L and not 204 L. Keep the liquid that a dip gains in one step small beside the plug.
 
+### Correcting a slug's place
+
+When you learn where a slug really is, call `correct` between steps, with its id and the place of its tail. With the same lookups again:
+
+```stet
+fn main() {
+  var pipe = Pipe.new(Layout { length_mm: 1_000_000, diameter_mm: 300 })
+  var flow = Flow { duration_ms: 60_000, gas_mm_per_s: 3000 }
+  flow.new_slugs = [Inflow { volume_ml: 2_000_000 }]
+  id = pipe.step(flow, elevation, holdup).entered[0]
+  Console.print("Tracked to {pipe.slugs()[0].tail_mm} mm")
+
+  // A detector at 250 m has just seen its tail go by.
+  corrected = pipe.correct(id, 250_000)
+  Console.print("Corrected to {pipe.slugs()[0].tail_mm} mm")
+
+  later = pipe.step(Flow { duration_ms: 600_000, gas_mm_per_s: 3000 }, elevation, holdup)
+  for arrival in corrected.arrivals + later.arrivals {
+    Console.print("{arrival.volume_ml} ml at {arrival.time_ms} ms")
+  }
+}
+```
+
+This prints:
+
+    Tracked to 179100 mm
+    Corrected to 250000 mm
+    1175269 ml at 308678 ms
+
+**Read a correction's report as you would a step's.** A slug that's put against another merges with it at once, and one whose front reaches the outlet arrives at once. No later step reports those again, and no later correction can undo them. If your slug may have merged, `survivor_of` gives the id to correct, though the place must then be that of the merged slug's tail.
+
 ### The calls
 
 | Call | What it does |
 |-|-|
 | `Pipe.new(layout)` | Makes a dry pipe, with its clock at 0. |
 | `step(flow, elevation, holdup)` | Lets the flow's liquid in, and then runs for its duration. Its report has the ids of your slugs that `entered`, the `starts` of slugs from full pools, the `merges` with both ids, the `arrivals`, and the slugs that `drained` away on a climb. |
+| `correct(id, tail_mm)` | Puts a slug's tail at that place, in no time. Its report has any `merges` and `arrivals` that this causes. |
 | `survey(gas_mm_per_s, elevation, holdup)` | Lists every climb from the inlet on, with its foot, its top and the reserve of a pool at its foot. The gas velocity may be 0. It changes nothing. |
 | `slugs()`, `pools()` | List what's in the pipe, from the inlet to the outlet. |
 | `held_ml()`, `time_ms()` | Give the liquid in all slugs and pools, and the clock. |
@@ -96,6 +128,8 @@ This prints:
 | `forget_finished()` | Frees the ids of slugs whose liquid has arrived or drained. Until then, all are remembered. |
 
 A step fails with a `Refusal` if liquid would enter outside the pipe, if a volume is negative or a new slug is empty, if the pipe has no room for what enters, if the plug is below 1 ml, or if the clock would overflow. To set up a line that already holds liquid, take a step of 0 ms.
+
+A correction fails with a `CorrectionRefusal`. That's `bad_place` if the place is below 0, or at or beyond the pipe's length, and `not_in_pipe` if the slug has merged into another, arrived, drained or been forgotten.
 
 Everything is a whole number: millimetres from the inlet, millilitres and milliseconds. Holdup is in millionths of the bore. Inclination is millimetres of rise per kilometre of pipe, and is positive on a climb. So that the arithmetic fits in 64 bits, a pipe can be up to 10,000 km long and 10 m wide, and gas can go at 0 to 1 km/s.
 
@@ -108,12 +142,13 @@ Everything is a whole number: millimetres from the inlet, millilitres and millis
 - **Dips.** It scoops up all of each pool that it reaches, whether by moving, by merging or by entering on top of it. Loose liquid that you let in runs downhill into a pool too.
 - **Reserves.** A pool's reserve is holdup × volume, at the step's gas velocity, over the segment that it lies in and each after it for as long as they climb. So it's 0 on the level or a descent, and faster gas can blow out a pool that was waiting.
 - **Starts.** In a step with a plug and gas, even one of 0 ms, the liquid enters and slugs merge and scoop. Then each pool that's left with at least its reserve plus the plug becomes a slug, with all of its liquid and its tail where it lay. Slugs merge and scoop again before any is delivered. A started slug is like any other. It may lose a little more than the reserve, so with a tiny plug it can drain and start again.
+- **Corrections.** A corrected slug doesn't travel, so it trades nothing with the climbs, pools and slugs in between. It keeps its id and its liquid, and is then like a slug that has just entered at its new place: it merges with any that it touches, scoops up any pool under it, and arrives if it reaches the outlet.
 - **Merges.** When a slug's tail meets the front of the one behind, they become one slug, with the id of the one ahead.
 - **Arrival.** A slug is delivered whole, on the millisecond in which its front reaches the outlet. If it meets another slug on the way out, that may not be noticed until they're next compared.
 
 This is a simple model, and it hasn't been compared with measurements. NOTES.md lists the choices behind it.
 
-A step can be of any length. A slug on its own does exactly the same however the time is divided. Slugs are compared with each other at the end of each step, and at least once for each segment that the gas travels, or every millisecond if it's faster than that. Two that touch and part again in between don't merge. So where slugs meet or share a pool, shorter steps give a finer answer. Two days of a 500 km line with up to 1,700 slugs, in steps of a second, take about half a minute. A step with a plug also walks the climb ahead of each pool that holds at least the plug, which adds about 0.3 ms for 250 such climbs of a kilometre each.
+A step can be of any length. A slug on its own does exactly the same however the time is divided. Slugs are compared with each other at the end of each step, and at least once for each segment that the gas travels, or every millisecond if it's faster than that. Two that touch and part again in between don't merge. So where slugs meet or share a pool, shorter steps give a finer answer. Two days of a 500 km line with up to 1,700 slugs, in steps of a second, take about half a minute. A step with a plug also walks the climb ahead of each pool that holds at least the plug, which adds about 0.3 ms for 250 such climbs of a kilometre each. A correction goes through all the slugs, which takes about 0.1 ms for 1,700.
 
 ## What's proved
 
@@ -131,13 +166,22 @@ These hold whatever the lookups answer, and of started slugs as much as any othe
 - A step is refused for just the reasons above, and then changes nothing. The reason that it gives is true, though a step with a negative volume may be called overfull first.
 - A step or a survey ends, and doesn't overflow or panic, as long as the lookups return and memory lasts.
 
+These hold of a correction:
+
+- It takes no time. Nothing enters, starts or drains, and the total held falls by just what's delivered.
+- No slug loses liquid in it, except by merging or being delivered.
+- If the slug wouldn't reach another slug, a pool or the outlet at its new place, it's put exactly there with its id and its liquid, and keeps nothing else from its old place. No other slug and no pool changes, and the report is empty.
+- Wherever it's put, the slugs end up in order, apart, inside the pipe and over no pool. Its merges and arrivals are reported once each, with true ids and volumes, and `fate` agrees.
+- It's refused for just the two reasons above, and then changes nothing. The reason that it gives is true.
+- It ends, and doesn't overflow or panic, as long as memory lasts.
+
 These hold if a lookup always gives the same answer to the same question:
 
 - A slug that moves without climbing loses nothing, and grows by exactly the pools between where its tail was and where its front is.
 - On a climb it loses holdup × the volume that its tail climbs, or all that it has, and still gains just the pools that it reaches. That's proved to within 2 ml for each leg of its motion, and a leg is about a segment at most. The liquid goes to the foot of that climb, unless the terrain has changed since an earlier step.
 - No slug starts with less than the reserve of its place plus the plug. In a step with a plug and gas that lets nothing in, the starts are exactly the full pools, each with its place and all of its liquid. A step of 0 ms with a plug and gas leaves no full pool, whatever it lets in.
 - The survey lists every climb once, from the inlet on, with its true foot, top and reserve, and lists nothing else.
-- If every step is given the same terrain, pools only lie in its low places. Loose liquid never runs uphill. Where the pipe never climbs, no slug drains.
+- If every step is given the same terrain, pools only lie in its low places, whatever is corrected in between. Loose liquid never runs uphill. Where the pipe never climbs, no slug drains.
 
 Where the proofs stop:
 
@@ -151,6 +195,7 @@ The compiler rejects a lookup that changes your tables, in a step or a survey, a
 ## What's only tested
 
 - Speeds, the rounding of what a slug loses, each arrival's own time, which slugs merge, arrive or drain, and that a started slug's tail is where its start says. They're compared exactly, on generated pipelines, with a plain model that moves a slug a millisecond at a time. That covers many slugs in steps of any length, where the model goes in the rounds that NOTES.md describes. For a lone slug, and for steps of 1 ms, the model needs no rounds.
+- Where a corrected slug ends up when its new place isn't clear, which slugs and pools it takes in there, and how corrected slugs move in later steps. Those are compared with the same model.
 - That two slugs merge if they'd touch for as long as the gas takes over a segment, and don't if they'd never touch.
 - How much work a step does. Slugs that have stalled cost nothing for the rest of it, and a slope is walked once for all of its loose liquid and once for each slug. A survey walks the pipe once, and a step without a plug or without gas works out no reserve.
 - `survivor_of`, and that `forget_finished` forgets all that it should. They're compared with a model too.

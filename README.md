@@ -152,7 +152,7 @@ A step can be of any length. A slug on its own does exactly the same however the
 
 ## What's proved
 
-These hold whatever the lookups answer, and of started slugs as much as any others:
+These hold of every slug, including started ones, for any lookups whose answers are in range:
 
 - The liquid that enters in a step, minus what's delivered, is the change in the total held. That total is the sum of the slugs and pools, and never exceeds the pipe's capacity.
 - After each step the slugs are in order, with a gap between each two, and all inside the pipe. Each is just long enough to hold its liquid, to the millimetre.
@@ -161,10 +161,12 @@ These hold whatever the lookups answer, and of started slugs as much as any othe
 - Each slug that leaves the list is reported once, as having merged into another, arrived or drained. Arrivals are in order of time, and within their step.
 - A step of 0 ms takes no liquid from a slug, except by merging or delivering it.
 - No slug starts without a plug and gas. Each that starts has a new id, and is reported once, from the inlet on, with the time at which its step began and the volume that it started with. That liquid comes out of the pools, and doesn't count as entering.
-- No two slugs in the pipe have the same id. `fate` says `in_pipe` of just those slugs, and of one that has gone it says what the report did. `forget_finished` never forgets a slug that's in the pipe, and only forgets one that merged along with the one that it merged into.
-- Slugs are compared as often as is said above. In between, no tail goes backward, or outruns the gas while its slug has liquid. A front can jump ahead, as its slug grows.
+- No two slugs in the pipe have the same id. `fate` says `in_pipe` of just those slugs, and agrees with the report about one that has gone.
+- `forget_finished` never forgets a slug that's in the pipe. It keeps a merged slug for as long as it keeps the one that it merged into.
+- Slugs are compared at least once for each segment that the gas travels, or every millisecond if it's faster than that.
+- As a slug moves, its tail never goes backward or outruns the gas. Its ends can still jump: its front goes ahead as it grows, and in a merge it takes the tail of the slug behind.
 - A step is refused for just the reasons above, and then changes nothing. The reason that it gives is true, though a step with a negative volume may be called overfull first.
-- A step or a survey ends, and doesn't overflow or panic, as long as the lookups return and memory lasts.
+- A step or a survey ends, and doesn't overflow or panic, as long as the lookups return and memory lasts. How long it takes isn't proved.
 
 These hold of a correction:
 
@@ -175,18 +177,22 @@ These hold of a correction:
 - It's refused for just the two reasons above, and then changes nothing. The reason that it gives is true.
 - It ends, and doesn't overflow or panic, as long as memory lasts.
 
-These hold if a lookup always gives the same answer to the same question:
+These hold if a lookup always gives the same answer to the same question. They're about the terrain as it's read at the ends of segments, so a hill or a dip within one segment doesn't count:
 
 - A slug that moves without climbing loses nothing, and grows by exactly the pools between where its tail was and where its front is.
-- On a climb it loses holdup × the volume that its tail climbs, or all that it has, and still gains just the pools that it reaches. That's proved to within 2 ml for each leg of its motion, and a leg is about a segment at most. The liquid goes to the foot of that climb, unless the terrain has changed since an earlier step.
+- On a climb it loses holdup × the volume that its tail climbs, or all that it has, and still gains just the pools that it reaches. What it loses goes to the foot of that climb, unless the terrain has changed since an earlier step.
 - No slug starts with less than the reserve of its place plus the plug. In a step with a plug and gas that lets nothing in, the starts are exactly the full pools, each with its place and all of its liquid. A step of 0 ms with a plug and gas leaves no full pool, whatever it lets in.
 - The survey lists every climb once, from the inlet on, with its true foot, top and reserve, and lists nothing else.
-- If every step is given the same terrain, pools only lie in its low places, whatever is corrected in between. Loose liquid never runs uphill. Where the pipe never climbs, no slug drains.
+- If every step is given the same terrain, pools only lie in dips, on the level, or at an end of the pipe that liquid runs down to, whatever is corrected in between.
+- Loose liquid never runs uphill from one segment to another. It does settle at the start of its segment, even in a last one that falls to the outlet.
+- Where the pipe never climbs, no slug drains.
 
 Where the proofs stop:
 
 - A slug may grow or thin before it merges or arrives, so "the volume that it had" comes from an account that only the proofs keep (ledger.stet): what it began the step with or started with, what it traded with the pools, and what earlier merges gave it.
-- The amounts that a slug grows and thins by are proved of the functions that move one slug, and where loose liquid runs to is proved of the function that finds the place. That a step gives them the right time, gas velocity and starting place is only tested.
+- The rules above about a moving slug and about loose liquid are proved of the functions that move them. That a step gives those functions the right time, gas velocity and starting place is only tested.
+- The loss on a climb is proved to within 2 ml for each stretch that a slug is moved, which is anything from a millisecond to about a segment. The total over a whole climb is only tested.
+- Each millisecond's travel counts as being in the segment where it began. So a climb's loss can be out by that much travel at its foot and at its top. In a 1 m bore at 20 m/s and 10% holdup, that's about 1.4 L.
 - In a step that lets liquid in, that the starts are exactly the full pools is proved of the two functions that take those pools and make slugs of them. It's also proved that slugs have merged and scooped by then. That such a step starts all that it should, and delivers no slug first, is only tested.
 - The two functions that call the lookups are proved to ask only about places in the pipe. That nothing else calls them is only tested.
 
@@ -197,7 +203,7 @@ The compiler rejects a lookup that changes your tables, in a step or a survey, a
 - Speeds, the rounding of what a slug loses, each arrival's own time, which slugs merge, arrive or drain, and that a started slug's tail is where its start says. They're compared exactly, on generated pipelines, with a plain model that moves a slug a millisecond at a time. That covers many slugs in steps of any length, where the model goes in the rounds that NOTES.md describes. For a lone slug, and for steps of 1 ms, the model needs no rounds.
 - Where a corrected slug ends up when its new place isn't clear, which slugs and pools it takes in there, and how corrected slugs move in later steps. Those are compared with the same model.
 - That two slugs merge if they'd touch for as long as the gas takes over a segment, and don't if they'd never touch.
-- How much work a step does. Slugs that have stalled cost nothing for the rest of it, and a slope is walked once for all of its loose liquid and once for each slug. A survey walks the pipe once, and a step without a plug or without gas works out no reserve.
+- How much work a step does. Once every slug has stalled, the rest of the step costs nothing. A slope is walked once for all of its loose liquid and once for each slug. A survey walks the pipe once, and a step without a plug or without gas works out no reserve.
 - `survivor_of`, and that `forget_finished` forgets all that it should. They're compared with a model too.
 
 ## What's checked at run time

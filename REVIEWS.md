@@ -47,3 +47,59 @@ The first three use the line of the ticket on corrections: 1 km of 200 mm pipe, 
 - **`survivor_of` is slow on a very long chain of merges.** Asking it of each slug in a chain took 0.2 s for 10,000 slugs, and 17 s for 100,000.
 
 These gaps, which the owner has already decided to keep, were tried again and are as NOTES.md and README.md say: a brief touch that's missed, a gentle slope in short segments, liquid that runs past a slug, a terrain that changes, pools that overfill in long steps, and very many slugs entering at once.
+
+## 2027-01-07, a second review, at 97f946d
+
+Three more bugs: two wrong sizes of arrivals, and one of speed. No liquid was lost, and nothing panicked. The first review's bug hasn't been fixed, and wasn't tried again.
+
+### What was tried
+
+This review looked where the first didn't, through a separate project that added the package.
+
+- The total loss over a whole climb, against holdup × volume, with bores of 25 to 100 mm and segments of 5 cm to 10 m.
+- Pairs of slugs that cross the same dip: 3,000 in steps of a minute and of 1 ms, and 280,000 more in steps of a minute, with shorter steps to check the merges.
+- Two days in steps of a second on one long slope, up or down, with condensate or a plug, and with elevations from a table.
+- A level line with a plug, fed condensate until it delivers or is full.
+- `stet prove deps` and `stet release` in the caller's project. Both pass.
+
+### Bugs
+
+**1. With short segments, a slug loses too little on a steep climb, or nothing at all.**
+
+A slug of 100 L goes up 10 km of 100 mm pipe that climbs 10%, with a holdup of 0.1%:
+
+```stet
+var pipe = Pipe.new(Layout { length_mm: 11_000_000, diameter_mm: 100, segment_mm: 100 })
+var flow = Flow { duration_ms: 4_000_000, gas_mm_per_s: 3000 }
+flow.new_slugs = [Inflow { volume_ml: 100_000 }]
+report = pipe.step(flow, at_mm => min(at_mm, 10_000_000) / 10, (_, _, _) => 1000)
+```
+
+README.md says that it loses holdup × the volume that its tail climbs. That's 78,540 ml, so it should arrive with about 21,460 ml.
+
+It arrived with **all 100,000 ml**, and left no pool. With 1 m segments it arrived with 30,000 ml, and with the usual 10 m ones, 22,000 ml. So a finer terrain gives a worse answer. This isn't the gentle slope that README.md warns of, since each segment rises 10 mm, as it advises. The proved bound of 2 ml for each stretch permits it. `survey` gives that climb a reserve of 0 ml, though NOTES.md does prescribe that rounding.
+
+The error also depends on the gas, even where the holdup doesn't. Take a 300 m test loop of 50 mm pipe, in 10 cm segments, whose first 100 m climb 10%, with a holdup of 0.5%. A slug of 2,000 ml should arrive with about 1,019 ml. It arrived with 2,000 ml at 2 m/s, 1,606 ml at 3 m/s and 1,287 ml at 7 m/s.
+
+**2. In steps of 5 s or more, two slugs that would never touch can merge.**
+
+Use the line of the ticket on corrections: 1 km of 200 mm pipe in 10 m segments, which falls 2% to 400 m, climbs 2% to 600 m and is level from there. The gas goes at 2 m/s. Holdup is 5% on the climb, 25% beyond 800 m, and 0 elsewhere. The first step lets in 2,000,000 ml at 310 m and 800,000 ml at 387 m.
+
+In steps of 1 ms they're never closer than 430 mm, and arrive as 485,839 and 1,800,744 ml. In steps of 1 s they arrive as two as well. README.md says that two slugs don't merge if they'd never touch, and NOTES.md only accepts the opposite error, of a touch that's missed.
+
+In steps of 5 s or a minute they **merged, and arrived as one of 2,301,504 ml**. It takes a near miss, and 15 of 100,000 random pairs did it.
+
+The slug behind also ends up with more liquid in long steps when they stay far apart. With no holdup beyond the climb, let in 200,000 ml at 300 m and 500,000 ml at 374 m, which stay 60 m apart. In steps of 1 ms or 1 s, the one behind drains. In steps of 5 s or a minute, it arrives with 11,188 ml. README.md does say that shorter steps are finer where slugs share a pool, but not that they decide whether a slug arrives.
+
+**3. A trickle of condensate at the top of a long descent takes minutes.**
+
+The line is 200 km of 300 mm pipe with the usual segments, and falls 0.5% all the way. Elevation comes from a binary search in a table with a point every 100 m. The gas goes at 3 m/s, and holdup is 0.5%. Run two days in steps of a second, with 50 ml of loose liquid at the inlet in each step, and a slug of 500 L each hour.
+
+It should take about a second. Without the condensate it takes 0.3 s, and the condensate takes 0.8 s on a line that has a dip every 2 km. README.md gives half a minute for two days of a longer line with 1,700 slugs, and no time for loose liquid.
+
+It took **179 s**, for 30 arrivals and one pool. An inflow of 0 ml costs as much as one of 50 ml.
+
+### For the owner to decide
+
+- **A level line can fill up without ever starting a slug.** On the level each segment has a pool of its own, and each needs the whole plug. Take a level kilometre with README.md's plug of 200 L, gas at 3 m/s, and 10 ml of condensate on each metre every minute. With a 300 mm bore and the usual segments, slugs start at minute 1,999. With 1 m segments, or with a 150 mm bore, none ever does. The pipe fills with liquid while the gas goes on flowing, and then the step is refused as overfull. That follows the rules, but nothing warns that the plug has to be well below a segment's volume there. Should neighbouring pools count together?
+- **A plug is slow at the foot of one long climb.** The line of bug 3, climbing instead and with no slugs, takes 0.02 s without a plug and 190 s with one of 200 L, though no slug starts. README.md says that each such step walks the climb, but its 0.3 ms is easy to read as nothing.

@@ -1,6 +1,6 @@
 // What a whole climb takes from a slug, and its reserve, however finely it's cut up.
 
-import slugfront { Flow, Inflow, Layout, Pipe, Pool, Report }
+import slugfront { Diameter, Flow, Holdup, Inflow, Layout, Pipe, Pool, Report }
 
 fn volumes_and_times(report: Report) -> List<(Int, Int)> {
   report.arrivals.map(arrival => (arrival.volume_ml, arrival.time_ms))
@@ -62,4 +62,55 @@ test "a pool waits for the reserve of segments that each hold up less than a mil
 
   expect report.starts.map(start => start.volume_ml) == [1981]
   expect volumes_and_times(report) == [(1000, 100_332)]
+}
+
+type ShortSegment = Int where 1 <= it <= 1000
+
+// The rounded volume is the exact one, which is in billionths of a millilitre, to within 1 ml.
+fn is_near(volume_ml: Int, exact: Int) -> Bool {
+  (volume_ml * 1_000_000_000 - exact).abs() < 1_000_000_000
+}
+
+// The gas goes at up to 5 mm in a millisecond. A field reading may then confirm the slug's place.
+data Push {
+  duration_ms: Int where 0 <= it <= 50,
+  gas_mm_per_s: Int where 0 <= it <= 5000,
+  is_corrected: Bool,
+}
+
+// These take a slug no more than 25 m.
+type Pushes = List<Push> where it.size <= 100
+
+test "a slug has lost its share of all that it has climbed, whatever the segments, gas and steps" (
+  diameter_mm: Diameter,
+  segment_mm: ShortSegment,
+  held_up: Holdup,
+  pushes: Pushes,
+) {
+  layout = Layout { length_mm: 100_000, diameter_mm, segment_mm }
+  var pipe = Pipe.new(layout)
+  start_ml = layout.capacity_ml() / 2
+  flow = Flow { duration_ms: 0, gas_mm_per_s: 0, new_slugs: [Inflow { volume_ml: start_ml }] }
+  id = pipe.step(flow, at_mm => at_mm, (_, _, _) => held_up).entered[0]
+  for Push { duration_ms, gas_mm_per_s, is_corrected } in pushes {
+    _ = pipe.step(Flow { duration_ms, gas_mm_per_s }, at_mm => at_mm, (_, _, _) => held_up)
+    if is_corrected { _ = pipe.correct(id, pipe.slugs()[0].tail_mm) }
+
+    slug = pipe.slugs()[0]
+    expect is_near(start_ml - slug.volume_ml, layout.area_mm2() * slug.tail_mm * held_up)
+  }
+}
+
+test "a reserve is the share of all of its climb, whatever the segments" (
+  diameter_mm: Diameter,
+  segment_mm: ShortSegment,
+  holdups: [Holdup; 3],
+) {
+  layout = Layout { length_mm: 10_000, diameter_mm, segment_mm }
+  climbs = Pipe.new(layout)
+    .survey(1000, at_mm => at_mm, (at_mm, _, _) => { holdups[at_mm / segment_mm % 3] })
+
+  var exact = 0
+  for at_mm in 0..layout.length_mm { exact += layout.area_mm2() * holdups[at_mm / segment_mm % 3] }
+  expect climbs.size == 1 and is_near(climbs[0].reserve_ml, exact)
 }

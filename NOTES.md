@@ -17,12 +17,14 @@
 9. Each start is reported once, with exactly its pool's liquid. That liquid doesn't count as entering, and every rule about slugs holds for started ones too.
 10. A step of 0 ms takes no liquid from a slug, except by merging or delivering it.
 11. A correction takes no time, and the move costs the slug no liquid.
+12. Rounding never changes a slug's loss over a whole climb, or a reserve, by more than 1 ml, however short the segments are.
 
 ## Other rules
 
 - A merged slug starts at the tail of the one behind, so any overlap pushes its front forward. That can take in a pool or merge it with the next slug, and so on, all in no time.
 - Liquid that enters has its effect at once, even in a step of 0 ms. Slugs that touch merge, then each scoops up the pools under it, the leader first, and that repeats until nothing changes. If the step has a plug and gas, the full pools that are left then become slugs, all at once, and slugs merge and scoop again. Only then does any slug that reaches the outlet arrive.
-- A pool's reserve is summed over the segment that it lies in and each after it, for as long as they climb. Each gives its volume, rounded down to the millilitre, times its holdup at the step's gas velocity, rounded down again.
+- A pool's reserve is summed over the segment that it lies in and each after it, for as long as they climb. Each gives exactly its volume times its holdup at the step's gas velocity, and only the sum is rounded down.
+- A slug sheds whole millilitres, and carries the fraction that's left over from one segment, step or climb to the next, and through a correction. A merged slug carries that of the one behind, whose tail it has.
 - A plug below 1 ml is refused even in a step without gas. If more is wrong with that step, the refusal may name that instead.
 - A new slug counts as behind an older one whose tail is at the same place, so the older id survives.
 - A corrected slug counts as behind another whose tail is at its new place, so the other's id survives, whichever is older.

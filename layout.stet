@@ -1,6 +1,6 @@
 // A pipe's dimensions, and the conversions between a length of it and the liquid that fills it.
 
-import ./units { Diameter, PipeLength, SegmentLength }
+import ./units { Diameter, Holdup, PipeLength, SegmentLength }
 
 pub data Layout {
   length_mm: PipeLength,
@@ -23,11 +23,16 @@ pub fn Layout.area_mm2(self) -> Int {
 pub fn Layout.capacity_ml(self) -> Int {
   claim result * 1000 <= @area_mm2() * @length_mm < (result + 1) * 1000
 
-  @volume_of(@length_mm)
+  @area_mm2() * @length_mm / 1000
 }
 
-// Returns the whole millilitres that fit in a length of the pipe.
-internal fn Layout.volume_of(self, length_mm: Int) -> Int { @area_mm2() * length_mm / 1000 }
+// Returns the liquid that a length of climb holds up, in billionths of a millilitre. It isn't
+// rounded, since a climb may be cut into very many lengths that each hold up next to nothing.
+internal fn Layout.film_of(self, length_mm: Int, held_up: Holdup) -> i128 {
+  claim result == @area_mm2() * length_mm * held_up
+
+  i128(@area_mm2() * held_up) * length_mm
+}
 
 // Returns the shortest length of the pipe that has room for a volume.
 internal fn Layout.length_of(self, volume_ml: Int) -> Int {

@@ -83,7 +83,6 @@ fn insert_in_order(edit slugs: List<Slug>, slug: Slug) {
   slugs.insert(slugs.partition_point(other => other.tail_mm < slug.tail_mm), slug)
 }
 
-// The slug is made anew, since its creep and the climb that it remembers belong to its old place.
 internal fn Line.relocate(edit self, at: Int, tail_mm: Int) {
   require 0 <= at < @slugs.size
   proved require 0 <= tail_mm < @layout.length_mm and @total_ml() <= @layout.capacity_ml()
@@ -105,8 +104,7 @@ internal fn Line.relocate(edit self, at: Int, tail_mm: Int) {
   }
 
   slug = @slugs.remove(at)
-  moved = Slug.new(slug.id, tail_mm, slug.volume_ml, @layout)
-  prove moved.is_put_at(tail_mm, slug)
+  moved = slug.put_at(tail_mm, @layout)
   prove if are_distinct(old @slugs) { times_listed(@slugs, slug.id) == 0 }
   prove if are_distinct(old @slugs) { @slugs.all(other => other.id != slug.id) }
   prove if are_apart(old @slugs) { are_apart(@slugs) }

@@ -4,12 +4,12 @@ part proofs/reserve
 
 import ./layout { Layout }
 import ./pools { Pool }
-import ./slug { film_ml }
 import ./terrain { holdup_at, rise_at, segment_at }
-import ./units { Elevation, GasVelocity, Holdup, Inclination, million }
+import ./units { Elevation, GasVelocity, Holdup, Inclination, billion }
 
-// A millimetre of the widest bore holds no more than this, which shows that no reserve overflows.
-const most_ml_per_mm = 78_540
+// A millimetre of the widest bore holds no more than this many billionths of a millilitre, which
+// shows that no reserve overflows.
+const most_film_per_mm = 78_540 * billion
 
 // An unbroken run of climbing segments, and the reserve of a pool at its foot.
 pub data SurveyedClimb { foot_mm: Int, top_mm: Int, reserve_ml: Int }
@@ -82,41 +82,42 @@ fn climb_from(
   claim rise_at(layout, result.top_mm, elevation) <= 0
   claim result.top_mm == layout.length_mm or result.top_mm % layout.segment_mm == 0
 
-  var reserve_ml = 0
+  var film: i128 = 0
   spec first = foot_mm / layout.segment_mm
   spec var next = first
   for start_mm in foot_mm..layout.length_mm by layout.segment_mm {
-    invariant 0 <= reserve_ml <= most_ml_per_mm * start_mm
+    invariant 0 <= film <= most_film_per_mm * start_mm
     invariant first <= next and start_mm == next * layout.segment_mm
     invariant all_climb(layout, first, next, elevation)
-    invariant reserve_ml == shares_ml(layout, first, next, gas, elevation, holdup)
+    invariant film == shares(layout, first, next, gas, elevation, holdup)
     invariant every at_mm in foot_mm..start_mm { rise_at(layout, at_mm, elevation) > 0 }
 
     proof next_share(layout, first, next, gas, elevation, holdup)
-    held_ml = held_up_ml(layout, start_mm, gas, elevation, holdup)
-      else return SurveyedClimb { foot_mm, top_mm: start_mm, reserve_ml }
+    held = film_from(layout, start_mm, gas, elevation, holdup)
+      else return SurveyedClimb { foot_mm, top_mm: start_mm, reserve_ml: Int(film / billion) }
 
-    reserve_ml += held_ml
+    film += held
     spec next += 1
   }
 
   prove next == segment_count(layout)
-  SurveyedClimb { foot_mm, top_mm: layout.length_mm, reserve_ml }
+  SurveyedClimb { foot_mm, top_mm: layout.length_mm, reserve_ml: Int(film / billion) }
 }
 
-// Returns the liquid that the segment which starts here holds up, or none if it doesn't climb.
-fn held_up_ml(
+// Returns the billionths of a millilitre that the segment which starts here holds up, or none if it
+// doesn't climb.
+fn film_from(
   layout: Layout,
   start_mm: Int,
   gas: GasVelocity,
   elevation: readonly fn(Int) -> Elevation,
   holdup: readonly fn(Int, GasVelocity, Inclination) -> Holdup,
-) -> Int? {
+) -> i128? {
   require 0 <= start_mm < layout.length_mm
-  claim if result is some(held_ml) { 0 <= held_ml <= most_ml_per_mm * layout.segment_mm }
+  claim if result is some(film) { 0 <= film <= most_film_per_mm * layout.segment_mm }
   claim (result is none) == (rise_at(layout, start_mm, elevation) <= 0)
-  claim if result is some(held_ml) and start_mm % layout.segment_mm == 0 {
-    held_ml == exact_held_ml(layout, start_mm, gas, elevation, holdup)
+  claim if result is some(film) and start_mm % layout.segment_mm == 0 {
+    film == exact_film(layout, start_mm, gas, elevation, holdup)
       and every at_mm in start_mm..min(start_mm + layout.segment_mm, layout.length_mm) {
         rise_at(layout, at_mm, elevation) > 0
       }
@@ -124,7 +125,7 @@ fn held_up_ml(
 
   segment = segment_at(layout, start_mm, elevation)
   if not segment.is_climb() { return none }
-  film_ml(segment.end_mm - segment.start_mm, segment.ask_holdup(gas, layout, holdup), layout)
+  layout.film_of(segment.end_mm - segment.start_mm, segment.ask_holdup(gas, layout, holdup))
 }
 
 // The reserve of a pool at this position. Segments are numbered from 0 at the inlet.
@@ -135,11 +136,12 @@ internal spec fn reserve_at(
   elevation: readonly fn(Int) -> Elevation,
   holdup: readonly fn(Int, GasVelocity, Inclination) -> Holdup,
 ) -> Int {
-  shares_ml(layout, at_mm / layout.segment_mm, segment_count(layout), gas, elevation, holdup)
+  shares(layout, at_mm / layout.segment_mm, segment_count(layout), gas, elevation, holdup) / billion
 }
 
-// What the segments before `end` add to the reserve of a pool that lies in segment `first`.
-spec fn shares_ml(
+// What the segments before `end` add to the reserve of a pool that lies in segment `first`, in
+// billionths of a millilitre.
+spec fn shares(
   layout: Layout,
   first: Int,
   end: Int,
@@ -151,11 +153,11 @@ spec fn shares_ml(
 
   claim result >= 0 and (first < end or result == 0)
 
-  range_list(first, end).sum(number => share_ml(layout, first, number, gas, elevation, holdup))
+  range_list(first, end).sum(number => share(layout, first, number, gas, elevation, holdup))
 }
 
 // A segment only counts if it climbs, and so does each before it from `first` on.
-spec fn share_ml(
+spec fn share(
   layout: Layout,
   first: Int,
   number: Int,
@@ -168,10 +170,10 @@ spec fn share_ml(
   claim result >= 0
 
   if not all_climb(layout, first, number + 1, elevation) { return 0 }
-  exact_held_ml(layout, number * layout.segment_mm, gas, elevation, holdup)
+  exact_film(layout, number * layout.segment_mm, gas, elevation, holdup)
 }
 
-spec fn exact_held_ml(
+spec fn exact_film(
   layout: Layout,
   start_mm: Int,
   gas: GasVelocity,
@@ -179,8 +181,7 @@ spec fn exact_held_ml(
   holdup: readonly fn(Int, GasVelocity, Inclination) -> Holdup,
 ) -> Int {
   end_mm = min(start_mm + layout.segment_mm, layout.length_mm)
-  volume_ml = layout.area_mm2() * (end_mm - start_mm) / 1000
-  volume_ml * holdup_at(layout, start_mm, gas, elevation, holdup) / million
+  layout.area_mm2() * (end_mm - start_mm) * holdup_at(layout, start_mm, gas, elevation, holdup)
 }
 
 spec fn all_climb(

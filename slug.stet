@@ -7,10 +7,9 @@ import ./terrain {
   Climb, Segment, foot_of, holdup_at, is_low_place, is_true_climb, never_climbs, rise_at,
   segment_at,
 }
-import ./units { Elevation, GasVelocity, Holdup, Inclination, Milliseconds, million }
-
-// Motion is worked out in billionths of a millimetre, in which a millisecond's travel is exact.
-const billion = 1_000_000_000
+import ./units {
+  Billionths, Elevation, GasVelocity, Holdup, Inclination, Milliseconds, billion, million,
+}
 
 // These limits show that nothing overflows. A leg is at most the longest segment and a millisecond
 // of the fastest gas, and it starts inside the longest pipe.
@@ -24,7 +23,9 @@ pub type Slug {
   pub readonly front_mm: Int,
   pub readonly volume_ml: Int,
   // Travel that hasn't made a whole millimetre yet. Without it, short steps would lose distance.
-  creep: Int where 0 <= it < billion = 0,
+  creep: Billionths = 0,
+  // Loss that hasn't made a whole millilitre yet. Without it, short segments would take too little.
+  film: Billionths = 0,
   // The latest climb that the tail was on. It saves searching for the foot again at every step.
   climb: Climb? = none,
 }
@@ -53,6 +54,16 @@ internal fn Slug.merged_into(self, ahead: Slug, layout: Layout) -> Slug {
   var merged = Slug { ..self, id: ahead.id }
   merged.resize(@volume_ml + ahead.volume_ml, layout)
   merged
+}
+
+// Returns this slug with its tail at another place. Its creep and the climb that it remembers
+// belong to the old one. It keeps its film, or a slug that's often corrected would lose too little.
+internal fn Slug.put_at(self, tail_mm: Int, layout: Layout) -> Slug {
+  proved require 0 <= tail_mm < layout.length_mm and @volume_ml <= layout.capacity_ml()
+  claim result.fills_bore(layout)
+  claim if @fills_bore(layout) { result.is_put_at(tail_mm, self) }
+
+  Slug { ..Slug.new(@id, tail_mm, @volume_ml, layout), film: @film }
 }
 
 // Returns exactly where the tail is, in millimetres and billionths of one.
@@ -149,7 +160,7 @@ fn Slug.run_leg(
     left_ml = pools.ml_within(0, old @tail_mm) - (old pools).ml_within(0, old @tail_mm)
     held = holdup_at(layout, old @tail_mm, gas, elevation, holdup)
     reached_ml = (old pools).ml_within(old @tail_mm + 1, @front_mm)
-    is_film(left_ml, @tail_mm - old @tail_mm, held, layout, @volume_ml == 0)
+    @has_left(left_ml, old self, layout.area_mm2() * (@tail_mm - old @tail_mm) * held)
       and @volume_ml == old @volume_ml - left_ml + if @volume_ml == 0 { 0 } else { reached_ml }
   }
 
@@ -170,7 +181,7 @@ fn Slug.run_leg(
 
   if @has_drained() {
     // That may have been before the leg's end.
-    drained_mm = start.distance_to_drain(segment, held_up, layout, proof_only(@tail_mm))
+    drained_mm = start.distance_to_drain(held_up, layout, proof_only(@tail_mm - start.tail_mm))
     return start.time_to_go(speed, drained_mm, leg_ms)
   }
 
@@ -257,10 +268,11 @@ fn Slug.shed(
   proved require @volume_ml + pools.total_ml() <= layout.capacity_ml()
   claim @volume_ml + pools.total_ml() == old @volume_ml + (old pools).total_ml()
   claim @fills_bore(layout) and @tail_mm == old @tail_mm
-  claim is_film(old @volume_ml - @volume_ml, @tail_mm - from_mm, held_up, layout, @volume_ml == 0)
-  claim old @volume_ml - @volume_ml
-    <= exact_film_ml(@tail_mm - segment.start_mm, held_up, layout)
-      - exact_film_ml(from_mm - segment.start_mm, held_up, layout)
+  claim @has_left(
+    old @volume_ml - @volume_ml,
+    old self,
+    layout.area_mm2() * (@tail_mm - from_mm) * held_up,
+  )
   claim @climb is some(climb)
     and climb.foot_mm <= from_mm
     and pools.only_gained(old pools, climb.foot_mm, old @volume_ml - @volume_ml)
@@ -273,49 +285,22 @@ fn Slug.shed(
   foot_mm = foot_of(segment, @climb, layout, elevation)
   @climb = Climb { foot_mm, reached_mm: segment.end_mm }
 
-  // Both are measured from the segment's start, so that short steps don't each round down.
-  film_before_ml = film_ml(from_mm - segment.start_mm, held_up, layout)
-  film_after_ml = film_ml(@tail_mm - segment.start_mm, held_up, layout)
-  lost_ml = min(film_after_ml - film_before_ml, @volume_ml)
+  film = layout.film_of(@tail_mm - from_mm, held_up) + @film
+  lost_ml = min(Int(film / billion), @volume_ml)
+  @film = Int(film % billion)
   @resize(@volume_ml - lost_ml, layout)
   pools.add(foot_mm, lost_ml)
 }
 
-// Returns how far the tail had to climb to leave all of the slug behind, which it has done by
-// `end_mm`.
-fn Slug.distance_to_drain(
-  self,
-  segment: Segment,
-  held_up: Holdup,
-  layout: Layout,
-  end_mm: ProofOnly<Int>,
-) -> Int {
-  require held_up > 0
-  proved require 0 <= segment.start_mm <= @tail_mm <= end_mm <= segment.start_mm + longest_leg_mm
-  proved require @volume_ml > 0
-  proved require @volume_ml
-    <= exact_film_ml(end_mm - segment.start_mm, held_up, layout)
-      - exact_film_ml(@tail_mm - segment.start_mm, held_up, layout)
+// Returns how far the tail has to climb to leave all of the slug behind, which is at most
+// `most_mm`.
+fn Slug.distance_to_drain(self, held_up: Holdup, layout: Layout, most_mm: ProofOnly<Int>) -> Int {
+  proved require @volume_ml > 0 and 0 <= most_mm <= longest_leg_mm
+  proved require @volume_ml * billion <= layout.area_mm2() * most_mm * held_up + @film
   claim never panics
-  claim 0 < result <= end_mm - @tail_mm
+  claim 0 < result <= most_mm
 
-  climbed_mm = @tail_mm - segment.start_mm
-  all_film_ml = film_ml(climbed_mm, held_up, layout) + @volume_ml
-  layout.length_of((all_film_ml * million).ceil_div(held_up)) - climbed_mm
-}
-
-spec fn exact_film_ml(length_mm: Int, held_up: Int, layout: Layout) -> Int {
-  layout.area_mm2() * length_mm / 1000 * held_up / million
-}
-
-// Returns the liquid that this length of a climb holds up.
-internal fn film_ml(length_mm: Int, held_up: Holdup, layout: Layout) -> Int {
-  proved require 0 <= length_mm <= longest_leg_mm
-  claim never panics
-  claim result == exact_film_ml(length_mm, held_up, layout)
-  claim result * billion <= layout.area_mm2() * length_mm * held_up < (result + 2) * billion
-
-  layout.volume_of(length_mm) * held_up / million
+  Int((i128(@volume_ml) * billion - @film - 1) / layout.film_of(1, held_up)) + 1
 }
 
 fn Slug.resize(edit self, volume_ml: Int, layout: Layout) {
@@ -345,12 +330,13 @@ internal spec fn Slug.has_grown_from(self, earlier: Slug) -> Bool {
     and @climb == earlier.climb
 }
 
-// It's that slug, but just as if it had entered at this place.
+// It's that slug with its film, but otherwise just as if it had entered at this place.
 internal spec fn Slug.is_put_at(self, tail_mm: Int, earlier: Slug) -> Bool {
   @id == earlier.id
     and @volume_ml == earlier.volume_ml
     and @tail_mm == tail_mm
     and @front_mm - @tail_mm == earlier.front_mm - earlier.tail_mm
+    and @film == earlier.film
     and @creep == 0
     and @climb is none
 }
@@ -388,19 +374,11 @@ internal spec fn Slug.fills_bore(self, layout: Layout) -> Bool {
   (length_mm - 1) * layout.area_mm2() < @volume_ml * 1000 <= length_mm * layout.area_mm2()
 }
 
-// This is the holdup's share of a length of pipe, to within 2 ml of rounding. It may be less if
-// it's the last of a slug.
-spec fn is_film(
-  volume_ml: Int,
-  length_mm: Int,
-  held_up: Int,
-  layout: Layout,
-  is_last: Bool,
-) -> Bool {
-  share = layout.area_mm2() * length_mm * held_up  // In billionths of a millilitre.
-  0 <= volume_ml
-    and (volume_ml - 2) * billion < share
-    and (is_last or share < (volume_ml + 2) * billion)
+// What it has left behind since `earlier`, with what it has added to its film, is exactly this
+// share, which is in billionths of a millilitre. It may be less if that was the last of the slug.
+spec fn Slug.has_left(self, left_ml: Int, earlier: Slug, share: Int) -> Bool {
+  counted = left_ml * billion + @film - earlier.film
+  left_ml >= 0 and counted <= share and (@volume_ml == 0 or counted == share)
 }
 
 internal spec fn all_fill_bore(slugs: [Slug], layout: Layout) -> Bool {

@@ -5,6 +5,13 @@
 // Holdups and inclinations are in millionths.
 internal const million = 1_000_000
 
+// Travel and what a climb holds up are worked out in billionths of a millimetre or a millilitre, in
+// which they're exact.
+internal const billion = 1_000_000_000
+
+// What's left over when whole millimetres or millilitres have been counted.
+internal type Billionths = Int where 0 <= it < billion
+
 // Millimetres of pipe, up to 10,000 km.
 pub type PipeLength = Int where 1 <= it <= 10_000_000_000
 

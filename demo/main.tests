@@ -13,7 +13,7 @@ test "the demo shows slugs that merge, drain and arrive, and its liquid adds up"
     1748 s: slug 4 arrives with 5,644 L
     2,303 L lie at 1000 m
     4,441 L lie at 3000 m
-    17700000 ml entered = 10955624 delivered + 6744376 held
+    17700000 ml entered = 10955678 delivered + 6744322 held
     The largest slug was 5,644 L.
 
     """

@@ -15,33 +15,33 @@ proof fn next_share(
   require all_climb(layout, first, next, elevation)
 
   spec start_mm = next * layout.segment_mm
-  spec so_far_ml = shares_ml(layout, first, next, gas, elevation, holdup)
+  spec so_far = shares(layout, first, next, gas, elevation, holdup)
   claim if rise_at(layout, start_mm, elevation) > 0 {
     all_climb(layout, first, next + 1, elevation)
-      and shares_ml(layout, first, next + 1, gas, elevation, holdup)
-        == so_far_ml + exact_held_ml(layout, start_mm, gas, elevation, holdup)
+      and shares(layout, first, next + 1, gas, elevation, holdup)
+        == so_far + exact_film(layout, start_mm, gas, elevation, holdup)
   } else {
-    shares_ml(layout, first, segment_count(layout), gas, elevation, holdup) == so_far_ml
+    shares(layout, first, segment_count(layout), gas, elevation, holdup) == so_far
   }
 
   prove next < segment_count(layout)
   if rise_at(layout, start_mm, elevation) > 0 {
     prove all_climb(layout, first, next + 1, elevation)
-    prove share_ml(layout, first, next, gas, elevation, holdup)
-      == exact_held_ml(layout, start_mm, gas, elevation, holdup)
-    prove shares_ml(layout, first, next + 1, gas, elevation, holdup)
-      == so_far_ml + share_ml(layout, first, next, gas, elevation, holdup)
+    prove share(layout, first, next, gas, elevation, holdup)
+      == exact_film(layout, start_mm, gas, elevation, holdup)
+    prove shares(layout, first, next + 1, gas, elevation, holdup)
+      == so_far + share(layout, first, next, gas, elevation, holdup)
   } else {
     prove every number in next..segment_count(layout) {
       not all_climb(layout, first, number + 1, elevation)
     }
 
     prove every number in next..segment_count(layout) {
-      share_ml(layout, first, number, gas, elevation, holdup) == 0
+      share(layout, first, number, gas, elevation, holdup) == 0
     }
 
     prove range_list(next, segment_count(layout))
-        .sum(number => share_ml(layout, first, number, gas, elevation, holdup))
+        .sum(number => share(layout, first, number, gas, elevation, holdup))
       == 0
   }
 }

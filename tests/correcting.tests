@@ -151,8 +151,10 @@ test "a slug that's moved to another climb sheds to that one's foot" {
   id = pipe.step(flow, two_dips, climb_holdup).entered[0]
   _ = pipe.correct(id, to_m * 1000)
   _ = pipe.step(lasting(1000), two_dips, climb_holdup)
+
+  // Each second's share is 2,984.52 ml, and the first one's fraction counts in the second.
   expect pipe.pools().map(pool => (pool.at_mm, pool.volume_ml))
-    == [(100_000, 2984), (500_000, 2984)]
+    == [((from_m - 50) * 1000, 2984), ((to_m - 50) * 1000, 2985)].sorted()
 }
 
 // Has dips at 100 m and 500 m, and a crest between them.

@@ -6,8 +6,9 @@ import slugfront { Flow, GasVelocity, Merge, Pipe, Report, SlugId, Start }
 import ./worlds { Reading, Step, World }
 
 // Slugs are numbered in the order that they enter or start. The tail is in billionths of a
-// millimetre.
-data ModelSlug { number: Int, fine_tail: Int, volume_ml: Int }
+// millimetre. `fine_loss` is the exact share of all that it has climbed, in billionths of a
+// millilitre.
+data ModelSlug { number: Int, fine_tail: Int, volume_ml: Int, fine_loss: Int = 0 }
 
 fn ModelSlug.tail_mm(self) -> Int { @fine_tail / 1_000_000_000 }
 
@@ -65,10 +66,9 @@ fn Model.climbing_from(self, at_mm: Int) -> List<Int> {
 }
 
 fn Model.reserve_ml(self, at_mm: Int, gas: Int) -> Int {
-  @climbing_from(at_mm).sum(start => {
-    volume_ml = (@segment_end(start) - start) * @area_mm2() / 1000
-    volume_ml * @holdup(start, gas) / 1_000_000
-  })
+  shares = @climbing_from(at_mm)
+    .map(start => (@segment_end(start) - start) * @area_mm2() * @holdup(start, gas))
+  shares.sum() / 1_000_000_000
 }
 
 fn Model.survey(self, gas: Int) -> List<(Int, Int, Int)> {
@@ -110,11 +110,9 @@ fn Model.move_for_a_millisecond(edit self, at: Int, gas: Int) {
   @slugs[at].fine_tail += gas * (1_000_000 - holdup)
 
   if @rise(start) > 0 {
-    [before, after] = [from_mm, @slugs[at].tail_mm()].map(tail_mm => {
-      (tail_mm - start) * @area_mm2() / 1000 * holdup / 1_000_000
-    }) else panic("two places were mapped")
-
-    lost_ml = min(after - before, @slugs[at].volume_ml)
+    earlier_ml = @slugs[at].fine_loss / 1_000_000_000
+    @slugs[at].fine_loss += (@slugs[at].tail_mm() - from_mm) * @area_mm2() * holdup
+    lost_ml = min(@slugs[at].fine_loss / 1_000_000_000 - earlier_ml, @slugs[at].volume_ml)
     @slugs[at].volume_ml -= lost_ml
     @pour(start, lost_ml)
   }
@@ -192,13 +190,12 @@ fn Model.settle(edit self) {
   }
 }
 
-fn Model.put_slug(edit self, number: Int, at_mm: Int, volume_ml: Int) {
-  slug = ModelSlug { number, fine_tail: at_mm * 1_000_000_000, volume_ml }
-  @slugs.insert(@slugs.count(other => other.tail_mm() < at_mm), slug)
+fn Model.put_slug(edit self, slug: ModelSlug) {
+  @slugs.insert(@slugs.count(other => other.tail_mm() < slug.tail_mm()), slug)
 }
 
 fn Model.add_slug(edit self, at_mm: Int, volume_ml: Int) {
-  @put_slug(@entered, at_mm, volume_ml)
+  @put_slug(ModelSlug { number: @entered, fine_tail: at_mm * 1_000_000_000, volume_ml })
   @entered += 1
 }
 
@@ -235,7 +232,7 @@ fn Model.step(edit self, flow: Flow, round_ms: Int = 1) {
 
 fn Model.correct(edit self, slug: ModelSlug, tail_mm: Int) {
   @slugs.retain(other => other.number != slug.number)
-  @put_slug(slug.number, tail_mm, slug.volume_ml)
+  @put_slug(ModelSlug { ..slug, fine_tail: tail_mm * 1_000_000_000 })
   @settle()
   @look()
 }

@@ -42,7 +42,7 @@ test "faster gas blows out a dip that was waiting" {
   report = run(edit pipe, Flow { ..plugged(200_000), gas_mm_per_s: 4000 })
   id = report.starts[0].id
   expect report.starts == [Start { id, at_mm: 400_000, volume_ml: 400_000, time_ms: 1000 }]
-  expect report.arrivals == [Arrival { id, volume_ml: 211_505, time_ms: 150_864 }]
+  expect report.arrivals == [Arrival { id, volume_ml: 211_503, time_ms: 150_864 }]
 }
 
 test "nothing starts without gas, without a plug or with the largest one, and a plug of 0 is refused" {

@@ -2,7 +2,7 @@ import slugfront { Layout, Pipe, SurveyedClimb }
 import ./helpers { climb_holdup, kilometre, level, narrow_kilometre, one_dip, tenth_holdup }
 
 test "the survey gives a climb's reserve at each gas velocity, and without gas" {
-  (gas, reserve_ml) = each((2000, 314_160), (4000, 188_480), (0, 439_820))
+  (gas, reserve_ml) = each((2000, 314_160), (4000, 188_496), (0, 439_824))
   expect Pipe.new(narrow_kilometre).survey(gas, one_dip, climb_holdup)
     == [SurveyedClimb { foot_mm: 400_000, top_mm: 600_000, reserve_ml }]
 }
@@ -21,11 +21,11 @@ test "one level segment parts two climbs, which may begin at the inlet and end a
   ]
 }
 
-test "a segment's volume is rounded down, and then so is its holdup's share" {
-  // Each segment holds 2.9 ml, which counts as 2, and 90% of that counts as 1.
+test "the segments' shares are added up, and only then rounded down" {
+  // Each of the ten segments holds 2.9 ml, and holds up 2.61 ml.
   pipe = Pipe.new(Layout { length_mm: 29_000, diameter_mm: 1, segment_mm: 2900 })
   expect pipe.survey(1000, at_mm => at_mm / 10, (_, _, _) => 900_000)
-    == [SurveyedClimb { foot_mm: 0, top_mm: 29_000, reserve_ml: 10 }]
+    == [SurveyedClimb { foot_mm: 0, top_mm: 29_000, reserve_ml: 26 }]
 }
 
 test "the largest pipe can be one climb that holds up all of its volume" {

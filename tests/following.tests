@@ -1,7 +1,8 @@
 // Slugs that follow each other through a dip, where each gets what those ahead have shed so far.
 
-import slugfront { Flow, GasVelocity, Holdup, Inclination, Inflow, Pipe, Pool, Report }
+import slugfront { Flow, GasVelocity, Holdup, Inclination, Inflow, Layout, Pipe, Pool, Report }
 import ./helpers { narrow_kilometre, one_dip }
+import ./worlds { Percent }
 
 fn liquid(volume_ml: Int, at_m: Int) -> Inflow { Inflow { volume_ml, at_mm: at_m * 1000 } }
 
@@ -58,4 +59,76 @@ test "each of three slugs gets what was shed before it left the dip, however lon
   slugs = [liquid(600_000, 200), liquid(600_000, 290), liquid(600_000, 374)]
   expect volumes_and_times(run(edit pipe, slugs, only_on_the_climb))
     == [(285_839, 313_714), (411_190, 353_719), (554_446, 396_439)]
+}
+
+// A line of 60 segments, whose slopes and holdups repeat after seven. A millilitre may fill several
+// millimetres of it, so that a front can go back as its slug thins.
+data Hills {
+  diameter_mm: Int where 10 <= it <= 100,
+  segment_mm: Int where 20 <= it <= 200,
+  segments: [(Slope, Percent); 7],
+}
+
+type Slope = up | down | level
+
+fn Hills.elevation(self, at_mm: Int) -> Int {
+  var height_mm = 0
+  for number in 0..at_mm / @segment_mm {
+    height_mm += match @segments[number % 7].0 {
+      :up => 1
+      :down => -1
+      :level => 0
+    }
+  }
+
+  height_mm
+}
+
+fn Hills.run(self, edit pipe: Pipe, flow: Flow) -> Report {
+  pipe.step(
+    flow,
+    at_mm => @elevation(at_mm),
+    (at_mm, _, _) => { @segments[at_mm / @segment_mm % 7].1 * 10_000 },
+  )
+}
+
+// A slug's length and the gap behind it, in hundredths of a segment.
+data Car { length: Int where 5 <= it <= 300, gap: Int where 5 <= it <= 300 }
+
+type Train = List<Car> where 2 <= it.size <= 6
+
+data Gust { duration_ms: Int where 2 <= it <= 200, gas_mm_per_s: Int where 500 <= it <= 5000 }
+
+test "until two slugs touch, long steps give exactly what steps of a millisecond do" (
+  hills: Hills,
+  train: Train,
+  gusts: [Gust; 6],
+) {
+  Hills { diameter_mm, segment_mm, .. } = hills
+  layout = Layout { length_mm: 60 * segment_mm, diameter_mm, segment_mm }
+  var new_slugs = List<Inflow>(), at_mm = 0
+  for Car { length, gap } in train {
+    volume_ml = (layout.area_mm2() * segment_mm * length).ceil_div(100_000)
+    new_slugs.push(Inflow { volume_ml, at_mm: at_mm + segment_mm * gap / 100 })
+    at_mm += segment_mm * (gap + length) / 100
+  }
+
+  var fine = Pipe.new(layout)
+  ids = hills.run(edit fine, Flow { duration_ms: 0, gas_mm_per_s: 0, new_slugs }).entered
+  for Gust { duration_ms, gas_mm_per_s } in gusts {
+    var coarse = copy fine, have_touched = false
+    for _ in 0..duration_ms {
+      report = hills.run(edit fine, Flow { duration_ms: 1, gas_mm_per_s })
+      if not report.merges.is_empty() { have_touched = true }
+    }
+
+    if have_touched { continue }
+    _ = hills.run(edit coarse, Flow { duration_ms, gas_mm_per_s })
+    expect coarse.pools() == fine.pools() and places(coarse) == places(fine)
+    expect ids.all(id => coarse.fate(id) == fine.fate(id))
+  }
+}
+
+fn places(pipe: Pipe) -> List<(Int, Int, Int)> {
+  pipe.slugs().map(slug => (slug.tail_mm, slug.front_mm, slug.volume_ml))
 }

@@ -18,6 +18,7 @@
 10. A step of 0 ms takes no liquid from a slug, except by merging or delivering it.
 11. A correction takes no time, and the move costs the slug no liquid.
 12. Rounding never changes a slug's loss over a whole climb, or a reserve, by more than 1 ml, however short the segments are.
+13. A slug never takes up liquid before that liquid has been shed, and slugs that would never touch never merge. As long as no two touch, every volume, place, arrival time and fate is exactly what steps of 1 ms give, with the same gas and the same liquid entering and starting at the same times.
 
 ## Other rules
 
@@ -30,7 +31,7 @@
 - A corrected slug counts as behind another whose tail is at its new place, so the other's id survives, whichever is older.
 - A correction puts the tail on a whole millimetre. Even one to where the slug is now drops the fraction of a millimetre that it had gone beyond that.
 - A correction only merges its slug with those that it touches at its new place. It jumps any in between, so slugs can change order.
-- A step goes in rounds. Each lasts the most whole milliseconds in which the gas goes no further than a segment, but at least one, and ends early with the step, or when the leading slug arrives or drains. The slugs move one after another, the leader first, so the one ahead gets a pool that two reach in the same round. Merges and arrivals are found as the round ends, so a slug that runs into another on its way out can arrive up to a round late.
+- A step goes in rounds. Each lasts the most whole milliseconds in which the gas goes no further than a segment, but at least one, and ends early with the step, or when the leading slug arrives or drains. The slugs move one after another, the leader first, so the one ahead gets a pool that two reach in the same round. What a slug sheds in one millisecond can be taken up by those behind it from that same millisecond on. Merges and arrivals are found as the round ends, so a slug that runs into another on its way out can arrive up to a round late.
 - Merges or drained slugs that are found in the same round are reported from the inlet on.
 - Slugs that have met merge before any is delivered. A slug that reaches the outlet first is gone, so nothing can catch it while it would still be flowing out.
 - A pool lies at the start of a segment. Loose liquid on the level stays in its segment, and never leaves by either end of the pipe except in a slug.

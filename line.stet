@@ -14,8 +14,10 @@ import ./ledger {
 import ./merging { merge_touching }
 import ./pools { Pool, Pools, pooled_ml }
 import ./reserve { is_full, reserve_at }
+import ./runoff { Runoff }
 import ./slug {
-  Slug, all_fill_bore, are_apart, are_distinct, lie_low, listed_ml, times_listed, total_ml,
+  Slug, all_fill_bore, are_apart, are_distinct, lie_low, listed_ml, runs_low, times_listed,
+  total_ml,
 }
 import ./terrain { KnownSlopes, never_climbs, resting_place }
 import ./units { Elevation, GasVelocity, Holdup, Inclination, Milliseconds }
@@ -293,7 +295,7 @@ fn Line.advance(
   holdup: readonly fn(Int, GasVelocity, Inclination) -> Holdup,
 ) -> Bool {
   // The slugs have been compared since they last moved, and won't go far before they are again.
-  proved require @is_settled()
+  proved require @is_settled() and @covers_no_pool()
   proved require most_ms == 1 or most_ms * gas <= @layout.segment_mm * 1000
   proved require @total_ml() <= @layout.capacity_ml()
   proved require not @slugs.is_empty() and 0 < most_ms <= Int.max_value() - @time_ms
@@ -313,21 +315,67 @@ fn Line.advance(
     @pools.total_ml() <= (old @pools).total_ml() and @slugs.all(slug => slug.volume_ml > 0)
   }
 
+  var runoff = Runoff.new()
   leader = @slugs.size - 1
   leader_was = @slugs[leader].place()
-  duration_ms = @slugs[leader].advance(most_ms, gas, @layout, edit @pools, elevation, holdup)
-  var has_moved = @slugs[leader].place() != leader_was
-  for at in reverse 0..leader {
-    invariant @total_ml() == (old self).total_ml() and @slugs.size == leader + 1
+  duration_ms =
+    @slugs[leader].advance(most_ms, gas, @layout, edit @pools, edit runoff, elevation, holdup)
+  has_led = @slugs[leader].place() != leader_was
+  has_followed = @follow(duration_ms, gas, edit runoff, elevation, holdup)
+  prove total_ml(@slugs) >= 0 and @layout.capacity_ml() <= Int.max_value()
+  prove @total_ml() + runoff.total_ml() <= @layout.capacity_ml()
+  runoff.pour_into(edit @pools)
+  @time_ms += duration_ms
+  has_led or has_followed
+}
+
+// Moves each slug behind the leader, from the outlet back. Returns whether any of them moved at
+// all.
+fn Line.follow(
+  edit self,
+  duration_ms: Milliseconds,
+  gas: GasVelocity,
+  edit runoff: Runoff,
+  elevation: readonly fn(Int) -> Elevation,
+  holdup: readonly fn(Int, GasVelocity, Inclination) -> Holdup,
+) -> Bool {
+  proved require not @slugs.is_empty() and @total_ml() + runoff.total_ml() <= @layout.capacity_ml()
+  proved require every at in 0..@slugs.size - 1 {
+    @pools.is_dry(@slugs[at].tail_mm, @slugs[at].front_mm)
+  }
+
+  proved require runoff.lies_before(@layout.length_mm)
+  claim @slugs.size == old @slugs.size and @slugs[@slugs.size - 1] == (old @slugs)[@slugs.size - 1]
+  claim every at, slug in @slugs { slug.could_come_from((old @slugs)[at], gas, duration_ms) }
+  claim result or every at, slug in @slugs { slug.place() == (old @slugs)[at].place() }
+  claim @total_ml() + runoff.total_ml() == (old self).total_ml() + (old runoff).total_ml()
+  claim every id: SlugId { times_listed(@slugs, id) == times_listed(old @slugs, id) }
+  claim every pool in @pools.list { (old @pools).list.has(pool) }
+  claim runoff.lies_before(@layout.length_mm)
+  claim if (old self).suits(elevation) and runs_low(old runoff, @layout, elevation) {
+    @suits(elevation) and runs_low(runoff, @layout, elevation)
+  }
+
+  claim if @never_climbs(elevation) {
+    @pools.total_ml() + runoff.total_ml() <= (old @pools).total_ml() + (old runoff).total_ml()
+  }
+
+  claim if @never_climbs(elevation) and (old @slugs).all(slug => slug.volume_ml > 0) {
+    @slugs.all(slug => slug.volume_ml > 0)
+  }
+
+  var has_moved = false
+  for at in reverse 0..@slugs.size - 1 {
+    invariant @total_ml() + runoff.total_ml() == (old self).total_ml() + (old runoff).total_ml()
+    invariant @slugs.size == old @slugs.size
     invariant every behind in 0..at { @slugs[behind] == (old @slugs)[behind] }
 
     prove @slugs[at].volume_ml <= total_ml(@slugs)
     was = @slugs[at].place()
-    _ = @slugs[at].advance(duration_ms, gas, @layout, edit @pools, elevation, holdup)
+    _ = @slugs[at].advance(duration_ms, gas, @layout, edit @pools, edit runoff, elevation, holdup)
     if @slugs[at].place() != was { has_moved = true }
   }
 
-  @time_ms += duration_ms
   has_moved
 }
 

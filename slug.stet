@@ -2,10 +2,12 @@
 
 import ./events { SlugId }
 import ./layout { Layout }
+import ./leg { Leg }
 import ./pools { Pools }
+import ./runoff { Runoff, Spill }
 import ./terrain {
-  Climb, Segment, foot_of, holdup_at, is_low_place, is_true_climb, never_climbs, rise_at,
-  segment_at,
+  Climb, Segment, climbs_from, foot_of, holdup_at, is_low_place, is_true_climb, never_climbs,
+  rise_at, segment_at,
 }
 import ./units {
   Billionths, Elevation, GasVelocity, Holdup, Inclination, Milliseconds, billion, million,
@@ -73,8 +75,9 @@ internal fn Slug.has_arrived(self, layout: Layout) -> Bool { @front_mm >= layout
 
 internal fn Slug.has_drained(self) -> Bool { @volume_ml == 0 }
 
-// Moves the slug for `duration_ms`, or until it has arrived or drained, and returns how long that
-// took. On the way it scoops up the pools that it reaches, and loses liquid on climbs.
+// Moves the slug for `duration_ms` of a round, or until it has arrived or drained, and returns how
+// long that took. On the way it takes up the pools that it reaches and what slugs ahead have shed
+// there by then, and adds what it loses on climbs to the runoff.
 //
 // It goes in legs, each of which ends on the millisecond in which something may change, so the
 // result is that of moving it one millisecond at a time.
@@ -84,152 +87,227 @@ internal fn Slug.advance(
   gas: GasVelocity,
   layout: Layout,
   edit pools: Pools,
+  edit runoff: Runoff,
   elevation: readonly fn(Int) -> Elevation,
   holdup: readonly fn(Int, GasVelocity, Inclination) -> Holdup,
 ) -> Int {
-  proved require @fills_bore(layout) and @tail_mm < layout.length_mm
-  proved require @volume_ml + pools.total_ml() <= layout.capacity_ml()
-  claim @volume_ml + pools.total_ml() == old @volume_ml + (old pools).total_ml()
+  proved require @fills_bore(layout) and pools.is_dry(@tail_mm, @front_mm)
+  proved require @with_ml(pools, runoff) <= layout.capacity_ml()
+  claim @with_ml(pools, runoff) == (old self).with_ml(old pools, old runoff)
   claim @id == old @id and @fills_bore(layout)
-  claim if (old pools).lie_before(layout.length_mm) { pools.lie_before(layout.length_mm) }
+  claim every pool in pools.list { (old pools).list.has(pool) }
+  claim if (old runoff).lies_before(layout.length_mm) { runoff.lies_before(layout.length_mm) }
   claim 0 <= result <= duration_ms
   claim result == duration_ms or @has_ended(layout)
   claim @could_come_from(old self, gas, result)
 
   // It leaves no pool untouched beneath it. Away from climbs it loses nothing, and grows by exactly
-  // the pools that lay between where its tail was and where its front is.
+  // the pools that lay between where its tail was and where its front is, and the runoff it takes.
   claim @volume_ml == 0 or pools.is_dry(@tail_mm, @front_mm)
   claim if never_climbs(layout, old @tail_mm, @tail_mm, elevation) {
-    @volume_ml == old @volume_ml + (old pools).ml_within(old @tail_mm, @front_mm)
+    soaked_ml = (old runoff).total_ml() - runoff.total_ml()
+    soaked_ml >= 0
+      and @volume_ml == old @volume_ml + (old pools).ml_within(old @tail_mm, @front_mm) + soaked_ml
   }
 
-  claim if (old self).suits(layout, elevation) and lie_low(old pools, layout, elevation) {
-    @suits(layout, elevation) and lie_low(pools, layout, elevation)
+  claim if (old self).suits(layout, elevation) and runs_low(old runoff, layout, elevation) {
+    @suits(layout, elevation) and runs_low(runoff, layout, elevation)
   }
 
-  @scoop(@tail_mm, layout, edit pools)
-
-  var left_ms = duration_ms
-  while left_ms > 0 and not @has_arrived(layout) and not @has_drained() {
-    invariant @volume_ml + pools.total_ml() == old @volume_ml + (old pools).total_ml()
-    invariant @fills_bore(layout) and @could_come_from(old self, gas, duration_ms - left_ms)
+  var time_ms = 0
+  while time_ms < duration_ms and not @has_arrived(layout) and not @has_drained() {
+    decreases duration_ms - time_ms
+    invariant @with_ml(pools, runoff) == (old self).with_ml(old pools, old runoff)
+    invariant 0 <= time_ms <= duration_ms
+    invariant @fills_bore(layout) and @could_come_from(old self, gas, time_ms)
     invariant @volume_ml == 0 or pools.is_dry(@tail_mm, @front_mm)
+    invariant every pool in pools.list { (old pools).list.has(pool) }
+    invariant if (old runoff).lies_before(layout.length_mm) { runoff.lies_before(layout.length_mm) }
     invariant if never_climbs(layout, old @tail_mm, @tail_mm, elevation) {
+      pools.is_dry(old @tail_mm, @front_mm)
+        and pools.only_lost_within(old pools, old @tail_mm, @front_mm)
+        and runoff.total_ml() <= (old runoff).total_ml()
+    }
+
+    invariant if (old self).suits(layout, elevation) and runs_low(old runoff, layout, elevation) {
+      @suits(layout, elevation) and runs_low(runoff, layout, elevation)
+    }
+
+    // In each millisecond, the slugs ahead shed before this one moves.
+    from_mm = @tail_mm
+    @soak_up(from_mm, time_ms + 1, layout, edit pools, edit runoff)
+    prove if never_climbs(layout, old @tail_mm, @tail_mm, elevation) {
       pools.is_dry(old @tail_mm, @front_mm)
         and pools.only_lost_within(old pools, old @tail_mm, @front_mm)
     }
 
-    invariant if (old self).suits(layout, elevation) and lie_low(old pools, layout, elevation) {
-      @suits(layout, elevation) and lie_low(pools, layout, elevation)
+    if @has_arrived(layout) { break }
+
+    (leg_ms, spill) =
+      @run_leg(time_ms, duration_ms - time_ms, gas, layout, edit pools, runoff, elevation, holdup)
+    prove @tail_mm >= from_mm >= old @tail_mm
+    prove if never_climbs(layout, old @tail_mm, @tail_mm, elevation) {
+      never_climbs(layout, old @tail_mm, from_mm, elevation) and spill is none and @volume_ml > 0
     }
 
-    left_ms -= @run_leg(left_ms, gas, layout, edit pools, elevation, holdup)
+    prove if never_climbs(layout, old @tail_mm, @tail_mm, elevation) {
+      pools.is_dry(old @tail_mm, @front_mm)
+        and pools.only_lost_within(old pools, old @tail_mm, @front_mm)
+    }
+
+    time_ms += leg_ms
+    if not @has_drained() { @soak_up(from_mm, time_ms, layout, edit pools, edit runoff) }
+    if spill is some(shed) { runoff.add(shed) }
   }
 
-  duration_ms - left_ms
+  prove if never_climbs(layout, old @tail_mm, @tail_mm, elevation) {
+    pools.ml_within(old @tail_mm, @front_mm) == 0
+  }
+
+  time_ms
 }
 
-// Moves the slug until its tail leaves its segment, its front could have reached a pool or the
-// outlet, it has drained, or `most_ms` have passed. Returns how long that took.
+// Moves the slug until its tail leaves its segment, its front could have reached a pool, runoff or
+// the outlet, it has drained, or `most_ms` have passed. It may stop sooner if it lies over runoff.
+// Returns how long that took, and on a climb what it shed.
 fn Slug.run_leg(
   edit self,
+  start_ms: Milliseconds,
   most_ms: Int,
   gas: GasVelocity,
   layout: Layout,
   edit pools: Pools,
+  runoff: Runoff,
   elevation: readonly fn(Int) -> Elevation,
   holdup: readonly fn(Int, GasVelocity, Inclination) -> Holdup,
-) -> Int {
-  proved require most_ms > 0 and @fills_bore(layout) and not @has_ended(layout)
+) -> (Int, Spill?) {
+  proved require most_ms > 0 and start_ms + most_ms <= Int.max_value()
+  proved require @fills_bore(layout) and not @has_ended(layout)
   proved require pools.is_dry(@tail_mm, @front_mm)
-  proved require @volume_ml + pools.total_ml() <= layout.capacity_ml()
-  claim @volume_ml + pools.total_ml() == old @volume_ml + (old pools).total_ml()
+  proved require @with_ml(pools, runoff) <= layout.capacity_ml()
+  spec shed_ml = result.1?.volume_ml else 0
+  claim @volume_ml + pools.total_ml() + shed_ml == old @volume_ml + (old pools).total_ml()
   claim @id == old @id and @fills_bore(layout)
-  claim if (old pools).lie_before(layout.length_mm) { pools.lie_before(layout.length_mm) }
-  claim 0 < result <= most_ms and @could_come_from(old self, gas, result)
-  claim @volume_ml == 0 or pools.is_dry(@tail_mm, @front_mm)
-  claim if rise_at(layout, old @tail_mm, elevation) <= 0 {
-    @front_mm >= old @front_mm
-      and pools.is_dry(old @tail_mm, @front_mm)
-      and pools.only_lost_within(old pools, old @tail_mm, @front_mm)
+  claim 0 < result.0 <= most_ms and @could_come_from(old self, gas, result.0)
+
+  // All it gains is the pools that it has reached.
+  claim pools.only_lost_within(old pools, old @tail_mm, @front_mm)
+  claim if @volume_ml > 0 {
+    pools.is_dry(old @tail_mm, @front_mm)
+      and @volume_ml == old @volume_ml - shed_ml + (old pools).ml_within(old @tail_mm, @front_mm)
   }
 
   // On a climb, it leaves behind the holdup's share of the pipe that its tail went through, or all
-  // that it has. That's all it loses, and all it gains is the pools that it has reached.
-  claim if rise_at(layout, old @tail_mm, elevation) > 0 {
-    left_ml = pools.ml_within(0, old @tail_mm) - (old pools).ml_within(0, old @tail_mm)
+  // that it has. That's all it loses, and it goes to the foot of that climb.
+  claim if result.1 is not none {
     held = holdup_at(layout, old @tail_mm, gas, elevation, holdup)
-    reached_ml = (old pools).ml_within(old @tail_mm + 1, @front_mm)
-    @has_left(left_ml, old self, layout.area_mm2() * (@tail_mm - old @tail_mm) * held)
-      and @volume_ml == old @volume_ml - left_ml + if @volume_ml == 0 { 0 } else { reached_ml }
+    rise_at(layout, old @tail_mm, elevation) > 0
+      and @has_left(shed_ml, old self, layout.area_mm2() * (@tail_mm - old @tail_mm) * held)
+  } else {
+    rise_at(layout, old @tail_mm, elevation) <= 0
+      and @front_mm >= old @front_mm
+      and @volume_ml >= old @volume_ml
   }
 
-  claim if (old self).suits(layout, elevation) and lie_low(old pools, layout, elevation) {
-    @suits(layout, elevation) and lie_low(pools, layout, elevation)
+  claim if result.1 is some(spill) { 0 <= spill.foot_mm <= old @tail_mm and spill.taken_ml == 0 }
+  claim if (old self).suits(layout, elevation) {
+    @suits(layout, elevation)
+      and if result.1 is some(spill) {
+        climbs_from(layout, spill.foot_mm, old @tail_mm + 1, elevation)
+      }
   }
 
   segment = segment_at(layout, @tail_mm, elevation)
   held_up = segment.ask_holdup(gas, layout, holdup)
-  target_mm = pools.next_after(@front_mm) else layout.length_mm
+  film_per_mm = if segment.is_climb() { Int(layout.film_of(1, held_up)) } else { 0 }
+  leg = Leg { start_ms, speed: speed_of(gas, held_up), film_per_mm, creep: @creep, film: @film }
+  target_mm = min(
+    pools.next_after(@front_mm) else layout.length_mm,
+    runoff.first_from(@front_mm + 1) else layout.length_mm,
+  )
+
   clear_mm = min(segment.end_mm - @tail_mm, target_mm - @front_mm)
-  speed = speed_of(gas, held_up)
+  var leg_ms = @time_to_go(leg.speed, clear_mm, most_ms)
+  while leg_ms > 1 and not @can_soak_up_later(leg, start_ms + leg_ms, target_mm, layout, runoff) {
+    decreases leg_ms
+    invariant 0 < leg_ms <= most_ms and @creep + leg.speed * leg_ms < longest_leg_mm * billion
+    invariant @creep + leg.speed * (leg_ms - 1) < clear_mm * billion
+
+    leg_ms /= 2
+  }
+
   start = self
-  leg_ms = @travel(speed, clear_mm, most_ms)
-  if segment.is_climb() {
-    @shed(start.tail_mm, segment, held_up, layout, edit pools, elevation)
+  @travel(leg.speed, leg_ms)
+  spill = if segment.is_climb() {
+    some(@shed(start.tail_mm, leg, segment, held_up, layout, elevation))
+  } else {
+    none
   }
 
   if @has_drained() {
     // That may have been before the leg's end.
     drained_mm = start.distance_to_drain(held_up, layout, proof_only(@tail_mm - start.tail_mm))
-    return start.time_to_go(speed, drained_mm, leg_ms)
+    return (start.time_to_go(leg.speed, drained_mm, leg_ms), spill)
   }
 
-  spec unscooped = pools
+  if @front_mm >= target_mm { @scoop(start.tail_mm, layout, edit pools) }
+  (leg_ms, spill)
+}
 
-  // A pool where the tail started can only be what this slug has just left behind.
-  if @front_mm >= target_mm { @scoop(start.tail_mm + 1, layout, edit pools) }
+// Slugs ahead may be shedding to a dip under this one, which takes that up in every millisecond.
+// Returns whether it's sure to come to the same if it takes all of it at `end_ms`.
+fn Slug.can_soak_up_later(
+  self,
+  leg: Leg,
+  end_ms: Milliseconds,
+  target_mm: Int,
+  layout: Layout,
+  runoff: Runoff,
+) -> Bool {
+  proved require end_ms > 0
+    and leg.creep + leg.speed * max(end_ms - leg.start_ms, 0) <= longest_leg_mm * billion
+  proved require @volume_ml > 0 and @volume_ml + runoff.total_ml() <= layout.capacity_ml()
+  claim never panics
 
-  // What it scooped lay ahead, so that doesn't hide what it shed.
-  prove pools.ml_within(0, start.tail_mm) == unscooped.ml_within(0, start.tail_mm)
+  gain_ml = runoff.ready_ml(@tail_mm, @front_mm, end_ms)
+  if gain_ml == 0 { return true }
 
-  // And what it shed lies behind it, so that doesn't add to what it could scoop.
-  prove unscooped.ml_within(start.tail_mm + 1, @front_mm)
-    == (old pools).ml_within(start.tail_mm + 1, @front_mm)
-  leg_ms
+  // This stretch is under the slug as each of those milliseconds begins. Losing a whole millilitre
+  // at once can take the front back, but never by more than that.
+  loss_ml = leg.loss_ml(end_ms)
+  travel_mm = Int(leg.travel_mm(end_ms - 1))
+  covered_to_mm = @tail_mm + layout.length_of(@volume_ml - Int(loss_ml > 0))
+
+  // The dip stays under it, it doesn't need that liquid to last, and growing takes it to nothing
+  // new.
+  runoff.ready_ml(@tail_mm + travel_mm, covered_to_mm, end_ms) == gain_ml
+    and loss_ml < @volume_ml
+    and @tail_mm + travel_mm + layout.length_of(@volume_ml + gain_ml) < target_mm
 }
 
 // The gas only flows in the part of the bore that liquid leaves free, and then has to push a slug
 // that fills all of it. The result is in billionths of a millimetre per millisecond.
 fn speed_of(gas: GasVelocity, held_up: Holdup) -> Int { gas * (million - held_up) }
 
-// Moves the slug until it has gone `distance_mm` or `most_ms` have passed, and returns the time.
-fn Slug.travel(edit self, speed: Int, distance_mm: Int, most_ms: Int) -> Int {
-  require speed >= 0 and distance_mm > 0 and most_ms >= 0
-  proved require speed <= 1000 * billion
-    and distance_mm <= 10_000_000
-    and @front_mm < 10_000_000_000
+fn Slug.travel(edit self, speed: Int, time_ms: Int) {
+  require speed >= 0 and time_ms >= 0
+  proved require @creep + speed * time_ms < longest_leg_mm * billion and @front_mm < 10_000_000_000
   claim never panics
-  claim @tail_mm - old @tail_mm < distance_mm + 1000
 
-  time_ms = @time_to_go(speed, distance_mm, most_ms)
   travel = @creep + speed * time_ms
   @creep = travel % billion
   @tail_mm += travel / billion
   @front_mm += travel / billion
-  time_ms
 }
 
+// Returns how long the slug takes to go this far, or `most_ms` if that's less.
 fn Slug.time_to_go(self, speed: Int, distance_mm: Int, most_ms: Int) -> Int {
   require speed >= 0 and distance_mm > 0 and most_ms >= 0
   proved require distance_mm <= longest_leg_mm
   claim never panics
 
-  if speed == 0 {
-    most_ms
-  } else {
-    min(most_ms, (distance_mm * billion - @creep).ceil_div(speed))
-  }
+  left = distance_mm * billion - @creep
+  if i128(speed) * most_ms <= left { most_ms } else { left.ceil_div(speed) }
 }
 
 // Takes in every pool from `from_mm` to the front, which each of them pushes further on.
@@ -250,32 +328,59 @@ internal fn Slug.scoop(edit self, from_mm: Int, layout: Layout, edit pools: Pool
   }
 }
 
+// Takes in what slugs ahead have shed by this time, from `from_mm` to the front, and any pools that
+// this pushes the front to.
+fn Slug.soak_up(
+  edit self,
+  from_mm: Int,
+  time_ms: Milliseconds,
+  layout: Layout,
+  edit pools: Pools,
+  edit runoff: Runoff,
+) {
+  proved require @fills_bore(layout) and pools.is_dry(from_mm, @front_mm)
+  proved require @with_ml(pools, runoff) <= layout.capacity_ml()
+  claim never panics
+  claim @with_ml(pools, runoff) == (old self).with_ml(old pools, old runoff)
+  claim @fills_bore(layout) and @front_mm >= old @front_mm and @volume_ml >= old @volume_ml
+  claim pools.is_dry(from_mm, @front_mm) and pools.only_lost_within(old pools, from_mm, @front_mm)
+  claim runoff.total_ml() <= (old runoff).total_ml() and runoff.has_feet_of(old runoff)
+
+  loop {
+    decreases runoff.total_ml()
+    invariant @with_ml(pools, runoff) == (old self).with_ml(old pools, old runoff)
+
+    gain_ml = runoff.take_ready(from_mm, @front_mm, time_ms)
+    if gain_ml == 0 { return }
+    @resize(@volume_ml + gain_ml, layout)
+    @scoop(from_mm, layout, edit pools)
+  }
+}
+
 // Leaves behind the holdup's share of the pipe that the tail has climbed since `from_mm`. That
 // liquid runs back to the foot of the climb.
 fn Slug.shed(
   edit self,
   from_mm: Int,
+  leg: Leg,
   segment: Segment,
   held_up: Holdup,
   layout: Layout,
-  edit pools: Pools,
   elevation: readonly fn(Int) -> Elevation,
-) {
+) -> Spill {
   proved require segment.rise_mm > 0 and 0 <= segment.start_mm <= from_mm <= @tail_mm
   proved require if @climb is some(climb) { climb.foot_mm <= from_mm }
   proved require @tail_mm - segment.start_mm <= longest_leg_mm
     and segment.start_mm < layout.length_mm
-  proved require @volume_ml + pools.total_ml() <= layout.capacity_ml()
-  claim @volume_ml + pools.total_ml() == old @volume_ml + (old pools).total_ml()
+  proved require @volume_ml <= layout.capacity_ml()
+  claim @volume_ml + result.volume_ml == old @volume_ml and result.taken_ml == 0
   claim @fills_bore(layout) and @tail_mm == old @tail_mm
   claim @has_left(
     old @volume_ml - @volume_ml,
     old self,
     layout.area_mm2() * (@tail_mm - from_mm) * held_up,
   )
-  claim @climb is some(climb)
-    and climb.foot_mm <= from_mm
-    and pools.only_gained(old pools, climb.foot_mm, old @volume_ml - @volume_ml)
+  claim @climb is some(climb) and climb.foot_mm <= from_mm and climb.foot_mm == result.foot_mm
 
   // The foot is that of this very climb, whether it was remembered or searched for.
   claim if (old self).suits(layout, elevation) and segment.is_true(layout, elevation) {
@@ -289,7 +394,7 @@ fn Slug.shed(
   lost_ml = min(Int(film / billion), @volume_ml)
   @film = Int(film % billion)
   @resize(@volume_ml - lost_ml, layout)
-  pools.add(foot_mm, lost_ml)
+  Spill { foot_mm, leg, volume_ml: lost_ml }
 }
 
 // Returns how far the tail has to climb to leave all of the slug behind, which is at most
@@ -310,6 +415,11 @@ fn Slug.resize(edit self, volume_ml: Int, layout: Layout) {
 
   @volume_ml = volume_ml
   @front_mm = @tail_mm + layout.length_of(volume_ml)
+}
+
+// All of the liquid that this slug can trade.
+internal spec fn Slug.with_ml(self, pools: Pools, runoff: Runoff) -> Int {
+  @volume_ml + pools.total_ml() + runoff.total_ml()
 }
 
 internal spec fn Slug.has_ended(self, layout: Layout) -> Bool {
@@ -360,6 +470,14 @@ internal spec fn lie_low(
   elevation: readonly fn(Int) -> Elevation,
 ) -> Bool {
   every pool in pools.list { is_low_place(layout, pool.at_mm, elevation) }
+}
+
+internal spec fn runs_low(
+  runoff: Runoff,
+  layout: Layout,
+  elevation: readonly fn(Int) -> Elevation,
+) -> Bool {
+  every spill in runoff.spills { is_low_place(layout, spill.foot_mm, elevation) }
 }
 
 // It remembers no climb that none of these slugs did.

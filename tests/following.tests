@@ -71,6 +71,10 @@ data Hills {
 
 type Slope = up | down | level
 
+fn Hills.layout(self) -> Layout {
+  Layout { length_mm: 60 * @segment_mm, diameter_mm: @diameter_mm, segment_mm: @segment_mm }
+}
+
 fn Hills.elevation(self, at_mm: Int) -> Int {
   var height_mm = 0
   for number in 0..at_mm / @segment_mm {
@@ -104,8 +108,8 @@ test "until two slugs touch, long steps give exactly what steps of a millisecond
   train: Train,
   gusts: [Gust; 6],
 ) {
-  Hills { diameter_mm, segment_mm, .. } = hills
-  layout = Layout { length_mm: 60 * segment_mm, diameter_mm, segment_mm }
+  layout = hills.layout()
+  segment_mm = hills.segment_mm
   var new_slugs = List<Inflow>(), at_mm = 0
   for Car { length, gap } in train {
     volume_ml = (layout.area_mm2() * segment_mm * length).ceil_div(100_000)
@@ -131,4 +135,32 @@ test "until two slugs touch, long steps give exactly what steps of a millisecond
 
 fn places(pipe: Pipe) -> List<(Int, Int, Int)> {
   pipe.slugs().map(slug => (slug.tail_mm, slug.front_mm, slug.volume_ml))
+}
+
+// Runs two slugs for 20 steps of this length, and expects each to do what steps of 1 ms do.
+fn Hills.expect_fine_answers(self, behind: Inflow, ahead: Inflow, flow: Flow) {
+  var fine = Pipe.new(@layout())
+  _ = @run(edit fine, Flow { ..flow, duration_ms: 0, new_slugs: [behind, ahead] })
+  var coarse = copy fine
+  for _ in 0..20 {
+    _ = @run(edit coarse, flow)
+    for _ in 0..flow.duration_ms { _ = @run(edit fine, Flow { ..flow, duration_ms: 1 }) }
+    expect coarse.pools() == fine.pools() and places(coarse) == places(fine)
+  }
+}
+
+test "a slug at the foot of a climb lasts on what the one ahead sheds just in time" {
+  hills = Hills { diameter_mm: 100, segment_mm: 200, segments: [(Slope.up, 30); 7] }
+  flow = Flow { duration_ms: each(2..=20), gas_mm_per_s: 100 }
+  hills.expect_fine_answers(Inflow { volume_ml: 1 }, Inflow { volume_ml: 900, at_mm: 500 }, flow)
+}
+
+test "a slug that thins on one climb keeps its front in the next dip by what's shed there" {
+  // A millilitre fills 13 mm of this pipe, and the dip is at 200 mm.
+  var hills = Hills { diameter_mm: 10, segment_mm: 100, segments: [(Slope.up, 70); 7] }
+  hills.segments[0] = (:up, each(50, 60, 80))
+  hills.segments[1] = (:down, 0)
+  behind = Inflow { volume_ml: each(13..=15) }
+  flow = Flow { duration_ms: each(10, 20, 30), gas_mm_per_s: 1000 }
+  hills.expect_fine_answers(behind, Inflow { volume_ml: 40, at_mm: 600 }, flow)
 }

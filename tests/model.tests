@@ -28,8 +28,12 @@ type Model {
   entered: Int = 0,
   slugs: List<ModelSlug> = [],
   pools: Map<Int, Int> = Map(),
+  // What the slugs that have had their turn in this round shed in each millisecond of it.
+  shed: List<Shed> = [],
   seen: Seen = Seen {},
 }
+
+data Shed { place: Int, in_ms: Int, volume_ml: Int }
 
 fn Model.area_mm2(self) -> Int {
   (pi * F64(@world.diameter_mm).powi(2) / 4.0).round().to_int() else panic("the bore is small")
@@ -84,7 +88,8 @@ fn Model.survey(self, gas: Int) -> List<(Int, Int, Int)> {
   climbs
 }
 
-fn Model.pour(edit self, at_mm: Int, volume_ml: Int) {
+// Returns where the liquid comes to rest.
+fn Model.pour(edit self, at_mm: Int, volume_ml: Int) -> Int {
   var start = @segment_start(at_mm)
   if @rise(start) > 0 {
     while start > 0 and @rise(start - @world.segment_mm) > 0 { start -= @world.segment_mm }
@@ -93,17 +98,23 @@ fn Model.pour(edit self, at_mm: Int, volume_ml: Int) {
   }
 
   if volume_ml > 0 { @pools.get_or_insert(start, 0) += volume_ml }
+  start
 }
 
-fn Model.scoop(edit self, at: Int, from_mm: Int) {
+// A slug leaves in a pool what was only shed later in the round.
+fn Model.scoop(edit self, at: Int, from_mm: Int, in_ms: Int = 0) {
   for place in @pools.keys().sorted() {
     if from_mm <= place <= @front_mm(@slugs[at]) {
-      @slugs[at].volume_ml += @pools.swap_remove(place) else panic("it was just listed")
+      held_ml = @pools.swap_remove(place) else panic("it was just listed")
+      later = @shed.filter(each => each.place == place and each.in_ms > in_ms)
+      left_ml = min(held_ml, later.sum(each => each.volume_ml))
+      @slugs[at].volume_ml += held_ml - left_ml
+      if left_ml > 0 { @pools[place] = left_ml }
     }
   }
 }
 
-fn Model.move_for_a_millisecond(edit self, at: Int, gas: Int) {
+fn Model.move_for_a_millisecond(edit self, at: Int, gas: Int, in_ms: Int) {
   from_mm = @slugs[at].tail_mm()
   start = @segment_start(from_mm)
   holdup = @holdup(start, gas)
@@ -114,18 +125,19 @@ fn Model.move_for_a_millisecond(edit self, at: Int, gas: Int) {
     @slugs[at].fine_loss += (@slugs[at].tail_mm() - from_mm) * @area_mm2() * holdup
     lost_ml = min(@slugs[at].fine_loss / 1_000_000_000 - earlier_ml, @slugs[at].volume_ml)
     @slugs[at].volume_ml -= lost_ml
-    @pour(start, lost_ml)
+    @shed.push(Shed { place: @pour(start, lost_ml), in_ms, volume_ml: lost_ml })
   }
 
-  if @slugs[at].volume_ml > 0 { @scoop(at, from_mm + 1) }
+  if @slugs[at].volume_ml > 0 { @scoop(at, from_mm + 1, in_ms) }
 }
 
 // Moves one slug for `most_ms`, or until it's out or has drained, and returns how long that took.
 fn Model.move(edit self, at: Int, gas: Int, most_ms: Int) -> Int {
-  @scoop(at, @slugs[at].tail_mm())
   for taken_ms in 0..most_ms {
     if @is_out(@slugs[at]) or @slugs[at].volume_ml == 0 { return taken_ms }
-    @move_for_a_millisecond(at, gas)
+    @scoop(at, @slugs[at].tail_mm(), taken_ms + 1)
+    if @is_out(@slugs[at]) { return taken_ms }
+    @move_for_a_millisecond(at, gas, taken_ms + 1)
   }
 
   most_ms
@@ -136,6 +148,7 @@ fn Model.take_turns(edit self, gas: Int, most_ms: Int) {
   leader = @slugs.size - 1
   taken_ms = @move(leader, gas, most_ms)
   for at in reverse 0..leader { _ = @move(at, gas, taken_ms) }
+  @shed.clear()
   @time_ms += taken_ms
 }
 
@@ -212,7 +225,7 @@ fn Model.start_slugs(edit self, plug_ml: Int, gas: Int) {
 // The slugs are compared with each other after each round of `round_ms`.
 fn Model.step(edit self, flow: Flow, round_ms: Int = 1) {
   for inflow in flow.new_slugs { @add_slug(inflow.at_mm, inflow.volume_ml) }
-  for inflow in flow.loose_liquid { @pour(inflow.at_mm, inflow.volume_ml) }
+  for inflow in flow.loose_liquid { _ = @pour(inflow.at_mm, inflow.volume_ml) }
   @merge_and_scoop()
   if flow.gas_mm_per_s > 0 and flow.plug_ml is some(plug_ml) {
     @start_slugs(plug_ml, flow.gas_mm_per_s)

@@ -1,0 +1,61 @@
+// Long runs at their full size, which test/long_runs.sh holds to a time limit. Each is chosen by
+// name, and prints how it ends.
+
+import slugfront { Elevation, Flow, Inflow, Layout, Pipe }
+
+const km = 1_000_000
+
+// Takes this many steps with a holdup of 0.5%, and describes the result.
+fn run(
+  edit pipe: Pipe,
+  step_count: Int,
+  take flow: Flow,
+  elevation: readonly fn(Int) -> Elevation,
+  prepare: fn(Int, edit Flow),
+) -> Text {
+  var arrival_count = 0, start_count = 0
+  for number in 0..step_count {
+    prepare(number, edit flow)
+    report = pipe.step(flow, elevation, (_, _, _) => 5000)
+    arrival_count += report.arrivals.size
+    start_count += report.starts.size
+  }
+
+  pools = match pipe.pools() {
+    [pool] => "one pool of {pool.volume_ml} ml at {pool.at_mm} mm"
+    all => "{all.size} pools"
+  }
+
+  "{start_count} starts, {arrival_count} arrivals, {pipe.held_ml()} ml held, {pools}"
+}
+
+fn a_slug_every(step_count: Int, number: Int) -> List<Inflow> {
+  if number % step_count == 0 { [Inflow { volume_ml: 500_000 }] } else { [] }
+}
+
+fn drops(count: Int, gap_mm: Int, volume_ml: Int) -> List<Inflow> {
+  List.filled_by(count, number => Inflow { volume_ml, at_mm: number * gap_mm })
+}
+
+// Two days of a level line, with condensate in every segment and a slug every other minute.
+fn level_line() -> Text {
+  var pipe = Pipe.new(Layout { length_mm: 500 * km, diameter_mm: 300 })
+  flow = Flow { duration_ms: 60_000, gas_mm_per_s: 3000, loose_liquid: drops(50_000, 10_000, 1) }
+  run(
+    edit pipe,
+    2880,
+    flow,
+    _ => 0,
+    (number, edit next) => { next.new_slugs = a_slug_every(2, number) },
+  )
+}
+
+fn main() -> u8 {
+  [name] = Env.args() else return 2
+  Console.print(match name.text() {
+    "level-line" => level_line()
+    else => return 2
+  })
+
+  0
+}

@@ -1,0 +1,20 @@
+#!/bin/sh
+# Each run in bench/ ends as it should, within a limit that's far above the seconds that it needs.
+set -e
+
+folder=tmp/long_runs
+mkdir -p "$folder"
+trap 'rm -r "$folder"' EXIT
+stet build bench/main.stet -o "$folder/main" > "$folder/log" 2>&1 || { cat "$folder/log"; exit 1; }
+
+status=0
+expect() {
+  ending=$(timeout 90 "$folder/main" "$1") || ending="no answer in 90 s"
+  if [ "$ending" != "$2" ]; then
+    echo "$1: expected $2, but got $ending"
+    status=1
+  fi
+}
+
+expect level-line "0 starts, 45 arrivals, 767282968 ml held, 23917 pools"
+exit $status

@@ -50,10 +50,68 @@ fn level_line() -> Text {
   )
 }
 
+// The next runs each do a little in every step, among a million pools that they mostly leave alone.
+// Any that took time for each of those pools would need many minutes.
+fn million_pools() -> Pipe {
+  var pipe = Pipe.new(Layout { length_mm: 1000 * km, diameter_mm: 300, segment_mm: 1000 })
+  flow = Flow { duration_ms: 0, gas_mm_per_s: 0, loose_liquid: drops(1_000_000, 1000, 1) }
+  _ = pipe.step(flow, _ => 0, (_, _, _) => 0)
+  pipe
+}
+
+const second = Flow { duration_ms: 1000, gas_mm_per_s: 3000 }
+
+fn scooping() -> Text {
+  var pipe = million_pools()
+  run(
+    edit pipe,
+    400_000,
+    second,
+    _ => 0,
+    (number, edit next) => { next.new_slugs = a_slug_every(400_000, number) },
+  )
+}
+
+fn waiting() -> Text {
+  var pipe = million_pools()
+  run(edit pipe, 1_000_000, second, _ => 0, (_, edit _next) => {})
+}
+
+// The last pool fills, starts a slug and is delivered, again and again.
+fn starting() -> Text {
+  var pipe = million_pools()
+  loose_liquid = [Inflow { volume_ml: 100_000, at_mm: 1000 * km - 1 }]
+  run(
+    edit pipe,
+    1_000_000,
+    Flow { ..second, loose_liquid, plug_ml: 200_000 },
+    _ => 0,
+    (_, edit _next) => {},
+  )
+}
+
+// Here the pools are made one in each step, from the outlet back.
+fn pooling() -> Text {
+  var pipe = Pipe.new(Layout { length_mm: 1000 * km, diameter_mm: 300, segment_mm: 1000 })
+  run(
+    edit pipe,
+    1_000_000,
+    second,
+    _ => 0,
+    (number, edit next) => {
+      next.loose_liquid = [Inflow { volume_ml: 1, at_mm: (999_999 - number) * 1000 }]
+    },
+  )
+}
+
 fn main() -> u8 {
   [name] = Env.args() else return 2
   Console.print(match name.text() {
     "level-line" => level_line()
+    "scooping" => scooping()
+    "waiting" => waiting()
+    "starting" => starting()
+    "pooling" => pooling()
     else => return 2
   })
 

@@ -17,4 +17,8 @@ expect() {
 }
 
 expect level-line "0 starts, 45 arrivals, 767282968 ml held, 23917 pools"
+expect scooping "0 starts, 1 arrivals, 0 ml held, 0 pools"
+expect waiting "0 starts, 0 arrivals, 1000000 ml held, 1000000 pools"
+expect starting "500000 starts, 500000 arrivals, 999999 ml held, 999999 pools"
+expect pooling "0 starts, 0 arrivals, 1000000 ml held, 1000000 pools"
 exit $status

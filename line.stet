@@ -12,7 +12,7 @@ import ./ledger {
   starting_is_sound,
 }
 import ./merging { merge_touching }
-import ./pools { Pool, Pools, pooled_ml }
+import ./pools { Pool, Pools, pooled_ml, same_pools_are_same_list }
 import ./reserve { is_full, reserve_at }
 import ./runoff { Runoff }
 import ./slug {
@@ -27,21 +27,21 @@ internal type Line {
   internal readonly layout: Layout,
   internal readonly time_ms: Milliseconds = 0,
   internal readonly slugs: List<Slug> = [],
-  internal readonly pools: Pools = Pools.new(),
+  internal readonly pools: Pools,
   // The account of the latest step.
   internal readonly ledger: ProofOnly<Ledger> = proof_only(Ledger {}),
 }
   claim all_fill_bore(@slugs, @layout)
   claim @pools.lie_before(@layout.length_mm)
 
-internal fn Line.new(layout: Layout) -> Line { Line { layout } }
+internal fn Line.new(layout: Layout) -> Line { Line { layout, pools: Pools.new(layout) } }
 
 internal fn Line.held_ml(self) -> Int {
   proved require @total_ml() <= @layout.capacity_ml()
   claim never panics
   claim result == @total_ml()
 
-  @slugs.sum(slug => slug.volume_ml) + @pools.list.sum(pool => pool.volume_ml)
+  @slugs.sum(slug => slug.volume_ml) + @pools.held_ml
 }
 
 internal fn Line.add_slugs(edit self, inflows: [Inflow], ids: [SlugId]) {
@@ -134,6 +134,7 @@ internal fn Line.pour(edit self, inflows: [Inflow], elevation: readonly fn(Int) 
     invariant known.are_true(@layout, elevation)
 
     prove inflow_ml(in_order[..done]) + inflow.volume_ml <= inflow_ml(in_order)
+    prove total_ml(@slugs) >= 0 and @total_ml() + inflow.volume_ml <= @layout.capacity_ml()
     @pools.add(resting_place(@layout, inflow.at_mm, edit known, elevation), inflow.volume_ml)
   }
 }
@@ -166,8 +167,20 @@ internal fn Line.take_full_pools(
   claim result == (old self).full_pools(plug_ml, gas, elevation, holdup)
   claim @full_pools(plug_ml, gas, elevation, holdup).is_empty()
 
-  layout = @layout
-  @pools.take_all(pool => is_full(pool, plug_ml, layout, gas, elevation, holdup))
+  large = @pools.with_at_least(plug_ml)
+  var full = List<Pool>()
+  for pool in large {
+    if is_full(pool, plug_ml, @layout, gas, elevation, holdup) { full.push(pool) }
+  }
+
+  prove full == large.filter(
+    pool => pool.volume_ml >= reserve_at(@layout, pool.at_mm, gas, elevation, holdup) + plug_ml
+  )
+  prove every pool in @pools.list { reserve_at(@layout, pool.at_mm, gas, elevation, holdup) >= 0 }
+  prove every pool in @full_pools(plug_ml, gas, elevation, holdup) { full.has(pool) }
+  proof same_pools_are_same_list(full, @full_pools(plug_ml, gas, elevation, holdup))
+  @pools.remove_all(full)
+  full
 }
 
 // Makes a slug of each of these pools, which have been taken out of the line.

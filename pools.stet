@@ -1,15 +1,53 @@
 // Liquid that lies still in the pipe's low places, until a slug scoops it up.
+//
+// A level line has a pool in every segment, so a step mustn't go through them all, even to shift
+// them along a list. They're kept in equal stretches of the pipe instead.
+
+part proofs/pools
+
+import ./layout { Layout }
+import ./stretch { Stretch }
 
 pub data Pool { at_mm: Int, volume_ml: Int }
 
-internal type Pools { internal readonly list: List<Pool> = [] }
-  claim every pool in @list { pool.volume_ml > 0 }
-  // The pools are listed from the inlet to the outlet, and no two are at the same place.
-  claim every later in 0..@list.size {
-    every earlier in 0..later { @list[earlier].at_mm < @list[later].at_mm }
+// The length of the longest pipe.
+internal const furthest_mm = 10_000_000_000
+
+internal type Pools {
+  stretch_mm: Int where 1 <= it <= furthest_mm,
+  // These go from the inlet to the furthest that has had a pool.
+  stretches: List<Stretch> = [],
+  internal readonly held_ml: Int = 0,
+  // The same pools as one list from the inlet to the outlet, in whose terms the claims are written.
+  internal readonly list: ProofOnly<List<Pool>> = proof_only([]),
+}
+  claim every pool in @list { pool.volume_ml > 0 and 0 <= pool.at_mm < furthest_mm }
+  claim are_in_order(@list)
+  claim @held_ml == pooled_ml(@list)
+  claim @stretches.size <= furthest_mm / @stretch_mm + 1
+  claim every number, stretch in @stretches {
+    every pool in stretch.pools { @list.has(pool) and pool.at_mm / @stretch_mm == number }
   }
 
-internal fn Pools.new() -> Pools { Pools {} }
+  claim every pool in @list {
+    pool.at_mm / @stretch_mm < @stretches.size
+      and @stretches[pool.at_mm / @stretch_mm].pools.has(pool)
+  }
+
+// The number of stretches and the segments in each both go as the square root of the number of
+// segments, so neither is ever large. Stretches are the cheaper to go through.
+internal fn Pools.new(layout: Layout) -> Pools {
+  claim result.list.is_empty()
+
+  Pools { stretch_mm: max((layout.length_mm * layout.segment_mm).isqrt() / 4, layout.segment_mm) }
+}
+
+// No two of these pools are at the same place, and they're listed from the inlet on.
+internal spec fn are_in_order(pools: [Pool]) -> Bool {
+  every later in 0..pools.size {
+    every earlier in 0..later { pools[earlier].at_mm < pools[later].at_mm }
+  }
+}
 
 internal spec fn Pools.total_ml(self) -> Int { @list.sum(pool => pool.volume_ml) }
 
@@ -17,7 +55,11 @@ internal spec fn pooled_ml(pools: [Pool]) -> Int { pools.sum(pool => pool.volume
 
 // The liquid in the pools of this stretch, whose ends both count.
 internal spec fn Pools.ml_within(self, from_mm: Int, to_mm: Int) -> Int {
-  @list.sum(pool => if from_mm <= pool.at_mm <= to_mm { pool.volume_ml } else { 0 })
+  ml_between(@list, from_mm, to_mm)
+}
+
+spec fn ml_between(pools: [Pool], from_mm: Int, to_mm: Int) -> Int {
+  pools.sum(pool => if from_mm <= pool.at_mm <= to_mm { pool.volume_ml } else { 0 })
 }
 
 internal spec fn Pools.is_dry(self, from_mm: Int, to_mm: Int) -> Bool {
@@ -30,25 +72,32 @@ internal spec fn Pools.lie_before(self, end_mm: Int) -> Bool {
 
 internal fn Pools.add(edit self, at_mm: Int, volume_ml: Int) {
   require volume_ml >= 0
+  proved require 0 <= at_mm < furthest_mm
   proved require @total_ml() + volume_ml <= Int.max_value()
   claim never panics
   claim @total_ml() == (old self).total_ml() + volume_ml
   claim @only_gained(old self, at_mm, volume_ml)
 
   if volume_ml == 0 { return }
-  at = @count_before(at_mm)
-  if at < @list.size and @list[at].at_mm == at_mm {
-    @list[at].volume_ml += volume_ml
-  } else {
-    @list.insert(at, Pool { at_mm, volume_ml })
-  }
+  number = at_mm / @stretch_mm
+  @stretches.grow_to(number + 1, Stretch.new())
+  pool_ml = @stretches[number].add(at_mm, volume_ml)
+  @held_ml += volume_ml
+  spec at = @list.find_where(pool => pool.at_mm >= at_mm) else @list.size
+  spec is_new = at == @list.size or @list[at].at_mm != at_mm
+  spec after = if is_new { at } else { at + 1 }
+  prove every pool in @list[..at] { pool.at_mm < at_mm }
+  prove every pool in @list[after..] { pool.at_mm > at_mm }
+  prove pool_ml == volume_ml + if is_new { 0 } else { @list[at].volume_ml }
+  proof adding_keeps_order(@list, at, after, Pool { at_mm, volume_ml: pool_ml }, volume_ml)
+  @list = proof_only(@list[..at] + [Pool { at_mm, volume_ml: pool_ml }] + @list[after..])
 }
 
 // Returns whether there's a pool in this stretch, whose ends both count.
 internal fn Pools.has_any(self, from_mm: Int, to_mm: Int) -> Bool {
   claim result == not @is_dry(from_mm, to_mm)
 
-  @list.get(@count_before(from_mm)) is some(pool) and pool.at_mm <= to_mm
+  @first_within(from_mm, to_mm) is not none
 }
 
 // Removes the first pool in this stretch, whose ends both count, and returns its volume.
@@ -58,48 +107,93 @@ internal fn Pools.take_first(edit self, from_mm: Int, to_mm: Int) -> Int? {
   claim (result is none) == (old self).is_dry(from_mm, to_mm)
   claim @only_lost_within(old self, from_mm, to_mm)
 
-  at = @count_before(from_mm)
-  if at < @list.size and @list[at].at_mm <= to_mm { @list.remove(at).volume_ml } else { none }
+  pool = try @first_within(from_mm, to_mm)
+  @remove(pool)
+  pool.volume_ml
 }
 
-// Removes the pools that are chosen, and returns them in order. It asks once about each.
-internal fn Pools.take_all(edit self, is_chosen: readonly fn(Pool) -> Bool) -> List<Pool> {
-  claim @total_ml() + pooled_ml(result) == (old self).total_ml()
-  claim every pool in @list { (old @list).has(pool) }
-  claim every pool in result { (old @list).has(pool) }
-  claim every later in 0..result.size {
-    every earlier in 0..later { result[earlier].at_mm < result[later].at_mm }
-  }
-
-  claim result == (old @list).filter(pool => is_chosen(pool))
-  claim @list == (old @list).filter(pool => not is_chosen(pool))
-
-  var taken = List<Pool>(), kept = List<Pool>()
-  for pool in @list {
-    if is_chosen(pool) { taken.push(pool) } else { kept.push(pool) }
-  }
-
-  @list = kept
-  taken
-}
-
-// Returns the position of the first pool beyond this one.
-internal fn Pools.next_after(self, at_mm: Int) -> Int? {
-  proved require at_mm < Int.max_value()
+// Lists the pools that hold at least this much, from the inlet on.
+internal fn Pools.with_at_least(self, least_ml: Int) -> List<Pool> {
   claim never panics
-  claim if result is some(next_mm) { next_mm > at_mm }
-  claim every pool in @list {
-    pool.at_mm <= at_mm or result is some(next_mm) and pool.at_mm >= next_mm
+  claim result == @list.filter(pool => pool.volume_ml >= least_ml)
+
+  var large = List<Pool>()
+  spec var seen: List<Pool> = []
+  for number, stretch in @stretches {
+    invariant are_in_order(seen)
+    invariant every pool in seen { @list.has(pool) and pool.at_mm / @stretch_mm < number }
+    invariant every pool in @list { pool.at_mm / @stretch_mm >= number or seen.has(pool) }
+    invariant large == seen.filter(pool => pool.volume_ml >= least_ml)
+
+    prove every earlier in seen {
+      every pool in stretch.pools { earlier.at_mm < pool.at_mm }
+    }
+
+    stretch.push_large(least_ml, edit large)
+    spec seen = seen + stretch.pools
   }
 
-  @list.get(@count_before(at_mm + 1))?.at_mm
+  proof same_pools_are_same_list(seen, @list)
+  large
 }
 
-fn Pools.count_before(self, at_mm: Int) -> Int {
-  claim 0 <= result <= @list.size
-  claim every at, pool in @list { (pool.at_mm < at_mm) == (at < result) }
+internal fn Pools.remove_all(edit self, pools: [Pool]) {
+  proved require are_in_order(pools) and every pool in pools { @list.has(pool) }
+  claim never panics
+  claim @total_ml() + pooled_ml(pools) == (old self).total_ml()
+  claim every pool in @list { (old @list).has(pool) and not pools.has(pool) }
+  claim every pool in old @list { @list.has(pool) or pools.has(pool) }
 
-  @list.partition_point(pool => pool.at_mm < at_mm)
+  for done, pool in pools {
+    invariant @total_ml() + pooled_ml(pools[..done]) == (old self).total_ml()
+    invariant every at in done..pools.size { @list.has(pools[at]) }
+    invariant every each in @list { (old @list).has(each) and not pools[..done].has(each) }
+    invariant every each in old @list { @list.has(each) or pools[..done].has(each) }
+
+    @remove(pool)
+  }
+}
+
+// Returns the position of the first pool beyond this one, or else a place a stretch further on that
+// has none before it.
+internal fn Pools.dry_until(self, at_mm: Int) -> Int {
+  proved require 0 <= at_mm < furthest_mm
+  claim never panics
+  claim at_mm < result <= at_mm + furthest_mm and @is_dry(at_mm + 1, result - 1)
+
+  @first_within(at_mm + 1, at_mm + @stretch_mm)?.at_mm else (at_mm + @stretch_mm)
+}
+
+fn Pools.first_within(self, from_mm: Int, to_mm: Int) -> Pool? {
+  claim never panics
+  claim (result is none) == @is_dry(from_mm, to_mm)
+  claim if result is some(first) {
+    @list.has(first) and from_mm <= first.at_mm <= to_mm and @is_dry(from_mm, first.at_mm - 1)
+  }
+
+  for number in max(from_mm, 0) / @stretch_mm..@stretches.size {
+    invariant every pool in @list { pool.at_mm < from_mm or pool.at_mm / @stretch_mm >= number }
+
+    if number * @stretch_mm > to_mm { break }
+    if @stretches[number].first_from(from_mm) is some(pool) {
+      return if pool.at_mm <= to_mm { pool } else { none }
+    }
+  }
+
+  none
+}
+
+fn Pools.remove(edit self, pool: Pool) {
+  proved require @list.has(pool)
+  claim never panics
+  claim @total_ml() == (old self).total_ml() - pool.volume_ml
+  claim @only_lost_within(old self, pool.at_mm, pool.at_mm)
+  claim not @list.has(pool) and every each in old @list { each == pool or @list.has(each) }
+
+  @stretches[pool.at_mm / @stretch_mm].remove(pool)
+  @held_ml -= pool.volume_ml
+  spec at = @list.find(pool) else 0
+  @list = proof_only(@list[..at] + @list[at + 1..])
 }
 
 // These pools have gained this much at this place since `earlier`, and are otherwise the same.

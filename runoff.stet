@@ -4,7 +4,7 @@
 // the liquid was shed, and lets no slug have it any sooner.
 
 import ./leg { Leg }
-import ./pools { Pools }
+import ./pools { Pools, furthest_mm }
 import ./units { Milliseconds }
 
 // What a slug shed on one leg, which ran back to `foot_mm`. Slugs behind it have had `taken_ml`.
@@ -103,7 +103,7 @@ internal fn Runoff.take_ready(edit self, from_mm: Int, to_mm: Int, time_ms: Mill
 
 // Ends the round, by when all of the liquid has been shed.
 internal fn Runoff.pour_into(self, edit pools: Pools) {
-  proved require pools.total_ml() + @total_ml() <= Int.max_value()
+  proved require pools.total_ml() + @total_ml() <= Int.max_value() and @lies_before(furthest_mm)
   claim never panics
   claim terminates
   claim pools.total_ml() == (old pools).total_ml() + @total_ml()

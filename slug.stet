@@ -107,6 +107,7 @@ internal fn Slug.advance(
   claim if never_climbs(layout, old @tail_mm, @tail_mm, elevation) {
     soaked_ml = (old runoff).total_ml() - runoff.total_ml()
     soaked_ml >= 0
+      and @volume_ml >= old @volume_ml
       and @volume_ml == old @volume_ml + (old pools).ml_within(old @tail_mm, @front_mm) + soaked_ml
   }
 
@@ -221,10 +222,8 @@ fn Slug.run_leg(
   held_up = segment.ask_holdup(gas, layout, holdup)
   film_per_mm = if segment.is_climb() { Int(layout.film_of(1, held_up)) } else { 0 }
   leg = Leg { start_ms, speed: speed_of(gas, held_up), film_per_mm, creep: @creep, film: @film }
-  target_mm = min(
-    pools.next_after(@front_mm) else layout.length_mm,
-    runoff.first_from(@front_mm + 1) else layout.length_mm,
-  )
+  pool_mm = min(pools.dry_until(@front_mm), layout.length_mm)
+  target_mm = min(pool_mm, runoff.first_from(@front_mm + 1) else pool_mm)
 
   clear_mm = min(segment.end_mm - @tail_mm, target_mm - @front_mm)
   var leg_ms = @time_to_go(leg.speed, clear_mm, most_ms)
@@ -322,6 +321,7 @@ internal fn Slug.scoop(edit self, from_mm: Int, layout: Layout, edit pools: Pool
   claim @volume_ml > old @volume_ml or pools.list == (old pools).list
 
   while pools.take_first(from_mm, @front_mm) is some(volume_ml) {
+    decreases pools.total_ml()
     invariant @volume_ml + pools.total_ml() == old @volume_ml + (old pools).total_ml()
 
     @resize(@volume_ml + volume_ml, layout)

@@ -73,13 +73,14 @@ pub fn Pipe.slugs(self) -> [Slug] {
   @line.slugs
 }
 
-// Returns the pools in order, from the inlet to the outlet.
-pub fn Pipe.pools(self) -> [Pool] {
+// Returns a copy of the pools in order, from the inlet to the outlet.
+pub fn Pipe.pools(self) -> List<Pool> {
+  claim result == @line.pools.list
   claim every pool in result {
     every slug in @slugs() { not slug.tail_mm <= pool.at_mm <= slug.front_mm }
   }
 
-  @line.pools.list
+  @line.pools.with_at_least(1)
 }
 
 // Returns all the liquid in the pipe, which is that of its slugs and its pools.
@@ -251,6 +252,8 @@ pub fn Pipe.step(
 
   prove @line.ledger.opens_with((old self).slugs(), flow.new_slugs, report)
   prove if (old self).suits(elevation) { @line.suits(elevation) }
+  prove @line.pools.total_ml() <= (old @line.pools).total_ml() + flows.inflow_ml(flow.loose_liquid)
+  prove @line.slugs.all(slug => slug.volume_ml > 0)
   end_ms = @line.time_ms + flow.duration_ms
   @line.run_until(end_ms, flow.gas_mm_per_s, elevation, holdup, edit report)
   prove every id: SlugId {

@@ -1,22 +1,20 @@
 // Long runs at their full size, which test/long_runs.sh holds to a time limit. Each is chosen by
 // name, and prints how it ends.
 
-import slugfront { Elevation, Flow, Inflow, Layout, Pipe }
+import slugfront { Elevation, Flow, GasVelocity, Holdup, Inclination, Inflow, Layout, Pipe }
 
 const km = 1_000_000
 
-// Takes this many steps with a holdup of 0.5%, and describes the result.
-fn run(
-  edit pipe: Pipe,
-  step_count: Int,
-  take flow: Flow,
-  elevation: readonly fn(Int) -> Elevation,
-  prepare: fn(Int, edit Flow),
-) -> Text {
+fn level(_at_mm: Int) -> Elevation { 0 }
+
+fn holdup(_at_mm: Int, _gas: GasVelocity, _inclination: Inclination) -> Holdup { 5000 }
+
+// Takes this many steps, and describes the result.
+fn run(edit pipe: Pipe, step_count: Int, take flow: Flow, prepare: fn(Int, edit Flow)) -> Text {
   var arrival_count = 0, start_count = 0
   for number in 0..step_count {
     prepare(number, edit flow)
-    report = pipe.step(flow, elevation, (_, _, _) => 5000)
+    report = pipe.step(flow, level, holdup)
     arrival_count += report.arrivals.size
     start_count += report.starts.size
   }
@@ -41,13 +39,7 @@ fn drops(count: Int, gap_mm: Int, volume_ml: Int) -> List<Inflow> {
 fn level_line() -> Text {
   var pipe = Pipe.new(Layout { length_mm: 500 * km, diameter_mm: 300 })
   flow = Flow { duration_ms: 60_000, gas_mm_per_s: 3000, loose_liquid: drops(50_000, 10_000, 1) }
-  run(
-    edit pipe,
-    2880,
-    flow,
-    _ => 0,
-    (number, edit next) => { next.new_slugs = a_slug_every(2, number) },
-  )
+  run(edit pipe, 2880, flow, (number, edit next) => { next.new_slugs = a_slug_every(2, number) })
 }
 
 // The next runs each do a little in every step, among a million pools that they mostly leave alone.
@@ -55,7 +47,7 @@ fn level_line() -> Text {
 fn million_pools() -> Pipe {
   var pipe = Pipe.new(Layout { length_mm: 1000 * km, diameter_mm: 300, segment_mm: 1000 })
   flow = Flow { duration_ms: 0, gas_mm_per_s: 0, loose_liquid: drops(1_000_000, 1000, 1) }
-  _ = pipe.step(flow, _ => 0, (_, _, _) => 0)
+  _ = pipe.step(flow, level, holdup)
   pipe
 }
 
@@ -63,18 +55,14 @@ const second = Flow { duration_ms: 1000, gas_mm_per_s: 3000 }
 
 fn scooping() -> Text {
   var pipe = million_pools()
-  run(
-    edit pipe,
-    400_000,
-    second,
-    _ => 0,
-    (number, edit next) => { next.new_slugs = a_slug_every(400_000, number) },
-  )
+  run(edit pipe, 400_000, second, (number, edit next) => {
+    next.new_slugs = a_slug_every(400_000, number)
+  })
 }
 
 fn waiting() -> Text {
   var pipe = million_pools()
-  run(edit pipe, 1_000_000, second, _ => 0, (_, edit _next) => {})
+  run(edit pipe, 1_000_000, second, (_, edit _next) => {})
 }
 
 // The last pool fills, starts a slug and is delivered, again and again.
@@ -85,7 +73,6 @@ fn starting() -> Text {
     edit pipe,
     1_000_000,
     Flow { ..second, loose_liquid, plug_ml: 200_000 },
-    _ => 0,
     (_, edit _next) => {},
   )
 }
@@ -93,15 +80,9 @@ fn starting() -> Text {
 // Here the pools are made one in each step, from the outlet back.
 fn pooling() -> Text {
   var pipe = Pipe.new(Layout { length_mm: 1000 * km, diameter_mm: 300, segment_mm: 1000 })
-  run(
-    edit pipe,
-    1_000_000,
-    second,
-    _ => 0,
-    (number, edit next) => {
-      next.loose_liquid = [Inflow { volume_ml: 1, at_mm: (999_999 - number) * 1000 }]
-    },
-  )
+  run(edit pipe, 1_000_000, second, (number, edit next) => {
+    next.loose_liquid = [Inflow { volume_ml: 1, at_mm: (999_999 - number) * 1000 }]
+  })
 }
 
 fn main() -> u8 {

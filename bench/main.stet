@@ -1,20 +1,41 @@
 // Long runs at their full size, which test/long_runs.sh holds to a time limit. Each is chosen by
 // name, and prints how it ends.
 
-import slugfront { Elevation, Flow, GasVelocity, Holdup, Inclination, Inflow, Layout, Pipe }
+import slugfront { Elevation, Flow, Inflow, Layout, Pipe }
 
 const km = 1_000_000
 
-fn level(_at_mm: Int) -> Elevation { 0 }
+// A table of heights, with a point every 100 m. A level line has none.
+data Terrain { places: List<Int> = [], heights: List<Int> = [] }
 
-fn holdup(_at_mm: Int, _gas: GasVelocity, _inclination: Inclination) -> Holdup { 5000 }
+const level = Terrain {}
 
-// Takes this many steps, and describes the result.
-fn run(edit pipe: Pipe, step_count: Int, take flow: Flow, prepare: fn(Int, edit Flow)) -> Text {
+fn slope(length_mm: Int, rise_per_point_mm: Int) -> Terrain {
+  points = List.filled_by(length_mm / 100_000 + 1, number => number)
+  Terrain {
+    places: points.map(number => number * 100_000),
+    heights: points.map(number => number * rise_per_point_mm),
+  }
+}
+
+fn Terrain.elevation(self, at_mm: Int) -> Elevation {
+  if @places.is_empty() { return 0 }
+  at = min(@places.partition_point(place => place <= at_mm), @places.size - 1) - 1
+  @heights[at] + (@heights[at + 1] - @heights[at]) * (at_mm - @places[at]) / 100_000
+}
+
+// Takes this many steps with a holdup of 0.5%, and describes the result.
+fn run(
+  edit pipe: Pipe,
+  terrain: Terrain,
+  step_count: Int,
+  take flow: Flow,
+  prepare: fn(Int, edit Flow),
+) -> Text {
   var arrival_count = 0, start_count = 0
   for number in 0..step_count {
     prepare(number, edit flow)
-    report = pipe.step(flow, level, holdup)
+    report = pipe.step(flow, at_mm => terrain.elevation(at_mm), (_, _, _) => 5000)
     arrival_count += report.arrivals.size
     start_count += report.starts.size
   }
@@ -39,7 +60,9 @@ fn drops(count: Int, gap_mm: Int, volume_ml: Int) -> List<Inflow> {
 fn level_line() -> Text {
   var pipe = Pipe.new(Layout { length_mm: 500 * km, diameter_mm: 300 })
   flow = Flow { duration_ms: 60_000, gas_mm_per_s: 3000, loose_liquid: drops(50_000, 10_000, 1) }
-  run(edit pipe, 2880, flow, (number, edit next) => { next.new_slugs = a_slug_every(2, number) })
+  run(edit pipe, level, 2880, flow, (number, edit next) => {
+    next.new_slugs = a_slug_every(2, number)
+  })
 }
 
 // The next runs each do a little in every step, among a million pools that they mostly leave alone.
@@ -47,7 +70,7 @@ fn level_line() -> Text {
 fn million_pools() -> Pipe {
   var pipe = Pipe.new(Layout { length_mm: 1000 * km, diameter_mm: 300, segment_mm: 1000 })
   flow = Flow { duration_ms: 0, gas_mm_per_s: 0, loose_liquid: drops(1_000_000, 1000, 1) }
-  _ = pipe.step(flow, level, holdup)
+  _ = run(edit pipe, level, 1, flow, (_, edit _next) => {})
   pipe
 }
 
@@ -55,14 +78,14 @@ const second = Flow { duration_ms: 1000, gas_mm_per_s: 3000 }
 
 fn scooping() -> Text {
   var pipe = million_pools()
-  run(edit pipe, 400_000, second, (number, edit next) => {
+  run(edit pipe, level, 400_000, second, (number, edit next) => {
     next.new_slugs = a_slug_every(400_000, number)
   })
 }
 
 fn waiting() -> Text {
   var pipe = million_pools()
-  run(edit pipe, 1_000_000, second, (_, edit _next) => {})
+  run(edit pipe, level, 1_000_000, second, (_, edit _next) => {})
 }
 
 // The last pool fills, starts a slug and is delivered, again and again.
@@ -71,6 +94,7 @@ fn starting() -> Text {
   loose_liquid = [Inflow { volume_ml: 100_000, at_mm: 1000 * km - 1 }]
   run(
     edit pipe,
+    level,
     1_000_000,
     Flow { ..second, loose_liquid, plug_ml: 200_000 },
     (_, edit _next) => {},
@@ -80,8 +104,17 @@ fn starting() -> Text {
 // Here the pools are made one in each step, from the outlet back.
 fn pooling() -> Text {
   var pipe = Pipe.new(Layout { length_mm: 1000 * km, diameter_mm: 300, segment_mm: 1000 })
-  run(edit pipe, 1_000_000, second, (number, edit next) => {
+  run(edit pipe, level, 1_000_000, second, (number, edit next) => {
     next.loose_liquid = [Inflow { volume_ml: 1, at_mm: (999_999 - number) * 1000 }]
+  })
+}
+
+// Two days of a 200 km descent, with condensate at the inlet and a slug each hour.
+fn descent() -> Text {
+  var pipe = Pipe.new(Layout { length_mm: 200 * km, diameter_mm: 300 })
+  flow = Flow { ..second, loose_liquid: [Inflow { volume_ml: 50 }] }
+  run(edit pipe, slope(200 * km, -500), 172_800, flow, (number, edit next) => {
+    next.new_slugs = a_slug_every(3600, number)
   })
 }
 
@@ -93,6 +126,7 @@ fn main() -> u8 {
     "waiting" => waiting()
     "starting" => starting()
     "pooling" => pooling()
+    "descent" => descent()
     else => return 2
   })
 

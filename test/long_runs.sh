@@ -21,4 +21,5 @@ expect scooping "0 starts, 1 arrivals, 0 ml held, 0 pools"
 expect waiting "0 starts, 0 arrivals, 1000000 ml held, 1000000 pools"
 expect starting "500000 starts, 500000 arrivals, 999999 ml held, 999999 pools"
 expect pooling "0 starts, 0 arrivals, 1000000 ml held, 1000000 pools"
+expect descent "0 starts, 30 arrivals, 9070050 ml held, one pool of 70050 ml at 199990000 mm"
 exit $status

@@ -66,6 +66,20 @@ test "condensate all along a valley doesn't walk its slopes again for each drop"
   expect Tally.mark.calls.size <= 2 * (100 + drops.size)
 }
 
+test "a trickle at the top of a long descent, or high on a long climb, only walks it once" {
+  var pipe = Pipe.new(kilometre)
+  (sign, at_mm, foot_mm) = each((-1, 0, 990_000), (1, 999_999, 0))
+  flow = pouring([Inflow { volume_ml: 50, at_mm }])
+  for _ in 0..100 {
+    _ = pipe.step(flow, place => counted(sign * place / 200), no_holdup)
+  }
+
+  expect pipe.pools() == [Pool { at_mm: foot_mm, volume_ml: 5000 }]
+
+  // Both ends of each of the 100 segments, and of the one that each drop falls in.
+  expect Tally.mark.calls.size <= 2 * (100 + 100)
+}
+
 test "a slug that passes several segments each millisecond doesn't keep looking for its foot" {
   var pipe = Pipe.new(Layout { length_mm: 3000, diameter_mm: 300, segment_mm: 10 })
   flow = Flow { duration_ms: 100, gas_mm_per_s: 25_000, new_slugs: [Inflow { volume_ml: 1 }] }

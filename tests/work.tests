@@ -102,6 +102,19 @@ test "loose liquid in any order takes one walk along the terrain, and a look or 
   expect Tally.mark.calls.size <= 2 * (segment_count(world) + 2 * drops.size)
 }
 
+test "loose liquid takes one walk along the terrain in all, however many steps let it in" (
+  world: World,
+  steps: List<List<Percent>>,
+) {
+  var pipe = Pipe.new(world.layout())
+  for places in steps {
+    drops = places.map(at => Inflow { volume_ml: 0, at_mm: world.place_mm(at) })
+    _ = pipe.step(pouring(drops), at_mm => counted(world.elevation(at_mm)), no_holdup)
+  }
+
+  expect Tally.mark.calls.size <= 2 * (segment_count(world) + 2 * steps.sum(places => places.size))
+}
+
 test "a slug takes one walk along the terrain, and a look or two for each millisecond" (
   world: World,
   step: Step,

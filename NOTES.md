@@ -48,6 +48,6 @@ These were open questions. The owner has chosen to keep each as it is, with its 
 - **A brief touch can be missed,** since slugs are only compared after each round. So the size of an arrival can depend on the step. With gas at 1 m/s, two slugs of 706 L that touch for a second or so arrive as one in steps of 1 s, and as two in steps of 5 s. For the same reason, an arrival at 1 s can be reported at 10 s.
 - **Elevation is in whole millimetres,** so a segment that rises less than one may be read as level. On a kilometre that climbs 0.05% with a holdup of 5%, a slug of 100 m arrives as 53 m with the usual 10 m segments, 77 m with 1 m segments, and 98 m with 10 cm ones. README.md warns of it.
 - **A slug doesn't catch liquid that runs past it.** Loose or shed liquid goes straight to its pool, even through a slug that's in the way. And a pool has no length, so a slug that enters just beyond it gets none, however large it is. Both make that slug smaller than it might really be.
-- **The terrain is taken to stay as it is.** If a later step is given another, pools don't move, and a slug on a climb may still drain to where its foot was.
+- **The terrain is taken to stay as it is.** If a later step is given another, pools don't move, a slug on a climb may still drain to where its foot was, and loose liquid may run to where it ran before.
 - **An id only has a meaning in the pipe that gave it out,** and in later copies of that pipe. In another it may silently give some other slug's fate.
 - **Letting in very many slugs in one step can be slow.** Listed from the outlet back, 10,000 take about 0.1 s, and 100,000 take about 12 s.

@@ -28,11 +28,12 @@ internal type Line {
   internal readonly time_ms: Milliseconds = 0,
   internal readonly slugs: List<Slug> = [],
   internal readonly pools: Pools,
+  slopes: KnownSlopes = KnownSlopes.new(),
   // The account of the latest step.
   internal readonly ledger: ProofOnly<Ledger> = proof_only(Ledger {}),
 }
   claim all_fill_bore(@slugs, @layout)
-  claim @pools.lie_before(@layout.length_mm)
+  claim @pools.lie_before(@layout.length_mm) and @slopes.are_inside(@layout)
 
 internal fn Line.new(layout: Layout) -> Line { Line { layout, pools: Pools.new(layout) } }
 
@@ -121,21 +122,23 @@ internal fn Line.pour(edit self, inflows: [Inflow], elevation: readonly fn(Int) 
   proved require are_inside(inflows, @layout) and inflows.all(inflow => inflow.volume_ml >= 0)
   proved require @total_ml() + inflow_ml(inflows) <= @layout.capacity_ml()
   claim @total_ml() == (old self).total_ml() + inflow_ml(inflows)
-  claim if (old self).suits(elevation) { @suits(elevation) }
+  claim if (old self).suits(elevation) and (old self).knows_slopes_of(elevation) {
+    @suits(elevation) and @knows_slopes_of(elevation)
+  }
+
   claim @pools.total_ml() == (old @pools).total_ml() + inflow_ml(inflows)
   claim if inflows.is_empty() { @pools.list == (old @pools).list }
 
-  // In this order the inflows on one slope come together, so it's only walked once.
+  // In this order the inflows on one slope come together, so it's only looked up once.
   in_order = inflows.sorted_by(inflow => inflow.at_mm)
-  var known = KnownSlopes {}
   for done, inflow in in_order {
     invariant @total_ml() == (old self).total_ml() + inflow_ml(in_order[..done])
-    invariant known.are_inside(@layout) and @pools.lie_before(@layout.length_mm)
-    invariant known.are_true(@layout, elevation)
+    invariant @slopes.are_inside(@layout) and @pools.lie_before(@layout.length_mm)
 
     prove inflow_ml(in_order[..done]) + inflow.volume_ml <= inflow_ml(in_order)
     prove total_ml(@slugs) >= 0 and @total_ml() + inflow.volume_ml <= @layout.capacity_ml()
-    @pools.add(resting_place(@layout, inflow.at_mm, edit known, elevation), inflow.volume_ml)
+    at_mm = resting_place(@layout, inflow.at_mm, edit @slopes, elevation)
+    @pools.add(at_mm, inflow.volume_ml)
   }
 }
 
@@ -581,6 +584,10 @@ internal spec fn Line.is_clear_for(self, slug: Slug, tail_mm: Int) -> Bool {
 // The pools lie in this terrain's low places, and what the slugs remember of it is true.
 internal spec fn Line.suits(self, elevation: readonly fn(Int) -> Elevation) -> Bool {
   lie_low(@pools, @layout, elevation) and every slug in @slugs { slug.suits(@layout, elevation) }
+}
+
+internal spec fn Line.knows_slopes_of(self, elevation: readonly fn(Int) -> Elevation) -> Bool {
+  @slopes.are_true(@layout, elevation)
 }
 
 internal spec fn Line.never_climbs(self, elevation: readonly fn(Int) -> Elevation) -> Bool {

@@ -7,11 +7,9 @@ part proofs/pools
 
 import ./layout { Layout }
 import ./stretch { Stretch }
+import ./units { furthest_mm }
 
 pub data Pool { at_mm: Int, volume_ml: Int }
-
-// The length of the longest pipe.
-internal const furthest_mm = 10_000_000_000
 
 internal type Pools {
   stretch_mm: Int where 1 <= it <= furthest_mm,

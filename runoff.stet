@@ -4,8 +4,8 @@
 // the liquid was shed, and lets no slug have it any sooner.
 
 import ./leg { Leg }
-import ./pools { Pools, furthest_mm }
-import ./units { Milliseconds }
+import ./pools { Pools }
+import ./units { Milliseconds, furthest_mm }
 
 // What a slug shed on one leg, which ran back to `foot_mm`. Slugs behind it have had `taken_ml`.
 internal data Spill { foot_mm: Int, leg: Leg, volume_ml: Int, taken_ml: Int = 0 }

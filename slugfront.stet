@@ -374,8 +374,8 @@ pub fn Pipe.survivor_of(self, id: SlugId) -> SlugId? { @fates.survivor_of(id) }
 // otherwise remembers every slug, so call this now and then in a run that has no end.
 pub fn Pipe.forget_finished(edit self) { @fates.forget_finished() }
 
-// The pipe's pools lie in the low places of this terrain. That's so of a new pipe, and stays so for
-// as long as its steps are given the same terrain.
+// The pipe's pools lie in the low places of this terrain, and what it remembers of that is true.
+// That's so of a new pipe, and stays so for as long as its steps are given the same terrain.
 internal spec fn Pipe.suits(self, elevation: readonly fn(Int) -> Elevation) -> Bool {
-  @line.suits(elevation)
+  @line.suits(elevation) and @line.knows_slopes_of(elevation)
 }

@@ -4,7 +4,7 @@ const line = Layout { length_mm: 95_000, diameter_mm: 300 }
 fn valley(at_mm: Int) -> Elevation { (at_mm - 40_000).abs() / 10 }
 
 fn pool_for(at_mm: Int, elevation: readonly fn(Int) -> Elevation) -> Int {
-  var known = KnownSlopes {}
+  var known = KnownSlopes.new()
   resting_place(line, at_mm, edit known, elevation)
 }
 

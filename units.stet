@@ -12,8 +12,10 @@ internal const billion = 1_000_000_000
 // What's left over when whole millimetres or millilitres have been counted.
 internal type Billionths = Int where 0 <= it < billion
 
+internal const furthest_mm = 10_000_000_000
+
 // Millimetres of pipe, up to 10,000 km.
-pub type PipeLength = Int where 1 <= it <= 10_000_000_000
+pub type PipeLength = Int where 1 <= it <= furthest_mm
 
 // The bore in millimetres, up to 10 m.
 pub type Diameter = Int where 1 <= it <= 10_000

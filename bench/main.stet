@@ -6,22 +6,26 @@ import slugfront { Elevation, Flow, Inflow, Layout, Pipe }
 const km = 1_000_000
 
 // A table of heights, with a point every 100 m. A level line has none.
-data Terrain { places: List<Int> = [], heights: List<Int> = [] }
+data Terrain { points: List<Point> = [] }
+
+data Point { at_mm: Int, height_mm: i32 }
 
 const level = Terrain {}
 
 fn slope(length_mm: Int, rise_per_point_mm: Int) -> Terrain {
-  points = List.filled_by(length_mm / 100_000 + 1, number => number)
-  Terrain {
-    places: points.map(number => number * 100_000),
-    heights: points.map(number => number * rise_per_point_mm),
-  }
+  points = List.filled_by(length_mm / 100_000 + 1, number => Point {
+    at_mm: number * 100_000,
+    height_mm: i32(number * rise_per_point_mm),
+  })
+
+  Terrain { points }
 }
 
 fn Terrain.elevation(self, at_mm: Int) -> Elevation {
-  if @places.is_empty() { return 0 }
-  at = min(@places.partition_point(place => place <= at_mm), @places.size - 1) - 1
-  @heights[at] + (@heights[at + 1] - @heights[at]) * (at_mm - @places[at]) / 100_000
+  next = @points.partition_point(point => point.at_mm <= at_mm)
+  low = @points.get(next - 1) else return 0
+  high = @points.get(next) else return low.height_mm
+  Int(low.height_mm) + (Int(high.height_mm) - low.height_mm) * (at_mm % 100_000) / 100_000
 }
 
 // Takes this many steps with a holdup of 0.5%, and describes the result.

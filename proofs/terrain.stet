@@ -1,0 +1,16 @@
+// Why there's always room to remember another slope: each has a foot of its own in the pipe.
+
+part of terrain
+
+spec fn has_feet_in_pipe<Slope: Any>(slopes: SortedMap<Int, Slope>) -> Bool {
+  slopes.is_valid() and every entry in slopes.entries() { 0 <= entry.key < furthest_mm }
+}
+
+proof fn slopes_are_few<Slope: Any>(slopes: SortedMap<Int, Slope>) {
+  require has_feet_in_pipe(slopes)
+  claim slopes.size <= furthest_mm
+
+  slopes.size_counts_entries()
+  slopes.is_ascending_when_valid()
+  pigeonhole_in_range(slopes.entries(), entry => entry.key, 0, furthest_mm)
+}

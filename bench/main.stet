@@ -122,6 +122,13 @@ fn descent() -> Text {
   })
 }
 
+// Two days of one long climb, whose pool gets far more than the plug but never its reserve.
+fn climb(length_mm: Int) -> Text {
+  var pipe = Pipe.new(Layout { length_mm, diameter_mm: 300 })
+  flow = Flow { ..second, loose_liquid: [Inflow { volume_ml: 50 }], plug_ml: 200_000 }
+  run(edit pipe, slope(length_mm, 500), 172_800, flow, (_, edit _next) => {})
+}
+
 fn main() -> u8 {
   [name] = Env.args() else return 2
   Console.print(match name.text() {
@@ -131,6 +138,8 @@ fn main() -> u8 {
     "starting" => starting()
     "pooling" => pooling()
     "descent" => descent()
+    "climb" => climb(200 * km)
+    "long-climb" => climb(2000 * km)
     else => return 2
   })
 

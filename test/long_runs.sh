@@ -22,4 +22,6 @@ expect waiting "0 starts, 0 arrivals, 1000000 ml held, 1000000 pools"
 expect starting "500000 starts, 500000 arrivals, 999999 ml held, 999999 pools"
 expect pooling "0 starts, 0 arrivals, 1000000 ml held, 1000000 pools"
 expect descent "0 starts, 30 arrivals, 9070050 ml held, one pool of 70050 ml at 199990000 mm"
+expect climb "0 starts, 0 arrivals, 8640000 ml held, one pool of 8640000 ml at 0 mm"
+expect long-climb "0 starts, 0 arrivals, 8640000 ml held, one pool of 8640000 ml at 0 mm"
 exit $status

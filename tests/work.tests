@@ -144,3 +144,13 @@ test "a step only walks a climb if it has a plug and gas, and the pool there hol
   _ = pipe.step(Flow { ..seconds(1), plug_ml: 1 }, at_mm => counted(one_hill(at_mm)), tenth_holdup)
   expect Tally.mark.calls.size == 2 * 21
 }
+
+test "a pool that's far short of its reserve doesn't walk all of a long climb" {
+  var pipe = Pipe.new(Layout { length_mm: each(200_000_000, 2_000_000_000), diameter_mm: 300 })
+  _ = pipe.step(pouring([Inflow { volume_ml: 230_000 }]), at_mm => at_mm / 200, no_holdup)
+  flow = Flow { ..seconds(1), plug_ml: 200_000 }
+  expect pipe.step(flow, at_mm => at_mm / 200, (_, _, _) => counted(5000)).starts.is_empty()
+
+  // Each segment holds up 3,534 ml, so nine are enough to show that 30,000 ml won't do.
+  expect Tally.mark.calls.size == 9
+}

@@ -154,3 +154,26 @@ test "a pool that's far short of its reserve doesn't walk all of a long climb" {
   // Each segment holds up 3,534 ml, so nine are enough to show that 30,000 ml won't do.
   expect Tally.mark.calls.size == 9
 }
+
+type SegmentCount = Int where 1 <= it <= 50
+
+// The pool is short of what the first `count` segments and the plug need, by any amount.
+test "a pool that waits costs no more if its climb is ten times as long" (
+  count: SegmentCount,
+  holdups: [Holdup; 3],
+  share: Percent,
+) {
+  layout = Layout { length_mm: count * 10_000, diameter_mm: 300 }
+  climbs = Pipe.new(layout).survey(1000, at_mm => at_mm, (at_mm, _, _) => holdups[at_mm % 3])
+  plug_ml = 1000
+  volume_ml = (climbs[0].reserve_ml + plug_ml - 1) * share / 100
+  counts = [1, 10].map(times => {
+    var pipe = Pipe.new(Layout { ..layout, length_mm: (layout.length_mm + 10_000) * times })
+    flow = Flow { ..pouring([Inflow { volume_ml }]), plug_ml }
+    earlier = Tally.mark.calls.size
+    _ = pipe.step(flow, at_mm => counted(at_mm), (at_mm, _, _) => counted(holdups[at_mm % 3]))
+    Tally.mark.calls.size - earlier
+  })
+
+  expect counts[0] == counts[1]
+}

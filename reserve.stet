@@ -4,7 +4,7 @@ part proofs/reserve
 
 import ./layout { Layout }
 import ./pools { Pool }
-import ./terrain { holdup_at, rise_at, segment_at }
+import ./terrain { ask_elevation, holdup_at, rise_at, segment_from }
 import ./units { Elevation, GasVelocity, Holdup, Inclination, billion }
 
 // A millimetre of the widest bore holds no more than this many billionths of a millilitre, which
@@ -35,7 +35,7 @@ internal fn survey(
     invariant every climb in climbs { climb.is_true(layout, gas, elevation, holdup) }
     invariant miss_nothing(climbs, at_mm, layout, elevation)
 
-    climb = climb_from(layout, at_mm, gas, elevation, holdup)
+    climb = climb_from(layout, at_mm, Int.max_value(), gas, elevation, holdup)
     if climb.top_mm > at_mm { climbs.push(climb) }
 
     // The segment that begins at the top is already known not to climb.
@@ -45,7 +45,7 @@ internal fn survey(
   climbs
 }
 
-// Returns whether the pool holds at least its reserve plus the plug.
+// Returns whether a pool that holds the plug also holds its reserve.
 internal fn is_full(
   pool: Pool,
   plug_ml: Int,
@@ -54,46 +54,55 @@ internal fn is_full(
   elevation: readonly fn(Int) -> Elevation,
   holdup: readonly fn(Int, GasVelocity, Inclination) -> Holdup,
 ) -> Bool {
-  require 0 <= pool.at_mm < layout.length_mm and plug_ml >= 1
+  require 0 <= pool.at_mm < layout.length_mm and pool.volume_ml >= plug_ml >= 1
   claim result
     == (pool.volume_ml >= reserve_at(layout, pool.at_mm, gas, elevation, holdup) + plug_ml)
 
-  // This saves walking the climb.
-  if pool.volume_ml < plug_ml { return false }
-
   // A plug has no upper limit, so adding it to the reserve could overflow.
+  spare_ml = pool.volume_ml - plug_ml
   start_mm = pool.at_mm - pool.at_mm % layout.segment_mm
-  pool.volume_ml - plug_ml >= climb_from(layout, start_mm, gas, elevation, holdup).reserve_ml
+  climb_from(layout, start_mm, spare_ml, gas, elevation, holdup).reserve_ml <= spare_ml
 }
 
 // Follows the pipe from the start of a segment, for as long as it climbs. If that segment doesn't
-// climb, the top is at the foot.
+// climb, the top is at the foot. It stops short of the top once the reserve is over `most_ml`.
 fn climb_from(
   layout: Layout,
   foot_mm: Int,
+  most_ml: Int,
   gas: GasVelocity,
   elevation: readonly fn(Int) -> Elevation,
   holdup: readonly fn(Int, GasVelocity, Inclination) -> Holdup,
 ) -> SurveyedClimb {
   require 0 <= foot_mm < layout.length_mm and foot_mm % layout.segment_mm == 0
   claim result.foot_mm == foot_mm <= result.top_mm <= layout.length_mm
-  claim result.reserve_ml == reserve_at(layout, foot_mm, gas, elevation, holdup)
+  claim result.reserve_ml <= reserve_at(layout, foot_mm, gas, elevation, holdup)
   claim every at_mm in foot_mm..result.top_mm { rise_at(layout, at_mm, elevation) > 0 }
-  claim rise_at(layout, result.top_mm, elevation) <= 0
+  claim if result.reserve_ml <= most_ml {
+    result.reserve_ml == reserve_at(layout, foot_mm, gas, elevation, holdup)
+      and rise_at(layout, result.top_mm, elevation) <= 0
+  }
+
   claim result.top_mm == layout.length_mm or result.top_mm % layout.segment_mm == 0
 
-  var film: i128 = 0
+  var film: i128 = 0, height: Elevation = ask_elevation(foot_mm, layout, elevation)
   spec first = foot_mm / layout.segment_mm
   spec var next = first
   for start_mm in foot_mm..layout.length_mm by layout.segment_mm {
     invariant 0 <= film <= most_film_per_mm * start_mm
+    invariant height == elevation(start_mm)
     invariant first <= next and start_mm == next * layout.segment_mm
     invariant all_climb(layout, first, next, elevation)
     invariant film == shares(layout, first, next, gas, elevation, holdup)
     invariant every at_mm in foot_mm..start_mm { rise_at(layout, at_mm, elevation) > 0 }
 
+    if film >= (i128(most_ml) + 1) * billion {
+      proof shares_only_grow(layout, first, next, gas, elevation, holdup)
+      return SurveyedClimb { foot_mm, top_mm: start_mm, reserve_ml: Int(film / billion) }
+    }
+
     proof next_share(layout, first, next, gas, elevation, holdup)
-    held = film_from(layout, start_mm, gas, elevation, holdup)
+    held = film_from(layout, start_mm, edit height, gas, elevation, holdup)
       else return SurveyedClimb { foot_mm, top_mm: start_mm, reserve_ml: Int(film / billion) }
 
     film += held
@@ -105,25 +114,30 @@ fn climb_from(
 }
 
 // Returns the billionths of a millilitre that the segment which starts here holds up, or none if it
-// doesn't climb.
+// doesn't climb. It moves the height on from the segment's start to its end.
 fn film_from(
   layout: Layout,
   start_mm: Int,
+  edit height: Elevation,
   gas: GasVelocity,
   elevation: readonly fn(Int) -> Elevation,
   holdup: readonly fn(Int, GasVelocity, Inclination) -> Holdup,
 ) -> i128? {
-  require 0 <= start_mm < layout.length_mm
+  proved require 0 <= start_mm < layout.length_mm and start_mm % layout.segment_mm == 0
   claim if result is some(film) { 0 <= film <= most_film_per_mm * layout.segment_mm }
-  claim (result is none) == (rise_at(layout, start_mm, elevation) <= 0)
-  claim if result is some(film) and start_mm % layout.segment_mm == 0 {
+  claim height == elevation(min(start_mm + layout.segment_mm, layout.length_mm))
+  claim if old height == elevation(start_mm) {
+    (result is none) == (rise_at(layout, start_mm, elevation) <= 0)
+  }
+
+  claim if result is some(film) and old height == elevation(start_mm) {
     film == exact_film(layout, start_mm, gas, elevation, holdup)
       and every at_mm in start_mm..min(start_mm + layout.segment_mm, layout.length_mm) {
         rise_at(layout, at_mm, elevation) > 0
       }
   }
 
-  segment = segment_at(layout, start_mm, elevation)
+  segment = segment_from(layout, start_mm, edit height, elevation)
   if not segment.is_climb() { return none }
   layout.film_of(segment.end_mm - segment.start_mm, segment.ask_holdup(gas, layout, holdup))
 }

@@ -47,13 +47,35 @@ internal fn segment_at(
   claim result.is_true(layout, elevation)
 
   start_mm = at_mm - at_mm % layout.segment_mm
+  var height: Elevation = ask_elevation(start_mm, layout, elevation)
+  segment_from(layout, start_mm, edit height, elevation)
+}
+
+// Returns the segment that starts here, at this height, and moves the height on to its end. A walk
+// along the pipe then only asks about each end once.
+internal fn segment_from(
+  layout: Layout,
+  start_mm: Int,
+  edit height: Elevation,
+  elevation: readonly fn(Int) -> Elevation,
+) -> Segment {
+  proved require 0 <= start_mm < layout.length_mm
+  claim result.start_mm == start_mm
+    and result.end_mm == min(start_mm + layout.segment_mm, layout.length_mm)
+  claim result.rise_mm == height - old height
+  claim height == elevation(result.end_mm)
+  claim if start_mm % layout.segment_mm == 0 and old height == elevation(start_mm) {
+    result.is_true(layout, elevation)
+  }
+
   end_mm = min(start_mm + layout.segment_mm, layout.length_mm)
-  rise_mm = ask_elevation(end_mm, layout, elevation) - ask_elevation(start_mm, layout, elevation)
-  Segment { start_mm, end_mm, rise_mm }
+  start_height = height
+  height = ask_elevation(end_mm, layout, elevation)
+  Segment { start_mm, end_mm, rise_mm: height - start_height }
 }
 
 // A caller's tables may only cover the pipe, so every question goes through one of these two.
-fn ask_elevation(
+internal fn ask_elevation(
   at_mm: Int,
   layout: Layout,
   elevation: readonly fn(Int) -> Elevation,

@@ -45,3 +45,21 @@ proof fn next_share(
       == 0
   }
 }
+
+proof fn shares_only_grow(
+  layout: Layout,
+  first: Int,
+  next: Int,
+  gas: GasVelocity,
+  elevation: readonly fn(Int) -> Elevation,
+  holdup: readonly fn(Int, GasVelocity, Inclination) -> Holdup,
+) {
+  require 0 <= first <= next and next * layout.segment_mm < layout.length_mm
+  claim shares(layout, first, next, gas, elevation, holdup)
+    <= shares(layout, first, segment_count(layout), gas, elevation, holdup)
+
+  prove next < segment_count(layout)
+  prove range_list(next, segment_count(layout))
+      .sum(number => share(layout, first, number, gas, elevation, holdup))
+    >= 0
+}

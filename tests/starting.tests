@@ -143,3 +143,13 @@ test "a pool that another terrain left halfway up a climb only has the rest of i
   report = run(edit pipe, Flow { ..plugged(0), plug_ml: 99_999 })
   expect places_and_volumes(report.starts) == [(500_000, 257_079)]
 }
+
+test "a holdup that changes anywhere on the climb counts in the very next step" {
+  var pipe = Pipe.new(narrow_kilometre)
+  expect run(edit pipe, plugged(1000, [liquid(400_000, 400)])) == Report {}
+
+  // With one of its 20 segments dry, the climb's reserve is 298,452 ml.
+  dry_mm = 405_000 + each(0..20) * 10_000
+  report = pipe.step(plugged(0), one_dip, (at_mm, _, _) => if at_mm == dry_mm { 0 } else { 50_000 })
+  expect places_and_volumes(report.starts) == [(400_000, 400_000)]
+}

@@ -128,8 +128,13 @@ test "a slug takes one walk along the terrain, and a look or two for each millis
 }
 
 test "a survey takes one walk along the terrain" (world: World) {
-  _ = Pipe.new(world.layout()).survey(1000, at_mm => counted(world.elevation(at_mm)), no_holdup)
-  expect Tally.mark.calls.size == 2 * segment_count(world)
+  climbs =
+    Pipe.new(world.layout()).survey(1000, at_mm => counted(world.elevation(at_mm)), no_holdup)
+
+  // The end of each segment, and the start of each that doesn't follow a climbing one.
+  climbed =
+    climbs.sum(climb => (min(climb.top_mm, world.length_mm - 1) - climb.foot_mm) / world.segment_mm)
+  expect Tally.mark.calls.size == 2 * segment_count(world) - climbed
 }
 
 test "a step only walks a climb if it has a plug and gas, and the pool there holds the plug" {
@@ -140,9 +145,9 @@ test "a step only walks a climb if it has a plug and gas, and the pool there hol
   _ = pipe.step(flow, at_mm => counted(one_hill(at_mm)), tenth_holdup)
   expect Tally.mark.calls.is_empty()
 
-  // Both ends of each of the climb's 20 segments, and of the one after it.
+  // Both ends of the climb's first segment, which alone holds up more than the pool can spare.
   _ = pipe.step(Flow { ..seconds(1), plug_ml: 1 }, at_mm => counted(one_hill(at_mm)), tenth_holdup)
-  expect Tally.mark.calls.size == 2 * 21
+  expect Tally.mark.calls.size == 2
 }
 
 test "a pool that's far short of its reserve doesn't walk all of a long climb" {

@@ -169,6 +169,7 @@ fn Pools.first_within(self, from_mm: Int, to_mm: Int) -> Pool? {
     @list.has(first) and from_mm <= first.at_mm <= to_mm and @is_dry(from_mm, first.at_mm - 1)
   }
 
+  if @stretches.is_empty() { return none }
   for number in max(from_mm, 0) / @stretch_mm..@stretches.size {
     invariant every pool in @list { pool.at_mm < from_mm or pool.at_mm / @stretch_mm >= number }
 

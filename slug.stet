@@ -227,7 +227,9 @@ fn Slug.run_leg(
 
   clear_mm = min(segment.end_mm - @tail_mm, target_mm - @front_mm)
   var leg_ms = @time_to_go(leg.speed, clear_mm, most_ms)
-  while leg_ms > 1 and not @can_soak_up_later(leg, start_ms + leg_ms, target_mm, layout, runoff) {
+  while leg_ms > 1
+      and not runoff.spills.is_empty()
+      and not @can_soak_up_later(leg, start_ms + leg_ms, target_mm, layout, runoff) {
     decreases leg_ms
     invariant 0 < leg_ms <= most_ms and @creep + leg.speed * leg_ms < longest_leg_mm * billion
     invariant @creep + leg.speed * (leg_ms - 1) < clear_mm * billion
@@ -346,7 +348,7 @@ fn Slug.soak_up(
   claim pools.is_dry(from_mm, @front_mm) and pools.only_lost_within(old pools, from_mm, @front_mm)
   claim runoff.total_ml() <= (old runoff).total_ml() and runoff.has_feet_of(old runoff)
 
-  loop {
+  while not runoff.spills.is_empty() {
     decreases runoff.total_ml()
     invariant @with_ml(pools, runoff) == (old self).with_ml(old pools, old runoff)
 

@@ -2,7 +2,7 @@
 
 ## Open questions about the spec
 
-- **What should a correction do when the new place isn't clear?** The ticket doesn't say, and gives no reason to refuse one. Slugs may not overlap, lie over a pool or stick out of the pipe, so the slug is treated like one that enters there: it merges, scoops and arrives at once, and the correction returns a report of that. So a corrected slug can lose its id to one ahead, and no later correction can part them. And one that's put back on top of the dip that it shed into does take that liquid up again, though moving back gives it none otherwise.
+None.
 
 ## Rules that must always hold
 
@@ -49,5 +49,9 @@ These were open questions. The owner has chosen to keep each as it is, with its 
 - **Elevation is in whole millimetres,** so a segment that rises less than one may be read as level. On a kilometre that climbs 0.05% with a holdup of 5%, a slug of 100 m arrives as 53 m with the usual 10 m segments, 77 m with 1 m segments, and 98 m with 10 cm ones. README.md warns of it.
 - **A slug doesn't catch liquid that runs past it.** Loose or shed liquid goes straight to its pool, even through a slug that's in the way. And a pool has no length, so a slug that enters just beyond it gets none, however large it is. Both make that slug smaller than it might really be.
 - **The terrain is taken to stay as it is.** If a later step is given another, pools don't move, a slug on a climb may still drain to where its foot was, and loose liquid may run to where it ran before.
-- **An id only has a meaning in the pipe that gave it out,** and in later copies of that pipe. In another it may silently give some other slug's fate.
+- **An id only has a meaning in the pipe that gave it out,** and in later copies of that pipe. In another it may silently give some other slug's fate, or correct the wrong slug.
 - **Letting in very many slugs in one step can be slow.** Listed from the outlet back, 10,000 take about 0.1 s, and 100,000 take about 12 s.
+- **A corrected slug is treated like one that enters at its new place.** It merges, scoops and arrives at once, and the correction returns a report of that. So it can lose its id to one ahead, and no later correction can part them. And one that's put back on top of the dip that it shed into does take that liquid up again, though moving back gives it none otherwise.
+- **Slugs are corrected one at a time,** so the order can decide whether two merge.
+- **On the level, each segment's pool needs the whole plug.** Neighbouring pools don't count together, so a line can fill without starting a slug.
+- **Stalled slugs cost time while any other moves, and following a very long chain of merges is slow.**

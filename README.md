@@ -208,7 +208,7 @@ Where the proofs stop:
 - A slug may grow or thin before it merges or arrives, so "the volume that it had" comes from an account that only the proofs keep (ledger.stet): what it began the step with or started with, what it traded with the pools, and what earlier merges gave it.
 - The rules above about a moving slug and about loose liquid are proved of the functions that move them. That a step gives those functions the right time, gas velocity and starting place is only tested.
 - The loss on a climb is proved exact for each stretch that a slug is moved, which is anything from a millisecond to about a segment. The total over a whole climb is only tested.
-- The function that gives a slug what others have just shed is proved to give none that's shed after the time it's asked about. That it's told the right times, so that no slug gets liquid early or late, is only tested.
+- The function that gives a slug what others have just shed is proved to give none that's shed after the time it's asked about. That its record of the shedding is right, and that it's asked about the right times, is only tested. So is the rule that no slug takes up liquid before it has been shed.
 - Each millisecond's travel counts as being in the segment where it began. So a climb's loss can be out by that much travel at its foot and at its top. In a 1 m bore at 20 m/s and 10% holdup, that's about 1.4 L.
 - In a step that lets liquid in, that the starts are exactly the full pools is proved of the two functions that take those pools and make slugs of them. It's also proved that slugs have merged and scooped by then. That such a step starts all that it should, and delivers no slug first, is only tested.
 - The two functions that call the lookups are proved to ask only about places in the pipe. That nothing else calls them is only tested.

@@ -37,6 +37,7 @@ internal fn Runoff.add(edit self, spill: Spill) {
   claim never panics
   claim terminates
   claim @total_ml() == (old self).total_ml() + spill.volume_ml - spill.taken_ml
+  claim spill.volume_ml == 0 or @spills.has(spill)
   claim every each in @spills { each == spill or (old @spills).has(each) }
 
   if spill.volume_ml > 0 {
@@ -111,7 +112,23 @@ internal fn Runoff.pour_into(self, edit pools: Pools) {
     (old pools).list.has(pool) or @spills.any(spill => spill.foot_mm == pool.at_mm)
   }
 
+  // Each spill goes to its own foot.
+  claim every low_mm: Int {
+    every high_mm: Int {
+      pools.ml_within(low_mm, high_mm)
+        == (old pools).ml_within(low_mm, high_mm) + left_within_ml(@spills, low_mm, high_mm)
+    }
+  }
+
   for done, spill in @spills {
+    invariant every low_mm: Int {
+      every high_mm: Int {
+        pools.ml_within(low_mm, high_mm)
+          == (old pools).ml_within(low_mm, high_mm)
+            + left_within_ml(@spills[..done], low_mm, high_mm)
+      }
+    }
+
     invariant pools.total_ml() == (old pools).total_ml() + left_ml(@spills[..done])
 
     pools.add(spill.foot_mm, spill.volume_ml - spill.taken_ml)
@@ -139,6 +156,14 @@ internal spec fn Runoff.total_ml(self) -> Int {
 }
 
 spec fn left_ml(spills: [Spill]) -> Int { spills.sum(spill => spill.volume_ml - spill.taken_ml) }
+
+spec fn left_within_ml(spills: [Spill], from_mm: Int, to_mm: Int) -> Int {
+  spills.sum(spill => if from_mm <= spill.foot_mm <= to_mm {
+    spill.volume_ml - spill.taken_ml
+  } else {
+    0
+  })
+}
 
 internal spec fn Runoff.lies_before(self, end_mm: Int) -> Bool {
   every spill in @spills { 0 <= spill.foot_mm < end_mm }

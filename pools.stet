@@ -1,20 +1,20 @@
 // Liquid that lies still in the pipe's low places, until a slug scoops it up.
 //
 // A level line has a pool in every segment, so a step mustn't go through them all, even to shift
-// them along a list. They're kept in equal stretches of the pipe instead.
+// them along a list. They're kept in equal sections of the pipe instead.
 
 part proofs/pools
 
 import ./layout { Layout }
-import ./stretch { Stretch }
+import ./section { Section }
 import ./units { furthest_mm }
 
 pub data Pool { at_mm: Int, volume_ml: Int }
 
 internal type Pools {
-  stretch_mm: Int where 1 <= it <= furthest_mm,
+  section_mm: Int where 1 <= it <= furthest_mm,
   // These go from the inlet to the furthest that has had a pool.
-  stretches: List<Stretch> = [],
+  sections: List<Section> = [],
   internal readonly held_ml: Int = 0,
   // The same pools as one list from the inlet to the outlet, in whose terms the claims are written.
   internal readonly list: ProofOnly<List<Pool>> = proof_only([]),
@@ -22,22 +22,22 @@ internal type Pools {
   claim every pool in @list { pool.volume_ml > 0 and 0 <= pool.at_mm < furthest_mm }
   claim are_in_order(@list)
   claim @held_ml == pooled_ml(@list)
-  claim @stretches.size <= furthest_mm / @stretch_mm + 1
-  claim every number, stretch in @stretches {
-    every pool in stretch.pools { @list.has(pool) and pool.at_mm / @stretch_mm == number }
+  claim @sections.size <= furthest_mm / @section_mm + 1
+  claim every number, section in @sections {
+    every pool in section.pools { @list.has(pool) and pool.at_mm / @section_mm == number }
   }
 
   claim every pool in @list {
-    pool.at_mm / @stretch_mm < @stretches.size
-      and @stretches[pool.at_mm / @stretch_mm].pools.has(pool)
+    pool.at_mm / @section_mm < @sections.size
+      and @sections[pool.at_mm / @section_mm].pools.has(pool)
   }
 
-// The number of stretches and the segments in each both go as the square root of the number of
-// segments, so neither is ever large. Stretches are the cheaper to go through.
+// The number of sections and the segments in each both go as the square root of the number of
+// segments, so neither is ever large. Sections are the cheaper to go through.
 internal fn Pools.new(layout: Layout) -> Pools {
   claim result.list.is_empty()
 
-  Pools { stretch_mm: max((layout.length_mm * layout.segment_mm).isqrt() / 4, layout.segment_mm) }
+  Pools { section_mm: max((layout.length_mm * layout.segment_mm).isqrt() / 4, layout.segment_mm) }
 }
 
 // No two of these pools are at the same place, and they're listed from the inlet on.
@@ -77,9 +77,9 @@ internal fn Pools.add(edit self, at_mm: Int, volume_ml: Int) {
   claim @only_gained(old self, at_mm, volume_ml)
 
   if volume_ml == 0 { return }
-  number = at_mm / @stretch_mm
-  @stretches.grow_to(number + 1, Stretch.new())
-  pool_ml = @stretches[number].add(at_mm, volume_ml)
+  number = at_mm / @section_mm
+  @sections.grow_to(number + 1, Section.new())
+  pool_ml = @sections[number].add(at_mm, volume_ml)
   @held_ml += volume_ml
   spec at = @list.find_where(pool => pool.at_mm >= at_mm) else @list.size
   spec is_new = at == @list.size or @list[at].at_mm != at_mm
@@ -117,18 +117,18 @@ internal fn Pools.with_at_least(self, least_ml: Int) -> List<Pool> {
 
   var large = List<Pool>()
   spec var seen: List<Pool> = []
-  for number, stretch in @stretches {
+  for number, section in @sections {
     invariant are_in_order(seen)
-    invariant every pool in seen { @list.has(pool) and pool.at_mm / @stretch_mm < number }
-    invariant every pool in @list { pool.at_mm / @stretch_mm >= number or seen.has(pool) }
+    invariant every pool in seen { @list.has(pool) and pool.at_mm / @section_mm < number }
+    invariant every pool in @list { pool.at_mm / @section_mm >= number or seen.has(pool) }
     invariant large == seen.filter(pool => pool.volume_ml >= least_ml)
 
     prove every earlier in seen {
-      every pool in stretch.pools { earlier.at_mm < pool.at_mm }
+      every pool in section.pools { earlier.at_mm < pool.at_mm }
     }
 
-    stretch.push_large(least_ml, edit large)
-    spec seen = seen + stretch.pools
+    section.push_large(least_ml, edit large)
+    spec seen = seen + section.pools
   }
 
   proof same_pools_are_same_list(seen, @list)
@@ -152,14 +152,14 @@ internal fn Pools.remove_all(edit self, pools: [Pool]) {
   }
 }
 
-// Returns the position of the first pool beyond this one, or else a place a stretch further on that
+// Returns the position of the first pool beyond this one, or else a place a section further on that
 // has none before it.
 internal fn Pools.dry_until(self, at_mm: Int) -> Int {
   proved require 0 <= at_mm < furthest_mm
   claim never panics
   claim at_mm < result <= at_mm + furthest_mm and @is_dry(at_mm + 1, result - 1)
 
-  @first_within(at_mm + 1, at_mm + @stretch_mm)?.at_mm else (at_mm + @stretch_mm)
+  @first_within(at_mm + 1, at_mm + @section_mm)?.at_mm else (at_mm + @section_mm)
 }
 
 fn Pools.first_within(self, from_mm: Int, to_mm: Int) -> Pool? {
@@ -169,12 +169,12 @@ fn Pools.first_within(self, from_mm: Int, to_mm: Int) -> Pool? {
     @list.has(first) and from_mm <= first.at_mm <= to_mm and @is_dry(from_mm, first.at_mm - 1)
   }
 
-  if @stretches.is_empty() { return none }
-  for number in max(from_mm, 0) / @stretch_mm..@stretches.size {
-    invariant every pool in @list { pool.at_mm < from_mm or pool.at_mm / @stretch_mm >= number }
+  if @sections.is_empty() { return none }
+  for number in max(from_mm, 0) / @section_mm..@sections.size {
+    invariant every pool in @list { pool.at_mm < from_mm or pool.at_mm / @section_mm >= number }
 
-    if number * @stretch_mm > to_mm { break }
-    if @stretches[number].first_from(from_mm) is some(pool) {
+    if number * @section_mm > to_mm { break }
+    if @sections[number].first_from(from_mm) is some(pool) {
       return if pool.at_mm <= to_mm { pool } else { none }
     }
   }
@@ -189,7 +189,7 @@ fn Pools.remove(edit self, pool: Pool) {
   claim @only_lost_within(old self, pool.at_mm, pool.at_mm)
   claim not @list.has(pool) and every each in old @list { each == pool or @list.has(each) }
 
-  @stretches[pool.at_mm / @stretch_mm].remove(pool)
+  @sections[pool.at_mm / @section_mm].remove(pool)
   @held_ml -= pool.volume_ml
   spec at = @list.find(pool) else 0
   @list = proof_only(@list[..at] + @list[at + 1..])

@@ -1,4 +1,4 @@
-// These are in stretches of 10 mm.
+// These are in sections of 10 mm.
 fn three_pools() -> Pools {
   var pools = Pools.new(Layout { length_mm: 1600, diameter_mm: 100, segment_mm: 1 })
   for (at_mm, volume_ml) in [(30, 3), (10, 1), (20, 2)] { pools.add(at_mm, volume_ml) }

@@ -1,4 +1,4 @@
-// Why going through the stretches gives the pools of the plain list.
+// Why going through the sections gives the pools of the plain list.
 
 part of pools
 

@@ -1,8 +1,8 @@
-// The pools in one stretch of the pipe, which are few enough to keep in a plain list.
+// The pools in one section of the pipe, which are few enough to keep in a plain list.
 
 import ./pools { Pool, are_in_order }
 
-internal type Stretch {
+internal type Section {
   internal readonly pools: List<Pool> = [],
   // What the largest of them holds.
   most_ml: Int = 0,
@@ -10,10 +10,10 @@ internal type Stretch {
   claim are_in_order(@pools)
   claim every pool in @pools { pool.volume_ml <= @most_ml }
 
-internal fn Stretch.new() -> Stretch { Stretch {} }
+internal fn Section.new() -> Section { Section {} }
 
 // Adds to the pool at this place, or makes one, and returns what it then holds.
-internal fn Stretch.add(edit self, at_mm: Int, volume_ml: Int) -> Int {
+internal fn Section.add(edit self, at_mm: Int, volume_ml: Int) -> Int {
   proved require volume_ml > 0
   proved require every pool in @pools { pool.volume_ml + volume_ml <= Int.max_value() }
   claim never panics
@@ -36,7 +36,7 @@ internal fn Stretch.add(edit self, at_mm: Int, volume_ml: Int) -> Int {
   @pools[at].volume_ml
 }
 
-internal fn Stretch.remove(edit self, pool: Pool) {
+internal fn Section.remove(edit self, pool: Pool) {
   proved require @pools.has(pool)
   claim never panics
   claim every each in @pools { each != pool and (old @pools).has(each) }
@@ -50,7 +50,7 @@ internal fn Stretch.remove(edit self, pool: Pool) {
   @most_ml = most_ml
 }
 
-internal fn Stretch.first_from(self, at_mm: Int) -> Pool? {
+internal fn Section.first_from(self, at_mm: Int) -> Pool? {
   claim if result is some(first) { first.at_mm >= at_mm and @pools.has(first) }
   claim every pool in @pools {
     pool.at_mm < at_mm or result is some(first) and pool.at_mm >= first.at_mm
@@ -60,7 +60,7 @@ internal fn Stretch.first_from(self, at_mm: Int) -> Pool? {
 }
 
 // Adds to a list the pools that hold at least this much.
-internal fn Stretch.push_large(self, least_ml: Int, edit large: List<Pool>) {
+internal fn Section.push_large(self, least_ml: Int, edit large: List<Pool>) {
   claim never panics
   claim large == old large + @pools.filter(pool => pool.volume_ml >= least_ml)
 
@@ -70,7 +70,7 @@ internal fn Stretch.push_large(self, least_ml: Int, edit large: List<Pool>) {
   }
 }
 
-fn Stretch.count_before(self, at_mm: Int) -> Int {
+fn Section.count_before(self, at_mm: Int) -> Int {
   claim 0 <= result <= @pools.size
   claim every at, pool in @pools { (pool.at_mm < at_mm) == (at < result) }
 

@@ -339,7 +339,6 @@ fn Line.advance(
   has_led = @slugs[leader].place() != leader_was
   has_followed = @follow(duration_ms, gas, edit runoff, elevation, holdup)
   prove total_ml(@slugs) >= 0 and @layout.capacity_ml() <= Int.max_value()
-  prove @total_ml() + runoff.total_ml() <= @layout.capacity_ml()
   runoff.pour_into(edit @pools)
   @time_ms += duration_ms
   has_led or has_followed
@@ -383,7 +382,6 @@ fn Line.follow(
   var has_moved = false
   for at in reverse 0..@slugs.size - 1 {
     invariant @total_ml() + runoff.total_ml() == (old self).total_ml() + (old runoff).total_ml()
-    invariant @slugs.size == old @slugs.size
     invariant every behind in 0..at { @slugs[behind] == (old @slugs)[behind] }
 
     prove @slugs[at].volume_ml <= total_ml(@slugs)

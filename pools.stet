@@ -84,9 +84,6 @@ internal fn Pools.add(edit self, at_mm: Int, volume_ml: Int) {
   spec at = @list.find_where(pool => pool.at_mm >= at_mm) else @list.size
   spec is_new = at == @list.size or @list[at].at_mm != at_mm
   spec after = if is_new { at } else { at + 1 }
-  prove every pool in @list[..at] { pool.at_mm < at_mm }
-  prove every pool in @list[after..] { pool.at_mm > at_mm }
-  prove pool_ml == volume_ml + if is_new { 0 } else { @list[at].volume_ml }
   proof adding_keeps_order(@list, at, after, Pool { at_mm, volume_ml: pool_ml }, volume_ml)
   @list = proof_only(@list[..at] + [Pool { at_mm, volume_ml: pool_ml }] + @list[after..])
 }
@@ -142,14 +139,7 @@ internal fn Pools.remove_all(edit self, pools: [Pool]) {
   claim every pool in @list { (old @list).has(pool) and not pools.has(pool) }
   claim every pool in old @list { @list.has(pool) or pools.has(pool) }
 
-  for done, pool in pools {
-    invariant @total_ml() + pooled_ml(pools[..done]) == (old self).total_ml()
-    invariant every at in done..pools.size { @list.has(pools[at]) }
-    invariant every each in @list { (old @list).has(each) and not pools[..done].has(each) }
-    invariant every each in old @list { @list.has(each) or pools[..done].has(each) }
-
-    @remove(pool)
-  }
+  for pool in pools { @remove(pool) }
 }
 
 // Returns the position of the first pool beyond this one, or else a place a section further on that

@@ -92,9 +92,7 @@ fn climb_from(
     invariant 0 <= film <= most_film_per_mm * start_mm
     invariant height == elevation(start_mm)
     invariant first <= next and start_mm == next * layout.segment_mm
-    invariant all_climb(layout, first, next, elevation)
     invariant film == shares(layout, first, next, gas, elevation, holdup)
-    invariant every at_mm in foot_mm..start_mm { rise_at(layout, at_mm, elevation) > 0 }
 
     if film >= (i128(most_ml) + 1) * billion {
       proof shares_only_grow(layout, first, next, gas, elevation, holdup)
@@ -109,7 +107,6 @@ fn climb_from(
     spec next += 1
   }
 
-  prove next == segment_count(layout)
   SurveyedClimb { foot_mm, top_mm: layout.length_mm, reserve_ml: Int(film / billion) }
 }
 

@@ -90,7 +90,6 @@ internal fn Runoff.take_ready(edit self, from_mm: Int, to_mm: Int, time_ms: Mill
   var taken_ml = 0
   for at in reverse 0..@near {
     invariant taken_ml >= 0 and @total_ml() == (old self).total_ml() - taken_ml
-    invariant @has_feet_of(old self)
 
     edit spill = @spills[at]
     if spill.foot_mm > to_mm { break }

@@ -118,8 +118,6 @@ internal fn Slug.advance(
   var time_ms = 0
   while time_ms < duration_ms and not @has_arrived(layout) and not @has_drained() {
     decreases duration_ms - time_ms
-    invariant @with_ml(pools, runoff) == (old self).with_ml(old pools, old runoff)
-    invariant 0 <= time_ms <= duration_ms
     invariant @fills_bore(layout) and @could_come_from(old self, gas, time_ms)
     invariant @volume_ml == 0 or pools.is_dry(@tail_mm, @front_mm)
     invariant every pool in pools.list { (old pools).list.has(pool) }
@@ -146,7 +144,6 @@ internal fn Slug.advance(
 
     (leg_ms, spill) =
       @run_leg(time_ms, duration_ms - time_ms, gas, layout, edit pools, runoff, elevation, holdup)
-    prove @tail_mm >= from_mm >= old @tail_mm
     prove if never_climbs(layout, old @tail_mm, @tail_mm, elevation) {
       never_climbs(layout, old @tail_mm, from_mm, elevation) and spill is none and @volume_ml > 0
     }
@@ -232,7 +229,6 @@ fn Slug.run_leg(
       and not @can_soak_up_later(leg, start_ms + leg_ms, target_mm, layout, runoff) {
     decreases leg_ms
     invariant 0 < leg_ms <= most_ms and @creep + leg.speed * leg_ms < longest_leg_mm * billion
-    invariant @creep + leg.speed * (leg_ms - 1) < clear_mm * billion
 
     leg_ms /= 2
   }

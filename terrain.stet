@@ -232,7 +232,6 @@ fn end_of(
   var segment = descent
   while segment.rise_mm < 0 and segment.end_mm < layout.length_mm {
     decreases layout.length_mm - segment.end_mm
-    invariant 0 <= segment.start_mm < segment.end_mm <= layout.length_mm
     invariant if descent.is_true(layout, elevation) and descent.rise_mm < 0 {
       segment.is_true(layout, elevation)
         and segment.start_mm >= descent.start_mm

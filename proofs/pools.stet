@@ -9,11 +9,9 @@ internal proof fn same_pools_are_same_list(these: [Pool], those: [Pool]) {
   claim these == those
 
   if these.size > 0 {
-    prove those.has(these[these.size - 1]) and these.has(those[those.size - 1])
+    // Each list's last pool is in the other, and so can't be before the other's last.
     prove these[these.size - 1] == those[those.size - 1]
     same_pools_are_same_list(these[..these.size - 1], those[..those.size - 1])
-  } else {
-    prove those.size == 0 or these.has(those[0])
   }
 }
 

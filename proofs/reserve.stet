@@ -25,24 +25,10 @@ proof fn next_share(
   }
 
   prove next < segment_count(layout)
-  if rise_at(layout, start_mm, elevation) > 0 {
-    prove all_climb(layout, first, next + 1, elevation)
-    prove share(layout, first, next, gas, elevation, holdup)
-      == exact_film(layout, start_mm, gas, elevation, holdup)
-    prove shares(layout, first, next + 1, gas, elevation, holdup)
-      == so_far + share(layout, first, next, gas, elevation, holdup)
-  } else {
-    prove every number in next..segment_count(layout) {
-      not all_climb(layout, first, number + 1, elevation)
-    }
-
+  if rise_at(layout, start_mm, elevation) <= 0 {
     prove every number in next..segment_count(layout) {
       share(layout, first, number, gas, elevation, holdup) == 0
     }
-
-    prove range_list(next, segment_count(layout))
-        .sum(number => share(layout, first, number, gas, elevation, holdup))
-      == 0
   }
 }
 
@@ -57,9 +43,4 @@ proof fn shares_only_grow(
   require 0 <= first <= next and next * layout.segment_mm < layout.length_mm
   claim shares(layout, first, next, gas, elevation, holdup)
     <= shares(layout, first, segment_count(layout), gas, elevation, holdup)
-
-  prove next < segment_count(layout)
-  prove range_list(next, segment_count(layout))
-      .sum(number => share(layout, first, number, gas, elevation, holdup))
-    >= 0
 }

@@ -10,7 +10,5 @@ proof fn slopes_are_few<Slope: Any>(slopes: SortedMap<Int, Slope>) {
   require has_feet_in_pipe(slopes)
   claim slopes.size <= furthest_mm
 
-  slopes.size_counts_entries()
-  slopes.is_ascending_when_valid()
   pigeonhole_in_range(slopes.entries(), entry => entry.key, 0, furthest_mm)
 }

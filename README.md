@@ -115,11 +115,11 @@ This prints:
 
 **Read a correction's report as you would a step's.** A slug that's put against another merges with it at once, and one whose front reaches the outlet arrives at once. No later step reports those again, and no later correction can undo them. If your slug may have merged, `survivor_of` gives the id to correct, though the place must then be that of the merged slug's tail.
 
-**Near a dip, a small error in a reading can change a slug's size greatly.** A corrected slug merges, scoops and arrives at once, like one that enters there. So with its tail on a pool it takes all of it, and a millimetre further on it gets none.
+**Near a dip, a small error in a reading can change a slug's size greatly.** A corrected slug merges, scoops and arrives at once, like one that enters there. So with its tail on a pool it takes all of it, even what it had shed there itself, and a millimetre further on it gets none.
 
 **Slugs are corrected one at a time.** So move the one ahead first when going forward, and the one behind first when going back. Otherwise one may land on another's old place, and merge with it.
 
-**Only use an id with the pipe that gave it out.** Another pipe's id isn't always refused, and may correct the wrong slug.
+**Only use an id with the pipe that gave it out.** A later copy of that pipe will do too. Another pipe's id isn't always refused, and may correct the wrong slug or give another slug's fate.
 
 ### The calls
 
@@ -143,20 +143,32 @@ Everything is a whole number: millimetres from the inlet, millilitres and millis
 
 ## How slugs behave
 
-- **Terrain.** The pipe is cut into straight segments of `segment_mm`, which is 10 m unless you set it. Elevation is looked up at their ends, and holdup at their middles. A segment that rises at all is a climb. Keep segments long enough to rise or fall a few millimetres on your gentlest slope. Shorter ones read it as steps with level pipe between, where slugs lose too little and liquid stops short of the dip.
+- **Terrain.** The pipe is cut into straight segments of `segment_mm`, which is 10 m unless you set it. Elevation is looked up at their ends, and holdup at their middles. A segment that rises at all is a climb.
 - **Size.** A slug fills the bore, so its front is as far beyond its tail as its volume needs.
-- **Speed.** Its tail moves at gas velocity × (1 − holdup), with the holdup of the segment that the tail is in.
+- **Speed.** Its tail moves at gas velocity × (1 − holdup), with the holdup of the segment that the tail is in. So it stands still without gas, and where the holdup is 100%.
 - **Climbs.** It loses holdup × the volume of pipe that its tail climbs, to within 1 ml over a whole climb, whatever the segments, gas and steps. That liquid runs back to a pool at the foot of the climb. A slug that loses everything has drained.
-- **Dips.** It scoops up all of each pool that it reaches, whether by moving, by merging or by entering on top of it. While it lies over a dip, it also takes what slugs ahead shed there, as they shed it. Loose liquid that you let in runs downhill into a pool too. The pipe remembers the way, so if you change the terrain, it may run to where it ran before.
+- **Dips.** It scoops up all of each pool that it reaches, whether by moving, by merging or by entering on top of it, and a dry dip gives it nothing. While it lies over a dip, it also takes what slugs ahead shed there, as they shed it. Loose liquid that you let in runs downhill into a pool too.
 - **Reserves.** A pool's reserve is holdup × volume, at the step's gas velocity, over the segment that it lies in and each after it for as long as they climb, rounded down once. So it's 0 on the level or a descent, and faster gas can blow out a pool that was waiting.
 - **Starts.** In a step with a plug and gas, even one of 0 ms, the liquid enters and slugs merge and scoop. Then each pool that's left with at least its reserve plus the plug becomes a slug, with all of its liquid and its tail where it lay. Slugs merge and scoop again before any is delivered. A started slug is like any other. It may lose a little more than the reserve, so with a tiny plug it can drain and start again.
-- **Corrections.** A corrected slug doesn't travel, so it trades nothing with the climbs, pools and slugs in between. It keeps its id and its liquid, and is then like a slug that has just entered at its new place: it merges with any that it touches, scoops up any pool under it, and arrives if it reaches the outlet.
-- **Merges.** When a slug's tail meets the front of the one behind, they become one slug, with the id of the one ahead.
+- **Corrections.** A corrected slug doesn't travel, so it trades nothing with the climbs, pools and slugs in between, and slugs can change order. It keeps its id and its liquid, and is then like a slug that has just entered at its new place: it merges with any that it touches, scoops up any pool under it, and arrives if it reaches the outlet.
+- **Merges.** As soon as a slug's tail meets the front of the one behind, they become one slug, with the id of the one ahead and the tail of the one behind. Any overlap pushes its front forward, which can take it to a pool or to the next slug.
 - **Arrival.** A slug is delivered whole, on the millisecond in which its front reaches the outlet. If it meets another slug on the way out, that may not be noticed until they're next compared.
 
-This is a simple model, and it hasn't been compared with measurements. NOTES.md lists the choices behind it.
+A step can be of any length. As long as no two slugs touch, every volume, place, arrival time and fate is exactly what steps of 1 ms give, with the same gas and the same liquid entering and starting at the same times. Slugs are compared with each other at the end of each step, and at least once for each segment that the gas travels, or every millisecond if it's faster than that.
 
-A step can be of any length. As long as no two slugs touch, every volume, place, arrival time and fate is exactly what steps of 1 ms give, with the same gas and the same liquid entering and starting at the same times. Slugs are compared with each other at the end of each step, and at least once for each segment that the gas travels, or every millisecond if it's faster than that. Two that touch and part again in between don't merge, and a merge may be noticed late. So where slugs meet, shorter steps give a finer answer.
+NOTES.md has the finer rules, such as which of two slugs gets a pool that both reach.
+
+### Limits of the model
+
+**This is a simple model, and it hasn't been compared with measurements.** An engineer should look at the formulas above before using it to size equipment.
+
+**Where slugs meet, shorter steps give a finer answer.** Two that touch and part again before they're next compared don't merge, and a merge may be noticed late. With gas at 1 m/s, two slugs of 706 L that touch for a second or so arrive as one in steps of 1 s, and as two in steps of 5 s. For the same reason, an arrival at 1 s can be reported at 10 s.
+
+**Keep segments long enough to rise or fall a few millimetres on your gentlest slope.** Elevation is in whole millimetres, so shorter ones read that slope as steps with level pipe between, where slugs lose too little and liquid stops short of the dip. On a kilometre that climbs 0.05% with a holdup of 5%, a slug of 100 m arrives as 53 m with the usual 10 m segments, 77 m with 1 m segments, and 98 m with 10 cm ones.
+
+**A slug doesn't catch liquid that runs past it.** Loose or shed liquid goes straight to its pool, even through a slug that's in the way. A pool also has no length, so a slug that enters just beyond it gets none, however large it is. Both make that slug smaller than it might really be.
+
+**Give every step the same terrain.** If a later step is given another, pools don't move, a slug on a climb may still shed to where its foot was, and loose liquid may run to where it ran before.
 
 ## How long it takes
 
@@ -164,6 +176,7 @@ A step can be of any length. As long as no two slugs touch, every volume, place,
 - A step with a plug walks up the climb ahead of each pool that holds at least the plug, until the reserve is more than the pool can spare. That adds about 0.1 ms for 250 pools at climbs of a kilometre each, and about 6 s over two days for one that grows to 8,640 L at a climb that holds up 0.5%.
 - A correction goes through all the slugs, which takes about 0.1 ms for 1,700.
 - **Stalled slugs cost time while any other moves.** They're only free once all have stalled.
+- **Letting in very many slugs in one step can be slow.** Listed from the outlet back, 10,000 take about 0.1 s, and 100,000 take about 12 s.
 - **Following a very long chain of merges is slow.** Asking `survivor_of` about each slug in a chain takes about 0.2 s for 10,000, and 17 s for 100,000.
 
 ## What's proved

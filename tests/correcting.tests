@@ -1,11 +1,7 @@
 import slugfront { Arrival, Flow, Inflow, Pipe, Pool, Report, SlugId }
-import ./helpers { climb_holdup, narrow_kilometre, one_dip }
-
-fn liquid(volume_ml: Int, at_m: Int) -> Inflow { Inflow { volume_ml, at_mm: at_m * 1000 } }
+import ./helpers { climb_holdup, liquid, listed, narrow_kilometre, run }
 
 fn lasting(duration_ms: Int) -> Flow { Flow { duration_ms, gas_mm_per_s: 2000 } }
-
-fn run(edit pipe: Pipe, flow: Flow) -> Report { pipe.step(flow, one_dip, climb_holdup) }
 
 fn run_on(edit pipe: Pipe) -> List<Arrival> { run(edit pipe, lasting(600_000)).arrivals }
 
@@ -16,10 +12,6 @@ fn running(other_slugs: [Inflow] = [], take loose_liquid: List<Inflow> = []) -> 
   flow = Flow { ..lasting(10_000), new_slugs: [liquid(500_000, 0)] + other_slugs, loose_liquid }
   id = run(edit pipe, flow).entered[0]
   (pipe, id)
-}
-
-fn listed(pipe: Pipe) -> List<(SlugId, Int, Int, Int)> {
-  pipe.slugs().map(slug => (slug.id, slug.tail_mm, slug.front_mm, slug.volume_ml))
 }
 
 test "a slug that's corrected forward is there at once, and arrives sooner" {

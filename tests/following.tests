@@ -1,10 +1,10 @@
 // Slugs that follow each other through a dip, where each gets what those ahead have shed so far.
 
-import slugfront { Flow, GasVelocity, Holdup, Inclination, Inflow, Layout, Pipe, Pool, Report }
-import ./helpers { narrow_kilometre, one_dip }
+import slugfront {
+  Flow, GasVelocity, Holdup, Inclination, Inflow, Layout, Pipe, Pool, Report, SlugId,
+}
+import ./helpers { liquid, listed, narrow_kilometre, one_dip, volumes_and_times }
 import ./worlds { Percent }
-
-fn liquid(volume_ml: Int, at_m: Int) -> Inflow { Inflow { volume_ml, at_mm: at_m * 1000 } }
 
 fn only_on_the_climb(_at_mm: Int, _gas: GasVelocity, inclination: Inclination) -> Holdup {
   if inclination > 0 { 50_000 } else { 0 }
@@ -15,7 +15,7 @@ fn also_by_the_outlet(at_mm: Int, gas: GasVelocity, inclination: Inclination) ->
 }
 
 // Lets these slugs in, runs until all have gone, and returns the steps' reports as one.
-fn run(
+fn run_until_empty(
   edit pipe: Pipe,
   take new_slugs: List<Inflow>,
   holdup: readonly fn(Int, GasVelocity, Inclination) -> Holdup,
@@ -32,14 +32,11 @@ fn run(
   whole
 }
 
-fn volumes_and_times(report: Report) -> List<(Int, Int)> {
-  report.arrivals.map(arrival => (arrival.volume_ml, arrival.time_ms))
-}
-
 test "two slugs that nearly touch don't merge, however long the steps" {
   set_time_limit(120s)
   var pipe = Pipe.new(narrow_kilometre)
-  report = run(edit pipe, [liquid(2_000_000, 310), liquid(800_000, 387)], also_by_the_outlet)
+  report =
+    run_until_empty(edit pipe, [liquid(2_000_000, 310), liquid(800_000, 387)], also_by_the_outlet)
   expect report.merges.is_empty()
   expect volumes_and_times(report) == [(485_839, 334_787), (1_800_744, 345_383)]
   expect pipe.pools() == [Pool { at_mm: 400_000, volume_ml: 513_417 }]
@@ -48,7 +45,8 @@ test "two slugs that nearly touch don't merge, however long the steps" {
 test "a slug that gets too little from the one ahead drains, however long the steps" {
   set_time_limit(120s)
   var pipe = Pipe.new(narrow_kilometre)
-  report = run(edit pipe, [liquid(200_000, 300), liquid(500_000, 374)], only_on_the_climb)
+  report =
+    run_until_empty(edit pipe, [liquid(200_000, 300), liquid(500_000, 374)], only_on_the_climb)
   expect volumes_and_times(report) == [(185_839, 315_306)]
   expect report.drained == [report.entered[0]]
 }
@@ -57,7 +55,7 @@ test "each of three slugs gets what was shed before it left the dip, however lon
   set_time_limit(120s)
   var pipe = Pipe.new(narrow_kilometre)
   slugs = [liquid(600_000, 200), liquid(600_000, 290), liquid(600_000, 374)]
-  expect volumes_and_times(run(edit pipe, slugs, only_on_the_climb))
+  expect volumes_and_times(run_until_empty(edit pipe, slugs, only_on_the_climb))
     == [(285_839, 313_714), (411_190, 353_719), (554_446, 396_439)]
 }
 
@@ -96,6 +94,23 @@ fn Hills.run(self, edit pipe: Pipe, flow: Flow) -> Report {
   )
 }
 
+// Runs for the flow's duration in steps of 1 ms, and returns whether any slugs merged.
+fn Hills.run_finely(self, edit pipe: Pipe, flow: Flow) -> Bool {
+  var have_merged = false
+  for _ in 0..flow.duration_ms {
+    report = @run(edit pipe, Flow { ..flow, duration_ms: 1 })
+    if not report.merges.is_empty() { have_merged = true }
+  }
+
+  have_merged
+}
+
+// Expects long steps to have left the pools, the slugs and these ids' fates as short ones did.
+fn expect_same(coarse: Pipe, fine: Pipe, ids: [SlugId]) {
+  expect coarse.pools() == fine.pools() and listed(coarse) == listed(fine)
+  expect ids.all(id => coarse.fate(id) == fine.fate(id))
+}
+
 // A slug's length and the gap behind it, in hundredths of a segment.
 data Car { length: Int where 5 <= it <= 300, gap: Int where 5 <= it <= 300 }
 
@@ -120,32 +135,25 @@ test "until two slugs touch, long steps give exactly what steps of a millisecond
   var fine = Pipe.new(layout)
   ids = hills.run(edit fine, Flow { duration_ms: 0, gas_mm_per_s: 0, new_slugs }).entered
   for Gust { duration_ms, gas_mm_per_s } in gusts {
-    var coarse = copy fine, have_touched = false
-    for _ in 0..duration_ms {
-      report = hills.run(edit fine, Flow { duration_ms: 1, gas_mm_per_s })
-      if not report.merges.is_empty() { have_touched = true }
-    }
-
+    flow = Flow { duration_ms, gas_mm_per_s }
+    var coarse = copy fine
+    have_touched = hills.run_finely(edit fine, flow)
     if have_touched { continue }
-    _ = hills.run(edit coarse, Flow { duration_ms, gas_mm_per_s })
-    expect coarse.pools() == fine.pools() and places(coarse) == places(fine)
-    expect ids.all(id => coarse.fate(id) == fine.fate(id))
-  }
-}
 
-fn places(pipe: Pipe) -> List<(Int, Int, Int)> {
-  pipe.slugs().map(slug => (slug.tail_mm, slug.front_mm, slug.volume_ml))
+    _ = hills.run(edit coarse, flow)
+    expect_same(coarse, fine, ids)
+  }
 }
 
 // Runs two slugs for 20 steps of this length, and expects each to do what steps of 1 ms do.
 fn Hills.expect_fine_answers(self, behind: Inflow, ahead: Inflow, flow: Flow) {
   var fine = Pipe.new(@layout())
-  _ = @run(edit fine, Flow { ..flow, duration_ms: 0, new_slugs: [behind, ahead] })
+  ids = @run(edit fine, Flow { ..flow, duration_ms: 0, new_slugs: [behind, ahead] }).entered
   var coarse = copy fine
   for _ in 0..20 {
     _ = @run(edit coarse, flow)
-    for _ in 0..flow.duration_ms { _ = @run(edit fine, Flow { ..flow, duration_ms: 1 }) }
-    expect coarse.pools() == fine.pools() and places(coarse) == places(fine)
+    _ = @run_finely(edit fine, flow)
+    expect_same(coarse, fine, ids)
   }
 }
 

@@ -1,4 +1,6 @@
-import slugfront { Elevation, Flow, GasVelocity, Holdup, Inclination, Inflow, Layout }
+import slugfront {
+  Elevation, Flow, GasVelocity, Holdup, Inclination, Inflow, Layout, Pipe, Report, SlugId,
+}
 
 pub const kilometre = Layout { length_mm: 1_000_000, diameter_mm: 300 }
 
@@ -19,6 +21,8 @@ pub fn metres(length_m: Int, at_m: Int = 0) -> Inflow {
   Inflow { volume_ml: length_m * metre_ml, at_mm: at_m * 1000 }
 }
 
+pub fn liquid(volume_ml: Int, at_m: Int) -> Inflow { Inflow { volume_ml, at_mm: at_m * 1000 } }
+
 // Returns a step that takes no time, and lets in loose liquid.
 pub fn pouring(take loose_liquid: List<Inflow>) -> Flow { Flow { ..seconds(0), loose_liquid } }
 
@@ -36,4 +40,16 @@ pub fn one_dip(at_mm: Int) -> Elevation { (min(at_mm, 600_000) - 400_000).abs() 
 // A climb holds up 5% with gas at 2 m/s, and 3% at 4 m/s.
 pub fn climb_holdup(_at_mm: Int, gas: GasVelocity, inclination: Inclination) -> Holdup {
   if inclination > 0 { 70_000 - 10 * gas } else { 0 }
+}
+
+// Takes a step over `one_dip`, with that holdup.
+pub fn run(edit pipe: Pipe, flow: Flow) -> Report { pipe.step(flow, one_dip, climb_holdup) }
+
+// Returns each slug's id, tail, front and volume, from the inlet on.
+pub fn listed(pipe: Pipe) -> List<(SlugId, Int, Int, Int)> {
+  pipe.slugs().map(slug => (slug.id, slug.tail_mm, slug.front_mm, slug.volume_ml))
+}
+
+pub fn volumes_and_times(report: Report) -> List<(Int, Int)> {
+  report.arrivals.map(arrival => (arrival.volume_ml, arrival.time_ms))
 }

@@ -1,21 +1,13 @@
 import slugfront { Arrival, Flow, Inflow, Merge, Pipe, Pool, Report, Start }
-import ./helpers { climb_holdup, narrow_kilometre, one_dip }
-
-fn liquid(volume_ml: Int, at_m: Int) -> Inflow { Inflow { volume_ml, at_mm: at_m * 1000 } }
+import ./helpers { climb_holdup, liquid, listed, narrow_kilometre, one_dip, run }
 
 // Returns a step with a plug of 100 L, in which the gas goes at 2 m/s.
 fn plugged(duration_ms: Int, take loose_liquid: List<Inflow> = []) -> Flow {
   Flow { duration_ms, gas_mm_per_s: 2000, loose_liquid, plug_ml: 100_000 }
 }
 
-fn run(edit pipe: Pipe, flow: Flow) -> Report { pipe.step(flow, one_dip, climb_holdup) }
-
 fn places_and_volumes(starts: [Start]) -> List<(Int, Int)> {
   starts.map(start => (start.at_mm, start.volume_ml))
-}
-
-fn ends_and_volumes(pipe: Pipe) -> List<(Int, Int, Int)> {
-  pipe.slugs().map(slug => (slug.tail_mm, slug.front_mm, slug.volume_ml))
 }
 
 test "the millilitre that fills a dip starts a slug, which leaves about the reserve behind" {
@@ -26,7 +18,7 @@ test "the millilitre that fills a dip starts a slug, which leaves about the rese
   id = pipe.slugs()[0].id
   expect report
     == Report { starts: [Start { id, at_mm: 400_000, volume_ml: 414_160, time_ms: 1000 }] }
-  expect ends_and_volumes(pipe) == [(400_000, 413_184, 414_160)] and pipe.pools().is_empty()
+  expect listed(pipe) == [(id, 400_000, 413_184, 414_160)] and pipe.pools().is_empty()
   expect pipe.fate(id) == :in_pipe
 
   arrival = Arrival { id, volume_ml: 99_999, time_ms: 304_672 }
@@ -76,7 +68,7 @@ test "full pools start all at once, and only then merge and scoop" {
   ahead = report.starts[1].id
   expect report.merges
     == [Merge { ahead, behind, ahead_ml: 100_000, behind_ml: 600_000, merged_ml: 700_000 }]
-  expect ends_and_volumes(pipe) == [(700_000, 723_874, 750_000)] and pipe.slugs()[0].id == ahead
+  expect listed(pipe) == [(ahead, 700_000, 723_874, 750_000)]
   expect pipe.fate(behind) == :merged(report.merges[0]) and pipe.survivor_of(behind) == ahead
 }
 

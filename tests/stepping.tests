@@ -1,13 +1,12 @@
 import slugfront { Arrival, Flow, Inflow, Merge, Pipe, Refusal }
-import ./helpers { kilometre, level, metre_ml, metres, no_holdup, seconds }
-
-fn ends(pipe: Pipe) -> List<(Int, Int)> { pipe.slugs().map(slug => (slug.tail_mm, slug.front_mm)) }
+import ./helpers { kilometre, level, listed, metre_ml, metres, no_holdup, seconds }
 
 test "new slugs take their places in order, and move in the step that they enter" {
   var pipe = Pipe.new(kilometre)
   report = pipe.step(seconds(5, [metres(10, 500), metres(20)]), level, no_holdup)
-  expect ends(pipe) == [(5000, 25_000), (505_000, 515_000)]
-  expect pipe.slugs().map(slug => slug.id) == report.entered.reversed()
+  [ahead, behind] = report.entered else panic("two slugs entered")
+  expect listed(pipe)
+    == [(behind, 5000, 25_000, 20 * metre_ml), (ahead, 505_000, 515_000, 10 * metre_ml)]
   expect pipe.held_ml() == 30 * metre_ml and pipe.time_ms() == 5000
 }
 
@@ -59,7 +58,7 @@ test "liquid that enters behind a slug at the inlet joins it" {
   first = pipe.step(seconds(0, [metres(10)]), level, no_holdup).entered[0]
   report = pipe.step(seconds(0, [metres(5)]), level, no_holdup)
   expect report.merges.map(merge => (merge.behind, merge.ahead)) == [(report.entered[0], first)]
-  expect ends(pipe) == [(0, 15_000)]
+  expect listed(pipe) == [(first, 0, 15_000, 15 * metre_ml)]
 }
 
 test "a new slug that reaches the outlet arrives at once" {
@@ -72,7 +71,7 @@ test "a new slug that reaches the outlet arrives at once" {
 
 test "a step with a bad inflow is refused, and lets in none of the good ones" {
   var pipe = Pipe.new(kilometre)
-  _ = pipe.step(seconds(1, [metres(600)]), level, no_holdup)
+  id = pipe.step(seconds(1, [metres(600)]), level, no_holdup).entered[0]
   good = metres(300, 650)
 
   outside = Inflow { volume_ml: 1, at_mm: each(-1, 1_000_000) }
@@ -84,7 +83,7 @@ test "a step with a bad inflow is refused, and lets in none of the good ones" {
   forever = Flow { duration_ms: Int.max_value(), gas_mm_per_s: 0, new_slugs: [good] }
   expect pipe.step(forever, level, no_holdup) fails :clock_overflow
 
-  expect ends(pipe) == [(1000, 601_000)] and pipe.time_ms() == 1000
+  expect listed(pipe) == [(id, 1000, 601_000, 600 * metre_ml)] and pipe.time_ms() == 1000
 }
 
 test "a refusal says what was wrong" {

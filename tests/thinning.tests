@@ -1,10 +1,7 @@
 // What a whole climb takes from a slug, and its reserve, however finely it's cut up.
 
 import slugfront { Diameter, Flow, Holdup, Inflow, Layout, Pipe, Pool, Report }
-
-fn volumes_and_times(report: Report) -> List<(Int, Int)> {
-  report.arrivals.map(arrival => (arrival.volume_ml, arrival.time_ms))
-}
+import ./helpers { volumes_and_times }
 
 // Climbs 10% for 10 km, and is level from there.
 fn long_climb(at_mm: Int) -> Int { min(at_mm, 10_000_000) / 10 }

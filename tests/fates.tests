@@ -55,14 +55,7 @@ test "fates and survivors are what the reports said, until their liquid has gone
 ) {
   var pipe = Pipe.new(world.layout()), slugs = List<Known>()
   for (step, should_forget) in steps {
-    report = pipe.step(
-      world.flow(step),
-      at_mm => world.elevation(at_mm),
-      (at_mm, gas, inclination) => { world.holdup(at_mm, gas, inclination) },
-    ) catch :overfull {
-      continue
-    }
-
+    report = world.run(edit pipe, world.flow(step)) catch :overfull { continue }
     new_ids = report.entered + report.starts.map(start => start.id)
     slugs.extend(new_ids.map(id => Known { id, fate: :in_pipe, survivor: id }))
     for edit slug in slugs {

@@ -259,12 +259,7 @@ fn Model.look(edit self) {
 type Watched { world: World, pipe: Pipe, numbers: Map<SlugId, Int> = Map(), seen: Seen = Seen {} }
 
 fn Watched.step(edit self, flow: Flow) {
-  report = @pipe.step(
-    flow,
-    at_mm => @world.elevation(at_mm),
-    (at_mm, gas, inclination) => { @world.holdup(at_mm, gas, inclination) },
-  )
-
+  report = @world.run(edit @pipe, flow)
   @look(report)
 }
 
@@ -366,12 +361,6 @@ test "slugs that are corrected between steps do what the model's do" (
 }
 
 test "the survey gives the model's climbs" (world: World, gas_mm_per_s: GasVelocity) {
-  climbs = Pipe.new(world.layout()).survey(
-    gas_mm_per_s,
-    at_mm => world.elevation(at_mm),
-    (at_mm, gas, inclination) => { world.holdup(at_mm, gas, inclination) },
-  )
-
-  expect climbs.map(climb => (climb.foot_mm, climb.top_mm, climb.reserve_ml))
+  expect world.survey(gas_mm_per_s).map(climb => (climb.foot_mm, climb.top_mm, climb.reserve_ml))
     == Model { world }.survey(gas_mm_per_s)
 }

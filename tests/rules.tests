@@ -70,21 +70,13 @@ fn expect_every_slug_accounted_for(before: Pipe, report: Report, after: Pipe) {
 
 fn numbers(ids: [SlugId]) -> List<u64> { ids.map(id => id.number()).sorted() }
 
-fn run(edit pipe: Pipe, flow: Flow, world: World) -> Report {
-  pipe.step(
-    flow,
-    at_mm => world.elevation(at_mm),
-    (at_mm, gas, inclination) => { world.holdup(at_mm, gas, inclination) },
-  )
-}
-
 test "the rules hold after every step" (world: World, steps: List<(Step, Bool)>, room: Percent?) {
   var pipe = Pipe.new(world.layout())
 
   // A pipe that began dry would seldom fill up and refuse a step.
   if room is some(share) {
     liquid = Inflow { volume_ml: world.layout().capacity_ml() * (100 - share) / 100 }
-    _ = run(edit pipe, pouring([liquid]), world)
+    _ = world.run(edit pipe, pouring([liquid]))
   }
 
   for (step, should_forget) in steps {
@@ -92,7 +84,7 @@ test "the rules hold after every step" (world: World, steps: List<(Step, Bool)>,
     before = copy pipe
     flow = world.flow(step)
     fits = pipe.held_ml() + entering_ml(flow) <= world.layout().capacity_ml()
-    report = run(edit pipe, flow, world) catch refusal {
+    report = world.run(edit pipe, flow) catch refusal {
       expect refusal == :overfull and not fits
       expect pipe.slugs() == before.slugs() and pipe.pools() == before.pools()
       expect pipe.time_ms() == before.time_ms()
@@ -112,13 +104,12 @@ test "the rules hold in steps of 0 ms on a line that's been running" (
   for step in steps {
     before = copy pipe
     flow = Flow { ..world.flow(step), duration_ms: 0 }
-    report = run(edit pipe, flow, world) catch :overfull { continue }
+    report = world.run(edit pipe, flow) catch :overfull { continue }
     expect_rules(before, flow, report, pipe)
-    _ = run(
-      edit pipe,
-      Flow { duration_ms: step.duration_ms, gas_mm_per_s: step.gas_mm_per_s },
-      world,
-    )
+    _ = world.run(edit pipe, Flow {
+      duration_ms: step.duration_ms,
+      gas_mm_per_s: step.gas_mm_per_s,
+    })
   }
 }
 
@@ -128,7 +119,7 @@ test "a correction keeps the rules of a step of 0 ms, or is refused and changes 
 ) {
   var pipe = Pipe.new(world.layout()), ids = List<SlugId>()
   for (step, reading, should_forget) in steps {
-    stepped = run(edit pipe, world.flow(step), world) catch :overfull { continue }
+    stepped = world.run(edit pipe, world.flow(step)) catch :overfull { continue }
     ids.extend(stepped.entered + stepped.starts.map(start => start.id))
     if should_forget { pipe.forget_finished() }
     if ids.is_empty() { continue }
@@ -157,9 +148,9 @@ test "a plug changes nothing in a step that starts no slug" (world: World, steps
   for step in steps {
     var unplugged = copy pipe
     flow = world.flow(step)
-    report = run(edit pipe, flow, world) catch :overfull { continue }
+    report = world.run(edit pipe, flow) catch :overfull { continue }
     if report.starts.is_empty() {
-      expect run(edit unplugged, Flow { ..flow, plug_ml: none }, world) == report
+      expect world.run(edit unplugged, Flow { ..flow, plug_ml: none }) == report
       expect unplugged.slugs() == pipe.slugs() and unplugged.pools() == pipe.pools()
     }
   }

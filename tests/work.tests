@@ -47,11 +47,7 @@ fn is_stalled(world: World, tail_mm: Int, gas: GasVelocity) -> Bool {
 test "the longest step returns, and only leaves slugs that can't move" (world: World, step: Step) {
   var pipe = Pipe.new(world.layout())
   flow = Flow { ..world.flow(step), duration_ms: Int.max_value() }
-  _ = pipe.step(
-    flow,
-    at_mm => world.elevation(at_mm),
-    (at_mm, gas, inclination) => { world.holdup(at_mm, gas, inclination) },
-  )
+  _ = world.run(edit pipe, flow)
   expect pipe.time_ms() == Int.max_value()
   expect pipe.slugs().all(slug => is_stalled(world, slug.tail_mm, flow.gas_mm_per_s))
 }
@@ -97,7 +93,7 @@ test "loose liquid in any order takes one walk along the terrain, and a look or 
   places: List<Percent>,
 ) {
   var pipe = Pipe.new(world.layout())
-  drops = places.map(at => Inflow { volume_ml: 0, at_mm: (world.length_mm - 1) * at / 100 })
+  drops = places.map(at => Inflow { volume_ml: 0, at_mm: world.place_mm(at) })
   _ = pipe.step(pouring(drops), at_mm => counted(world.elevation(at_mm)), no_holdup)
   expect Tally.mark.calls.size <= 2 * (segment_count(world) + 2 * drops.size)
 }
@@ -121,7 +117,7 @@ test "a slug takes one walk along the terrain, and a look or two for each millis
   at: Percent,
 ) {
   var pipe = Pipe.new(world.layout())
-  slug = Inflow { volume_ml: 1, at_mm: (world.length_mm - 1) * at / 100 }
+  slug = Inflow { volume_ml: 1, at_mm: world.place_mm(at) }
   flow = Flow { ..world.flow(step), new_slugs: [slug], loose_liquid: [] }
   _ = pipe.step(flow, at_mm => counted(world.elevation(at_mm)), no_holdup)
   expect Tally.mark.calls.size <= 2 * (segment_count(world) + 2 * flow.duration_ms)

@@ -1,6 +1,8 @@
 // Small generated pipelines, in which slugs meet, drain and arrive within a second or two.
 
-import slugfront { Elevation, Flow, GasVelocity, Holdup, Inclination, Inflow, Layout }
+import slugfront {
+  Elevation, Flow, GasVelocity, Holdup, Inclination, Inflow, Layout, Pipe, Report, SurveyedClimb,
+}
 
 // The terrain has a height for each 250 mm, and the holdup is picked from `holdups`.
 pub data World {
@@ -30,6 +32,19 @@ pub fn World.holdup(self, at_mm: Int, gas: GasVelocity, inclination: Inclination
   percent = @holdups[(at_mm / 100 + gas + inclination / 1000).floor_mod(5)]
   millionths = if percent is 0 | 100 { 0 } else { ((at_mm + inclination) * 617).floor_mod(10_000) }
   percent * 10_000 + millionths
+}
+
+// Takes a step with this world's lookups.
+pub fn World.run(self, edit pipe: Pipe, flow: Flow) -> Report {
+  pipe.step(flow, at_mm => @elevation(at_mm), (at_mm, gas, slope) => @holdup(at_mm, gas, slope))
+}
+
+pub fn World.survey(self, gas_mm_per_s: GasVelocity) -> List<SurveyedClimb> {
+  Pipe.new(@layout()).survey(
+    gas_mm_per_s,
+    at_mm => @elevation(at_mm),
+    (at_mm, gas, slope) => @holdup(at_mm, gas, slope),
+  )
 }
 
 // Liquid whose place and size are given as shares of the pipe.

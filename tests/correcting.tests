@@ -1,7 +1,7 @@
 import slugfront { Arrival, Flow, Inflow, Pipe, Pool, Report, SlugId }
-import ./helpers { climb_holdup, liquid, listed, narrow_kilometre, run }
-
-fn lasting(duration_ms: Int) -> Flow { Flow { duration_ms, gas_mm_per_s: 2000 } }
+import ./helpers {
+  climb_holdup, lasting, level, liquid, listed, narrow_kilometre, no_holdup, run, two_dips,
+}
 
 fn run_on(edit pipe: Pipe) -> List<Arrival> { run(edit pipe, lasting(600_000)).arrivals }
 
@@ -149,5 +149,45 @@ test "a slug that's moved to another climb sheds to that one's foot" {
     == [((from_m - 50) * 1000, 2984), ((to_m - 50) * 1000, 2985)].sorted()
 }
 
-// Has dips at 100 m and 500 m, and a crest between them.
-fn two_dips(at_mm: Int) -> Int { ((at_mm - 300_000).abs() - 200_000).abs() / 50 }
+test "a correction's refusal says what was wrong" {
+  var pipe = Pipe.new(narrow_kilometre)
+  id = pipe.step(lasting(600_000, [liquid(500_000, 0)]), level, no_holdup).arrivals[0].id
+  (tail_mm, message) = each(
+    (100_000, "slug 0 can't be corrected, since it isn't in the pipe"),
+    (1_000_000, "a slug's tail can't be put at 1000000 mm, which isn't in the pipe"),
+  )
+
+  _ = pipe.correct(id, tail_mm) catch refusal {
+    expect "{refusal}" == message
+    return
+  }
+
+  panic("the correction wasn't refused")
+}
+
+test "a correction to where a slug is drops the fraction of a millimetre that it had gone" {
+  var pipe = Pipe.new(narrow_kilometre)
+  id = pipe.step(lasting(0, [liquid(500_000, 0)]), level, no_holdup).entered[0]
+  (is_corrected, tail_mm) = each((false, 9), (true, 0))
+  for _ in 0..10 {
+    _ = pipe.step(Flow { duration_ms: 900, gas_mm_per_s: 1 }, level, no_holdup)
+    if is_corrected { _ = pipe.correct(id, pipe.slugs()[0].tail_mm) }
+  }
+
+  expect pipe.slugs()[0].tail_mm == tail_mm
+}
+
+test "the order of two corrections decides whether their slugs merge" {
+  var pipe = Pipe.new(narrow_kilometre)
+  flow = lasting(0, [liquid(500_000, 100), liquid(500_000, 200)])
+  [behind, ahead] = pipe.step(flow, level, no_holdup).entered else panic("two slugs entered")
+
+  var ahead_first = copy pipe
+  expect ahead_first.correct(ahead, 300_000) == Report {}
+  expect ahead_first.correct(behind, 200_000) == Report {}
+
+  expect pipe.correct(behind, 200_000).merges.map(merge => (merge.behind, merge.ahead))
+    == [(behind, ahead)]
+  expect pipe.correct(ahead, 300_000) == Report {}
+  expect listed(pipe) == [(ahead, 300_000, 331_831, 1_000_000)]
+}

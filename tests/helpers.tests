@@ -31,11 +31,19 @@ pub fn seconds(count: Int, take new_slugs: List<Inflow> = []) -> Flow {
   Flow { duration_ms: count * 1000, gas_mm_per_s: 1000, new_slugs }
 }
 
+// Returns a step in which the gas goes at 2 m/s.
+pub fn lasting(duration_ms: Int, take new_slugs: List<Inflow> = []) -> Flow {
+  Flow { duration_ms, gas_mm_per_s: 2000, new_slugs }
+}
+
 // Each 10 m segment of this pipe holds 314,160 ml.
 pub const narrow_kilometre = Layout { length_mm: 1_000_000, diameter_mm: 200 }
 
 // Falls to a dip at 400 m, climbs to 600 m, and is level from there. Both slopes are 2%.
 pub fn one_dip(at_mm: Int) -> Elevation { (min(at_mm, 600_000) - 400_000).abs() / 50 }
+
+// Has dips at 100 m and 500 m, and a crest at 300 m. Every slope is 2%.
+pub fn two_dips(at_mm: Int) -> Elevation { ((at_mm - 300_000).abs() - 200_000).abs() / 50 }
 
 // A climb holds up 5% with gas at 2 m/s, and 3% at 4 m/s.
 pub fn climb_holdup(_at_mm: Int, gas: GasVelocity, inclination: Inclination) -> Holdup {

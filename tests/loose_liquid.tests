@@ -1,5 +1,8 @@
 import slugfront { Arrival, Flow, Inflow, Pipe, Pool }
-import ./helpers { kilometre, level, metre_ml, metres, no_holdup, one_hill, pouring, seconds }
+import ./helpers {
+  kilometre, lasting, level, liquid, metre_ml, metres, narrow_kilometre, no_holdup, one_hill,
+  pouring, seconds, two_dips, volumes_and_times,
+}
 
 test "loose liquid runs to the dip from both sides, and stays where the pipe is level" {
   var pipe = Pipe.new(kilometre)
@@ -67,4 +70,23 @@ test "loose liquid is refused outside the pipe, below nothing or without room" {
   both = Flow { ..seconds(1, [metres(600)]), loose_liquid: [metres(401)] }
   expect pipe.step(both, level, no_holdup) fails :overfull
   expect pipe.held_ml() == 0
+}
+
+test "room is judged as a step begins, though a slug would leave during it" {
+  var pipe = Pipe.new(narrow_kilometre)
+  _ = pipe.step(lasting(0, [liquid(30_000_000, 0)]), level, no_holdup)
+  too_much = Flow { ..lasting(60_000), loose_liquid: [liquid(1_416_001, 0)] }
+  expect pipe.step(too_much, level, no_holdup) fails :overfull
+  expect volumes_and_times(pipe.step(lasting(60_000), level, no_holdup)) == [(30_000_000, 22_536)]
+}
+
+test "loose liquid finds its own dip, whichever slopes earlier steps have sent it down" {
+  var pipe = Pipe.new(narrow_kilometre)
+  for number, at_mm in [250_000, 350_000, 150_000, 299_999, 300_000, 0, 999_999] {
+    flow = Flow { ..lasting(0), loose_liquid: [Inflow { volume_ml: 1 << number, at_mm }] }
+    _ = pipe.step(flow, two_dips, no_holdup)
+  }
+
+  expect pipe.pools()
+    == [Pool { at_mm: 100_000, volume_ml: 45 }, Pool { at_mm: 500_000, volume_ml: 82 }]
 }

@@ -1,5 +1,5 @@
 import slugfront { Arrival, Flow, Inflow, Merge, Pipe, Pool, Report, Start }
-import ./helpers { climb_holdup, liquid, listed, narrow_kilometre, one_dip, run }
+import ./helpers { climb_holdup, level, liquid, listed, narrow_kilometre, no_holdup, one_dip, run }
 
 // Returns a step with a plug of 100 L, in which the gas goes at 2 m/s.
 fn plugged(duration_ms: Int, take loose_liquid: List<Inflow> = []) -> Flow {
@@ -144,4 +144,18 @@ test "a holdup that changes anywhere on the climb counts in the very next step" 
   dry_mm = 405_000 + each(0..20) * 10_000
   report = pipe.step(plugged(0), one_dip, (at_mm, _, _) => if at_mm == dry_mm { 0 } else { 50_000 })
   expect places_and_volumes(report.starts) == [(400_000, 400_000)]
+}
+
+test "a level line fills without starting a slug, until the plug is no more than a segment holds" {
+  var pipe = Pipe.new(narrow_kilometre)
+  everywhere = List.filled_by(100, number => liquid(314_160, number * 10))
+  expect pipe.step(Flow { ..plugged(0, everywhere), plug_ml: 400_000 }, level, no_holdup)
+    == Report {}
+  one_more = Flow { ..plugged(0, [liquid(1, 0)]), plug_ml: 400_000 }
+  expect pipe.step(one_more, level, no_holdup) fails :overfull
+
+  report = pipe.step(Flow { ..plugged(0), plug_ml: 314_160 }, level, no_holdup)
+  expect report.starts.size == 100 and report.merges.size == 99
+  expect report.arrivals
+    == [Arrival { id: report.starts[99].id, volume_ml: 31_416_000, time_ms: 0 }]
 }

@@ -1,7 +1,7 @@
 // What a whole climb takes from a slug, and its reserve, however finely it's cut up.
 
 import slugfront { Diameter, Flow, Holdup, Inflow, Layout, Pipe, Pool, Report }
-import ./helpers { volumes_and_times }
+import ./helpers { lasting, liquid, narrow_kilometre, volumes_and_times }
 
 // Climbs 10% for 10 km, and is level from there.
 fn long_climb(at_mm: Int) -> Int { min(at_mm, 10_000_000) / 10 }
@@ -59,6 +59,28 @@ test "a pool waits for the reserve of segments that each hold up less than a mil
 
   expect report.starts.map(start => start.volume_ml) == [1981]
   expect volumes_and_times(report) == [(1000, 100_332)]
+}
+
+test "a merged slug carries the unshed fraction of the one behind" {
+  var pipe = Pipe.new(narrow_kilometre)
+  (second_m, tail_mm, volume_ml, pool_ml) =
+    each((499, 499_002, 200_000, 0), (501, 500_005, 199_999, 1))
+  for at_m in [500, second_m] {
+    flow = Flow { duration_ms: 3, gas_mm_per_s: 1000, new_slugs: [liquid(100_000, at_m)] }
+    _ = pipe.step(flow, at_mm => at_mm / 50, (_, _, _) => 10_000)
+  }
+
+  expect pipe.slugs().map(slug => (slug.tail_mm, slug.volume_ml)) == [(tail_mm, volume_ml)]
+  expect pipe.pools() == if pool_ml == 0 { [] } else { [Pool { at_mm: 0, volume_ml: pool_ml }] }
+}
+
+test "segments that are too short for a gentle slope read much of it as level" {
+  (segment_mm, volume_ml, time_ms) =
+    each((10_000, 1_653_475, 498_615), (1000, 2_417_382, 485_817), (100, 3_070_757, 474_871))
+  var pipe = Pipe.new(Layout { ..narrow_kilometre, segment_mm })
+  flow = lasting(600_000, [liquid(3_141_600, 0)])
+  report = pipe.step(flow, at_mm => at_mm / 2000, (_, _, _) => 50_000)
+  expect volumes_and_times(report) == [(volume_ml, time_ms)]
 }
 
 type ShortSegment = Int where 1 <= it <= 1000

@@ -1,6 +1,10 @@
 // A pipe's dimensions, and the conversions between a length of it and the liquid that fills it.
 
-import ./units { Diameter, Holdup, PipeLength, SegmentLength }
+import ./units { Diameter, Holdup, PipeLength, SegmentLength, billion }
+
+// A millimetre of the widest bore holds just under 78,540 ml, so its share at any holdup is at most
+// this many billionths of a millilitre. That shows that no loss or reserve overflows.
+internal const most_share_per_mm = 78_540 * billion
 
 pub data Layout {
   length_mm: PipeLength,
@@ -26,9 +30,9 @@ pub fn Layout.capacity_ml(self) -> Int {
   @area_mm2() * @length_mm / 1000
 }
 
-// Returns the liquid that a length of climb holds up, in billionths of a millilitre. It isn't
+// Returns the holdup's share of a length of the pipe, in billionths of a millilitre. It isn't
 // rounded, since a climb may be cut into very many lengths that each hold up next to nothing.
-internal fn Layout.film_of(self, length_mm: Int, held_up: Holdup) -> i128 {
+internal fn Layout.share_of(self, length_mm: Int, held_up: Holdup) -> i128 {
   claim result == @area_mm2() * length_mm * held_up
 
   i128(@area_mm2() * held_up) * length_mm

@@ -1,5 +1,6 @@
 // A stretch of a slug's way through one segment, on which it moves and thins at a steady rate.
 
+import ./layout { most_share_per_mm }
 import ./units { Billionths, Milliseconds, billion }
 
 // Its times count from the start of the round that it's in.
@@ -8,10 +9,10 @@ internal data Leg {
   // In billionths of a millimetre per millisecond.
   speed: Int where 0 <= it <= 1000 * billion,
   // In billionths of a millilitre. It's 0 unless the segment climbs.
-  film_per_mm: Int where 0 <= it <= 78_540 * billion,
+  share_per_mm: Int where 0 <= it <= most_share_per_mm,
   // The slug's own, as the leg begins.
   creep: Billionths,
-  film: Billionths,
+  unshed: Billionths,
 }
 
 // Returns how far the tail has gone by this time, if the leg lasts that long.
@@ -28,5 +29,5 @@ internal fn Leg.loss_ml(self, time_ms: Milliseconds) -> i128 {
   claim never panics
   claim result >= 0
 
-  (@travel_mm(time_ms) * @film_per_mm + @film) / billion
+  (@travel_mm(time_ms) * @share_per_mm + @unshed) / billion
 }

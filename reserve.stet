@@ -2,14 +2,10 @@
 
 part proofs/reserve
 
-import ./layout { Layout }
+import ./layout { Layout, most_share_per_mm }
 import ./pools { Pool }
 import ./terrain { ask_elevation, holdup_at, rise_at, segment_from }
 import ./units { Elevation, GasVelocity, Holdup, Inclination, billion }
-
-// A millimetre of the widest bore holds no more than this many billionths of a millilitre, which
-// shows that no reserve overflows.
-const most_film_per_mm = 78_540 * billion
 
 // An unbroken run of climbing segments, and the reserve of a pool at its foot.
 pub data SurveyedClimb { foot_mm: Int, top_mm: Int, reserve_ml: Int }
@@ -85,34 +81,35 @@ fn climb_from(
 
   claim result.top_mm == layout.length_mm or result.top_mm % layout.segment_mm == 0
 
-  var film: i128 = 0, height: Elevation = ask_elevation(foot_mm, layout, elevation)
+  // This is in billionths of a millilitre, so that only the sum is rounded.
+  var reserve: i128 = 0, height: Elevation = ask_elevation(foot_mm, layout, elevation)
   spec first = foot_mm / layout.segment_mm
   spec var next = first
   for start_mm in foot_mm..layout.length_mm by layout.segment_mm {
-    invariant 0 <= film <= most_film_per_mm * start_mm
+    invariant 0 <= reserve <= most_share_per_mm * start_mm
     invariant height == elevation(start_mm)
     invariant first <= next and start_mm == next * layout.segment_mm
-    invariant film == shares(layout, first, next, gas, elevation, holdup)
+    invariant reserve == shares(layout, first, next, gas, elevation, holdup)
 
-    if film >= (i128(most_ml) + 1) * billion {
+    if reserve >= (i128(most_ml) + 1) * billion {
       proof shares_only_grow(layout, first, next, gas, elevation, holdup)
-      return SurveyedClimb { foot_mm, top_mm: start_mm, reserve_ml: Int(film / billion) }
+      return SurveyedClimb { foot_mm, top_mm: start_mm, reserve_ml: Int(reserve / billion) }
     }
 
     proof next_share(layout, first, next, gas, elevation, holdup)
-    held = film_from(layout, start_mm, edit height, gas, elevation, holdup)
-      else return SurveyedClimb { foot_mm, top_mm: start_mm, reserve_ml: Int(film / billion) }
+    held = share_from(layout, start_mm, edit height, gas, elevation, holdup)
+      else return SurveyedClimb { foot_mm, top_mm: start_mm, reserve_ml: Int(reserve / billion) }
 
-    film += held
+    reserve += held
     spec next += 1
   }
 
-  SurveyedClimb { foot_mm, top_mm: layout.length_mm, reserve_ml: Int(film / billion) }
+  SurveyedClimb { foot_mm, top_mm: layout.length_mm, reserve_ml: Int(reserve / billion) }
 }
 
 // Returns the billionths of a millilitre that the segment which starts here holds up, or none if it
 // doesn't climb. It moves the height on from the segment's start to its end.
-fn film_from(
+fn share_from(
   layout: Layout,
   start_mm: Int,
   edit height: Elevation,
@@ -121,14 +118,14 @@ fn film_from(
   holdup: readonly fn(Int, GasVelocity, Inclination) -> Holdup,
 ) -> i128? {
   proved require 0 <= start_mm < layout.length_mm and start_mm % layout.segment_mm == 0
-  claim if result is some(film) { 0 <= film <= most_film_per_mm * layout.segment_mm }
+  claim if result is some(held) { 0 <= held <= most_share_per_mm * layout.segment_mm }
   claim height == elevation(min(start_mm + layout.segment_mm, layout.length_mm))
   claim if old height == elevation(start_mm) {
     (result is none) == (rise_at(layout, start_mm, elevation) <= 0)
   }
 
-  claim if result is some(film) and old height == elevation(start_mm) {
-    film == exact_film(layout, start_mm, gas, elevation, holdup)
+  claim if result is some(held) and old height == elevation(start_mm) {
+    held == exact_share(layout, start_mm, gas, elevation, holdup)
       and every at_mm in start_mm..min(start_mm + layout.segment_mm, layout.length_mm) {
         rise_at(layout, at_mm, elevation) > 0
       }
@@ -136,7 +133,7 @@ fn film_from(
 
   segment = segment_from(layout, start_mm, edit height, elevation)
   if not segment.is_climb() { return none }
-  layout.film_of(segment.end_mm - segment.start_mm, segment.ask_holdup(gas, layout, holdup))
+  layout.share_of(segment.end_mm - segment.start_mm, segment.ask_holdup(gas, layout, holdup))
 }
 
 // The reserve of a pool at this position. Segments are numbered from 0 at the inlet.
@@ -181,10 +178,10 @@ spec fn share(
   claim result >= 0
 
   if not all_climb(layout, first, number + 1, elevation) { return 0 }
-  exact_film(layout, number * layout.segment_mm, gas, elevation, holdup)
+  exact_share(layout, number * layout.segment_mm, gas, elevation, holdup)
 }
 
-spec fn exact_film(
+spec fn exact_share(
   layout: Layout,
   start_mm: Int,
   gas: GasVelocity,

@@ -10,13 +10,14 @@ import ./terrain {
   rise_at, segment_at,
 }
 import ./units {
-  Billionths, Elevation, GasVelocity, Holdup, Inclination, Milliseconds, billion, million,
+  Billionths, Elevation, GasVelocity, Holdup, Inclination, Milliseconds, billion, furthest_mm,
+  million,
 }
 
 // These limits show that nothing overflows. A leg is at most the longest segment and a millisecond
 // of the fastest gas, and it starts inside the longest pipe.
 const longest_leg_mm = 10_000_000 + 1000
-const furthest_tail_mm = 10_000_000_000 + longest_leg_mm
+const furthest_tail_mm = furthest_mm + longest_leg_mm
 
 // Positions are measured from the inlet, so the tail has the smaller one.
 pub type Slug {
@@ -27,7 +28,7 @@ pub type Slug {
   // Travel that hasn't made a whole millimetre yet. Without it, short steps would lose distance.
   creep: Billionths = 0,
   // Loss that hasn't made a whole millilitre yet. Without it, short segments would take too little.
-  film: Billionths = 0,
+  unshed: Billionths = 0,
   // The latest climb that the tail was on. It saves searching for the foot again at every step.
   climb: Climb? = none,
 }
@@ -59,13 +60,14 @@ internal fn Slug.merged_into(self, ahead: Slug, layout: Layout) -> Slug {
 }
 
 // Returns this slug with its tail at another place. Its creep and the climb that it remembers
-// belong to the old one. It keeps its film, or a slug that's often corrected would lose too little.
+// belong to the old one. It keeps its unshed fraction, or a slug that's often corrected would lose
+// too little.
 internal fn Slug.put_at(self, tail_mm: Int, layout: Layout) -> Slug {
   proved require 0 <= tail_mm < layout.length_mm and @volume_ml <= layout.capacity_ml()
   claim result.fills_bore(layout)
   claim if @fills_bore(layout) { result.is_put_at(tail_mm, self) }
 
-  Slug { ..Slug.new(@id, tail_mm, @volume_ml, layout), film: @film }
+  Slug { ..Slug.new(@id, tail_mm, @volume_ml, layout), unshed: @unshed }
 }
 
 // Returns exactly where the tail is, in millimetres and billionths of one.
@@ -217,8 +219,15 @@ fn Slug.run_leg(
 
   segment = segment_at(layout, @tail_mm, elevation)
   held_up = segment.ask_holdup(gas, layout, holdup)
-  film_per_mm = if segment.is_climb() { Int(layout.film_of(1, held_up)) } else { 0 }
-  leg = Leg { start_ms, speed: speed_of(gas, held_up), film_per_mm, creep: @creep, film: @film }
+  share_per_mm = if segment.is_climb() { Int(layout.share_of(1, held_up)) } else { 0 }
+  leg = Leg {
+    start_ms,
+    speed: speed_of(gas, held_up),
+    share_per_mm,
+    creep: @creep,
+    unshed: @unshed,
+  }
+
   pool_mm = min(pools.dry_until(@front_mm), layout.length_mm)
   target_mm = min(pool_mm, runoff.first_from(@front_mm + 1) else pool_mm)
 
@@ -288,7 +297,7 @@ fn speed_of(gas: GasVelocity, held_up: Holdup) -> Int { gas * (million - held_up
 
 fn Slug.travel(edit self, speed: Int, time_ms: Int) {
   require speed >= 0 and time_ms >= 0
-  proved require @creep + speed * time_ms < longest_leg_mm * billion and @front_mm < 10_000_000_000
+  proved require @creep + speed * time_ms < longest_leg_mm * billion and @front_mm < furthest_mm
   claim never panics
 
   travel = @creep + speed * time_ms
@@ -388,9 +397,9 @@ fn Slug.shed(
   foot_mm = foot_of(segment, @climb, layout, elevation)
   @climb = Climb { foot_mm, reached_mm: segment.end_mm }
 
-  film = layout.film_of(@tail_mm - from_mm, held_up) + @film
-  lost_ml = min(Int(film / billion), @volume_ml)
-  @film = Int(film % billion)
+  loss = layout.share_of(@tail_mm - from_mm, held_up) + @unshed
+  lost_ml = min(Int(loss / billion), @volume_ml)
+  @unshed = Int(loss % billion)
   @resize(@volume_ml - lost_ml, layout)
   Spill { foot_mm, leg, volume_ml: lost_ml }
 }
@@ -399,11 +408,11 @@ fn Slug.shed(
 // `most_mm`.
 fn Slug.distance_to_drain(self, held_up: Holdup, layout: Layout, most_mm: ProofOnly<Int>) -> Int {
   proved require @volume_ml > 0 and 0 <= most_mm <= longest_leg_mm
-  proved require @volume_ml * billion <= layout.area_mm2() * most_mm * held_up + @film
+  proved require @volume_ml * billion <= layout.area_mm2() * most_mm * held_up + @unshed
   claim never panics
   claim 0 < result <= most_mm
 
-  Int((i128(@volume_ml) * billion - @film - 1) / layout.film_of(1, held_up)) + 1
+  Int((i128(@volume_ml) * billion - @unshed - 1) / layout.share_of(1, held_up)) + 1
 }
 
 fn Slug.resize(edit self, volume_ml: Int, layout: Layout) {
@@ -438,13 +447,13 @@ internal spec fn Slug.has_grown_from(self, earlier: Slug) -> Bool {
     and @climb == earlier.climb
 }
 
-// It's that slug with its film, but otherwise just as if it had entered at this place.
+// It's that slug with its unshed fraction, but otherwise just as if it had entered at this place.
 internal spec fn Slug.is_put_at(self, tail_mm: Int, earlier: Slug) -> Bool {
   @id == earlier.id
     and @volume_ml == earlier.volume_ml
     and @tail_mm == tail_mm
     and @front_mm - @tail_mm == earlier.front_mm - earlier.tail_mm
-    and @film == earlier.film
+    and @unshed == earlier.unshed
     and @creep == 0
     and @climb is none
 }
@@ -490,10 +499,11 @@ internal spec fn Slug.fills_bore(self, layout: Layout) -> Bool {
   (length_mm - 1) * layout.area_mm2() < @volume_ml * 1000 <= length_mm * layout.area_mm2()
 }
 
-// What it has left behind since `earlier`, with what it has added to its film, is exactly this
-// share, which is in billionths of a millilitre. It may be less if that was the last of the slug.
+// What it has left behind since `earlier`, with what it has added to its unshed fraction, is
+// exactly this share, in billionths of a millilitre. It may be less if that was the last of the
+// slug.
 spec fn Slug.has_left(self, left_ml: Int, earlier: Slug, share: Int) -> Bool {
-  counted = left_ml * billion + @film - earlier.film
+  counted = left_ml * billion + @unshed - earlier.unshed
   left_ml >= 0 and counted <= share and (@volume_ml == 0 or counted == share)
 }
 

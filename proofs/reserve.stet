@@ -19,7 +19,7 @@ proof fn next_share(
   claim if rise_at(layout, start_mm, elevation) > 0 {
     all_climb(layout, first, next + 1, elevation)
       and shares(layout, first, next + 1, gas, elevation, holdup)
-        == so_far + exact_film(layout, start_mm, gas, elevation, holdup)
+        == so_far + exact_share(layout, start_mm, gas, elevation, holdup)
   } else {
     shares(layout, first, segment_count(layout), gas, elevation, holdup) == so_far
   }

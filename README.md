@@ -139,7 +139,7 @@ A step fails with a `Refusal` if liquid would enter outside the pipe, if a volum
 
 A correction fails with a `CorrectionRefusal`. That's `bad_place` if the place is below 0, or at or beyond the pipe's length, and `not_in_pipe` if the slug has merged into another, arrived, drained or been forgotten.
 
-Everything is a whole number: millimetres from the inlet, millilitres and milliseconds. Holdup is in millionths of the bore. Inclination is millimetres of rise per kilometre of pipe, and is positive on a climb. So that the arithmetic fits in 64 bits, a pipe can be up to 10,000 km long and 10 m wide, and gas can go at 0 to 1 km/s.
+Everything is a whole number: millimetres from the inlet, millilitres and milliseconds. Holdup is in millionths of the bore. Inclination is millimetres of rise per kilometre of pipe, and is positive on a climb. So that nothing overflows, a pipe can be up to 10,000 km long and 10 m wide, and gas can go at 0 to 1 km/s.
 
 ## How slugs behave
 

@@ -19,8 +19,10 @@ pub data Merge { ahead: SlugId, behind: SlugId, ahead_ml: Int, behind_ml: Int, m
 // clock, which starts at 0.
 pub data Arrival { id: SlugId, volume_ml: Int where it > 0, time_ms: Int }
 
-// What happened during one step. Each list is in the order that its events were found. Merges or
-// drainings that were found together are listed from the inlet on.
+// What happened during one step or one correction. A correction only has merges and arrivals.
+//
+// Each list is in the order that its events were found. Merges or drainings that were found
+// together are listed from the inlet on.
 pub data Report {
   // The ids that the flow's new slugs were given.
   entered: List<SlugId> = [],

@@ -8,7 +8,7 @@ part proofs/ledger
 
 import ./events { Merge, Report, SlugId, merged_ml, started_ml, times_absorbed, times_started }
 import ./flow { Inflow }
-import ./merging { held_ml, is_true_merge }
+import ./merging { volume_after_ml, is_true_merge }
 import ./slug { Slug, are_distinct, listed_ml, times_listed, total_ml }
 
 // The slugs as the step's liquid has entered, with those that start as they do so, and each time

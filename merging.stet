@@ -26,7 +26,7 @@ internal fn merge_touching(slugs: [Slug], layout: Layout, edit merges: List<Merg
   // Each new merge names two of these slugs, and what they held once the earlier ones were made.
   claim (old merges).is_prefix_of(merges)
   claim every id: SlugId {
-    listed_ml(result, id) == held_ml(slugs, old merges, merges, id)
+    listed_ml(result, id) == volume_after_ml(slugs, old merges, merges, id)
   }
 
   claim if are_distinct(slugs) {
@@ -46,7 +46,8 @@ internal fn merge_touching(slugs: [Slug], layout: Layout, edit merges: List<Merg
 
     invariant (old merges).is_prefix_of(merges)
     invariant every id: SlugId {
-      listed_ml(apart, id) + listed_ml(slugs[done..], id) == held_ml(slugs, old merges, merges, id)
+      listed_ml(apart, id) + listed_ml(slugs[done..], id)
+        == volume_after_ml(slugs, old merges, merges, id)
     }
 
     invariant if are_distinct(slugs) {
@@ -82,8 +83,13 @@ internal fn merge_touching(slugs: [Slug], layout: Layout, edit merges: List<Merg
   apart
 }
 
-// What a slug holds after `merges`, if `slugs` is how things stood after the `first` ones.
-internal spec fn held_ml(slugs: [Slug], first: [Merge], merges: [Merge], id: SlugId) -> Int {
+// What one slug holds after `merges`, if `slugs` is how things stood after the `first` ones.
+internal spec fn volume_after_ml(
+  slugs: [Slug],
+  first: [Merge],
+  merges: [Merge],
+  id: SlugId,
+) -> Int {
   listed_ml(slugs, id) + merged_ml(merges, id) - merged_ml(first, id)
 }
 
@@ -99,6 +105,6 @@ internal spec fn is_true_merge(
     and times_listed(slugs, merge.ahead) == 1
     and times_listed(slugs, merge.behind) == 1
     and times_absorbed(earlier, merge.ahead) == times_absorbed(first, merge.ahead)
-    and merge.ahead_ml == held_ml(slugs, first, earlier, merge.ahead)
-    and merge.behind_ml == held_ml(slugs, first, earlier, merge.behind)
+    and merge.ahead_ml == volume_after_ml(slugs, first, earlier, merge.ahead)
+    and merge.behind_ml == volume_after_ml(slugs, first, earlier, merge.behind)
 }

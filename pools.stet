@@ -107,6 +107,14 @@ internal fn Pools.take_first(edit self, from_mm: Int, to_mm: Int) -> Int? {
   pool.volume_ml
 }
 
+// Lists all the pools, from the inlet on.
+internal fn Pools.to_list(self) -> List<Pool> {
+  claim result == @list
+
+  // No pool is ever empty, so this leaves none out.
+  @with_at_least(1)
+}
+
 // Lists the pools that hold at least this much, from the inlet on.
 internal fn Pools.with_at_least(self, least_ml: Int) -> List<Pool> {
   claim never panics

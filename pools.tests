@@ -9,8 +9,7 @@ test "liquid joins the pool that's there, and no liquid makes no pool" {
   var pools = three_pools()
   pools.add(20, 5)
   pools.add(25, 0)
-  expect pools.with_at_least(1).map(pool => (pool.at_mm, pool.volume_ml))
-    == [(10, 1), (20, 7), (30, 3)]
+  expect pools.to_list().map(pool => (pool.at_mm, pool.volume_ml)) == [(10, 1), (20, 7), (30, 3)]
 }
 
 test "a stretch gives up its pools one at a time, including those at its ends" {
@@ -19,7 +18,7 @@ test "a stretch gives up its pools one at a time, including those at its ends" {
   expect pools.take_first(10, 20) == 1
   expect pools.take_first(10, 20) == 2
   expect pools.take_first(10, 20) is none
-  expect pools.with_at_least(1) == [Pool { at_mm: 30, volume_ml: 3 }]
+  expect pools.to_list() == [Pool { at_mm: 30, volume_ml: 3 }]
 }
 
 test "the next pool is strictly further on" {

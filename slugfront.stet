@@ -80,7 +80,7 @@ pub fn Pipe.pools(self) -> List<Pool> {
     every slug in @slugs() { not slug.tail_mm <= pool.at_mm <= slug.front_mm }
   }
 
-  @line.pools.with_at_least(1)
+  @line.pools.to_list()
 }
 
 // Returns all the liquid in the pipe, which is that of its slugs and its pools.

@@ -1,6 +1,7 @@
 // The quantities that the package counts in. All are whole numbers, so that totals are exact.
 //
-// The upper limits are far beyond any real pipeline. They keep the arithmetic within 64 bits.
+// The upper limits are far beyond any real pipeline. They keep every position and volume within 64
+// bits, and the exact products that those are worked out from within 128.
 
 // Holdups and inclinations are in millionths.
 internal const million = 1_000_000
@@ -12,6 +13,7 @@ internal const billion = 1_000_000_000
 // What's left over when whole millimetres or millilitres have been counted.
 internal type Billionths = Int where 0 <= it < billion
 
+// The length of the longest pipe.
 internal const furthest_mm = 10_000_000_000
 
 // Millimetres of pipe, up to 10,000 km.

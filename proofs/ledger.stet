@@ -77,7 +77,7 @@ internal spec fn is_settling(
   earlier.merges.is_prefix_of(later.merges)
     and (every id: SlugId {
       listed_ml(after, id) + later.arrived_ml(id) - earlier.arrived_ml(id)
-        == held_ml(before, earlier.merges, later.merges, id)
+        == volume_after_ml(before, earlier.merges, later.merges, id)
     })
     and if are_distinct(before) {
       every at in earlier.merges.size..later.merges.size {

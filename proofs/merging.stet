@@ -17,7 +17,7 @@ proof fn next_merge_is_true(
   }
 
   require every id: SlugId {
-    listed_ml(apart, id) + listed_ml(slugs[done..], id) == held_ml(slugs, first, merges, id)
+    listed_ml(apart, id) + listed_ml(slugs[done..], id) == volume_after_ml(slugs, first, merges, id)
   }
 
   spec behind = apart[apart.size - 1]
@@ -27,8 +27,8 @@ proof fn next_merge_is_true(
       and times_listed(slugs, ahead.id) == 1
       and times_listed(slugs, behind.id) == 1
       and times_absorbed(merges, ahead.id) == times_absorbed(first, ahead.id)
-      and ahead.volume_ml == held_ml(slugs, first, merges, ahead.id)
-      and behind.volume_ml == held_ml(slugs, first, merges, behind.id)
+      and ahead.volume_ml == volume_after_ml(slugs, first, merges, ahead.id)
+      and behind.volume_ml == volume_after_ml(slugs, first, merges, behind.id)
   }
 
   if are_distinct(slugs) {

@@ -17,7 +17,7 @@ fn Spill.ready_ml(self, time_ms: Milliseconds) -> Int {
   claim terminates
   claim 0 <= result <= @volume_ml - @taken_ml
 
-  max(Int(min(@leg.loss_ml(time_ms), @volume_ml)) - @taken_ml, 0)
+  max(min(@leg.loss_ml(time_ms), @volume_ml) - @taken_ml, 0)
 }
 
 internal type Runoff {

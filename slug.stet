@@ -2,7 +2,7 @@
 
 import ./events { SlugId }
 import ./layout { Layout }
-import ./leg { Leg }
+import ./leg { Leg, longest_leg_mm }
 import ./pools { Pools }
 import ./runoff { Runoff, Spill }
 import ./terrain {
@@ -14,9 +14,7 @@ import ./units {
   million,
 }
 
-// These limits show that nothing overflows. A leg is at most the longest segment and a millisecond
-// of the fastest gas, and it starts inside the longest pipe.
-const longest_leg_mm = 10_000_000 + 1000
+// Every leg starts inside the longest pipe. This shows that no position overflows.
 const furthest_tail_mm = furthest_mm + longest_leg_mm
 
 // Positions are measured from the inlet, so the tail has the smaller one.
@@ -144,7 +142,7 @@ internal fn Slug.advance(
 
     if @has_arrived(layout) { break }
 
-    (leg_ms, spill) =
+    Progress { taken_ms, spill } =
       @run_leg(time_ms, duration_ms - time_ms, gas, layout, edit pools, runoff, elevation, holdup)
     prove if never_climbs(layout, old @tail_mm, @tail_mm, elevation) {
       never_climbs(layout, old @tail_mm, from_mm, elevation) and spill is none and @volume_ml > 0
@@ -155,7 +153,7 @@ internal fn Slug.advance(
         and pools.only_lost_within(old pools, old @tail_mm, @front_mm)
     }
 
-    time_ms += leg_ms
+    time_ms += taken_ms
     if not @has_drained() { @soak_up(from_mm, time_ms, layout, edit pools, edit runoff) }
     if spill is some(shed) { runoff.add(shed) }
   }
@@ -167,9 +165,11 @@ internal fn Slug.advance(
   time_ms
 }
 
+// How long a slug moved on a leg, and what it shed if that was on a climb.
+data Progress { taken_ms: Int, spill: Spill? }
+
 // Moves the slug until its tail leaves its segment, its front could have reached a pool, runoff or
 // the outlet, it has drained, or `most_ms` have passed. It may stop sooner if it lies over runoff.
-// Returns how long that took, and on a climb what it shed.
 fn Slug.run_leg(
   edit self,
   start_ms: Milliseconds,
@@ -180,15 +180,15 @@ fn Slug.run_leg(
   runoff: Runoff,
   elevation: readonly fn(Int) -> Elevation,
   holdup: readonly fn(Int, GasVelocity, Inclination) -> Holdup,
-) -> (Int, Spill?) {
+) -> Progress {
   proved require most_ms > 0 and start_ms + most_ms <= Int.max_value()
   proved require @fills_bore(layout) and not @has_ended(layout)
   proved require pools.is_dry(@tail_mm, @front_mm)
   proved require @with_ml(pools, runoff) <= layout.capacity_ml()
-  spec shed_ml = result.1?.volume_ml else 0
+  spec shed_ml = result.spill?.volume_ml else 0
   claim @volume_ml + pools.total_ml() + shed_ml == old @volume_ml + (old pools).total_ml()
   claim @id == old @id and @fills_bore(layout)
-  claim 0 < result.0 <= most_ms and @could_come_from(old self, gas, result.0)
+  claim 0 < result.taken_ms <= most_ms and @could_come_from(old self, gas, result.taken_ms)
 
   // All it gains is the pools that it has reached.
   claim pools.only_lost_within(old pools, old @tail_mm, @front_mm)
@@ -199,7 +199,7 @@ fn Slug.run_leg(
 
   // On a climb, it leaves behind the holdup's share of the pipe that its tail went through, or all
   // that it has. That's all it loses, and it goes to the foot of that climb.
-  claim if result.1 is not none {
+  claim if result.spill is not none {
     held = holdup_at(layout, old @tail_mm, gas, elevation, holdup)
     rise_at(layout, old @tail_mm, elevation) > 0
       and @has_left(shed_ml, old self, layout.area_mm2() * (@tail_mm - old @tail_mm) * held)
@@ -209,111 +209,179 @@ fn Slug.run_leg(
       and @volume_ml >= old @volume_ml
   }
 
-  claim if result.1 is some(spill) { 0 <= spill.foot_mm <= old @tail_mm and spill.taken_ml == 0 }
+  claim if result.spill is some(spill) {
+    0 <= spill.foot_mm <= old @tail_mm and spill.taken_ml == 0
+  }
+
   claim if (old self).suits(layout, elevation) {
     @suits(layout, elevation)
-      and if result.1 is some(spill) {
+      and if result.spill is some(spill) {
         climbs_from(layout, spill.foot_mm, old @tail_mm + 1, elevation)
       }
   }
 
   segment = segment_at(layout, @tail_mm, elevation)
+  target_mm = @next_target_mm(layout, pools, runoff)
+  clear_mm = min(segment.end_mm - @tail_mm, target_mm - @front_mm)
+  longest = @begin_leg(start_ms, segment, gas, layout, holdup).reaching(clear_mm, most_ms)
+  leg = @shorten_for_runoff(longest, target_mm, layout, runoff)
+
+  from_mm = @tail_mm
+  progress = @go_along(leg, segment, layout, elevation)
+  if not @has_drained() and @front_mm >= target_mm { @scoop(from_mm, layout, edit pools) }
+  progress
+}
+
+// Returns the next place at which the front may find a pool, runoff or the outlet.
+fn Slug.next_target_mm(self, layout: Layout, pools: Pools, runoff: Runoff) -> Int {
+  proved require @front_mm < layout.length_mm
+  claim @front_mm < result <= layout.length_mm and pools.is_dry(@front_mm + 1, result - 1)
+
+  pool_mm = min(pools.dry_until(@front_mm), layout.length_mm)
+  min(pool_mm, runoff.first_from(@front_mm + 1) else pool_mm)
+}
+
+// Returns a leg with the speed and the loss that this segment gives, which takes no time as yet.
+fn Slug.begin_leg(
+  self,
+  start_ms: Milliseconds,
+  segment: Segment,
+  gas: GasVelocity,
+  layout: Layout,
+  holdup: readonly fn(Int, GasVelocity, Inclination) -> Holdup,
+) -> Leg {
+  proved require 0 <= segment.middle_mm() < layout.length_mm
+
   held_up = segment.ask_holdup(gas, layout, holdup)
-  share_per_mm = if segment.is_climb() { Int(layout.share_of(1, held_up)) } else { 0 }
-  leg = Leg {
+  Leg {
     start_ms,
+    end_ms: start_ms,
     speed: speed_of(gas, held_up),
-    share_per_mm,
+    share_per_mm: if segment.is_climb() { Int(layout.share_of(1, held_up)) } else { 0 },
     creep: @creep,
     unshed: @unshed,
   }
-
-  pool_mm = min(pools.dry_until(@front_mm), layout.length_mm)
-  target_mm = min(pool_mm, runoff.first_from(@front_mm + 1) else pool_mm)
-
-  clear_mm = min(segment.end_mm - @tail_mm, target_mm - @front_mm)
-  var leg_ms = @time_to_go(leg.speed, clear_mm, most_ms)
-  while leg_ms > 1
-      and not runoff.spills.is_empty()
-      and not @can_soak_up_later(leg, start_ms + leg_ms, target_mm, layout, runoff) {
-    decreases leg_ms
-    invariant 0 < leg_ms <= most_ms and @creep + leg.speed * leg_ms < longest_leg_mm * billion
-
-    leg_ms /= 2
-  }
-
-  start = self
-  @travel(leg.speed, leg_ms)
-  spill = if segment.is_climb() {
-    some(@shed(start.tail_mm, leg, segment, held_up, layout, elevation))
-  } else {
-    none
-  }
-
-  if @has_drained() {
-    // That may have been before the leg's end.
-    drained_mm = start.distance_to_drain(held_up, layout, proof_only(@tail_mm - start.tail_mm))
-    return (start.time_to_go(leg.speed, drained_mm, leg_ms), spill)
-  }
-
-  if @front_mm >= target_mm { @scoop(start.tail_mm, layout, edit pools) }
-  (leg_ms, spill)
-}
-
-// Slugs ahead may be shedding to a dip under this one, which takes that up in every millisecond.
-// Returns whether it's sure to come to the same if it takes all of it at `end_ms`.
-fn Slug.can_soak_up_later(
-  self,
-  leg: Leg,
-  end_ms: Milliseconds,
-  target_mm: Int,
-  layout: Layout,
-  runoff: Runoff,
-) -> Bool {
-  proved require end_ms > 0
-    and leg.creep + leg.speed * max(end_ms - leg.start_ms, 0) <= longest_leg_mm * billion
-  proved require @volume_ml > 0 and @volume_ml + runoff.total_ml() <= layout.capacity_ml()
-  claim never panics
-
-  gain_ml = runoff.ready_ml(@tail_mm, @front_mm, end_ms)
-  if gain_ml == 0 { return true }
-
-  // This stretch is under the slug as each of those milliseconds begins. Losing a whole millilitre
-  // at once can take the front back, but never by more than that.
-  loss_ml = leg.loss_ml(end_ms)
-  travel_mm = Int(leg.travel_mm(end_ms - 1))
-  covered_to_mm = @tail_mm + layout.length_of(@volume_ml - Int(loss_ml > 0))
-
-  // The dip stays under it, it doesn't need that liquid to last, and growing takes it to nothing
-  // new.
-  runoff.ready_ml(@tail_mm + travel_mm, covered_to_mm, end_ms) == gain_ml
-    and loss_ml < @volume_ml
-    and @tail_mm + travel_mm + layout.length_of(@volume_ml + gain_ml) < target_mm
 }
 
 // The gas only flows in the part of the bore that liquid leaves free, and then has to push a slug
 // that fills all of it. The result is in billionths of a millimetre per millisecond.
 fn speed_of(gas: GasVelocity, held_up: Holdup) -> Int { gas * (million - held_up) }
 
-fn Slug.travel(edit self, speed: Int, time_ms: Int) {
-  require speed >= 0 and time_ms >= 0
-  proved require @creep + speed * time_ms < longest_leg_mm * billion and @front_mm < furthest_mm
+// Slugs ahead may be shedding to a dip under this one. It should take that liquid up in every
+// millisecond, but only does so between legs. So this halves the leg until that's sure to come to
+// the same, as it always does for a leg of 1 ms. Any such leg gives the same answer, so the longest
+// needn't be found.
+fn Slug.shorten_for_runoff(
+  self,
+  longest: Leg,
+  target_mm: Int,
+  layout: Layout,
+  runoff: Runoff,
+) -> Leg {
+  proved require @volume_ml > 0 and @volume_ml + runoff.total_ml() <= layout.capacity_ml()
+  proved require longest.duration_ms() > 0
   claim never panics
+  claim longest.start_ms < result.end_ms <= longest.end_ms
+  claim result == Leg { ..longest, end_ms: result.end_ms }
 
-  travel = @creep + speed * time_ms
-  @creep = travel % billion
-  @tail_mm += travel / billion
-  @front_mm += travel / billion
+  if runoff.spills.is_empty() { return longest }
+
+  var leg = longest
+  while leg.duration_ms() > 1 and not @can_soak_up_later(leg, target_mm, layout, runoff) {
+    decreases leg.end_ms
+
+    leg = leg.first_half()
+  }
+
+  leg
 }
 
-// Returns how long the slug takes to go this far, or `most_ms` if that's less.
-fn Slug.time_to_go(self, speed: Int, distance_mm: Int, most_ms: Int) -> Int {
-  require speed >= 0 and distance_mm > 0 and most_ms >= 0
-  proved require distance_mm <= longest_leg_mm
+// Returns whether taking up all the runoff at the leg's end is sure to come to the same as taking
+// it up in every millisecond.
+fn Slug.can_soak_up_later(self, leg: Leg, target_mm: Int, layout: Layout, runoff: Runoff) -> Bool {
+  proved require leg.end_ms > 0
+  proved require @volume_ml > 0 and @volume_ml + runoff.total_ml() <= layout.capacity_ml()
   claim never panics
 
-  left = distance_mm * billion - @creep
-  if i128(speed) * most_ms <= left { most_ms } else { left.ceil_div(speed) }
+  gain_ml = runoff.ready_ml(@tail_mm, @front_mm, leg.end_ms)
+  if gain_ml == 0 { return true }
+
+  // This stretch is under the slug as each of those milliseconds begins. Losing a whole millilitre
+  // at once can take the front back, but never by more than that.
+  loss_ml = leg.loss_ml(leg.end_ms)
+  travel_mm = leg.travel_mm(leg.end_ms - 1)
+  covered_to_mm = @tail_mm + layout.length_of(@volume_ml - Int(loss_ml > 0))
+
+  // The dip stays under it, it doesn't need that liquid to last, and growing takes it to nothing
+  // new.
+  runoff.ready_ml(@tail_mm + travel_mm, covered_to_mm, leg.end_ms) == gain_ml
+    and loss_ml < @volume_ml
+    and @tail_mm + travel_mm + layout.length_of(@volume_ml + gain_ml) < target_mm
+}
+
+// Moves the slug to the end of a leg that begins in this segment. If it drains on the way, the time
+// that it took is only that until it drained.
+fn Slug.go_along(
+  edit self,
+  leg: Leg,
+  segment: Segment,
+  layout: Layout,
+  elevation: readonly fn(Int) -> Elevation,
+) -> Progress {
+  proved require leg.creep == @creep and leg.unshed == @unshed
+  proved require 0 <= segment.start_mm <= @tail_mm and @front_mm < layout.length_mm
+  proved require 0 < @volume_ml <= layout.capacity_ml()
+
+  from_mm = @tail_mm
+  @travel(leg)
+  if not segment.is_climb() { return Progress { taken_ms: leg.duration_ms(), spill: none } }
+
+  spill = @shed(from_mm, leg, segment, layout, elevation)
+  taken_ms = if @has_drained() { leg.time_to_lose(spill.volume_ml) } else { leg.duration_ms() }
+  Progress { taken_ms, spill }
+}
+
+fn Slug.travel(edit self, leg: Leg) {
+  proved require leg.creep == @creep and @front_mm < furthest_mm
+  claim never panics
+
+  travel_mm = leg.travel_mm(leg.end_ms)
+  @tail_mm += travel_mm
+  @front_mm += travel_mm
+  @creep = leg.creep_at_end()
+}
+
+// Leaves behind the leg's loss, once the tail has climbed it from `from_mm`. That liquid runs back
+// to the foot of the climb.
+fn Slug.shed(
+  edit self,
+  from_mm: Int,
+  leg: Leg,
+  segment: Segment,
+  layout: Layout,
+  elevation: readonly fn(Int) -> Elevation,
+) -> Spill {
+  proved require segment.rise_mm > 0 and 0 <= segment.start_mm <= from_mm
+  proved require @tail_mm == from_mm + leg.travel_mm(leg.end_ms) and leg.unshed == @unshed
+  proved require if @climb is some(climb) { climb.foot_mm <= from_mm }
+  proved require segment.start_mm < layout.length_mm and @volume_ml <= layout.capacity_ml()
+  claim @volume_ml + result.volume_ml == old @volume_ml and result.taken_ml == 0
+  claim @fills_bore(layout) and @tail_mm == old @tail_mm
+  claim @has_left(result.volume_ml, old self, (@tail_mm - from_mm) * leg.share_per_mm)
+  claim @climb is some(climb) and climb.foot_mm <= from_mm and climb.foot_mm == result.foot_mm
+
+  // The foot is that of this very climb, whether it was remembered or searched for.
+  claim if (old self).suits(layout, elevation) and segment.is_true(layout, elevation) {
+    @climb is some(climb) and climb.reached_mm == segment.end_mm and @suits(layout, elevation)
+  }
+
+  foot_mm = foot_of(segment, @climb, layout, elevation)
+  @climb = Climb { foot_mm, reached_mm: segment.end_mm }
+
+  lost_ml = min(leg.loss_ml(leg.end_ms), @volume_ml)
+  @unshed = leg.unshed_at_end()
+  @resize(@volume_ml - lost_ml, layout)
+  Spill { foot_mm, leg, volume_ml: lost_ml }
 }
 
 // Takes in every pool from `from_mm` to the front, which each of them pushes further on.
@@ -362,57 +430,6 @@ fn Slug.soak_up(
     @resize(@volume_ml + gain_ml, layout)
     @scoop(from_mm, layout, edit pools)
   }
-}
-
-// Leaves behind the holdup's share of the pipe that the tail has climbed since `from_mm`. That
-// liquid runs back to the foot of the climb.
-fn Slug.shed(
-  edit self,
-  from_mm: Int,
-  leg: Leg,
-  segment: Segment,
-  held_up: Holdup,
-  layout: Layout,
-  elevation: readonly fn(Int) -> Elevation,
-) -> Spill {
-  proved require segment.rise_mm > 0 and 0 <= segment.start_mm <= from_mm <= @tail_mm
-  proved require if @climb is some(climb) { climb.foot_mm <= from_mm }
-  proved require @tail_mm - segment.start_mm <= longest_leg_mm
-    and segment.start_mm < layout.length_mm
-  proved require @volume_ml <= layout.capacity_ml()
-  claim @volume_ml + result.volume_ml == old @volume_ml and result.taken_ml == 0
-  claim @fills_bore(layout) and @tail_mm == old @tail_mm
-  claim @has_left(
-    old @volume_ml - @volume_ml,
-    old self,
-    layout.area_mm2() * (@tail_mm - from_mm) * held_up,
-  )
-  claim @climb is some(climb) and climb.foot_mm <= from_mm and climb.foot_mm == result.foot_mm
-
-  // The foot is that of this very climb, whether it was remembered or searched for.
-  claim if (old self).suits(layout, elevation) and segment.is_true(layout, elevation) {
-    @climb is some(climb) and climb.reached_mm == segment.end_mm and @suits(layout, elevation)
-  }
-
-  foot_mm = foot_of(segment, @climb, layout, elevation)
-  @climb = Climb { foot_mm, reached_mm: segment.end_mm }
-
-  loss = layout.share_of(@tail_mm - from_mm, held_up) + @unshed
-  lost_ml = min(Int(loss / billion), @volume_ml)
-  @unshed = Int(loss % billion)
-  @resize(@volume_ml - lost_ml, layout)
-  Spill { foot_mm, leg, volume_ml: lost_ml }
-}
-
-// Returns how far the tail has to climb to leave all of the slug behind, which is at most
-// `most_mm`.
-fn Slug.distance_to_drain(self, held_up: Holdup, layout: Layout, most_mm: ProofOnly<Int>) -> Int {
-  proved require @volume_ml > 0 and 0 <= most_mm <= longest_leg_mm
-  proved require @volume_ml * billion <= layout.area_mm2() * most_mm * held_up + @unshed
-  claim never panics
-  claim 0 < result <= most_mm
-
-  Int((i128(@volume_ml) * billion - @unshed - 1) / layout.share_of(1, held_up)) + 1
 }
 
 fn Slug.resize(edit self, volume_ml: Int, layout: Layout) {

@@ -15,10 +15,7 @@ import ./merging { merge_touching }
 import ./pools { Pool, Pools, pooled_ml, same_pools_are_same_list }
 import ./reserve { is_full, reserve_at }
 import ./runoff { Runoff }
-import ./slug {
-  Slug, all_fill_bore, are_apart, are_distinct, lie_low, listed_ml, runs_low, times_listed,
-  total_ml,
-}
+import ./slug { Slug, all_fill_bore, are_apart, are_distinct, listed_ml, times_listed, total_ml }
 import ./terrain { KnownSlopes, never_climbs, resting_place }
 import ./units { Elevation, GasVelocity, Holdup, Inclination, Milliseconds }
 
@@ -367,8 +364,8 @@ fn Line.follow(
   claim every id: SlugId { times_listed(@slugs, id) == times_listed(old @slugs, id) }
   claim every pool in @pools.list { (old @pools).list.has(pool) }
   claim runoff.lies_before(@layout.length_mm)
-  claim if (old self).suits(elevation) and runs_low(old runoff, @layout, elevation) {
-    @suits(elevation) and runs_low(runoff, @layout, elevation)
+  claim if (old self).suits(elevation) and (old runoff).runs_low(@layout, elevation) {
+    @suits(elevation) and runoff.runs_low(@layout, elevation)
   }
 
   claim if @never_climbs(elevation) {
@@ -581,7 +578,7 @@ internal spec fn Line.is_clear_for(self, slug: Slug, tail_mm: Int) -> Bool {
 
 // The pools lie in this terrain's low places, and what the slugs remember of it is true.
 internal spec fn Line.suits(self, elevation: readonly fn(Int) -> Elevation) -> Bool {
-  lie_low(@pools, @layout, elevation) and every slug in @slugs { slug.suits(@layout, elevation) }
+  @pools.lie_low(@layout, elevation) and every slug in @slugs { slug.suits(@layout, elevation) }
 }
 
 internal spec fn Line.knows_slopes_of(self, elevation: readonly fn(Int) -> Elevation) -> Bool {

@@ -7,7 +7,8 @@ part proofs/pools
 
 import ./layout { Layout }
 import ./section { Section }
-import ./units { furthest_mm }
+import ./terrain { is_low_place }
+import ./units { Elevation, furthest_mm }
 
 pub data Pool { at_mm: Int, volume_ml: Int }
 
@@ -66,6 +67,14 @@ internal spec fn Pools.is_dry(self, from_mm: Int, to_mm: Int) -> Bool {
 
 internal spec fn Pools.lie_before(self, end_mm: Int) -> Bool {
   every pool in @list { 0 <= pool.at_mm < end_mm }
+}
+
+internal spec fn Pools.lie_low(
+  self,
+  layout: Layout,
+  elevation: readonly fn(Int) -> Elevation,
+) -> Bool {
+  every pool in @list { is_low_place(layout, pool.at_mm, elevation) }
 }
 
 internal fn Pools.add(edit self, at_mm: Int, volume_ml: Int) {

@@ -3,9 +3,11 @@
 // Each slug goes through the whole round before the one behind it starts. So this remembers when
 // the liquid was shed, and lets no slug have it any sooner.
 
+import ./layout { Layout }
 import ./leg { Leg }
 import ./pools { Pools }
-import ./units { Milliseconds, furthest_mm }
+import ./terrain { is_low_place }
+import ./units { Elevation, Milliseconds, furthest_mm }
 
 // What a slug shed on one leg, which ran back to `foot_mm`. Slugs behind it have had `taken_ml`.
 internal data Spill { foot_mm: Int, leg: Leg, volume_ml: Int, taken_ml: Int = 0 }
@@ -166,6 +168,14 @@ spec fn left_within_ml(spills: [Spill], from_mm: Int, to_mm: Int) -> Int {
 
 internal spec fn Runoff.lies_before(self, end_mm: Int) -> Bool {
   every spill in @spills { 0 <= spill.foot_mm < end_mm }
+}
+
+internal spec fn Runoff.runs_low(
+  self,
+  layout: Layout,
+  elevation: readonly fn(Int) -> Elevation,
+) -> Bool {
+  every spill in @spills { is_low_place(layout, spill.foot_mm, elevation) }
 }
 
 internal spec fn Runoff.has_feet_of(self, earlier: Runoff) -> Bool {

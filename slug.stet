@@ -6,8 +6,7 @@ import ./leg { Leg, longest_leg_mm }
 import ./pools { Pools }
 import ./runoff { Runoff, Spill }
 import ./terrain {
-  Climb, Segment, climbs_from, foot_of, holdup_at, is_low_place, is_true_climb, never_climbs,
-  rise_at, segment_at,
+  Climb, Segment, climbs_from, foot_of, holdup_at, is_true_climb, never_climbs, rise_at, segment_at,
 }
 import ./units {
   Billionths, Elevation, GasVelocity, Holdup, Inclination, Milliseconds, billion, furthest_mm,
@@ -111,8 +110,8 @@ internal fn Slug.advance(
       and @volume_ml == old @volume_ml + (old pools).ml_within(old @tail_mm, @front_mm) + soaked_ml
   }
 
-  claim if (old self).suits(layout, elevation) and runs_low(old runoff, layout, elevation) {
-    @suits(layout, elevation) and runs_low(runoff, layout, elevation)
+  claim if (old self).suits(layout, elevation) and (old runoff).runs_low(layout, elevation) {
+    @suits(layout, elevation) and runoff.runs_low(layout, elevation)
   }
 
   var time_ms = 0
@@ -128,8 +127,8 @@ internal fn Slug.advance(
         and runoff.total_ml() <= (old runoff).total_ml()
     }
 
-    invariant if (old self).suits(layout, elevation) and runs_low(old runoff, layout, elevation) {
-      @suits(layout, elevation) and runs_low(runoff, layout, elevation)
+    invariant if (old self).suits(layout, elevation) and (old runoff).runs_low(layout, elevation) {
+      @suits(layout, elevation) and runoff.runs_low(layout, elevation)
     }
 
     // In each millisecond, the slugs ahead shed before this one moves.
@@ -486,22 +485,6 @@ internal spec fn Slug.suits(
   elevation: readonly fn(Int) -> Elevation,
 ) -> Bool {
   is_true_climb(@climb, layout, elevation)
-}
-
-internal spec fn lie_low(
-  pools: Pools,
-  layout: Layout,
-  elevation: readonly fn(Int) -> Elevation,
-) -> Bool {
-  every pool in pools.list { is_low_place(layout, pool.at_mm, elevation) }
-}
-
-internal spec fn runs_low(
-  runoff: Runoff,
-  layout: Layout,
-  elevation: readonly fn(Int) -> Elevation,
-) -> Bool {
-  every spill in runoff.spills { is_low_place(layout, spill.foot_mm, elevation) }
 }
 
 // It remembers no climb that none of these slugs did.

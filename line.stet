@@ -6,6 +6,7 @@ import ./events {
   times_started,
 }
 import ./flow { Inflow, are_inside, inflow_ml }
+import ./known_slopes { KnownSlopes, resting_place }
 import ./layout { Layout }
 import ./ledger {
   Ledger, entered_ml, is_settling, moving_is_sound, none_thinned, settling_is_sound,
@@ -16,7 +17,7 @@ import ./pools { Pool, Pools, pooled_ml, same_pools_are_same_list }
 import ./reserve { is_full, reserve_at }
 import ./runoff { Runoff }
 import ./slug { Slug, all_fill_bore, are_apart, are_distinct, listed_ml, times_listed, total_ml }
-import ./terrain { KnownSlopes, never_climbs, resting_place }
+import ./terrain { never_climbs }
 import ./units { Elevation, GasVelocity, Holdup, Inclination, Milliseconds }
 
 // The slugs are listed from the inlet to the outlet.

@@ -6,7 +6,8 @@ import ./leg { Leg, longest_leg_mm }
 import ./pools { Pools }
 import ./runoff { Runoff, Spill }
 import ./terrain {
-  Climb, Segment, climbs_from, foot_of, holdup_at, is_true_climb, never_climbs, rise_at, segment_at,
+  Climb, Segment, climbs_from, foot_of_climb, holdup_at, is_true_climb, never_climbs, rise_at,
+  segment_at,
 }
 import ./units {
   Billionths, Elevation, GasVelocity, Holdup, Inclination, Milliseconds, billion, furthest_mm,
@@ -27,6 +28,9 @@ pub type Slug {
   // Loss that hasn't made a whole millilitre yet. Without it, short segments would take too little.
   unshed: Billionths = 0,
   // The latest climb that the tail was on. It saves searching for the foot again at every step.
+  //
+  // The line's KnownSlopes would save the first search too, but they outlast a change of terrain. A
+  // slug that entered or was corrected after one would then shed to a foot that's no longer there.
   climb: Climb? = none,
 }
   claim 0 <= @tail_mm <= @front_mm and @volume_ml >= 0
@@ -374,7 +378,7 @@ fn Slug.shed(
     @climb is some(climb) and climb.reached_mm == segment.end_mm and @suits(layout, elevation)
   }
 
-  foot_mm = foot_of(segment, @climb, layout, elevation)
+  foot_mm = foot_of_climb(segment, @climb, layout, elevation)
   @climb = Climb { foot_mm, reached_mm: segment.end_mm }
 
   lost_ml = min(leg.loss_ml(leg.end_ms), @volume_ml)

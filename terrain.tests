@@ -1,3 +1,5 @@
+import ./known_slopes { KnownSlopes, resting_place }
+
 const line = Layout { length_mm: 95_000, diameter_mm: 300 }
 
 // A 10% slope down to a dip at 40 m, and up from there.

@@ -1,5 +1,5 @@
 import slugfront { Arrival, Flow, Inflow, Layout, Pipe, Pool }
-import ./helpers { kilometre, metre_ml, metres, one_hill, seconds, tenth_holdup }
+import ./helpers { kilometre, metre_ml, metres, one_hill, pouring, seconds, tenth_holdup }
 
 fn volumes(pipe: Pipe) -> List<Int> { pipe.slugs().map(slug => slug.volume_ml) }
 
@@ -35,6 +35,14 @@ test "a slug that starts halfway up a climb drains to its foot" {
   var pipe = Pipe.new(kilometre)
   _ = pipe.step(seconds(1000, [metres(5, 305)]), one_hill, tenth_holdup)
   expect pipe.pools() == [Pool { at_mm: 200_000, volume_ml: 5 * metre_ml }]
+}
+
+test "a new slug sheds to the foot of its own terrain, though loose liquid ran down another" {
+  var pipe = Pipe.new(kilometre)
+  _ = pipe.step(pouring([metres(1, 350)]), at_mm => at_mm / 20, tenth_holdup)
+  _ = pipe.step(seconds(1000, [metres(5, 305)]), one_hill, tenth_holdup)
+  expect pipe.pools()
+    == [Pool { at_mm: 0, volume_ml: metre_ml }, Pool { at_mm: 200_000, volume_ml: 5 * metre_ml }]
 }
 
 test "a pipe that climbs from its inlet keeps a pool there for the next slug" {

@@ -1,6 +1,6 @@
 // Why there's always room to remember another slope: each has a foot of its own in the pipe.
 
-part of terrain
+part of known_slopes
 
 spec fn has_feet_in_pipe<Slope: Any>(slopes: SortedMap<Int, Slope>) -> Bool {
   slopes.is_valid() and every entry in slopes.entries() { 0 <= entry.key < furthest_mm }

@@ -8,21 +8,22 @@ part proofs/known_slopes
 import sorted { SortedMap }
 import ./layout { Layout }
 import ./terrain {
-  Climb, Descent, Segment, climbs_from, foot_of_descent, falls_to, foot_of_climb, is_low_place,
+  Segment, Slope, climbs_from, foot_of_descent, falls_to, foot_of_climb, is_low_place,
   is_true_climb, is_true_descent, rise_at, segment_at,
 }
 import ./units { Elevation, furthest_mm }
 
-// The slopes that loose liquid has run down, by their feet. They save walking those again.
-internal type KnownSlopes {
-  climbs: SortedMap<Int, Climb> = SortedMap.new(),
-  descents: SortedMap<Int, Descent> = SortedMap.new(),
-  // The latest of each, which is most often the next inflow's too.
-  climb: Climb? = none,
-  descent: Descent? = none,
+// These save walking a slope again. Two that meet in a dip have the same foot, so each kind is kept
+// by itself.
+internal type KnownSlopes { climbs: Slopes = Slopes {}, descents: Slopes = Slopes {} }
+
+type Slopes {
+  by_foot: SortedMap<Int, Slope> = SortedMap.new(),
+  // The one that the latest liquid ran down, which is most often the next inflow's too.
+  latest: Slope? = none,
 }
-  claim has_feet_in_pipe(@climbs) and has_feet_in_pipe(@descents)
-  claim every entry in @descents.entries() { entry.value.foot_mm == entry.key }
+  claim has_feet_in_pipe(@by_foot)
+  claim every entry in @by_foot.entries() { entry.value.foot_mm == entry.key }
 
 internal fn KnownSlopes.new() -> KnownSlopes { KnownSlopes {} }
 
@@ -53,104 +54,91 @@ internal fn resting_place(
     }
   }
 
-  if known.descent is some(descent) and descent.from_mm <= at_mm < descent.foot_mm {
+  if known.descents.latest is some(descent) and descent.reached_mm <= at_mm < descent.foot_mm {
     return descent.foot_mm
   }
 
-  if known.climb is some(climb) and climb.foot_mm <= at_mm < climb.reached_mm {
+  if known.climbs.latest is some(climb) and climb.foot_mm <= at_mm < climb.reached_mm {
     return climb.foot_mm
   }
 
   segment = segment_at(layout, at_mm, elevation)
-  if segment.is_climb() { return known.run_back(segment, layout, elevation) }
-  if segment.rise_mm < 0 { return known.run_on(segment, layout, elevation) }
-  segment.start_mm
+  if segment.rise_mm == 0 { segment.start_mm } else { known.run_down(segment, layout, elevation) }
 }
 
-// Returns the foot of the climb that has this segment, and remembers the way there.
-fn KnownSlopes.run_back(
+// Returns the foot of the slope that has this segment, and remembers the way there.
+fn KnownSlopes.run_down(
   edit self,
   segment: Segment,
   layout: Layout,
   elevation: readonly fn(Int) -> Elevation,
 ) -> Int {
-  proved require 0 <= segment.start_mm < layout.length_mm
-  claim if (old self).are_inside(layout) { @are_inside(layout) and 0 <= result <= segment.start_mm }
-  claim if (old self).are_true(layout, elevation)
-      and segment.is_true(layout, elevation)
-      and segment.rise_mm > 0 {
-    @are_true(layout, elevation) and climbs_from(layout, result, segment.end_mm, elevation)
-  }
-
-  below = @climb_before(segment.start_mm)
-  foot_mm = foot_of_climb(segment, below, layout, elevation)
-  var climb = Climb { foot_mm, reached_mm: segment.end_mm }
-  if below is some(known) and known.foot_mm == foot_mm and known.reached_mm >= segment.end_mm {
-    climb = known
-  } else {
-    proof slopes_are_few(@climbs)
-    _ = @climbs.put(foot_mm, climb)
-  }
-
-  @climb = climb
-  foot_mm
-}
-
-// Returns the foot of the descent that has this segment, and remembers the way there.
-fn KnownSlopes.run_on(
-  edit self,
-  segment: Segment,
-  layout: Layout,
-  elevation: readonly fn(Int) -> Elevation,
-) -> Int {
-  proved require 0 <= segment.start_mm < segment.end_mm <= layout.length_mm
+  proved require 0 <= segment.start_mm < segment.end_mm <= layout.length_mm and segment.rise_mm != 0
   claim if (old self).are_inside(layout) { @are_inside(layout) and 0 <= result < layout.length_mm }
-  claim if (old self).are_true(layout, elevation)
-      and segment.is_true(layout, elevation)
-      and segment.rise_mm < 0 {
+  claim if segment.rise_mm > 0 { result <= segment.start_mm }
+  claim if (old self).are_true(layout, elevation) and segment.is_true(layout, elevation) {
     @are_true(layout, elevation)
-      and result >= segment.start_mm
-      and falls_to(layout, segment.start_mm, result, elevation)
+      and if segment.rise_mm > 0 {
+        climbs_from(layout, result, segment.end_mm, elevation)
+      } else {
+        result >= segment.start_mm and falls_to(layout, segment.start_mm, result, elevation)
+      }
   }
 
-  below = @descent_after(segment.start_mm)
-  foot_mm = foot_of_descent(segment, below, layout, elevation)
-  var descent = Descent { from_mm: segment.start_mm, foot_mm }
-  if below is some(known) and known.foot_mm == foot_mm and known.from_mm <= segment.start_mm {
-    descent = known
+  if segment.is_climb() {
+    below = @climbs.last_up_to(segment.start_mm)
+    foot_mm = foot_of_climb(segment, below, layout, elevation)
+    @climbs.remember(Slope { foot_mm, reached_mm: segment.end_mm }, below)
+    foot_mm
   } else {
-    proof slopes_are_few(@descents)
-    _ = @descents.put(foot_mm, descent)
+    below = @descents.first_from(segment.start_mm)
+    foot_mm = foot_of_descent(segment, below, layout, elevation)
+    @descents.remember(Slope { foot_mm, reached_mm: segment.start_mm }, below)
+    foot_mm
   }
-
-  @descent = descent
-  foot_mm
 }
 
-// Returns the last known climb whose foot is at this place or before it.
-fn KnownSlopes.climb_before(self, at_mm: Int) -> Climb? {
-  claim if result is some(climb) { @climbs.entries().any(entry => entry.value == climb) }
+// Remembers a slope that has just been found, unless it's only part of the known one `below`.
+fn Slopes.remember(edit self, found: Slope, below: Slope?) {
+  proved require 0 <= found.foot_mm < furthest_mm
+  claim @latest == found or (@latest == below and below is not none)
+  claim every entry in @by_foot.entries() {
+    entry.value == found or (old @by_foot).entries().has(entry)
+  }
 
-  var earlier = @climbs.iter().at_most(at_mm).descending()
+  if below is some(known) and found.is_part_of(known) {
+    @latest = known
+  } else {
+    proof slopes_are_few(@by_foot)
+    _ = @by_foot.put(found.foot_mm, found)
+    @latest = found
+  }
+}
+
+// Returns the last slope whose foot is at this place or before it.
+fn Slopes.last_up_to(self, at_mm: Int) -> Slope? {
+  claim if result is some(slope) { @by_foot.entries().any(entry => entry.value == slope) }
+
+  var earlier = @by_foot.iter().at_most(at_mm).descending()
   earlier.next()?.value
 }
 
-// Returns the first known descent whose foot is at this place or after it.
-fn KnownSlopes.descent_after(self, at_mm: Int) -> Descent? {
-  claim if result is some(descent) { @descents.entries().any(entry => entry.value == descent) }
+// Returns the first slope whose foot is at this place or after it.
+fn Slopes.first_from(self, at_mm: Int) -> Slope? {
+  claim if result is some(slope) { @by_foot.entries().any(entry => entry.value == slope) }
 
-  var later = @descents.iter().at_least(at_mm)
+  var later = @by_foot.iter().at_least(at_mm)
   later.next()?.value
 }
 
-spec fn is_inside(known: Descent?, layout: Layout) -> Bool {
+spec fn is_inside(known: Slope?, layout: Layout) -> Bool {
   if known is some(descent) { descent.foot_mm < layout.length_mm }
 }
 
 internal spec fn KnownSlopes.are_inside(self, layout: Layout) -> Bool {
-  (if @climb is some(climb) { climb.foot_mm >= 0 })
-    and is_inside(@descent, layout)
-    and every entry in @descents.entries() { is_inside(entry.value, layout) }
+  (if @climbs.latest is some(climb) { climb.foot_mm >= 0 })
+    and is_inside(@descents.latest, layout)
+    and every entry in @descents.by_foot.entries() { is_inside(entry.value, layout) }
 }
 
 internal spec fn KnownSlopes.are_true(
@@ -158,8 +146,10 @@ internal spec fn KnownSlopes.are_true(
   layout: Layout,
   elevation: readonly fn(Int) -> Elevation,
 ) -> Bool {
-  is_true_climb(@climb, layout, elevation)
-    and is_true_descent(@descent, layout, elevation)
-    and (every entry in @climbs.entries() { is_true_climb(entry.value, layout, elevation) })
-    and every entry in @descents.entries() { is_true_descent(entry.value, layout, elevation) }
+  is_true_climb(@climbs.latest, layout, elevation)
+    and is_true_descent(@descents.latest, layout, elevation)
+    and (every entry in @climbs.by_foot.entries() { is_true_climb(entry.value, layout, elevation) })
+    and every entry in @descents.by_foot.entries() {
+      is_true_descent(entry.value, layout, elevation)
+    }
 }

@@ -6,7 +6,7 @@ import ./leg { Leg, longest_leg_mm }
 import ./pools { Pools }
 import ./runoff { Runoff, Spill }
 import ./terrain {
-  Climb, Segment, climbs_from, foot_of_climb, holdup_at, is_true_climb, never_climbs, rise_at,
+  Segment, Slope, climbs_from, foot_of_climb, holdup_at, is_true_climb, never_climbs, rise_at,
   segment_at,
 }
 import ./units {
@@ -31,7 +31,7 @@ pub type Slug {
   //
   // The line's KnownSlopes would save the first search too, but they outlast a change of terrain. A
   // slug that entered or was corrected after one would then shed to a foot that's no longer there.
-  climb: Climb? = none,
+  climb: Slope? = none,
 }
   claim 0 <= @tail_mm <= @front_mm and @volume_ml >= 0
   claim (@tail_mm == @front_mm) == (@volume_ml == 0)
@@ -379,7 +379,7 @@ fn Slug.shed(
   }
 
   foot_mm = foot_of_climb(segment, @climb, layout, elevation)
-  @climb = Climb { foot_mm, reached_mm: segment.end_mm }
+  @climb = Slope { foot_mm, reached_mm: segment.end_mm }
 
   lost_ml = min(leg.loss_ml(leg.end_ms), @volume_ml)
   @unshed = leg.unshed_at_end()

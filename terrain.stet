@@ -9,11 +9,14 @@ import ./units { Elevation, GasVelocity, Holdup, Inclination, million }
 // A stretch of pipe that's taken to be straight.
 internal data Segment { start_mm: Int, end_mm: Int, rise_mm: Int }
 
-// The pipe is known to rise all the way from `foot_mm` to `reached_mm`.
-internal data Climb { foot_mm: Int, reached_mm: Int }
+// The pipe is known to rise all the way from the low place at `foot_mm` to `reached_mm`. That's
+// toward the outlet on a climb, and toward the inlet on a descent.
+internal data Slope { foot_mm: Int, reached_mm: Int }
 
-// The pipe is known to fall all the way from `from_mm` to the low place at `foot_mm`.
-internal data Descent { from_mm: Int, foot_mm: Int }
+internal fn Slope.is_part_of(self, other: Slope) -> Bool {
+  @foot_mm == other.foot_mm
+    and (@foot_mm <= @reached_mm <= other.reached_mm or other.reached_mm <= @reached_mm <= @foot_mm)
+}
 
 internal fn Segment.is_climb(self) -> Bool { @rise_mm > 0 }
 
@@ -85,7 +88,7 @@ internal fn Segment.ask_holdup(
 // already known.
 internal fn foot_of_descent(
   descent: Segment,
-  known: Descent?,
+  known: Slope?,
   layout: Layout,
   elevation: readonly fn(Int) -> Elevation,
 ) -> Int {
@@ -109,7 +112,7 @@ internal fn foot_of_descent(
         }
     }
 
-    if known is some(below) and below.from_mm <= segment.end_mm <= below.foot_mm {
+    if known is some(below) and below.reached_mm <= segment.end_mm <= below.foot_mm {
       return below.foot_mm
     }
 
@@ -123,7 +126,7 @@ internal fn foot_of_descent(
 // already known.
 internal fn foot_of_climb(
   climb: Segment,
-  known: Climb?,
+  known: Slope?,
   layout: Layout,
   elevation: readonly fn(Int) -> Elevation,
 ) -> Int {
@@ -229,7 +232,7 @@ internal spec fn falls_to(
 }
 
 internal spec fn is_true_climb(
-  known: Climb?,
+  known: Slope?,
   layout: Layout,
   elevation: readonly fn(Int) -> Elevation,
 ) -> Bool {
@@ -239,12 +242,12 @@ internal spec fn is_true_climb(
 }
 
 internal spec fn is_true_descent(
-  known: Descent?,
+  known: Slope?,
   layout: Layout,
   elevation: readonly fn(Int) -> Elevation,
 ) -> Bool {
   if known is some(descent) {
-    falls_to(layout, descent.from_mm, descent.foot_mm, elevation)
+    falls_to(layout, descent.reached_mm, descent.foot_mm, elevation)
   }
 }
 

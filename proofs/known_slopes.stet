@@ -2,11 +2,11 @@
 
 part of known_slopes
 
-spec fn has_feet_in_pipe<Slope: Any>(slopes: SortedMap<Int, Slope>) -> Bool {
+spec fn has_feet_in_pipe(slopes: SortedMap<Int, Slope>) -> Bool {
   slopes.is_valid() and every entry in slopes.entries() { 0 <= entry.key < furthest_mm }
 }
 
-proof fn slopes_are_few<Slope: Any>(slopes: SortedMap<Int, Slope>) {
+proof fn slopes_are_few(slopes: SortedMap<Int, Slope>) {
   require has_feet_in_pipe(slopes)
   claim slopes.size <= furthest_mm
 

@@ -11,12 +11,13 @@ import ./flow { Inflow }
 import ./merging { volume_after_ml, is_true_merge }
 import ./slug { Slug, are_distinct, listed_ml, times_listed, total_ml }
 
-// The slugs as the step's liquid has entered, with those that start as they do so, and each time
-// that they've moved or scooped since.
-internal spec data Ledger { opening: List<Slug> = [], rounds: List<Round> = [] }
+// The slugs as the step's liquid has entered, with those that start as they do so, and each trade
+// with the pools since.
+internal spec data Ledger { opening: List<Slug> = [], trades: List<Trade> = [] }
 
-// The slugs just before and after one of those, and how many merges had been reported by then.
-internal spec data Round { before: List<Slug>, after: List<Slug>, merges_before: Int }
+// One chance for the slugs to trade liquid with the pools, as they move in a round or scoop in no
+// time. It has the slugs just before and after, and how many merges had been reported by then.
+internal spec data Trade { before: List<Slug>, after: List<Slug>, merges_before: Int }
 
 // It opens with just these slugs, and those that the report says entered or started.
 internal spec fn Ledger.opens_with(self, slugs: [Slug], inflows: [Inflow], report: Report) -> Bool {
@@ -34,7 +35,7 @@ internal spec fn Ledger.opens_with(self, slugs: [Slug], inflows: [Inflow], repor
 
 // What a slug held at the merge that followed these ones, or at the end if they're all there were.
 internal spec fn Ledger.volume_ml(self, id: SlugId, merges: [Merge]) -> Int {
-  listed_ml(@opening, id) + gained_ml(@rounds, id, merges.size) + merged_ml(merges, id)
+  listed_ml(@opening, id) + gained_ml(@trades, id, merges.size) + merged_ml(merges, id)
 }
 
 // Each merge names a slug ahead that was in the pipe and hadn't merged into another, and gives the
@@ -51,15 +52,15 @@ internal spec fn Ledger.bears_out(self, merges: [Merge]) -> Bool {
 
 // Each slug has what the ledger says, or delivered it. One that merged or drained has nothing.
 internal spec fn Ledger.balances(self, slugs: [Slug], report: Report) -> Bool {
-  @rounds.all(round => round.merges_before <= report.merges.size) and every id: SlugId {
+  @trades.all(trade => trade.merges_before <= report.merges.size) and every id: SlugId {
     @volume_ml(id, report.merges) == listed_ml(slugs, id) + report.arrived_ml(id)
   }
 }
 
-// In each round some slug gained liquid, and none lost any.
+// In each trade some slug gained liquid, and none lost any.
 internal spec fn Ledger.only_gains(self) -> Bool {
-  every round in @rounds {
-    total_ml(round.after) > total_ml(round.before) and none_thinned(round.before, round.after)
+  every trade in @trades {
+    total_ml(trade.after) > total_ml(trade.before) and none_thinned(trade.before, trade.after)
   }
 }
 
@@ -69,7 +70,7 @@ internal spec fn none_thinned(before: [Slug], after: [Slug]) -> Bool {
 
 // What all the slugs together took from the pools, less what they left there.
 internal spec fn Ledger.scooped_ml(self) -> Int {
-  @rounds.sum(round => total_ml(round.after) - total_ml(round.before))
+  @trades.sum(trade => total_ml(trade.after) - total_ml(trade.before))
 }
 
 // The volume of the new slug that was given this id, or 0 if none was.
@@ -78,9 +79,9 @@ internal spec fn entered_ml(inflows: [Inflow], ids: [SlugId], id: SlugId) -> Int
     .sum(at => if ids.get(at) == id { inflows.get(at)?.volume_ml else 0 } else { 0 })
 }
 
-spec fn gained_ml(rounds: [Round], id: SlugId, merge_count: Int) -> Int {
-  rounds.sum(round => if round.merges_before <= merge_count {
-    listed_ml(round.after, id) - listed_ml(round.before, id)
+spec fn gained_ml(trades: [Trade], id: SlugId, merge_count: Int) -> Int {
+  trades.sum(trade => if trade.merges_before <= merge_count {
+    listed_ml(trade.after, id) - listed_ml(trade.before, id)
   } else {
     0
   })

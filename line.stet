@@ -9,11 +9,11 @@ import ./flow { Inflow, are_inside, inflow_ml }
 import ./known_slopes { KnownSlopes, resting_place }
 import ./layout { Layout }
 import ./ledger {
-  Ledger, entered_ml, is_settling, moving_is_sound, none_thinned, settling_is_sound,
+  Ledger, entered_ml, is_settling, trading_is_sound, none_thinned, settling_is_sound,
   starting_is_sound,
 }
 import ./merging { merge_touching }
-import ./pools { Pool, Pools, pooled_ml, same_pools_are_same_list }
+import ./pools { Pool, Pools, are_in_order, pooled_ml, same_pools_are_same_list }
 import ./reserve { is_full, reserve_at }
 import ./runoff { Runoff }
 import ./slug { Slug, all_fill_bore, are_apart, are_distinct, listed_ml, times_listed, total_ml }
@@ -142,7 +142,7 @@ internal fn Line.pour(edit self, inflows: [Inflow], elevation: readonly fn(Int) 
 
 // Begins the account of a step, once its liquid has entered.
 internal fn Line.open_ledger(edit self) {
-  claim @ledger.opening == @slugs and @ledger.rounds.is_empty()
+  claim @ledger.opening == @slugs and @ledger.trades.is_empty()
 
   @ledger = proof_only(Ledger { opening: @slugs })
 }
@@ -161,10 +161,7 @@ internal fn Line.take_full_pools(
   claim @pools.total_ml() + pooled_ml(result) == (old @pools).total_ml()
   claim every pool in @pools.list { (old @pools).list.has(pool) }
   claim every pool in result { (old @pools).list.has(pool) }
-  claim every later in 0..result.size {
-    every earlier in 0..later { result[earlier].at_mm < result[later].at_mm }
-  }
-
+  claim are_in_order(result)
   claim result == (old self).full_pools(plug_ml, gas, elevation, holdup)
   claim @full_pools(plug_ml, gas, elevation, holdup).is_empty()
 
@@ -198,7 +195,7 @@ internal fn Line.start_slugs(edit self, pools: [Pool], ids: [SlugId], edit repor
     and report.starts.all(start => start.time_ms == @time_ms)
   claim @total_ml() == (old self).total_ml() + pooled_ml(pools)
     and all_started_ml(report.starts) == pooled_ml(pools)
-  claim @ledger.is_sound(@slugs, report) and @ledger.rounds == (old @ledger).rounds
+  claim @ledger.is_sound(@slugs, report) and @ledger.trades == (old @ledger).trades
   claim every id: SlugId {
     times_started(report.starts, id) == ids.count(each => each == id)
       and times_listed(@ledger.opening, id)
@@ -280,9 +277,9 @@ internal fn Line.run_until(
     decreases (end_ms - @time_ms, @slugs.size)
 
     spec before = @slugs
-    has_moved = @advance(substep_ms(end_ms - @time_ms, gas, @layout), gas, elevation, holdup)
-    proof moving_is_sound(@ledger, before, @slugs, report)
-    @ledger = proof_only(@ledger.with_round(before, @slugs, report))
+    has_moved = @advance(round_ms(end_ms - @time_ms, gas, @layout), gas, elevation, holdup)
+    proof trading_is_sound(@ledger, before, @slugs, report)
+    @ledger = proof_only(@ledger.with_trade(before, @slugs, report))
     @settle(edit report)
 
     // Every slug has stalled, so the rounds that are left would all be like this one.
@@ -295,7 +292,7 @@ internal fn Line.run_until(
 // Slugs are compared at least once for each segment that the gas travels, or every millisecond if
 // it's faster than that. Otherwise, in a long step, one could run into another and fall back again
 // unnoticed.
-fn substep_ms(left_ms: Int, gas: GasVelocity, layout: Layout) -> Int {
+fn round_ms(left_ms: Int, gas: GasVelocity, layout: Layout) -> Int {
   if gas == 0 { left_ms } else { min(left_ms, max(1, layout.segment_mm * 1000 / gas)) }
 }
 
@@ -452,8 +449,8 @@ internal fn Line.merge_and_scoop(edit self, edit report: Report) {
 
     spec before = @slugs
     @scoop()
-    proof moving_is_sound(@ledger, before, @slugs, report)
-    @ledger = proof_only(@ledger.with_round(before, @slugs, report))
+    proof trading_is_sound(@ledger, before, @slugs, report)
+    @ledger = proof_only(@ledger.with_trade(before, @slugs, report))
     @merge(edit report)
   }
 }

@@ -1,8 +1,8 @@
-// Why the ledger stays right as the slugs move and settle.
+// Why the ledger stays right as the slugs trade with the pools, start and settle.
 
 part of ledger
 
-// All that's known of the ledger between rounds.
+// All that's known of the ledger between trades.
 internal spec fn Ledger.is_sound(self, slugs: [Slug], report: Report) -> Bool {
   are_distinct(@opening)
     and @bears_out(report.merges)
@@ -12,14 +12,14 @@ internal spec fn Ledger.is_sound(self, slugs: [Slug], report: Report) -> Bool {
     }
 }
 
-internal spec fn Ledger.with_round(self, before: [Slug], after: [Slug], report: Report) -> Ledger {
-  Ledger { ..self, rounds: @rounds + [Round { before, after, merges_before: report.merges.size }] }
+internal spec fn Ledger.with_trade(self, before: [Slug], after: [Slug], report: Report) -> Ledger {
+  Ledger { ..self, trades: @trades + [Trade { before, after, merges_before: report.merges.size }] }
 }
 
-internal proof fn moving_is_sound(ledger: Ledger, before: [Slug], after: [Slug], report: Report) {
+internal proof fn trading_is_sound(ledger: Ledger, before: [Slug], after: [Slug], report: Report) {
   require ledger.is_sound(before, report)
   require every id: SlugId { times_listed(after, id) == times_listed(before, id) }
-  claim ledger.with_round(before, after, report).is_sound(after, report)
+  claim ledger.with_trade(before, after, report).is_sound(after, report)
 }
 
 internal spec fn Ledger.with_started(self, started: [Slug]) -> Ledger {
@@ -103,7 +103,7 @@ internal proof fn settling_is_sound(
 
   prove every id: SlugId {
     every count in earlier.merges.size..=later.merges.size {
-      gained_ml(ledger.rounds, id, count) == gained_ml(ledger.rounds, id, earlier.merges.size)
+      gained_ml(ledger.trades, id, count) == gained_ml(ledger.trades, id, earlier.merges.size)
     }
   }
 

@@ -241,7 +241,7 @@ internal fn Line.start_slugs(edit self, pools: [Pool], ids: [SlugId], edit repor
   @ledger = proof_only(@ledger.with_started(started))
 }
 
-// Runs the clock on to `end_ms`.
+// Runs the clock on to `end_ms`, in rounds. In each, the slugs move and then settle.
 internal fn Line.run_until(
   edit self,
   end_ms: Milliseconds,
@@ -277,7 +277,7 @@ internal fn Line.run_until(
     decreases (end_ms - @time_ms, @slugs.size)
 
     spec before = @slugs
-    has_moved = @advance(round_ms(end_ms - @time_ms, gas, @layout), gas, elevation, holdup)
+    has_moved = @move_slugs(round_ms(end_ms - @time_ms, gas, @layout), gas, elevation, holdup)
     proof trading_is_sound(@ledger, before, @slugs, report)
     @ledger = proof_only(@ledger.with_trade(before, @slugs, report))
     @settle(edit report)
@@ -296,9 +296,9 @@ fn round_ms(left_ms: Int, gas: GasVelocity, layout: Layout) -> Int {
   if gas == 0 { left_ms } else { min(left_ms, max(1, layout.segment_mm * 1000 / gas)) }
 }
 
-// Moves every slug for `most_ms`, or until the leading one arrives or drains, so that each slug
-// arrives on time. Returns whether any of them moved at all.
-fn Line.advance(
+// Moves every slug through one round of at most `most_ms`, from the outlet back. Returns whether
+// any of them moved at all.
+fn Line.move_slugs(
   edit self,
   most_ms: Int,
   gas: GasVelocity,
@@ -326,65 +326,29 @@ fn Line.advance(
     @pools.total_ml() <= (old @pools).total_ml() and @slugs.all(slug => slug.volume_ml > 0)
   }
 
-  var runoff = Runoff.new()
-  leader = @slugs.size - 1
-  leader_was = @slugs[leader].place()
-  duration_ms =
-    @slugs[leader].advance(most_ms, gas, @layout, edit @pools, edit runoff, elevation, holdup)
-  has_led = @slugs[leader].place() != leader_was
-  has_followed = @follow(duration_ms, gas, edit runoff, elevation, holdup)
-  prove total_ml(@slugs) >= 0 and @layout.capacity_ml() <= Int.max_value()
-  runoff.pour_into(edit @pools)
-  @time_ms += duration_ms
-  has_led or has_followed
-}
-
-// Moves each slug behind the leader, from the outlet back. Returns whether any of them moved at
-// all.
-fn Line.follow(
-  edit self,
-  duration_ms: Milliseconds,
-  gas: GasVelocity,
-  edit runoff: Runoff,
-  elevation: readonly fn(Int) -> Elevation,
-  holdup: readonly fn(Int, GasVelocity, Inclination) -> Holdup,
-) -> Bool {
-  proved require not @slugs.is_empty() and @total_ml() + runoff.total_ml() <= @layout.capacity_ml()
-  proved require every at in 0..@slugs.size - 1 {
-    @pools.is_dry(@slugs[at].tail_mm, @slugs[at].front_mm)
-  }
-
-  proved require runoff.lies_before(@layout.length_mm)
-  claim @slugs.size == old @slugs.size and @slugs[@slugs.size - 1] == (old @slugs)[@slugs.size - 1]
-  claim every at, slug in @slugs { slug.could_come_from((old @slugs)[at], gas, duration_ms) }
-  claim result or every at, slug in @slugs { slug.place() == (old @slugs)[at].place() }
-  claim @total_ml() + runoff.total_ml() == (old self).total_ml() + (old runoff).total_ml()
-  claim every id: SlugId { times_listed(@slugs, id) == times_listed(old @slugs, id) }
-  claim every pool in @pools.list { (old @pools).list.has(pool) }
-  claim runoff.lies_before(@layout.length_mm)
-  claim if (old self).suits(elevation) and (old runoff).runs_low(@layout, elevation) {
-    @suits(elevation) and runoff.runs_low(@layout, elevation)
-  }
-
-  claim if @never_climbs(elevation) {
-    @pools.total_ml() + runoff.total_ml() <= (old @pools).total_ml() + (old runoff).total_ml()
-  }
-
-  claim if @never_climbs(elevation) and (old @slugs).all(slug => slug.volume_ml > 0) {
-    @slugs.all(slug => slug.volume_ml > 0)
-  }
-
-  var has_moved = false
-  for at in reverse 0..@slugs.size - 1 {
-    invariant @total_ml() + runoff.total_ml() == (old self).total_ml() + (old runoff).total_ml()
+  var runoff = Runoff.new(), duration_ms = most_ms, has_moved = false
+  for at in reverse 0..@slugs.size {
+    invariant @total_ml() + runoff.total_ml() == (old self).total_ml()
     invariant every behind in 0..at { @slugs[behind] == (old @slugs)[behind] }
+    invariant every pool in @pools.list { (old @pools).list.has(pool) }
+    invariant runoff.lies_before(@layout.length_mm)
+    invariant if (old self).suits(elevation) {
+      @suits(elevation) and runoff.runs_low(@layout, elevation)
+    }
 
     prove @slugs[at].volume_ml <= total_ml(@slugs)
     was = @slugs[at].place()
-    _ = @slugs[at].advance(duration_ms, gas, @layout, edit @pools, edit runoff, elevation, holdup)
+    taken_ms =
+      @slugs[at].advance(duration_ms, gas, @layout, edit @pools, edit runoff, elevation, holdup)
     if @slugs[at].place() != was { has_moved = true }
+
+    // The round ends as soon as the leader arrives or drains, so that each slug arrives on time.
+    if at == @slugs.size - 1 { duration_ms = taken_ms }
   }
 
+  prove total_ml(@slugs) >= 0 and @layout.capacity_ml() <= Int.max_value()
+  runoff.pour_into(edit @pools)
+  @time_ms += duration_ms
   has_moved
 }
 

@@ -1,10 +1,22 @@
 # slugfront
 
-A Stet package that tracks liquid slugs along a pipeline that runs over hills. Your simulation calls it at every time step, with a lookup for elevation and one for holdup. It moves the slugs, grows them in dips, thins them on climbs and merges those that meet, and can let a full dip start one by itself. It tells you when each reaches the outlet, and how large it is. When a detector sees a slug, you can correct its place.
+This Stet package tracks liquid slugs along a pipeline that runs over hills. It tells you when each slug will reach the outlet and how large it will be, so that you can size a separator or a slug catcher.
+
+Your simulation calls it at every time step, with a lookup for elevation and one for holdup. It moves the slugs, grows them in dips, thins them on climbs and merges those that meet. It can also let a full dip start a slug by itself, and correct a slug's place when a detector sees it.
+
+The bookkeeping is [proved](#whats-proved), so no liquid or slug can go missing. Arrival times and sizes are [only tested](#whats-only-tested), and come from a [simple model](#limits-of-the-model) that hasn't been compared with measurements.
 
 ## Using it
 
-Add it with `stet add PATH_TO_THIS_FOLDER pipes/slugfront`.
+Make a project outside this folder, and add the package to it:
+
+```sh
+stet new catcher tool empty
+cd catcher
+stet add PATH_TO_THIS_FOLDER pipes/slugfront
+```
+
+Put this program in src/main.stet, and run it with `stet run`. It sends a slug of 2,000 L through a dip that holds 500 L, and up the climb beyond.
 
 ```stet
 import pipes/slugfront { Flow, GasVelocity, Holdup, Inclination, Inflow, Layout, Pipe }
@@ -40,11 +52,11 @@ This prints:
     1685479 ml at 329975 ms
     814521 ml are still in the pipe
 
-demo/main.stet is a longer program, with a table of elevations and slugs that merge.
+For a longer program, with a table of elevations and slugs that merge, run `stet run demo/main.stet` in this package's folder.
 
 ### Letting a full dip start a slug
 
-Give a step a *plug*, which is the least liquid that the gas will push out of a dip. A pool then becomes a slug once it holds the plug on top of its *reserve*, which is what the climb ahead of it holds up. `survey` gives each climb's reserve without running the line. With the same lookups as above:
+Give a step a *plug*, which is the least liquid that the gas will push out of a dip. A pool then becomes a slug once it holds the plug on top of its *reserve*, which is what the climb ahead of it holds up. `survey` gives each climb's reserve without running the line. To run this example, put it in place of `main` in the first one, and keep the import and the two lookups.
 
 ```stet
 fn main() {
@@ -86,7 +98,7 @@ This prints:
 
 ### Correcting a slug's place
 
-When you learn where a slug really is, call `correct` between steps, with its id and the place of its tail. With the same lookups again:
+When you learn where a slug really is, call `correct` between steps, with its id and the place of its tail. This example also takes the place of `main` in the first one.
 
 ```stet
 fn main() {
@@ -133,7 +145,7 @@ This prints:
 | `held_ml()`, `time_ms()` | Give the liquid in all slugs and pools, and the clock. |
 | `fate(id)` | Says whether a slug is in the pipe, or has merged, arrived or drained. |
 | `survivor_of(id)` | Follows a slug through all its merges, to the id that it goes by now. |
-| `forget_finished()` | Frees the ids of slugs whose liquid has arrived or drained. Until then, all are remembered. |
+| `forget_finished()` | Frees the ids of slugs whose liquid has arrived or drained. Until then, all are remembered, including those that have merged. |
 
 A step fails with a `Refusal` if liquid would enter outside the pipe, if a volume is negative or a new slug is empty, if the pipe has no room for what enters, if the plug is below 1 ml, or if the clock would overflow. To set up a line that already holds liquid, take a step of 0 ms.
 
@@ -143,7 +155,7 @@ Everything is a whole number: millimetres from the inlet, millilitres and millis
 
 ## How slugs behave
 
-- **Terrain.** The pipe is cut into straight segments of `segment_mm`, which is 10 m unless you set it. Elevation is looked up at their ends, and holdup at their middles. A segment that rises at all is a climb.
+- **Terrain.** The pipe is cut into straight segments of `segment_mm`, which is 10 m unless you set it. Elevation is looked up at their ends, and holdup at their middles. A segment that rises at all is a climb, and a hill or a dip within one segment isn't seen.
 - **Size.** A slug fills the bore, so its front is as far beyond its tail as its volume needs.
 - **Speed.** Its tail moves at gas velocity × (1 − holdup), with the holdup of the segment that the tail is in. So it stands still without gas, and where the holdup is 100%.
 - **Climbs.** It loses holdup × the volume of pipe that its tail climbs, to within 1 ml over a whole climb, whatever the segments, gas and steps. That liquid runs back to a pool at the foot of the climb. A slug that loses everything has drained.
@@ -164,6 +176,8 @@ NOTES.md has the finer rules, such as which of two slugs gets a pool that both r
 
 **Where slugs meet, shorter steps give a finer answer.** Two that touch and part again before they're next compared don't merge, and a merge may be noticed late. With gas at 1 m/s, two slugs of 706 L that touch for a second or so arrive as one in steps of 1 s, and as two in steps of 5 s. For the same reason, an arrival at 1 s can be reported at 10 s.
 
+**A climb's loss can be out by a millisecond's travel at its foot and at its top,** since each millisecond counts as being in the segment where it began. In a 1 m bore at 20 m/s and 10% holdup, that's about 1.4 L.
+
 **Keep segments long enough to rise or fall a few millimetres on your gentlest slope.** Elevation is in whole millimetres, so shorter ones read that slope as steps with level pipe between, where slugs lose too little and liquid stops short of the dip. On a kilometre that climbs 0.05% with a holdup of 5%, a slug of 100 m arrives as 53 m with the usual 10 m segments, 77 m with 1 m segments, and 98 m with 10 cm ones.
 
 **A slug doesn't catch liquid that runs past it.** Loose or shed liquid goes straight to its pool, even through a slug that's in the way. A pool also has no length, so a slug that enters just beyond it gets none, however large it is. Both make that slug smaller than it might really be.
@@ -181,61 +195,43 @@ NOTES.md has the finer rules, such as which of two slugs gets a pool that both r
 
 ## What's proved
 
-These hold of every slug, including started ones, for any lookups whose answers are in range:
+`stet prove` checks these rules for every pipe and every sequence of calls, whatever your lookups answer within their ranges.
 
-- The liquid that enters in a step, minus what's delivered, is the change in the total held. That total is the sum of the slugs and pools, and never exceeds the pipe's capacity.
-- After each step the slugs are in order, with a gap between each two, and all inside the pipe. Each is just long enough to hold its liquid, to the millimetre.
-- No slug is delivered with a pool still under it, and none lies over a pool after a step.
-- Each reported merge names two different slugs that were in the pipe, or entered or started in that step, neither of which had already merged into another. It gives the volumes that they had at the time, and the merged slug holds exactly their sum. Each arrival has the volume that its slug had.
-- Each slug that leaves the list is reported once, as having merged into another, arrived or drained. Arrivals are in order of time, and within their step.
-- A step of 0 ms takes no liquid from a slug, except by merging or delivering it.
-- No slug starts without a plug and gas. Each that starts has a new id, and is reported once, from the inlet on, with the time at which its step began and the volume that it started with. That liquid comes out of the pools, and doesn't count as entering.
-- No two slugs in the pipe have the same id. `fate` says `in_pipe` of just those slugs, and agrees with the report about one that has gone.
-- `forget_finished` never forgets a slug that's in the pipe. It keeps a merged slug for as long as it keeps the one that it merged into.
-- Slugs are compared at least once for each segment that the gas travels, or every millisecond if it's faster than that.
-- As a slug moves, its tail never goes backward or outruns the gas. Its ends can still jump: its front goes ahead as it grows, and in a merge it takes the tail of the slug behind.
-- A step is refused for just the reasons above, and then changes nothing. The reason that it gives is true, though a step with a negative volume may be called overfull first.
-- A step or a survey ends, and doesn't overflow or panic, as long as the lookups return and memory lasts. How long it takes isn't proved.
+- **No liquid is lost or made up.** What enters, less what's delivered, is the change in what the slugs and pools hold, to the millilitre. They never hold more than the pipe can.
+- **Slugs stay in order.** After each step or correction they're apart, inside the pipe, and each just long enough to hold its liquid.
+- **Merges and arrivals add up.** A merge names two different slugs that were in the pipe, and the merged slug holds exactly their sum. Each reported volume is what that slug began with, plus what it has gained, less what it has shed.
+- **No slug goes unreported.** Each start, merge, arrival and draining is reported once, and arrivals are in order of time within their step. `fate` agrees with the reports, and a slug that's in the pipe has an id of its own, which is never forgotten.
+- **No slug misses a pool that it lies over.** None arrives, or ends a step or a correction, with a pool under it.
+- **A slug only thins as time passes.** A correction or a step of 0 ms takes no liquid from it, except by merging or delivering it.
+- **No slug starts without a plug and gas.** It starts as its step begins, with liquid from the pools.
+- **A correction to a clear place changes nothing else.** If the slug reaches no other slug, no pool and not the outlet, it's put exactly there with all of its liquid. No correction takes any time.
+- **A refusal changes nothing.** A step or a correction is refused for just the reasons above. The reason that it gives is true, though a step with a negative volume may be called overfull first.
+- **Steps, corrections and surveys always finish,** without an overflow or a panic, as long as the lookups return and memory lasts.
 
-These hold of a correction:
+These rules also need lookups that always give the same answer to the same question.
 
-- It takes no time. Nothing enters, starts or drains, and the total held falls by just what's delivered.
-- No slug loses liquid in it, except by merging or being delivered.
-- If the slug wouldn't reach another slug, a pool or the outlet at its new place, it's put exactly there with its id and its liquid, and keeps nothing else from its old place but the fraction of a millilitre that it has yet to shed. No other slug and no pool changes, and the report is empty.
-- Wherever it's put, the slugs end up in order, apart, inside the pipe and over no pool. Its merges and arrivals are reported once each, with true ids and volumes, and `fate` agrees.
-- It's refused for just the two reasons above, and then changes nothing. The reason that it gives is true.
-- It ends, and doesn't overflow or panic, as long as memory lasts.
+- **The survey is exact.** It lists every climb once, with its true foot, top and reserve, and lists nothing else.
+- **Only full pools start slugs.** In a step with a plug and gas, every full pool starts one if nothing enters, and none is left full if the step lasts 0 ms.
+- **Liquid only gathers in low places,** as long as every step has the same terrain. Those are the dips, the level, and an end of the pipe that liquid runs down to. Where the pipe never climbs, no slug drains.
+- **A single move gains and loses the right liquid.** Slugs are moved by up to about a segment at a time. In one such move, a slug loses the holdup's share of what its tail climbs, or all that it has, and nothing else. Unless it drains, it gains every pool that it reaches, and its tail neither goes backward nor outruns the gas.
 
-These hold if a lookup always gives the same answer to the same question. They're about the terrain as it's read at the ends of segments, so a hill or a dip within one segment doesn't count:
-
-- A slug that moves without climbing loses nothing, and grows by exactly the pools between where its tail was and where its front is, and what it takes of the liquid that slugs ahead have just shed.
-- On a climb it loses exactly holdup × the volume that its tail climbs, counting a fraction of a millilitre that it carries on, or all that it has. It still gains the pools that it reaches. What it loses goes to the foot of that climb, unless the terrain has changed since an earlier step.
-- No slug starts with less than the reserve of its place plus the plug. In a step with a plug and gas that lets nothing in, the starts are exactly the full pools, each with its place and all of its liquid. A step of 0 ms with a plug and gas leaves no full pool, whatever it lets in.
-- The survey lists every climb once, from the inlet on, with its true foot, top and reserve, and lists nothing else.
-- If every step is given the same terrain, pools only lie in dips, on the level, or at an end of the pipe that liquid runs down to, whatever is corrected in between.
-- Loose liquid never runs uphill from one segment to another. It does settle at the start of its segment, even in a last one that falls to the outlet.
-- Where the pipe never climbs, no slug drains.
-
-Where the proofs stop:
-
-- A slug may grow or thin before it merges or arrives, so "the volume that it had" comes from an account that only the proofs keep (ledger.stet): what it began the step with or started with, what it traded with the pools, and what earlier merges gave it.
-- The rules above about a moving slug and about loose liquid are proved of the functions that move them. That a step gives those functions the right time, gas velocity and starting place is only tested.
-- The loss on a climb is proved exact for each stretch that a slug is moved, which is anything from a millisecond to about a segment. The total over a whole climb is only tested.
-- The function that gives a slug what others have just shed is proved to give none that's shed after the time it's asked about. That its record of the shedding is right, and that it's asked about the right times, is only tested. So is the rule that no slug takes up liquid before it has been shed.
-- Each millisecond's travel counts as being in the segment where it began. So a climb's loss can be out by that much travel at its foot and at its top. In a 1 m bore at 20 m/s and 10% holdup, that's about 1.4 L.
-- In a step that lets liquid in, that the starts are exactly the full pools is proved of the two functions that take those pools and make slugs of them. It's also proved that slugs have merged and scooped by then. That such a step starts all that it should, and delivers no slug first, is only tested.
-- The two functions that call the lookups are proved to ask only about places in the pipe. That nothing else calls them is only tested.
-
-The compiler rejects a lookup that changes your tables, in a step or a survey, and test/readonly_lookups.sh checks that it does.
+The compiler also rejects a lookup that changes your tables.
 
 ## What's only tested
 
-- Speeds, each arrival's own time, which slugs merge, arrive or drain, and that a started slug's tail is where its start says. They're compared exactly, on generated pipelines, with a plain model that moves a slug a millisecond at a time. That covers many slugs in steps of any length, where the model goes in the rounds that NOTES.md describes. For a lone slug, and for steps of 1 ms, the model needs no rounds.
-- Where a corrected slug ends up when its new place isn't clear, which slugs and pools it takes in there, and how corrected slugs move in later steps. Those are compared with the same model.
-- That long steps give what steps of 1 ms do until two slugs touch, on generated trains of slugs over hills.
-- That two slugs merge if they'd touch for as long as the gas takes over a segment, and don't if they'd never touch.
-- How much work a step does. Once every slug has stalled, the rest of the step costs nothing. A slope is walked once for all of its loose liquid, in however many steps, and once for each slug. A survey walks the pipe once, a step without a plug or without gas works out no reserve, and a pool that waits costs no more on a longer climb. test/long_runs.sh holds full-size runs, some among a million pools, to a time limit.
-- `survivor_of`, and that `forget_finished` forgets all that it should. They're compared with a model too.
+`stet test --scripts` checks these on worked examples and on generated pipelines. They aren't proved.
+
+- **How fast each slug goes, when it arrives, how large it is then, and which slugs merge or drain.** The proofs don't cover how a step puts its single moves together. So these are compared exactly with a second, plain program that moves slugs a millisecond at a time.
+- **The loss over a whole climb,** which is within 1 ml of the formula.
+- **That the length of a step doesn't matter until two slugs touch,** and that no slug takes up liquid before it has been shed.
+- **That two slugs merge if they'd touch for as long as the gas takes over a segment,** and don't if they'd never touch.
+- **Which low place loose or shed liquid ends up in.**
+- **That a step which lets liquid in starts every slug that it should,** before it delivers any, and that each started slug's tail is where its report says.
+- **Where a corrected slug ends up if its new place isn't clear,** what it takes in there, and how it moves afterward.
+- **That your lookups are only asked about places in the pipe.**
+- **What `survivor_of` answers,** and that `forget_finished` forgets all that it should.
+- **How much work a step does.** The tests count the calls of the lookups, and hold runs with up to a million pools to a time limit.
+- **That the examples on this page print what it shows.**
 
 ## What's checked at run time
 

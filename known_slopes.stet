@@ -66,8 +66,9 @@ internal fn resting_place(
   if segment.rise_mm == 0 { segment.start_mm } else { known.run_down(segment, layout, elevation) }
 }
 
-// Returns the foot of the slope that has this segment, and remembers the way there.
-fn KnownSlopes.run_down(
+// Returns the foot of the slope that has this segment, and remembers the way there. It's inlined
+// since the call would add about 4% to a step that only lets in scattered condensate.
+inline fn KnownSlopes.run_down(
   edit self,
   segment: Segment,
   layout: Layout,

@@ -270,10 +270,9 @@ fn Slug.begin_leg(
 // that fills all of it. The result is in billionths of a millimetre per millisecond.
 fn speed_of(gas: GasVelocity, held_up: Holdup) -> Int { gas * (million - held_up) }
 
-// Slugs ahead may be shedding to a dip under this one. It should take that liquid up in every
-// millisecond, but only does so between legs. So this halves the leg until that's sure to come to
-// the same, as it always does for a leg of 1 ms. Any such leg gives the same answer, so the longest
-// needn't be found.
+// A slug that lies over a dip should take up what others shed there in every millisecond, but it
+// only does so between legs. So this halves the leg until that's sure to come to the same, as it
+// always does for a leg of 1 ms. Any such leg gives the same answer, so the longest isn't needed.
 fn Slug.shorten_for_runoff(
   self,
   longest: Leg,

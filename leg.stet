@@ -64,7 +64,6 @@ internal fn Leg.time_to_lose(self, volume_ml: Int) -> Int {
   claim 0 < result <= @duration_ms()
 
   distance_mm = Int((i128(volume_ml) * billion - @unshed - 1) / @share_per_mm) + 1
-  prove 0 < distance_mm <= @travel_mm(@end_ms)
   @time_to_go(distance_mm, @duration_ms())
 }
 

@@ -86,6 +86,7 @@ fn climb_from(
   spec first = foot_mm / layout.segment_mm
   spec var next = first
   for start_mm in foot_mm..layout.length_mm by layout.segment_mm {
+    // This is why the reserve can't overflow.
     invariant 0 <= reserve <= most_share_per_mm * start_mm
     invariant height == elevation(start_mm)
     invariant first <= next and start_mm == next * layout.segment_mm

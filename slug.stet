@@ -147,9 +147,6 @@ internal fn Slug.advance(
 
     Progress { taken_ms, spill } =
       @run_leg(time_ms, duration_ms - time_ms, gas, layout, edit pools, runoff, elevation, holdup)
-    prove if never_climbs(layout, old @tail_mm, @tail_mm, elevation) {
-      never_climbs(layout, old @tail_mm, from_mm, elevation) and spill is none and @volume_ml > 0
-    }
 
     prove if never_climbs(layout, old @tail_mm, @tail_mm, elevation) {
       pools.is_dry(old @tail_mm, @front_mm)

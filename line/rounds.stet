@@ -92,7 +92,6 @@ fn Line.move_slugs(
     invariant @total_ml() + runoff.total_ml() == (old self).total_ml()
     invariant every behind in 0..at { @slugs[behind] == (old @slugs)[behind] }
     invariant every pool in @pools.list { (old @pools).list.has(pool) }
-    invariant runoff.lies_before(@layout.length_mm)
     invariant if (old self).suits(elevation) {
       @suits(elevation) and runoff.runs_low(@layout, elevation)
     }

@@ -84,6 +84,9 @@ internal fn Slug.has_drained(self) -> Bool { @volume_ml == 0 }
 //
 // It goes in legs, each of which ends on the millisecond in which something may change, so the
 // result is that of moving it one millisecond at a time.
+//
+// The methods that only serve this one are all inlined. A program has a copy of this for each set
+// of lookups, and with several the compiler would leave some as calls, for about a fifth more work.
 internal fn Slug.advance(
   edit self,
   duration_ms: Milliseconds,
@@ -170,7 +173,7 @@ data Progress { taken_ms: Int, spill: Spill? }
 
 // Moves the slug until its tail leaves its segment, its front could have reached a pool, runoff or
 // the outlet, it has drained, or `most_ms` have passed. It may stop sooner if it lies over runoff.
-fn Slug.run_leg(
+inline fn Slug.run_leg(
   edit self,
   start_ms: Milliseconds,
   most_ms: Int,
@@ -233,7 +236,7 @@ fn Slug.run_leg(
 }
 
 // Returns the next place at which the front may find a pool, runoff or the outlet.
-fn Slug.next_target_mm(self, layout: Layout, pools: Pools, runoff: Runoff) -> Int {
+inline fn Slug.next_target_mm(self, layout: Layout, pools: Pools, runoff: Runoff) -> Int {
   proved require @front_mm < layout.length_mm
   claim @front_mm < result <= layout.length_mm and pools.is_dry(@front_mm + 1, result - 1)
 
@@ -242,7 +245,7 @@ fn Slug.next_target_mm(self, layout: Layout, pools: Pools, runoff: Runoff) -> In
 }
 
 // Returns a leg with the speed and the loss that this segment gives, which takes no time as yet.
-fn Slug.begin_leg(
+inline fn Slug.begin_leg(
   self,
   start_ms: Milliseconds,
   segment: Segment,
@@ -270,7 +273,7 @@ fn speed_of(gas: GasVelocity, held_up: Holdup) -> Int { gas * (million - held_up
 // A slug that lies over a dip should take up what others shed there in every millisecond, but it
 // only does so between legs. So this halves the leg until that's sure to come to the same, as it
 // always does for a leg of 1 ms. Any such leg gives the same answer, so the longest isn't needed.
-fn Slug.shorten_for_runoff(
+inline fn Slug.shorten_for_runoff(
   self,
   longest: Leg,
   target_mm: Int,
@@ -297,7 +300,13 @@ fn Slug.shorten_for_runoff(
 
 // Returns whether taking up all the runoff at the leg's end is sure to come to the same as taking
 // it up in every millisecond.
-fn Slug.can_soak_up_later(self, leg: Leg, target_mm: Int, layout: Layout, runoff: Runoff) -> Bool {
+inline fn Slug.can_soak_up_later(
+  self,
+  leg: Leg,
+  target_mm: Int,
+  layout: Layout,
+  runoff: Runoff,
+) -> Bool {
   proved require leg.end_ms > 0
   proved require @volume_ml > 0 and @volume_ml + runoff.total_ml() <= layout.capacity_ml()
   claim never panics
@@ -320,7 +329,7 @@ fn Slug.can_soak_up_later(self, leg: Leg, target_mm: Int, layout: Layout, runoff
 
 // Moves the slug to the end of a leg that begins in this segment. If it drains on the way, the time
 // that it took is only that until it drained.
-fn Slug.go_along(
+inline fn Slug.go_along(
   edit self,
   leg: Leg,
   segment: Segment,
@@ -340,7 +349,7 @@ fn Slug.go_along(
   Progress { taken_ms, spill }
 }
 
-fn Slug.travel(edit self, leg: Leg) {
+inline fn Slug.travel(edit self, leg: Leg) {
   proved require leg.creep == @creep and @front_mm < furthest_mm
   claim never panics
 
@@ -352,7 +361,7 @@ fn Slug.travel(edit self, leg: Leg) {
 
 // Leaves behind the leg's loss, once the tail has climbed it from `from_mm`. That liquid runs back
 // to the foot of the climb.
-fn Slug.shed(
+inline fn Slug.shed(
   edit self,
   from_mm: Int,
   leg: Leg,
@@ -404,7 +413,7 @@ internal fn Slug.scoop(edit self, from_mm: Int, layout: Layout, edit pools: Pool
 
 // Takes in what slugs ahead have shed by this time, from `from_mm` to the front, and any pools that
 // this pushes the front to.
-fn Slug.soak_up(
+inline fn Slug.soak_up(
   edit self,
   from_mm: Int,
   time_ms: Milliseconds,

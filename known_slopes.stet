@@ -99,8 +99,9 @@ inline fn KnownSlopes.run_down(
   }
 }
 
-// Remembers a slope that has just been found, unless it's only part of the known one `below`.
-fn Slopes.remember(edit self, found: Slope, below: Slope?) {
+// Remembers a slope that has just been found, unless it's only part of the known one `below`. It's
+// inlined since the call would add about 3% to scattered condensate, with several sets of lookups.
+inline fn Slopes.remember(edit self, found: Slope, below: Slope?) {
   proved require 0 <= found.foot_mm < furthest_mm
   claim @latest == found or (@latest == below and below is not none)
   claim every entry in @by_foot.entries() {

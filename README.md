@@ -230,7 +230,7 @@ The compiler also rejects a lookup that changes your tables.
 - **Where a corrected slug ends up if its new place isn't clear,** what it takes in there, and how it moves afterward.
 - **That your lookups are only asked about places in the pipe.**
 - **What `survivor_of` answers,** and that `forget_finished` forgets all that it should.
-- **How much work a step does.** The tests count the calls of the lookups, and hold runs with up to a million pools to a time limit.
+- **How much work a step does.** The tests count the calls of the lookups, and hold runs with up to a million pools to a time limit. If valgrind is installed, they also check that moving slugs takes at most 3% more instructions in a program with several sets of lookups than in one with a single set.
 - **That the examples on this page print what it shows.**
 
 ## What's checked at run time
